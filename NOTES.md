@@ -1,0 +1,32 @@
+# Notes
+
+## Open questions
+- **Should a new panel size or clearance withdraw approvals that were already given?** For now it doesn't. An approved survey keeps the standard that it was approved with, and says so, until a designer redraws it. Every other survey is redrawn at once.
+- **Is the clearance round an obstacle's corner square or rounded?** For now it's square, which is the stricter of the two.
+- **May a designer approve a drawing that still has doubtful panels?** For now they may, after a warning. The approval is then for the certain panels alone.
+
+## Rules that always hold
+Who may see and do what:
+- Nobody gets in without an invitation, and a visitor sees nothing but the way to sign in.
+- An adviser sees only their own surveys. Designers see them all.
+- Only a survey's adviser can change its address, its notes or its measurements, send it for review, or delete it.
+- Only a designer sets the standard, which is the panel size, the gap between panels and the clearances.
+- Only a designer approves a survey or sends it back, and never their own.
+- An admin can do all that a designer can, and gives out roles.
+
+The drawing:
+- Every certain panel clears the edges and the obstacles, wherever in their ranges the true measurements lie.
+- Narrowing a range never lowers the count of certain panels.
+- The app asks for a precise measurement only if that could change the count, and names the one with the most panels at stake.
+
+Approvals:
+- An approval covers only the measurements that the designer saw.
+- Any later change by the adviser withdraws it.
+- Every change to a survey is in its history, and nobody can rewrite that.
+
+## Other rules
+- Lengths are in meters, to the millimeter, and go up to 40 m. A panel's sides are from 0.5 to 3 m, the gap is up to 0.5 m, and a clearance is up to 3 m.
+- A roof has up to 20 chimneys and vents.
+- The grid starts at the left or the right corner of the eaves, one edge clearance in from each edge. The adviser chooses the corner, and whether the panels are in portrait or landscape. The grid never shifts to fit more in.
+- A panel is doubtful if it fits for some values within the ranges but not for all. One that fits for none isn't drawn. A panel that's exactly the clearance away fits.
+- A panel is at stake on a measurement if that measurement could decide whether it fits. One panel can be at stake on several.
