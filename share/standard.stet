@@ -1,0 +1,24 @@
+// The standard is what the designer decides for every roof: the panel's size and the clearances.
+import ./lengths { Meters }
+
+// A form shows the message that follows each `where`.
+pub type PanelSide = Meters where 0.5 <= it <= 3, "Enter a length from 0.5 to 3 m."
+pub type Gap = Meters where 0 <= it <= 0.5, "Enter a gap from 0 to 0.5 m."
+pub type Clearance = Meters where 0 <= it <= 3, "Enter a clearance from 0 to 3 m."
+
+pub data Standard {
+  panel_width: PanelSide,
+  panel_length: PanelSide,
+  gap: Gap,
+  edge_clearance: Clearance,
+  obstacle_clearance: Clearance,
+} where panel_width <= panel_length, "A panel's width is its shorter side."
+
+// This is only a suggestion for the designer's form. No roof is drawn with it until they save it.
+pub const suggested = Standard {
+  panel_width: 1.134,
+  panel_length: 1.722,
+  gap: 0.02,
+  edge_clearance: 0.3,
+  obstacle_clearance: 0.3,
+}
