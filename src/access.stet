@@ -4,8 +4,11 @@ import calls
 import server/backend { User }
 import ./roles { Role }
 
+// An admin can do all that a designer can.
+pub fn is_designer(user: User) -> Bool { user.role >= Role.designer.rank() }
+
 pub fn check_may_set_standard(user: User) {
-  if user.role < Role.staff.rank() {
+  if not is_designer(user) {
     fail calls.forbidden("Only a designer can set the standard.")
   }
 }

@@ -40,7 +40,7 @@ pub const store_options: saved_state.Options = saved_state.Options {
 pub State is saved_state.Stored {
   keeps_members = true
   keeps_jobs = true
-  staff_role = Role.staff.rank()  // The lowest rank for an export that takes `Staff`.
+  staff_role = Role.designer.rank()  // The lowest rank for an export that takes `Staff`.
 
   // This runs after every change, whichever mutation, job or sign-up made it. If a rule is broken,
   // nothing is saved. state.tests tries to break each one.
@@ -50,11 +50,11 @@ pub State is saved_state.Stored {
     only_own_name = names.all_changes(before.names, (member_id, _, _) => member_id == tx.user_id)
     tx.guard_rule(
       "only staff can set someone else's name",
-      only_own_name or tx.role >= Role.staff.rank(),
+      only_own_name or tx.role >= Role.designer.rank(),
     )
 
     only_designers_add = standards.all_changes(before.standards, (_, old_row, new_row) => {
-      tx.role >= Role.staff.rank() and old_row is none and new_row?.designer_id == tx.user_id
+      tx.role >= Role.designer.rank() and old_row is none and new_row?.designer_id == tx.user_id
     })
 
     kept_standards = tx.keeps_rule("only a designer sets the standard", only_designers_add)

@@ -14,12 +14,12 @@ fn is_allowed(user_id: Str, role: Int = 0, make_edit: fn(edit State)) -> Bool {
 test "only staff can set someone else's name" {
   expect is_allowed("ann", current => current.names.put("ann", "Ann"))
   expect not is_allowed("bo", current => current.names.put("ann", "Ann"))
-  expect is_allowed("bo", Role.staff.rank(), current => current.names.put("ann", "Ann"))
+  expect is_allowed("bo", Role.designer.rank(), current => current.names.put("ann", "Ann"))
 }
 
 test "only a designer sets the standard, and in their own name" {
   saved = SavedStandard { standard: suggested, designer_id: "dee", set_at: Moment.epoch() }
-  expect is_allowed("dee", Role.staff.rank(), current => current.standards.put("1", saved))
+  expect is_allowed("dee", Role.designer.rank(), current => current.standards.put("1", saved))
   expect not is_allowed("dee", current => current.standards.put("1", saved))
-  expect not is_allowed("eve", Role.staff.rank(), current => current.standards.put("1", saved))
+  expect not is_allowed("eve", Role.designer.rank(), current => current.standards.put("1", saved))
 }
