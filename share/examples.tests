@@ -1,0 +1,40 @@
+// A standard and a roof with round numbers, so that tests can be worked out by hand.
+//
+// In portrait, the columns cover 0.5–1.5, 1.6–2.6, 2.7–3.7, 3.8–4.8, 4.9–5.9 and 6–7 m, and the
+// rows cover 0.5–2, 2.1–3.6 and 3.7–5.2 m.
+import ./lengths { Range, exactly }
+import ./roof { Footprint, Obstacle, Outline, Roof }
+import ./standard { Standard }
+
+pub const plain_standard = Standard {
+  panel_width: 1,
+  panel_length: 1.5,
+  gap: 0.1,
+  edge_clearance: 0.5,
+  obstacle_clearance: 0.2,
+}
+
+// All three rows fit. The sixth column needs 7.5 m, so 15 panels are certain and 3 doubtful.
+pub const rough_outline = Outline {
+  width: Range(7, 8),
+  slope: Range(5.8, 6.2),
+  corner: :left,
+  orientation: :portrait,
+}
+
+// This takes the second panel of the middle row. It takes the third too if it ends past 2.5 m.
+pub const rough_chimney = Footprint {
+  across: Range(1.8, 2.1),
+  up: Range(2.4, 2.6),
+  width: Range(0.5, 0.6),
+  depth: exactly(0.5),
+}
+
+pub fn roof_with(outline: Outline, footprints: [Footprint]) -> Roof {
+  var obstacles = List<Obstacle>()
+  for i, footprint in footprints {
+    obstacles.push(Obstacle { number: i + 1, kind: :chimney, footprint })
+  }
+
+  Roof { outline, obstacles }
+}
