@@ -1,8 +1,9 @@
 // Lays a grid of panels on a roof, and sorts them into certain and doubtful. A panel's place never
 // depends on a measurement, which is why measuring can't move one that was certain.
+// guarantees.stet proves what this file promises.
 import ./lengths { Length, Meters, Range }
 import ./roof { Footprint, Orientation, Outline, Roof }
-import ./standard { Clearance, PanelSide, Standard }
+import ./standard { Clearance, Gap, PanelSide, Standard }
 
 // The stretch that something covers in one direction, measured from the starting corner.
 pub data Span { start: Meters, end: Meters }
@@ -26,10 +27,56 @@ pub fn plan(roof: Roof, standard: Standard) -> Plan {
 
 // Returns the panels that the largest possible roof has room for, a row at a time.
 pub fn candidates(outline: Outline, standard: Standard) -> List<Panel> {
+  spec size = panel_size(standard, outline.orientation)
+  claim every panel: Panel {
+    result.has(panel)
+      == (has_place(panel.across, size.0, outline.width.high, standard)
+        and has_place(panel.up, size.1, outline.slope.high, standard))
+  }
+
   (width, height) = panel_size(standard, outline.orientation)
   columns = spans(width, outline.width.high, standard)
   rows = spans(height, outline.slope.high, standard)
-  rows.flat_map(up => columns.map(across => Panel { across, up }))
+  crossings(columns, rows, standard.gap)
+}
+
+fn crossings(columns: [Span], rows: [Span], gap: Gap) -> List<Panel> {
+  proved require are_spaced(columns, gap) and are_spaced(rows, gap)
+  claim every panel in result { columns.has(panel.across) and rows.has(panel.up) }
+  claim every up in rows {
+    every across in columns { result.has(Panel { across, up }) }
+  }
+
+  claim are_apart(result, gap)
+
+  var panels = List<Panel>()
+  for row, up in rows {
+    invariant every panel in panels { columns.has(panel.across) and rows[..row].has(panel.up) }
+    invariant every r in 0..row {
+      every across in columns { panels.has(Panel { across, up: rows[r] }) }
+    }
+
+    invariant are_apart(panels, gap)
+
+    panels.append(columns.map(across => Panel { across, up }))
+  }
+
+  panels
+}
+
+spec fn are_spaced(line: [Span], gap: Gap) -> Bool {
+  every later in 0..line.size {
+    every earlier in 0..later { line[earlier].end + gap <= line[later].start }
+  }
+}
+
+spec fn are_apart(panels: [Panel], gap: Gap) -> Bool {
+  every later in 0..panels.size {
+    every earlier in 0..later {
+      panels[earlier].across.end + gap <= panels[later].across.start
+        or panels[earlier].up.end + gap <= panels[later].up.start
+    }
+  }
 }
 
 // Returns a panel's size across the roof, and then up it.
@@ -40,14 +87,32 @@ pub fn panel_size(standard: Standard, orientation: Orientation) -> (PanelSide, P
   }
 }
 
-pub fn spans(side: PanelSide, roof_length: Length, standard: Standard) -> List<Span> {
-  var found = List<Span>(), start: Meters = standard.edge_clearance
-  while start + side + standard.edge_clearance <= roof_length {
-    found.push(Span { start, end: start + side })
-    start += side + standard.gap
+// Returns the columns or the rows that fit in `roof_length`.
+fn spans(side: PanelSide, roof_length: Length, standard: Standard) -> List<Span> {
+  claim every span: Span {
+    result.has(span) == has_place(span, side, roof_length, standard)
   }
 
-  found
+  claim are_spaced(result, standard.gap)
+  claim every span in result {
+    span.start >= standard.edge_clearance and span.end - span.start == side
+  }
+
+  // The last panel needs no gap after it.
+  room = roof_length - standard.edge_clearance * 2 + standard.gap
+  count = max(0, room.units) / (side + standard.gap).units
+  List.filled_by(count, i => span_at(i, side, standard))
+}
+
+// The longest roof has room for 80 of the smallest panel.
+spec fn has_place(span: Span, side: PanelSide, roof_length: Length, standard: Standard) -> Bool {
+  span.end + standard.edge_clearance <= roof_length
+    and any i in 0..80 { span == span_at(i, side, standard) }
+}
+
+fn span_at(index: Int, side: PanelSide, standard: Standard) -> Span {
+  start = standard.edge_clearance + (side + standard.gap) * index
+  Span { start, end: start + side }
 }
 
 // ## Whether a panel fits
@@ -73,7 +138,7 @@ fn obstacles_fit(panel: Panel, roof: Roof, clearance: Clearance) -> Fit {
 }
 
 // A panel is clear of an obstacle if it's far enough away on any one of the four sides.
-fn obstacle_fit(panel: Panel, footprint: Footprint, clearance: Clearance) -> Fit {
+pub fn obstacle_fit(panel: Panel, footprint: Footprint, clearance: Clearance) -> Fit {
   either(
     misses(panel.across, footprint.across, footprint.width, clearance),
     misses(panel.up, footprint.up, footprint.depth, clearance),
