@@ -2,6 +2,7 @@
 // of true measurements, and share no code with grid.stet, which works on the ends of the ranges.
 import ./grid { Panel, plan }
 import ./lengths { Length, Range }
+import ./measurements { Measurement }
 import ./roof { Footprint, Outline, Roof }
 import ./standard { Clearance, Standard }
 
@@ -109,7 +110,7 @@ spec fn is_within(narrow: Range, wide: Range) -> Bool {
 }
 
 // It's the same roof, with any number of its ranges narrowed.
-pub spec fn is_narrowing(narrow: Roof, wide: Roof) -> Bool {
+spec fn is_narrowing(narrow: Roof, wide: Roof) -> Bool {
   narrow.outline.orientation == wide.outline.orientation
     and is_within(narrow.outline.width, wide.outline.width)
     and is_within(narrow.outline.slope, wide.outline.slope)
@@ -149,4 +150,20 @@ proof fn stays_certain(panel: Panel, narrow: Roof, wide: Roof, standard: Standar
   prove grid.fit(panel, wide, standard) is :certain
   prove grid.fit(panel, narrow, standard) is :certain
   prove grid.candidates(narrow.outline, standard).has(panel)
+}
+
+// Entering a tape reading is one way to narrow a range.
+pub proof fn a_reading_loses_no_panel(
+  roof: Roof,
+  standard: Standard,
+  measurement: Measurement,
+  reading: Length,
+) {
+  claim if measurement.pinned_in(roof, reading) is some(after) {
+    plan(after, standard).certain.size >= plan(roof, standard).certain.size
+  }
+
+  if measurement.pinned_in(roof, reading) is some(pinned) {
+    narrowing_loses_no_panel(pinned, roof, standard)
+  }
 }

@@ -24,3 +24,7 @@ pub fn Obstacle.name(self) -> Text { "{@kind.title} {@number}" }
 
 pub data Roof { outline: Outline, obstacles: List<Obstacle> = [] }
   where obstacles.size <= max_obstacles
+
+pub fn Roof.index_of(self, number: Int) -> Size? {
+  @obstacles.find_where(obstacle => obstacle.number == number)
+}
