@@ -8,7 +8,12 @@ pub const max_obstacles = 20
 pub type Corner = left | right
 pub type Orientation = portrait | landscape
 
-pub data Outline { width: Range, slope: Range, corner: Corner, orientation: Orientation }
+pub data Outline {
+  width: Range,
+  slope: Range,
+  corner: Corner = :left,
+  orientation: Orientation = :portrait,
+}
 
 pub table Kind | title: Str {
   chimney      | "Chimney"

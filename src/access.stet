@@ -2,7 +2,10 @@
 // user themselves.
 import calls
 import server/backend { User }
+import server/private_rows { Private }
 import ./roles { Role }
+import ./state { State }
+import ./survey { Survey }
 
 // An admin can do all that a designer can.
 pub fn is_designer(user: User) -> Bool { user.role >= Role.designer.rank() }
@@ -11,4 +14,32 @@ pub fn check_may_set_standard(user: User) {
   if not is_designer(user) {
     fail calls.forbidden("Only a designer can set the standard.")
   }
+}
+
+// A copy of a survey, for a user who may see it.
+pub data Opened { id: Text, adviser_id: Text, survey: Survey }
+
+// This is the only way that a request can look inside a survey, as main.stet claims.
+pub fn open(user: User, id: Str, stored: Private<Survey>) -> Opened? {
+  claim (result is not none) == (stored.owner == user.id or user.role >= Role.designer.rank())
+
+  reader = private_rows.read_as(if is_designer(user) { stored.owner } else { user.id })
+  Opened { id, adviser_id: stored.owner, survey: try stored.read(reader) }
+}
+
+pub fn surveys(db: State, user: User) -> List<Opened> {
+  rows = if is_designer(user) {
+    db.surveys.all().to_list()
+  } else {
+    db.surveys.all_with_key(it => it.adviser, user.id).to_list()
+  }
+
+  rows.filter_map(((id, stored)) => open(user, id, stored))
+}
+
+// Someone else's survey gets the same answer as one that doesn't exist.
+pub fn survey(db: State, user: User, id: Str) -> Opened {
+  missing = "That survey has been deleted, or isn't yours."
+  stored = db.surveys.get(id) else fail calls.not_found(missing)
+  open(user, id, stored) else fail calls.not_found(missing)
 }

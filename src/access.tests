@@ -1,13 +1,15 @@
 import server/access_test { Customer }
 import server/scenarios { anonymous }
 import server/two_worlds
+import ../share/examples { plain_standard, rough_outline }
 import ./account { joined, signed_in }
+import ./company { ann_and_dee, set_standard, start_survey }
 import ./main { play }
 import ./people { invited }
+import ./surveys
 
 // This fails if a user can see or change what's another's, or use what's only for staff. It finds
-// each export by itself, so keep it when you replace the example. If the app is meant to share
-// something, list that here.
+// each export by itself.
 test "each route keeps users apart" with scenarios {
   set_time_limit(5m)
   access_test.run(play, set_up_users, [
@@ -18,8 +20,7 @@ test "each route keeps users apart" with scenarios {
 }
 
 // The test above lets a `:shared` route send anything. This one plays a scene twice, changing only
-// a secret, and fails if any route then sends an outsider something different. Copy it for each
-// thing that your app hides, such as a private title or a bid.
+// a secret, and fails if any route then sends an outsider something different.
 test "only designers can tell what someone's email address is" with scenarios {
   set_time_limit(5m)
   two_worlds.run(play, worlds => {
@@ -29,6 +30,19 @@ test "only designers can tell what someone's email address is" with scenarios {
       outsiders: [bo, anonymous()],
       () => admin.post_call(Server.people.invite("Ann", "ann@example.com", :adviser)),
       () => admin.post_call(Server.people.invite("Ann", "amy@example.com", :adviser)),
+    )
+  })
+}
+
+test "an adviser can't tell what address another is surveying" with scenarios {
+  set_time_limit(5m)
+  two_worlds.run(play, worlds => {
+    ((ann, _), (bo, _)) = (ann_and_dee(), invited("bo"))
+    _ = worlds.secretly_either(
+      owner: ann,
+      outsiders: [bo, anonymous()],
+      () => ann.post_call(Server.surveys.start("4 Elm Row", rough_outline)),
+      () => ann.post_call(Server.surveys.start("9 Oak Lane", rough_outline)),
     )
   })
 }
@@ -46,6 +60,8 @@ fn set_up_users(name: Str) -> Customer {
   expect signed_out.post("/_calls/sign_out", "").status() == 204
   ((clerk, _), (leaver, leaver_id)) =
     (invited("clerk-{name}", :designer), invited("left-{name}", :designer))
+  set_standard(admin, plain_standard)
+  _ = start_survey(user, "1 {name} Street")
   Customer {
     people: [user],
     staff: [copy admin, copy clerk],  // They may see every user's data.

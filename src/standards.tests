@@ -10,6 +10,7 @@ test "a designer sets the standard, and is told if a length is in the wrong unit
     expect dee.send(Server.standards.current()).set_by is none
 
     tab = dee.open_tab("/")
+    tab.click("Set the standard")
     tab.type("Panel width", "1050")
     tab.click("Save standard")
     expect tab.is_visible("Enter a length from 0.5 to 3 m.")
@@ -41,7 +42,7 @@ test "only a designer sets the standard, and not over a change that they haven't
 test "an adviser can read the standard, but has no way to save it" with scenarios, test_tabs {
   play(() => {
     ((ann, _), (dee, _)) = (invited("ann"), invited("dee", :designer))
-    tab = ann.open_tab("/")
+    tab = ann.open_tab("/standard")
     expect tab.is_visible("A designer hasn't set the standard yet.")
 
     _ = dee.send(Server.standards.set(Edit.of(suggested, Standard { ..suggested, gap: 0.025 })))

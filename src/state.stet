@@ -1,10 +1,12 @@
 // What the server saves, and the rules that it follows. Rows are held in memory, and each change is
 // synced to a log on disk before the reply is sent.
 import server/members
+import server/private_rows { Private }
 import server/saved_state
 import server/store
 import ../share/standard { Standard }
 import ./roles { Role }
+import ./survey { Survey }
 
 // A form shows the message that follows each `where`.
 pub type UserName = Text
@@ -12,10 +14,19 @@ pub type UserName = Text
 
 pub data SavedStandard { standard: Standard, designer_id: Text, set_at: Moment }
 
+pub data SurveyIndexes { adviser: store.Index<Text> }
+
+pub SurveyIndexes is store.Indexes<Text, Private<Survey>> {
+  fn add_keys(edit self, _id: Text, stored: Private<Survey>) { @adviser.add(stored.owner) }
+}
+
 pub type State {
   // By user id. Show these to others, and not email addresses.
   pub names: store.Table<Text, UserName> = store.Table(),
   pub standards: store.Table<Text, SavedStandard> = store.Table(),  // by id, so the oldest is first
+
+  // By id. A row's owner is the survey's adviser.
+  pub surveys: store.Table<Text, Private<Survey>, store.InMemory, SurveyIndexes> = store.Table(),
 }
 
 pub State is store.Tables
@@ -45,11 +56,11 @@ pub State is saved_state.Stored {
   // This runs after every change, whichever mutation, job or sign-up made it. If a rule is broken,
   // nothing is saved. state.tests tries to break each one.
   fn rules(before: State, after: State, edit tx: saved_state.Tx) {
-    State { names, standards } = after
+    State { names, standards, surveys } = after
 
     only_own_name = names.all_changes(before.names, (member_id, _, _) => member_id == tx.user_id)
     tx.guard_rule(
-      "only staff can set someone else's name",
+      "only a designer can set someone else's name",
       only_own_name or tx.role >= Role.designer.rank(),
     )
 
@@ -59,5 +70,10 @@ pub State is saved_state.Stored {
 
     kept_standards = tx.keeps_rule("only a designer sets the standard", only_designers_add)
     proved require kept_standards
+
+    only_own = surveys.all_old_rows(before.surveys, stored => stored.owner == tx.user_id)
+      and surveys.all_new_values(before.surveys, stored => stored.owner, id => id == tx.user_id)
+    kept_advisers = tx.keeps_rule("only its adviser starts, changes or deletes a survey", only_own)
+    proved require kept_advisers
   }
 }

@@ -4,10 +4,13 @@ import calls { CallError }
 import site
 import ./layout { Entrance, Layout }
 import ./account_screen
+import ./new_survey_screen
 import ./people_screen
 import ./reset_screens
 import ./sign_in { SignInForm }
 import ./standard_screen
+import ./survey_screen
+import ./surveys_screen
 
 // The page's settings, which an ordinary app leaves as they are.
 const config = site.Config {}

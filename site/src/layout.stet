@@ -33,7 +33,10 @@ pub view Shell(children: view()) in Layout {
     <header>
       <a class="brand" href="/"><Icon name={icons.ruler}/>{app_name}</a>
       <nav>
-        <a href="/" aria-current={if @section == "standard" { "page" }}>
+        <a href="/" aria-current={if @section is "surveys" | "new" { "page" }}>
+          <Icon name={icons.house}/>"Surveys"
+        </a>
+        <a href="/standard" aria-current={if @section == "standard" { "page" }}>
           <Icon name={icons.layout_grid}/>"Standard"
         </a>
         if @me.is_designer {

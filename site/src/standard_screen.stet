@@ -8,7 +8,7 @@ import ../../src/standards
 import ./form_fields { MetersField }
 import ./layout { Shell }
 
-view StandardScreen() at "/" in Shell {
+view StandardScreen() at "/standard" in Shell {
   live current = await Server.standards.current()
   live me = await Server.account.me()
 

@@ -1,0 +1,65 @@
+// The first screen, which lists the surveys that this person may see.
+import icons { Icon }
+import extra/data_table
+import widgets/relative_time { RelativeTime }
+import ../../src/account
+import ../../src/standards
+import ../../src/surveys { Summary }
+import ./layout { Shell }
+
+view SurveysScreen() at "/" in Shell {
+  live me = await Server.account.me()
+  live current = await Server.standards.current()
+  live summaries = await Server.surveys.list()
+
+  <title>"Surveys"</title>
+  <header>
+    <h1>
+      if @me.is_designer { "All surveys" } else { "Your surveys" }
+    </h1>
+    if @current.set_by is not none {
+      <a class="button primary" href="/new"><Icon name={icons.plus}/>"New survey"</a>
+    }
+  </header>
+  if @current.set_by is none {
+    <div class="empty">
+      <Icon name={icons.layout_grid}/>
+      <p>"Surveys can start once a designer has set the panel size and the clearances."</p>
+      if @me.is_designer {
+        <a class="button primary" href="/standard">"Set the standard"</a>
+      }
+    </div>
+  } else if @summaries.is_empty() {
+    <div class="empty">
+      <Icon name={icons.house}/>
+      <p>"There are no surveys yet. An address and two rough lengths are enough to start one."</p>
+    </div>
+  } else {
+    <SurveyTable summaries={@summaries} shows_adviser={@me.is_designer}/>
+  }
+}
+
+view SurveyTable(summaries: List<Summary>, shows_adviser: Bool) {
+  live columns = [
+    data_table.column("address", "Address"),
+    data_table.column("adviser", "Adviser", filter: true),
+    data_table.column("changed_at", "Changed", searchable: false),
+    data_table.column("certain", "Certain", numeric: true, searchable: false),
+    data_table.column("doubtful", "Doubtful", numeric: true, searchable: false),
+  ].filter(column => shows_adviser or column.field != "adviser")
+  live table = data_table.table(summaries, it => it.id, @columns, default_sort: "-changed_at")
+
+  <div class="stack">
+    <data_table.Toolbar table={@table}/>
+    <data_table.Table table={@table} label="Surveys">
+      view cell(summary, field) {
+        match field {
+          "address" => <a class="row-link" href="/surveys/{summary.id}">{summary.address}</a>
+          "changed_at" => <RelativeTime at={summary.changed_at} is_past={true}/>
+          else => "{@table.cell_text(summary, field)}"
+        }
+      }
+    </data_table.Table>
+    <data_table.Footer table={@table}/>
+  </div>
+}

@@ -1,0 +1,71 @@
+// Starting, listing and reading surveys.
+import calls
+import fields
+import server/backend { Tx, User }
+import server/private_rows { Private }
+import ../share/contents { Address, Contents, Home }
+import ../share/grid
+import ../share/roof { Outline, Roof }
+import ./access { Opened }
+import ./account
+import ./state { State }
+import ./survey { Survey }
+
+pub data Summary {
+  key id: Text,
+  address: Text,
+  adviser: Text,
+  certain: Int,
+  doubtful: Int,
+  changed_at: Moment,
+}
+
+pub Summary is fields.Fields
+
+export query list(user: User, db: State) -> List<Summary> {
+  access.surveys(db, user).map(opened => summary(db, opened))
+}
+
+fn summary(db: State, opened: Opened) -> Summary {
+  Contents { home, roof, standard } = opened.survey.contents
+  plan = grid.plan(roof, standard)
+  Summary {
+    id: opened.id,
+    address: home.address,
+    adviser: account.name_of(db, opened.adviser_id),
+    certain: plan.certain.size,
+    doubtful: plan.doubtful.size,
+    changed_at: opened.survey.changed_at,
+  }
+}
+
+// A survey as someone saw it.
+pub data Sheet { key id: Text, revision: Int, contents: Contents }
+
+pub fn Sheet.new(opened: Opened) -> Sheet {
+  Sheet { id: opened.id, revision: opened.survey.revision, contents: opened.survey.contents }
+}
+
+pub data ShownSurvey { sheet: Sheet, adviser: Text }
+
+export query get(user: User, db: State, id: Text) -> ShownSurvey {
+  opened = access.survey(db, user, id)
+  ShownSurvey { sheet: Sheet(opened), adviser: account.name_of(db, opened.adviser_id) }
+}
+
+// Returns the new survey's id.
+export mutation start(
+  user: User,
+  edit db: State,
+  edit tx: Tx,
+  address: Address,
+  outline: Outline,
+) -> Text {
+  standard = db.newest_standard()?.standard
+    else fail calls.invalid("A designer has to set the panel standard before a survey can start.")
+
+  contents = Contents { home: Home { address }, roof: Roof { outline }, standard }
+  id = tx.new_id()
+  db.surveys.insert(id, Private(user.id, Survey { contents, changed_at: tx.now }))
+  id
+}

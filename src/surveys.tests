@@ -1,0 +1,62 @@
+import test_tabs { css }
+import server/scenarios { anonymous, kill, wait }
+import ../share/examples { rough_outline }
+import ./company { ann_and_dee, counts, start_survey, type_range }
+import ./main { play }
+import ./people { invited }
+
+with scenarios
+
+test "an adviser starts a survey, and each mistake is explained" with test_tabs {
+  play(() => {
+    tab = ann_and_dee().0.open_tab("/")
+    expect tab.has_text(css(".empty"), "There are no surveys yet.")
+    tab.click("New survey")
+    tab.type("Address", "4 Elm Row")
+    type_range(tab, "Roof width", "8", "7")
+    type_range(tab, "Slope length", "5.8", "620")
+    tab.click("Start survey")
+    expect tab.is_visible("Put the smaller length first.")
+    expect tab.is_visible("Enter a length from 0 to 40 m.")
+
+    type_range(tab, "Roof width", "7", "8")
+    tab.type("Slope length to", "6.2")
+    tab.set_network(each(:ok, :lost_reply(1)))
+    tab.click("Start survey")
+    wait(45s)
+    expect counts(tab) == "15 certain, 3 doubtful"
+
+    tab.click("Surveys")
+    expect tab.texts(css(".row-link")) == ["4 Elm Row"]
+  })
+}
+
+test "no survey starts until a designer has set the standard" with test_tabs {
+  play(() => {
+    (ann, _) = invited("ann")
+    expect not ann.open_tab("/").is_visible("New survey")
+    expect start_survey(ann) fails e and e.message.contains("has to set the panel standard")
+  })
+}
+
+test "an adviser sees their own surveys, and a designer sees all, even after a restart"
+    with test_tabs {
+  play(() => {
+    ((ann, dee), (bo, _)) = (ann_and_dee(), invited("bo"))
+    id = start_survey(ann)
+    wait(1h)
+    _ = bo.send(Server.surveys.start("9 Oak Lane", Outline {
+      ..rough_outline,
+      orientation: :landscape,
+    }))
+
+    kill()
+    scenarios.start([])
+
+    expect bo.open_tab("/").texts(css(".row-link")) == ["9 Oak Lane"]
+    expect bo.open_tab("/surveys/{id}").is_visible("That survey has been deleted, or isn't yours.")
+    expect anonymous().send(Server.surveys.get(id)) fails e and e.kind is :signed_out
+    expect dee.open_tab("/").texts(css("tbody td")).join("|")
+      == "9 Oak Lane|bo|now|12|4|4 Elm Row|ann|1 hour ago|15|3"
+  })
+}
