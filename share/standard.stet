@@ -1,5 +1,5 @@
 // The standard is what the designer decides for every roof: the panel's size and the clearances.
-import ./lengths { Meters }
+import ./lengths { Meters, number, with_unit }
 
 // A form shows the message that follows each `where`.
 pub type PanelSide = Meters where 0.5 <= it <= 3, "Enter a length from 0.5 to 3 m."
@@ -13,6 +13,12 @@ pub data Standard {
   edge_clearance: Clearance,
   obstacle_clearance: Clearance,
 } where panel_width <= panel_length, "A panel's width is its shorter side."
+
+pub fn Standard.summary(self) -> Text {
+  panels = "Panels {number(@panel_width)} × {with_unit(@panel_length)}, {with_unit(@gap)} apart"
+  (edges, obstacles) = (with_unit(@edge_clearance), with_unit(@obstacle_clearance))
+  "{panels}, {edges} from edges and {obstacles} from obstacles"
+}
 
 // This is only a suggestion for the designer's form. No roof is drawn with it until they save it.
 pub const suggested = Standard {

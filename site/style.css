@@ -7,15 +7,26 @@
   --certain: light-dark(#1c3f7c, #4177d4);
   --doubtful: light-dark(#fff3d1, #4a3c17);
   --doubtful-edge: light-dark(#a86a00, #f0b840);
+  --doubtful-text: light-dark(#7a4b00, #ffe2a3);
+  --roof: light-dark(#ece7df, #35322e);
+  --pencil: light-dark(#857c70, #999083);
+  --brick: light-dark(#b04a2f, #e07b5f);
 }
 
 .with-sidebar { display: grid; grid-template-columns: minmax(0, 1fr) 23rem; gap: 1.5rem; align-items: start }
+.with-preview { display: grid; grid-template-columns: 25rem minmax(0, 1fr); gap: 1.5rem; align-items: start }
+.spread { justify-content: space-between }
 .pair { display: grid; grid-template-columns: repeat(2, minmax(0, 1fr)); gap: 1rem; align-items: start }
 .short-form { max-width: 28rem }
 
 @media (max-width: 60rem) {
-  .with-sidebar { grid-template-columns: minmax(0, 1fr) }
+  .with-sidebar, .with-preview { grid-template-columns: minmax(0, 1fr) }
 }
+
+.drawing-card { margin: 0 }
+.range { gap: 0.25rem; margin: 0; padding: 0; border: 0 }
+.range legend { margin-bottom: 0.4rem; padding: 0; font-size: inherit }
+.range legend .muted { font-weight: normal }
 
 /* Signing in */
 .entrance {

@@ -9,7 +9,7 @@ pub view MetersField(label: Str, ...input) {
       {label}
       <span class="input">
         <input inputmode="decimal" autocomplete="off" aria-label={label} required .../>
-        "m"
+        <span>"m"</span>
       </span>
     </label>
   </div>

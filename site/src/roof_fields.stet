@@ -37,9 +37,9 @@ view RangeField(label: Str, hint: Str, edit range: Draft<Range>) {
 view RangeEnd(label: Str, word: Str, ...input) {
   <div>
     <label class="input">
-      {word}
+      <span>{word}</span>
       <input inputmode="decimal" autocomplete="off" aria-label="{label} {word}" required .../>
-      "m"
+      <span>"m"</span>
     </label>
   </div>
 }

@@ -2,9 +2,12 @@
 import editing { Draft }
 import locale
 import widgets/toasts
+import ../../share/lengths { Range, exactly }
+import ../../share/roof { Footprint, Obstacle, Outline, Roof }
 import ../../share/standard { Standard }
 import ../../src/account
 import ../../src/standards
+import ./drawing_card { DrawingCard }
 import ./form_fields { MetersField }
 import ./layout { Shell }
 
@@ -26,7 +29,9 @@ view StandardScreen() at "/standard" in Shell {
     </p>
   </hgroup>
   if @me.is_designer or @current.set_by is not none {
-    <StandardForm standard={@current.standard} may_set={@me.is_designer}/>
+    <div class="with-preview">
+      <StandardForm standard={@current.standard} may_set={@me.is_designer}/>
+    </div>
   }
 }
 
@@ -63,4 +68,24 @@ view StandardForm(standard: Standard, may_set: Bool) {
       <footer><button class="primary">"Save standard"</button></footer>
     }
   </form>
+  <div class="stack">
+    <DrawingCard roof={example_roof} standard={@draft.value() else standard}/>
+    <p class="muted">"This is an example roof, to show what the sizes do."</p>
+  </div>
+}
+
+const example_roof = Roof {
+  outline: Outline { width: Range(8.4, 8.9), slope: Range(4.2, 4.5) },
+  obstacles: [
+    Obstacle {
+      number: 1,
+      kind: :chimney,
+      footprint: Footprint {
+        across: Range(3, 3.2),
+        up: Range(2.7, 2.9),
+        width: exactly(0.4),
+        depth: exactly(0.6),
+      },
+    },
+  ],
 }

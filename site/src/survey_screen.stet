@@ -1,17 +1,13 @@
 // One survey.
-import ../../share/grid
 import ../../src/surveys
+import ./drawing_card { DrawingCard }
 import ./layout { Shell }
 
 view SurveyScreen(id: Text) at "/surveys/{id}" in Shell {
   live shown = await Server.surveys.get(id)
   live contents = @shown.sheet.contents
-  live plan = grid.plan(@contents.roof, @contents.standard)
 
   <title>{@contents.home.address}</title>
   <hgroup><h1>{@contents.home.address}</h1><p>"Adviser: {@shown.adviser}"</p></hgroup>
-  <p class="counts">
-    <span class="certain"><strong>"{@plan.certain.size}"</strong>" certain"</span>
-    <span class="doubtful"><strong>"{@plan.doubtful.size}"</strong>" doubtful"</span>
-  </p>
+  <div class="with-sidebar"><DrawingCard roof={@contents.roof} standard={@contents.standard}/></div>
 }

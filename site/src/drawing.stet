@@ -1,0 +1,112 @@
+// The roof to scale, as it's seen from the ground, with its obstacles and its panels.
+import ../../share/grid { Plan }
+import ../../share/roof { Obstacle, Outline, Roof }
+import ../../share/standard { Clearance, Standard }
+import ./paper { Paper, Point, Rectangle, likeliest, reach }
+
+pub view Drawing(roof: Roof, standard: Standard) {
+  live sheet = Paper(roof)
+  live plan = grid.plan(roof, standard)
+
+  <svg
+    class="drawing"
+    viewBox="0 0 {paper.width} {@sheet.height}"
+    role="img"
+    aria-label="The roof, with {@plan.certain.size} certain and {@plan.doubtful.size} doubtful panels"
+  >
+    <Surface sheet={@sheet} outline={roof.outline}/>
+    for i, panel in @plan.certain key i {
+      <Shape class="panel certain" at={@sheet.rectangle(panel.across, panel.up)}/>
+    }
+    for i, panel in @plan.doubtful key i {
+      place = @sheet.rectangle(panel.across, panel.up)
+      <Shape class="panel doubtful" at={place}/>
+      <text
+        class="query"
+        x={place.center().x}
+        y={place.center().y}
+        font-size={min(26.0, place.width / 2.0)}
+      >
+        "?"
+      </text>
+    }
+    for obstacle in roof.obstacles {
+      <ObstacleShape sheet={@sheet} obstacle={obstacle} clearance={standard.obstacle_clearance}/>
+    }
+    <RoofDimensions sheet={@sheet} outline={roof.outline}/>
+  </svg>
+}
+
+view Surface(sheet: Paper, outline: Outline) {
+  largest = sheet.from_corner(outline.width.high, outline.slope.high)
+
+  <pattern
+    id="hatch"
+    width="7"
+    height="7"
+    patternUnits="userSpaceOnUse"
+    patternTransform="rotate(45)"
+  >
+    <line class="hatch" x1="1" y1="0" x2="1" y2="7"/>
+  </pattern>
+  <Shape class="maybe" at={largest}/>
+  <Shape class="roof" at={sheet.from_corner(outline.width.low, outline.slope.low)}/>
+  <text class="caption" x={largest.center().x} y={largest.y - 16.0}>"RIDGE"</text>
+  <circle class="origin" cx={sheet.origin.x} cy={sheet.origin.y} r="6"/>
+}
+
+view ObstacleShape(sheet: Paper, obstacle: Obstacle, clearance: Clearance) {
+  (across, up) = (obstacle.footprint.across, obstacle.footprint.up)
+  (width, depth) = (obstacle.footprint.width, obstacle.footprint.depth)
+  kept_clear = sheet.rectangle(reach(across, width, clearance), reach(up, depth, clearance))
+  anywhere = sheet.rectangle(reach(across, width), reach(up, depth))
+
+  <Shape class="clearance" at={kept_clear}/>
+  <Shape class="maybe" at={anywhere}/>
+  <Shape
+    class="obstacle {obstacle.kind.name}"
+    at={sheet.rectangle(likeliest(across, width), likeliest(up, depth))}
+  />
+  <text class="name" x={anywhere.center().x} y={anywhere.y} dy="-0.65em">{obstacle.name()}</text>
+}
+
+view RoofDimensions(sheet: Paper, outline: Outline) {
+  (near, far) = (sheet.origin, sheet.point(outline.width.high, outline.slope.high))
+  (below, beside) = (near.y + 22.0, near.x - 22.0 * sheet.direction)
+
+  <g class="dimension">
+    <DimensionLine from={Point { ..near, y: below }} to={Point { ..far, y: below }}/>
+    <text x={(near.x + far.x) / 2.0} y={below + 20.0}>"Width {outline.width.label()}"</text>
+  </g>
+  <g class="dimension">
+    <DimensionLine from={Point { ..near, x: beside }} to={Point { ..far, x: beside }}/>
+    <text transform="translate({beside - 20.0 * sheet.direction} {(near.y + far.y) / 2.0}) rotate(-90)">
+      "Slope {outline.slope.label()}"
+    </text>
+  </g>
+}
+
+// A line with a slanted tick at each end, as on an architect's plan.
+view DimensionLine(from: Point, to: Point) {
+  <line x1={from.x} y1={from.y} x2={to.x} y2={to.y}/>
+  <path d="M {from.x - 5.0} {from.y + 5.0} l 10 -10 M {to.x - 5.0} {to.y + 5.0} l 10 -10"/>
+}
+
+view Shape(at: Rectangle, ...rect) {
+  <rect x={at.x} y={at.y} width={at.width} height={at.height} .../>
+}
+
+pub view Counts(plan: Plan) {
+  <p class="counts" role="status">
+    <span class="certain"><strong>"{plan.certain.size}"</strong>" certain"</span>
+    <span class="doubtful"><strong>"{plan.doubtful.size}"</strong>" doubtful"</span>
+  </p>
+}
+
+pub view Legend() {
+  <p class="legend">
+    <span class="key-origin">"Starting corner"</span>
+    <span class="key-maybe">"Might reach here"</span>
+    <span class="key-clearance">"Clearance"</span>
+  </p>
+}

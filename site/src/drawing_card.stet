@@ -1,0 +1,14 @@
+// The drawing in a frame that zooms, with its counts, its legend and the standard that it uses.
+import extra/zoomable { Zoomable }
+import ../../share/grid
+import ../../share/roof { Roof }
+import ../../share/standard { Standard }
+import ./drawing { Counts, Drawing, Legend }
+
+pub view DrawingCard(roof: Roof, standard: Standard) {
+  <figure class="card stack drawing-card">
+    <div class="row spread"><Counts plan={grid.plan(roof, standard)}/><Legend/></div>
+    <Zoomable label="Drawing"><Drawing roof={roof} standard={standard}/></Zoomable>
+    <figcaption class="muted">{standard.summary()}</figcaption>
+  </figure>
+}
