@@ -30,3 +30,4 @@ Approvals:
 - The grid starts at the left or the right corner of the eaves, one edge clearance in from each edge. The adviser chooses the corner, and whether the panels are in portrait or landscape. The grid never shifts to fit more in.
 - A panel is doubtful if it fits for some values within the ranges but not for all. One that fits for none isn't drawn. A panel that's exactly the clearance away fits.
 - A panel is at stake on a measurement if that measurement could decide whether it fits. One panel can be at stake on several.
+- The starting corner can't change while the roof has a chimney or a vent, since those are measured from it.

@@ -43,3 +43,27 @@ pub fn survey(db: State, user: User, id: Str) -> Opened {
   stored = db.surveys.get(id) else fail calls.not_found(missing)
   open(user, id, stored) else fail calls.not_found(missing)
 }
+
+pub type Action = change | delete
+
+// Returns the survey if `user` may do `action` to it. Otherwise the page shows why they may not.
+pub fn survey_to(action: Action, db: State, user: User, id: Str) -> Opened {
+  opened = survey(db, user, id)
+  if refusal(action, user, opened) is some(reason) { fail calls.forbidden(reason) }
+  opened
+}
+
+// The page offers just these.
+pub fn allowed(user: User, opened: Opened) -> List<Action> {
+  Action.all.filter(action => refusal(action, user, opened) is none)
+}
+
+fn refusal(action: Action, user: User, opened: Opened) -> Str? {
+  who_may(action, is_own: opened.adviser_id == user.id)
+}
+
+// The first row that matches wins.
+table who_may(action: Action, is_own: Bool) -> Str? {
+  :change or :delete | true  => none
+  :change or :delete | false => "Only this survey's adviser can do that."
+}

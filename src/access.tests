@@ -1,12 +1,13 @@
+import calls { Seen }
 import server/access_test { Customer }
 import server/scenarios { anonymous }
 import server/two_worlds
 import ../share/examples { plain_standard, rough_outline }
 import ./account { joined, signed_in }
-import ./company { ann_and_dee, set_standard, start_survey }
+import ./company { Change, ann_and_dee, set_standard, sheet, start_survey, survey_with_chimney }
 import ./main { play }
 import ./people { invited }
-import ./surveys
+import ./surveys { Sheet }
 
 // This fails if a user can see or change what's another's, or use what's only for staff. It finds
 // each export by itself.
@@ -25,6 +26,8 @@ test "only designers can tell what someone's email address is" with scenarios {
   set_time_limit(5m)
   two_worlds.run(play, worlds => {
     (admin, (bo, _)) = (signed_in("admin"), invited("bo"))
+    set_standard(admin, plain_standard)
+    Change.obstacle.make(bo, survey_with_chimney(bo))
     _ = worlds.secretly_either(
       owner: admin,
       outsiders: [bo, anonymous()],
@@ -44,6 +47,12 @@ test "an adviser can't tell what address another is surveying" with scenarios {
       () => ann.post_call(Server.surveys.start("4 Elm Row", rough_outline)),
       () => ann.post_call(Server.surveys.start("9 Oak Lane", rough_outline)),
     )
+
+    // Bo's guess is right in one of the two worlds.
+    id = copy ann.send(Server.surveys.list())[0].id
+    guess = Seen.of(Sheet { ..sheet(bo, start_survey(bo)), id })
+    expect bo.send(Server.surveys.delete(guess)) fails e and e.kind is :not_found
+    for change in Change.all { expect change.make(bo, id) fails e and e.kind is :not_found }
   })
 }
 
@@ -61,7 +70,7 @@ fn set_up_users(name: Str) -> Customer {
   ((clerk, _), (leaver, leaver_id)) =
     (invited("clerk-{name}", :designer), invited("left-{name}", :designer))
   set_standard(admin, plain_standard)
-  _ = start_survey(user, "1 {name} Street")
+  Change.obstacle.make(user, survey_with_chimney(user, "1 {name} Street"))
   Customer {
     people: [user],
     staff: [copy admin, copy clerk],  // They may see every user's data.

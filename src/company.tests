@@ -1,9 +1,13 @@
 // What the scenes share. share/examples.tests works out the example roof by hand.
-import calls { Edit }
+import calls { Edit, Seen }
 import test_tabs { BrowserTab, css }
 import server/scenarios { TestClient }
-import ../share/examples { plain_standard, rough_outline }
+import ../share/contents { Home }
+import ../share/examples { plain_standard, rough_chimney, rough_outline }
+import ../share/lengths { Range }
+import ../share/roof { Footprint, Obstacle, Outline }
 import ../share/standard { Standard }
+import ./measuring
 import ./people { invited }
 import ./standards
 import ./surveys { Sheet }
@@ -23,6 +27,41 @@ pub fn set_standard(designer: TestClient, standard: Standard) {
 // Returns the id of a new survey, which has 15 certain panels and 3 doubtful ones.
 pub fn start_survey(adviser: TestClient, address: Str = "4 Elm Row") -> Text {
   adviser.send(Server.surveys.start(address, rough_outline))
+}
+
+// This one has 13 certain panels and 4 doubtful ones.
+pub fn survey_with_chimney(adviser: TestClient, address: Str = "4 Elm Row") -> Text {
+  id = start_survey(adviser, address)
+  adviser.send(Server.measuring.add_obstacle(id, :chimney, rough_chimney))
+  id
+}
+
+// Each kind of change that an adviser can make to `survey_with_chimney`.
+pub type Change = address | outline | new_obstacle | obstacle | removal
+
+// The test is run once for each.
+pub fn every_change() -> Change { Change.all[each(0..Change.all.size)] }
+
+pub fn Change.make(self, client: TestClient, id: Str) {
+  match self {
+    :address => {
+      change = Edit.of(Home { address: "4 Elm Row" }, Home { address: "6 Elm Row" })
+      _ = client.send(Server.measuring.update_home(id, change))
+    }
+    :outline => {
+      change = Edit.of(rough_outline, Outline { ..rough_outline, slope: Range(5.801, 6.2) })
+      _ = client.send(Server.measuring.update_outline(id, change))
+    }
+    :new_obstacle => client.send(Server.measuring.add_obstacle(id, :vent, rough_chimney))
+    :obstacle => {
+      change = Edit.of(rough_chimney, Footprint { ..rough_chimney, across: Range(1.8, 1.9) })
+      _ = client.send(Server.measuring.update_obstacle(id, 1, change))
+    }
+    :removal => {
+      chimney = Obstacle { number: 1, kind: :chimney, footprint: rough_chimney }
+      client.send(Server.measuring.remove_obstacle(id, Seen.of(chimney)))
+    }
+  }
 }
 
 pub fn sheet(client: TestClient, id: Str) -> Sheet { client.send(Server.surveys.get(id)).sheet }

@@ -1,12 +1,12 @@
-// Starting, listing and reading surveys.
-import calls
+// Starting, listing, reading and deleting surveys.
+import calls { Seen }
 import fields
 import server/backend { Tx, User }
 import server/private_rows { Private }
 import ../share/contents { Address, Contents, Home }
 import ../share/grid
 import ../share/roof { Outline, Roof }
-import ./access { Opened }
+import ./access { Action, Opened }
 import ./account
 import ./state { State }
 import ./survey { Survey }
@@ -46,11 +46,15 @@ pub fn Sheet.new(opened: Opened) -> Sheet {
   Sheet { id: opened.id, revision: opened.survey.revision, contents: opened.survey.contents }
 }
 
-pub data ShownSurvey { sheet: Sheet, adviser: Text }
+pub data ShownSurvey { sheet: Sheet, adviser: Text, allowed: List<Action> }
 
 export query get(user: User, db: State, id: Text) -> ShownSurvey {
   opened = access.survey(db, user, id)
-  ShownSurvey { sheet: Sheet(opened), adviser: account.name_of(db, opened.adviser_id) }
+  ShownSurvey {
+    sheet: Sheet(opened),
+    adviser: account.name_of(db, opened.adviser_id),
+    allowed: access.allowed(user, opened),
+  }
 }
 
 // Returns the new survey's id.
@@ -68,4 +72,10 @@ export mutation start(
   id = tx.new_id()
   db.surveys.insert(id, Private(user.id, Survey { contents, changed_at: tx.now }))
   id
+}
+
+export mutation delete(user: User, edit db: State, seen: Seen<Sheet>) {
+  opened = access.survey_to(:delete, db, user, seen.value.id)
+  seen.check_unchanged(Sheet(opened))
+  db.surveys.remove(opened.id)
 }

@@ -1,7 +1,7 @@
 import test_tabs { css }
 import server/scenarios { anonymous, kill, wait }
 import ../share/examples { rough_outline }
-import ./company { ann_and_dee, counts, start_survey, type_range }
+import ./company { ann_and_dee, counts, sheet, start_survey, type_range }
 import ./main { play }
 import ./people { invited }
 
@@ -58,5 +58,15 @@ test "an adviser sees their own surveys, and a designer sees all, even after a r
     expect anonymous().send(Server.surveys.get(id)) fails e and e.kind is :signed_out
     expect dee.open_tab("/").texts(css("tbody td")).join("|")
       == "9 Oak Lane|bo|now|12|4|4 Elm Row|ann|1 hour ago|15|3"
+  })
+}
+
+test "only its adviser can delete a survey" {
+  play(() => {
+    (ann, dee) = ann_and_dee()
+    deleting = Server.surveys.delete(Seen.of(sheet(ann, start_survey(ann))))
+    expect dee.send(deleting) fails e and e.kind is :forbidden
+    ann.send(deleting)
+    expect dee.send(Server.surveys.list()).is_empty()
   })
 }

@@ -1,0 +1,96 @@
+// The changes that an adviser makes to their survey.
+import calls { Edit, Seen }
+import server/backend { Tx, User }
+import ../share/contents { Contents, Home }
+import ../share/roof { Footprint, Kind, Obstacle, Outline, max_obstacles }
+import ./access
+import ./saving
+import ./state { State }
+
+export mutation update_home(
+  user: User,
+  edit db: State,
+  edit tx: Tx,
+  id: Text,
+  change: Edit<Home>,
+) -> Home {
+  opened = access.survey_to(:change, db, user, id)
+  home = change.over(opened.survey.contents.home)
+  saving.revise(edit db, edit tx, opened, Contents { ..opened.survey.contents, home })
+  home
+}
+
+export mutation update_outline(
+  user: User,
+  edit db: State,
+  edit tx: Tx,
+  id: Text,
+  change: Edit<Outline>,
+) -> Outline {
+  opened = access.survey_to(:change, db, user, id)
+  var roof = copy opened.survey.contents.roof
+  outline = change.over(roof.outline)
+
+  // Each obstacle would jump to the other side of the roof, and panels would be drawn on the real
+  // one.
+  if outline.corner != roof.outline.corner and not roof.obstacles.is_empty() {
+    fail calls.invalid("The starting corner can't change, since obstacles are measured from it.")
+  }
+
+  roof.outline = outline
+  saving.revise_roof(edit db, edit tx, opened, roof)
+  outline
+}
+
+export mutation add_obstacle(
+  user: User,
+  edit db: State,
+  edit tx: Tx,
+  id: Text,
+  kind: Kind,
+  footprint: Footprint,
+) {
+  var opened = access.survey_to(:change, db, user, id)
+  var roof = copy opened.survey.contents.roof
+  if roof.obstacles.size >= max_obstacles {
+    fail calls.invalid("A roof can have up to {max_obstacles} chimneys and vents.")
+  }
+
+  opened.survey.obstacles_added += 1
+  roof.obstacles.push(Obstacle { number: opened.survey.obstacles_added, kind, footprint })
+  saving.revise_roof(edit db, edit tx, opened, roof)
+}
+
+const removed = "That chimney or vent has been removed."
+
+export mutation update_obstacle(
+  user: User,
+  edit db: State,
+  edit tx: Tx,
+  id: Text,
+  number: Int,
+  change: Edit<Footprint>,
+) -> Footprint {
+  opened = access.survey_to(:change, db, user, id)
+  var roof = copy opened.survey.contents.roof
+  index = roof.index_of(number) else fail calls.invalid(removed)
+  footprint = change.over(roof.obstacles[index].footprint)
+  roof.obstacles[index].footprint = footprint
+  saving.revise_roof(edit db, edit tx, opened, roof)
+  footprint
+}
+
+export mutation remove_obstacle(
+  user: User,
+  edit db: State,
+  edit tx: Tx,
+  id: Text,
+  seen: Seen<Obstacle>,
+) {
+  opened = access.survey_to(:change, db, user, id)
+  var roof = copy opened.survey.contents.roof
+  index = roof.index_of(seen.value.number) else return
+  seen.check_unchanged(roof.obstacles[index])
+  _ = roof.obstacles.remove(index)
+  saving.revise_roof(edit db, edit tx, opened, roof)
+}
