@@ -31,3 +31,4 @@ Approvals:
 - A panel is doubtful if it fits for some values within the ranges but not for all. One that fits for none isn't drawn. A panel that's exactly the clearance away fits.
 - A panel is at stake on a measurement if that measurement could decide whether it fits. One panel can be at stake on several.
 - The starting corner can't change while the roof has a chimney or a vent, since those are measured from it.
+- An obstacle that's wholly beyond the roof's edge is accepted, since it may be a neighbor's, and the survey shows a warning.

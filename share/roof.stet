@@ -23,6 +23,10 @@ pub table Kind | title: Str {
 // `across` and `up` are to the sides of the obstacle that are nearest to the starting corner.
 pub data Footprint { across: Range, up: Range, width: Range, depth: Range }
 
+pub fn Footprint.is_beyond(self, outline: Outline) -> Bool {
+  @across.low >= outline.width.high or @up.low >= outline.slope.high
+}
+
 pub data Obstacle { key number: Int, kind: Kind, footprint: Footprint }
 
 pub fn Obstacle.name(self) -> Text { "{@kind.title} {@number}" }

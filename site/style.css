@@ -28,6 +28,23 @@
 .range legend { margin-bottom: 0.4rem; padding: 0; font-size: inherit }
 .range legend .muted { font-weight: normal }
 
+/* A survey */
+h1, .note { overflow-wrap: anywhere }
+.note { white-space: pre-wrap }
+.cards { display: grid; grid-template-columns: repeat(auto-fill, minmax(min(100%, 19rem), 1fr)); gap: 1rem; outline: 0 }
+.cards > .card { --gap: 0.4rem }
+.cards > .empty { align-content: center; padding-inline: 0.5rem }
+.measurements { display: block; margin: 0; font-variant-numeric: tabular-nums }
+.measurements > div { display: flex; justify-content: space-between; gap: 1rem; padding-block: 0.4rem; border-top: 1px solid var(--border) }
+.measurements dt { color: var(--muted-foreground); font-weight: normal }
+.measurements dt::first-letter { text-transform: uppercase }
+.measurements dd { margin: 0; white-space: nowrap }
+.roof-dialog { width: 68rem }
+
+@media print {
+  .screen-only { display: none }
+}
+
 /* Signing in */
 .entrance {
   display: grid;

@@ -46,7 +46,7 @@ pub fn Sheet.new(opened: Opened) -> Sheet {
   Sheet { id: opened.id, revision: opened.survey.revision, contents: opened.survey.contents }
 }
 
-pub data ShownSurvey { sheet: Sheet, adviser: Text, allowed: List<Action> }
+pub data ShownSurvey { sheet: Sheet, adviser: Text, allowed: List<Action>, next_obstacle: Int }
 
 export query get(user: User, db: State, id: Text) -> ShownSurvey {
   opened = access.survey(db, user, id)
@@ -54,6 +54,7 @@ export query get(user: User, db: State, id: Text) -> ShownSurvey {
     sheet: Sheet(opened),
     adviser: account.name_of(db, opened.adviser_id),
     allowed: access.allowed(user, opened),
+    next_obstacle: opened.survey.obstacles_added + 1,
   }
 }
 

@@ -1,18 +1,19 @@
 // The groups of fields that describe a roof.
 import editing { Draft }
 import ../../share/lengths { Range }
-import ../../share/roof { Outline }
+import ../../share/roof { Corner, Footprint, Outline }
 
-pub view OutlineFields(edit outline: Draft<Outline>) {
+pub view OutlineFields(edit outline: Draft<Outline>, is_corner_fixed: Bool = false) {
   <RangeField label="Roof width" hint="along the eaves" range={edit @outline.width}/>
   <RangeField label="Slope length" hint="from the eaves to the ridge" range={edit @outline.slope}/>
   <div class="pair">
     <label>
       "Starting corner"
-      <select value={edit @outline.corner}>
+      <select value={edit @outline.corner} disabled={is_corner_fixed}>
         <option value="left">"Bottom left"</option>
         <option value="right">"Bottom right"</option>
       </select>
+      if is_corner_fixed { <small>"Obstacles are measured from it."</small> }
     </label>
     <label>
       "Panels"
@@ -22,6 +23,17 @@ pub view OutlineFields(edit outline: Draft<Outline>) {
       </select>
     </label>
   </div>
+}
+
+pub view FootprintFields(edit footprint: Draft<Footprint>, corner: Corner) {
+  <RangeField
+    label="Distance from the side"
+    hint="{corner.name} edge to its {corner.name} side"
+    range={edit @footprint.across}
+  />
+  <RangeField label="Distance from the eaves" hint="to its lower side" range={edit @footprint.up}/>
+  <RangeField label="Width" hint="along the eaves" range={edit @footprint.width}/>
+  <RangeField label="Depth" hint="up the slope" range={edit @footprint.depth}/>
 }
 
 view RangeField(label: Str, hint: Str, edit range: Draft<Range>) {

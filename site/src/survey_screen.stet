@@ -1,13 +1,39 @@
-// One survey.
+// One survey, where its adviser measures and a designer reviews.
+import ../../share/roof { Roof }
 import ../../src/surveys
 import ./drawing_card { DrawingCard }
 import ./layout { Shell }
+import ./measurement_cards { MeasurementCards }
+import ./survey_menu { SurveyMenu }
 
 view SurveyScreen(id: Text) at "/surveys/{id}" in Shell {
   live shown = await Server.surveys.get(id)
   live contents = @shown.sheet.contents
 
   <title>{@contents.home.address}</title>
-  <hgroup><h1>{@contents.home.address}</h1><p>"Adviser: {@shown.adviser}"</p></hgroup>
-  <div class="with-sidebar"><DrawingCard roof={@contents.roof} standard={@contents.standard}/></div>
+  <header>
+    <hgroup><h1>{@contents.home.address}</h1><p>"Adviser: {@shown.adviser}"</p></hgroup>
+    <div class="row screen-only"><SurveyMenu shown={@shown}/></div>
+  </header>
+  <StrayObstacles roof={@contents.roof}/>
+  <div class="with-sidebar">
+    <DrawingCard roof={@contents.roof} standard={@contents.standard}/>
+    <aside class="stack">
+      if not @contents.home.notes.is_blank() {
+        <div class="card stack">
+          <h2>"Adviser's notes"</h2><p class="note">{@contents.home.notes}</p>
+        </div>
+      }
+    </aside>
+  </div>
+  <MeasurementCards shown={@shown}/>
+}
+
+// This isn't refused, since a neighbor's chimney can be close enough to matter.
+view StrayObstacles(roof: Roof) {
+  for obstacle in roof.obstacles if obstacle.footprint.is_beyond(roof.outline) {
+    <p class="alert warning">
+      "{obstacle.name()} is beyond the edge of the roof. Check where it is."
+    </p>
+  }
 }

@@ -1,0 +1,114 @@
+// A card of measurements for the roof, and one for each obstacle.
+import calls
+import icons { Icon }
+import widgets/dialog
+import ../../share/lengths { Range }
+import ../../share/measurements { Dimension }
+import ../../share/roof { Kind, Obstacle, max_obstacles }
+import ../../src/measuring
+import ../../src/surveys { Sheet, ShownSurvey }
+import ./edit_dialogs { NewObstacleDialog, ObstacleDialog, OutlineDialog }
+
+pub view MeasurementCards(shown: ShownSurvey) {
+  live obstacles = shown.sheet.contents.roof.obstacles
+  live may_change = shown.allowed.has(:change)
+
+  <div class="cards" tabindex="-1">
+    <OutlineCard sheet={shown.sheet} may_change={@may_change}/>
+    for obstacle in @obstacles {
+      <ObstacleCard sheet={shown.sheet} obstacle={obstacle} may_change={@may_change}/>
+    }
+    if @may_change and @obstacles.size < max_obstacles { <AddObstacle shown={shown}/> }
+  </div>
+}
+
+view OutlineCard(sheet: Sheet, may_change: Bool) {
+  live outline = sheet.contents.roof.outline
+  var is_editing = false
+
+  <article class="card stack">
+    <div class="row">
+      <h3>"Roof"</h3>
+      if may_change {
+        <button class="ghost icon end" aria-label="Edit roof" on.click={@is_editing = true}>
+          <Icon name={icons.pencil}/>
+        </button>
+      }
+    </div>
+    <dl class="measurements">
+      <RangeRow label="width" range={@outline.width}/>
+      <RangeRow label="slope length" range={@outline.slope}/>
+      <div><dt>"starting corner"</dt><dd>"bottom {@outline.corner.name}"</dd></div>
+      <div><dt>"panels"</dt><dd>{@outline.orientation.name}</dd></div>
+    </dl>
+  </article>
+  if @is_editing {
+    <OutlineDialog key={sheet.id} sheet={sheet} on.close={@is_editing = false}/>
+  }
+}
+
+view ObstacleCard(sheet: Sheet, obstacle: Obstacle, may_change: Bool) {
+  live decision = calls.deciding_on(obstacle)
+  live name = obstacle.name()
+  var is_editing = false
+
+  <article class="card stack">
+    <div class="row">
+      <h3>{@name}</h3>
+      if may_change {
+        <button class="ghost icon end" aria-label="Edit {@name}" on.click={@is_editing = true}>
+          <Icon name={icons.pencil}/>
+        </button>
+        <button
+          class="ghost icon"
+          aria-label="Remove {@name}"
+          on.click={
+            if await dialog.confirm("Remove {@name}?", accept: "Remove", is_destructive: true) {
+              await Server.measuring.remove_obstacle(sheet.id, @decision.seen)
+            }
+          }
+        >
+          <Icon name={icons.trash_2}/>
+        </button>
+      }
+    </div>
+    <dl class="measurements">
+      for dimension in Dimension.all {
+        <RangeRow label={dimension.title} range={dimension.range_in(obstacle.footprint)}/>
+      }
+    </dl>
+  </article>
+  if @is_editing {
+    <ObstacleDialog
+      key={obstacle.number}
+      sheet={sheet}
+      obstacle={obstacle}
+      on.close={@is_editing = false}
+    />
+  }
+}
+
+view RangeRow(label: Str, range: Range) {
+  <div><dt>{label}</dt><dd>{range.label()}</dd></div>
+}
+
+view AddObstacle(shown: ShownSurvey) {
+  var adding: Kind? = none
+
+  <div class="empty screen-only">
+    <p>"Is anything else on this roof?"</p>
+    <div class="row">
+      for kind in Kind.all {
+        <button on.click={@adding = kind}><Icon name={icons.plus}/>"Add {kind.name}"</button>
+      }
+    </div>
+  </div>
+  if @adding is some(kind) {
+    <NewObstacleDialog
+      sheet={shown.sheet}
+      kind={kind}
+      number={shown.next_obstacle}
+      on.close={@adding = none}
+    />
+  }
+}

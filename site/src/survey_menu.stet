@@ -1,0 +1,35 @@
+// The things that are done to a survey less often.
+import calls
+import icons { Icon }
+import router
+import widgets/dialog
+import widgets/menus { Menu, MenuItem }
+import ../../src/surveys { ShownSurvey }
+import ./edit_dialogs { HomeDialog }
+
+pub view SurveyMenu(shown: ShownSurvey) {
+  live decision = calls.deciding_on(shown.sheet)
+  var is_editing = false
+
+  action delete() {
+    skip if running
+
+    detail = "Its measurements and its history go too, and can't be brought back."
+    if await dialog.confirm("Delete this survey?", detail, accept: "Delete", is_destructive: true) {
+      await Server.surveys.delete(@decision.seen)
+      router.push("/")
+    }
+  }
+
+  <Menu class="icon" aria-label="More">
+    view label() { <Icon name={icons.ellipsis}/> }
+    if shown.allowed.has(:change) {
+      <MenuItem on.click={@is_editing = true}>"Edit address and notes"</MenuItem>
+    }
+    <MenuItem on.click={Window.print()}>"Print"</MenuItem>
+    if shown.allowed.has(:delete) { <MenuItem on.click={delete()}>"Delete survey"</MenuItem> }
+  </Menu>
+  if @is_editing {
+    <HomeDialog key={shown.sheet.id} sheet={shown.sheet} on.close={@is_editing = false}/>
+  }
+}

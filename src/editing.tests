@@ -1,0 +1,91 @@
+// An adviser changes their survey through the page.
+import test_tabs { BrowserTab, css }
+import server/scenarios { wait }
+import ./company { ann_and_dee, counts, start_survey, survey_with_chimney, type_range }
+import ./drawing { place }
+import ./main { play }
+
+with scenarios, test_tabs
+
+fn measurements(tab: BrowserTab) -> Text { tab.texts(css(".measurements dd")).join(", ") }
+
+test "a chimney is added once, whatever the network does, and is drawn where it might be" {
+  play(() => {
+    (ann, _) = ann_and_dee()
+    tab = ann.open_tab("/surveys/{start_survey(ann)}")
+    tab.click("Add chimney")
+    type_range(tab, "Distance from the side", "1.8", "2.1")
+    type_range(tab, "Distance from the eaves", "2.4", "2.6")
+    type_range(tab, "Width", "0.5", "0.6")
+    type_range(tab, "Depth", "0.5", "0.5")
+    expect tab.texts(css("dialog .counts strong")) == ["13", "4"]
+    tab.set_network(each(:ok, :lost_request(1), :lost_reply(1), :repeat(5s)))
+    tab.click("Save")
+    wait(45s)
+
+    expect counts(tab) == "13 certain, 4 doubtful"
+    expect measurements(tab)
+      == "7–8 m, 5.8–6.2 m, bottom left, portrait, 1.8–2.1 m, 2.4–2.6 m, 0.5–0.6 m, 0.5 m"
+    expect place(tab, ".obstacle") == "1.95 2.5 0.55 0.5"
+    expect place(tab, ".clearance + .maybe") == "1.8 2.4 0.9 0.7"
+    expect place(tab, ".clearance") == "1.6 2.2 1.3 1.1"
+  })
+}
+
+test "narrowing ranges settles panels, and removing the chimney frees its own" {
+  play(() => {
+    (ann, _) = ann_and_dee()
+    tab = ann.open_tab("/surveys/{survey_with_chimney(ann)}")
+    tab.click("Edit Chimney 1")
+    tab.type("Distance from the side to", "1.9")
+    tab.click("Save")
+    expect counts(tab) == "14 certain, 3 doubtful"
+    tab.click("Edit roof")
+    tab.type("Roof width from", "7.6")
+    tab.click("Save")
+    expect counts(tab) == "17 certain, 0 doubtful"
+    tab.click("Remove Chimney 1")
+    tab.click("Remove")
+    expect counts(tab) == "18 certain, 0 doubtful"
+  })
+}
+
+test "the designer sees the notes and is warned of a stray chimney, but can't edit" {
+  play(() => {
+    (ann, dee) = ann_and_dee()
+    address = "/surveys/{survey_with_chimney(ann)}"
+    tab = ann.open_tab(address)
+    tab.click("Edit Chimney 1")
+    type_range(tab, each("Distance from the side", "Distance from the eaves"), "18", "21")
+    tab.click("Save")
+    tab.click("More")
+    tab.click("Edit address and notes")
+    tab.type("Notes", "The slates are brittle.")
+    tab.click("Save")
+
+    office = dee.open_tab(address)
+    expect office.is_visible("Chimney 1 is beyond the edge of the roof. Check where it is.")
+    expect office.is_visible("The slates are brittle.")
+    office.click("More")
+    for button in [
+      "Edit roof",
+      "Edit Chimney 1",
+      "Add vent",
+      "Edit address and notes",
+      "Delete survey",
+    ] {
+      expect not office.is_visible(button)
+    }
+  })
+}
+
+test "deleting a survey goes back to the list" {
+  play(() => {
+    (ann, _) = ann_and_dee()
+    tab = ann.open_tab("/surveys/{start_survey(ann)}")
+    tab.click("More")
+    tab.click("Delete survey")
+    tab.click("Delete")
+    expect tab.address() == "/" and tab.has_text(css(".empty"), "There are no surveys yet.")
+  })
+}
