@@ -32,3 +32,5 @@ Approvals:
 - A panel is at stake on a measurement if that measurement could decide whether it fits. One panel can be at stake on several.
 - The starting corner can't change while the roof has a chimney or a vent, since those are measured from it.
 - An obstacle that's wholly beyond the roof's edge is accepted, since it may be a neighbor's, and the survey shows a warning.
+- Of two measurements with as many panels at stake, the one with the wider range is asked for first.
+- A tape reading has to be within its range. Editing a range can widen or move it, which may lower the count.

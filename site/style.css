@@ -8,6 +8,8 @@
   --doubtful: light-dark(#fff3d1, #4a3c17);
   --doubtful-edge: light-dark(#a86a00, #f0b840);
   --doubtful-text: light-dark(#7a4b00, #ffe2a3);
+  --at-stake: light-dark(#ffc35c, #8a5a12);
+  --tape: light-dark(#b85000, #ffa552);
   --roof: light-dark(#ece7df, #35322e);
   --pencil: light-dark(#857c70, #999083);
   --brick: light-dark(#b04a2f, #e07b5f);

@@ -1,6 +1,6 @@
 import calls { Seen }
 import server/access_test { Customer }
-import server/scenarios { anonymous }
+import server/scenarios { TestClient, anonymous }
 import server/two_worlds
 import ../share/examples { plain_standard, rough_outline }
 import ./account { joined, signed_in }
@@ -27,7 +27,7 @@ test "only designers can tell what someone's email address is" with scenarios {
   two_worlds.run(play, worlds => {
     (admin, (bo, _)) = (signed_in("admin"), invited("bo"))
     set_standard(admin, plain_standard)
-    Change.obstacle.make(bo, survey_with_chimney(bo))
+    _ = measure_a_roof(bo, "9 Oak Lane")
     _ = worlds.secretly_either(
       owner: admin,
       outsiders: [bo, anonymous()],
@@ -70,7 +70,7 @@ fn set_up_users(name: Str) -> Customer {
   ((clerk, _), (leaver, leaver_id)) =
     (invited("clerk-{name}", :designer), invited("left-{name}", :designer))
   set_standard(admin, plain_standard)
-  Change.obstacle.make(user, survey_with_chimney(user, "1 {name} Street"))
+  _ = measure_a_roof(user, "1 {name} Street")
   Customer {
     people: [user],
     staff: [copy admin, copy clerk],  // They may see every user's data.
@@ -78,4 +78,12 @@ fn set_up_users(name: Str) -> Customer {
     refused: [(signed_out, "/_calls/account/me"), (clerk, only_for_admins)],
     leavers: [(leaver, admin.new_call(Server.people.set_disabled(leaver_id, true)))],
   }
+}
+
+// Makes the calls whose arguments the tests above can't guess, and returns the survey's id.
+fn measure_a_roof(adviser: TestClient, address: Str) -> Text {
+  id = survey_with_chimney(adviser, address)
+  Change.obstacle.make(adviser, id)
+  Change.reading.make(adviser, id)
+  id
 }

@@ -37,13 +37,14 @@ pub fn survey_with_chimney(adviser: TestClient, address: Str = "4 Elm Row") -> T
 }
 
 // Each kind of change that an adviser can make to `survey_with_chimney`.
-pub type Change = address | outline | new_obstacle | obstacle | removal
+pub type Change = reading | address | outline | new_obstacle | obstacle | removal
 
 // The test is run once for each.
 pub fn every_change() -> Change { Change.all[each(0..Change.all.size)] }
 
 pub fn Change.make(self, client: TestClient, id: Str) {
   match self {
+    :reading => client.send(Server.measuring.record_reading(id, :roof_width, 7.6))
     :address => {
       change = Edit.of(Home { address: "4 Elm Row" }, Home { address: "6 Elm Row" })
       _ = client.send(Server.measuring.update_home(id, change))

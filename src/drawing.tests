@@ -6,17 +6,30 @@ import ./main { play }
 
 with scenarios, test_tabs
 
-// The example roof is at least 7 m wide, which gives the scale.
+// Gives a rectangle's left, bottom, width and height.
 pub fn place(tab: BrowserTab, selector: Str) -> Text {
-  [left, top, width, height] = edges(tab, ".roof") else panic("there are four")
-  [x, y, across, up] = edges(tab, selector) else panic("there are four")
-  [x - left, top + height - y - up, across, up]
-    .map(it => (it * 7.0 / width).to_fixed(3).without_trailing_zeros())
-    .join(" ")
+  (width, height) = (number(tab, selector, "width"), number(tab, selector, "height"))
+  corner = from_corner(tab, number(tab, selector, "x"), number(tab, selector, "y") + height)
+  in_meters(tab, corner + [width, height])
 }
 
-fn edges(tab: BrowserTab, selector: Str) -> List<F64> {
-  ["x", "y", "width", "height"].map(name => number(tab, selector, name))
+// Gives both ends of the line that shows what to measure.
+pub fn tape(tab: BrowserTab) -> Text {
+  ends = [1, 2].flat_map(end => {
+    from_corner(tab, number(tab, ".asked line", "x{end}"), number(tab, ".asked line", "y{end}"))
+  })
+
+  in_meters(tab, ends)
+}
+
+fn from_corner(tab: BrowserTab, x: F64, y: F64) -> List<F64> {
+  [x - number(tab, ".roof", "x"), number(tab, ".roof", "y") + number(tab, ".roof", "height") - y]
+}
+
+// The example roof is at least 7 m wide, which gives the scale.
+fn in_meters(tab: BrowserTab, lengths: [F64]) -> Text {
+  scale = number(tab, ".roof", "width") / 7.0
+  lengths.map(it => (it / scale).to_fixed(3).without_trailing_zeros()).join(" ")
 }
 
 fn number(tab: BrowserTab, selector: Str, name: Str) -> F64 {

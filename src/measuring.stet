@@ -2,10 +2,34 @@
 import calls { Edit, Seen }
 import server/backend { Tx, User }
 import ../share/contents { Contents, Home }
+import ../share/lengths { Length }
+import ../share/measurements { Measurement }
 import ../share/roof { Footprint, Kind, Obstacle, Outline, max_obstacles }
 import ./access
 import ./saving
 import ./state { State }
+
+const removed = "That chimney or vent has been removed."
+
+// A reading that's outside its range may well be a slip, and could cost panels that were certain.
+export mutation record_reading(
+  user: User,
+  edit db: State,
+  edit tx: Tx,
+  id: Text,
+  measurement: Measurement,
+  reading: Length,
+) {
+  opened = access.survey_to(:change, db, user, id)
+  roof = opened.survey.contents.roof
+  range = measurement.range_in(roof) else fail calls.invalid(removed)
+  pinned = measurement.pinned_in(roof, reading) else {
+    advice = "Check the reading, or edit the range if that was wrong."
+    fail calls.invalid("That's outside {range.label()}. {advice}", field: "reading")
+  }
+
+  saving.revise_roof(edit db, edit tx, opened, pinned)
+}
 
 export mutation update_home(
   user: User,
@@ -60,8 +84,6 @@ export mutation add_obstacle(
   roof.obstacles.push(Obstacle { number: opened.survey.obstacles_added, kind, footprint })
   saving.revise_roof(edit db, edit tx, opened, roof)
 }
-
-const removed = "That chimney or vent has been removed."
 
 export mutation update_obstacle(
   user: User,

@@ -10,6 +10,7 @@ text { fill: var(--foreground); text-anchor: middle; dominant-baseline: central 
 .panel { rx: 2px }
 .panel.certain { fill: var(--certain); stroke: var(--roof); stroke-width: 1.5 }
 .panel.doubtful { fill: var(--doubtful); fill-opacity: 0.8; stroke: var(--doubtful-edge); stroke-width: 1.5; stroke-dasharray: 6 4 }
+.panel.at-stake { fill: var(--at-stake); stroke: var(--tape); stroke-width: 2 }
 .query { fill: var(--doubtful-text); font-weight: 600 }
 
 .clearance { fill: var(--brick); fill-opacity: 0.08; stroke: var(--brick); stroke-dasharray: 2 3 }
@@ -19,6 +20,9 @@ text { fill: var(--foreground); text-anchor: middle; dominant-baseline: central 
 
 .dimension { stroke: var(--pencil); stroke-width: 1.25 }
 .dimension text { stroke: none }
+.asked { stroke: var(--tape); stroke-width: 3; stroke-linecap: round }
+.asked text { fill: var(--tape); font-weight: 700 }
+.halo { stroke: var(--card); stroke-width: 7; stroke-linecap: round }
 
 .counts, .legend { display: flex; flex-wrap: wrap; gap: 0.25rem 1.25rem; margin: 0 }
 .counts strong { font-size: 1.75rem; line-height: 1; font-variant-numeric: tabular-nums }

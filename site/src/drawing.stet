@@ -1,12 +1,16 @@
 // The roof to scale, as it's seen from the ground, with its obstacles and its panels.
 import ../../share/grid { Plan }
+import ../../share/measurements { Measurement }
 import ../../share/roof { Obstacle, Outline, Roof }
+import ../../share/stakes { Stake }
 import ../../share/standard { Clearance, Standard }
 import ./paper { Paper, Point, Rectangle, likeliest, reach }
 
-pub view Drawing(roof: Roof, standard: Standard) {
+// `focus` is a measurement to point out, along with the panels that are at stake on it.
+pub view Drawing(roof: Roof, standard: Standard, focus: Stake?) {
   live sheet = Paper(roof)
   live plan = grid.plan(roof, standard)
+  live at_stake = Set.of(focus?.panels else [])
 
   <svg
     class="drawing"
@@ -20,7 +24,7 @@ pub view Drawing(roof: Roof, standard: Standard) {
     }
     for i, panel in @plan.doubtful key i {
       place = @sheet.rectangle(panel.across, panel.up)
-      <Shape class="panel doubtful" at={place}/>
+      <Shape class="panel doubtful" class.at-stake={@at_stake.has(panel)} at={place}/>
       <text
         class="query"
         x={place.center().x}
@@ -33,7 +37,13 @@ pub view Drawing(roof: Roof, standard: Standard) {
     for obstacle in roof.obstacles {
       <ObstacleShape sheet={@sheet} obstacle={obstacle} clearance={standard.obstacle_clearance}/>
     }
-    <RoofDimensions sheet={@sheet} outline={roof.outline}/>
+    <RoofDimensions sheet={@sheet} outline={roof.outline} asked={focus?.measurement}/>
+    if focus?.measurement is some(:obstacle(number, dimension))
+        and roof.index_of(number) is some(i) {
+      (from, to) = @sheet.tape(roof.obstacles[i].footprint, dimension)
+      <g class="halo"><DimensionLine from={from} to={to}/></g>
+      <g class="dimension asked"><DimensionLine from={from} to={to}/></g>
+    }
   </svg>
 }
 
@@ -70,15 +80,15 @@ view ObstacleShape(sheet: Paper, obstacle: Obstacle, clearance: Clearance) {
   <text class="name" x={anywhere.center().x} y={anywhere.y} dy="-0.65em">{obstacle.name()}</text>
 }
 
-view RoofDimensions(sheet: Paper, outline: Outline) {
+view RoofDimensions(sheet: Paper, outline: Outline, asked: Measurement?) {
   (near, far) = (sheet.origin, sheet.point(outline.width.high, outline.slope.high))
   (below, beside) = (near.y + 22.0, near.x - 22.0 * sheet.direction)
 
-  <g class="dimension">
+  <g class="dimension" class.asked={asked is some(:roof_width)}>
     <DimensionLine from={Point { ..near, y: below }} to={Point { ..far, y: below }}/>
     <text x={(near.x + far.x) / 2.0} y={below + 20.0}>"Width {outline.width.label()}"</text>
   </g>
-  <g class="dimension">
+  <g class="dimension" class.asked={asked is some(:roof_slope)}>
     <DimensionLine from={Point { ..near, x: beside }} to={Point { ..far, x: beside }}/>
     <text transform="translate({beside - 20.0 * sheet.direction} {(near.y + far.y) / 2.0}) rotate(-90)">
       "Slope {outline.slope.label()}"

@@ -2,13 +2,14 @@
 import extra/zoomable { Zoomable }
 import ../../share/grid
 import ../../share/roof { Roof }
+import ../../share/stakes { Stake }
 import ../../share/standard { Standard }
 import ./drawing { Counts, Drawing, Legend }
 
-pub view DrawingCard(roof: Roof, standard: Standard) {
+pub view DrawingCard(roof: Roof, standard: Standard, focus: Stake? = none) {
   <figure class="card stack drawing-card">
     <div class="row spread"><Counts plan={grid.plan(roof, standard)}/><Legend/></div>
-    <Zoomable label="Drawing"><Drawing roof={roof} standard={standard}/></Zoomable>
+    <Zoomable label="Drawing"><Drawing roof={roof} standard={standard} focus={focus}/></Zoomable>
     <figcaption class="muted">{standard.summary()}</figcaption>
   </figure>
 }

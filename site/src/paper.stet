@@ -1,7 +1,8 @@
 // Turns places on a roof into places in the drawing, where y runs down from the top.
 import ../../share/grid { Span }
 import ../../share/lengths { Meters, Range }
-import ../../share/roof { Roof }
+import ../../share/measurements { Dimension }
+import ../../share/roof { Footprint, Roof }
 
 pub const width = 800.0
 const tallest_roof = 460.0
@@ -53,6 +54,19 @@ pub fn Paper.from_corner(self, across: Meters, up: Meters) -> Rectangle {
   @rectangle(Span { start: 0, end: across }, Span { start: 0, end: up })
 }
 
+// Returns where the two ends of a tape go, to take one of an obstacle's measurements.
+pub fn Paper.tape(self, footprint: Footprint, dimension: Dimension) -> (Point, Point) {
+  across = likeliest(footprint.across, footprint.width)
+  up = likeliest(footprint.up, footprint.depth)
+  (x, y) = (halfway(across.start, across.end), halfway(up.start, up.end))
+  match dimension {
+    :across => (@point(0, y), @point(across.start, y))
+    :up => (@point(x, 0), @point(x, up.start))
+    :width => (@point(across.start, y), @point(across.end, y))
+    :depth => (@point(x, up.start), @point(x, up.end))
+  }
+}
+
 // Everywhere that an obstacle might be, in one direction, with `extra` added on both sides.
 pub fn reach(position: Range, size: Range, extra: Meters = 0) -> Span {
   Span { start: position.low - extra, end: position.high + size.high + extra }
@@ -60,7 +74,8 @@ pub fn reach(position: Range, size: Range, extra: Meters = 0) -> Span {
 
 // Where it is if each measurement is in the middle of its range.
 pub fn likeliest(position: Range, size: Range) -> Span {
-  Span { start: middle(position), end: middle(position) + middle(size) }
+  start = halfway(position.low, position.high)
+  Span { start, end: start + halfway(size.low, size.high) }
 }
 
-fn middle(range: Range) -> Meters { (range.low + range.high).div(2, :down) }
+fn halfway(from: Meters, to: Meters) -> Meters { (from + to).div(2, :down) }

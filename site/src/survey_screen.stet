@@ -1,14 +1,20 @@
 // One survey, where its adviser measures and a designer reviews.
+import ../../share/measurements { Measurement }
 import ../../share/roof { Roof }
+import ../../share/stakes
 import ../../src/surveys
 import ./drawing_card { DrawingCard }
 import ./layout { Shell }
+import ./measure_next { MeasureNext, NothingToMeasure }
 import ./measurement_cards { MeasurementCards }
 import ./survey_menu { SurveyMenu }
 
 view SurveyScreen(id: Text) at "/surveys/{id}" in Shell {
   live shown = await Server.surveys.get(id)
   live contents = @shown.sheet.contents
+  var chosen: Measurement? = none
+  live ranked = stakes.ranked(@contents.roof, @contents.standard)
+  live focus = @ranked.first_where(it => it.measurement == @chosen) else @ranked.first()
 
   <title>{@contents.home.address}</title>
   <header>
@@ -17,8 +23,19 @@ view SurveyScreen(id: Text) at "/surveys/{id}" in Shell {
   </header>
   <StrayObstacles roof={@contents.roof}/>
   <div class="with-sidebar">
-    <DrawingCard roof={@contents.roof} standard={@contents.standard}/>
-    <aside class="stack">
+    <DrawingCard roof={@contents.roof} standard={@contents.standard} focus={@focus}/>
+    <aside class="stack" tabindex="-1">
+      if @focus is some(focus) {
+        <MeasureNext
+          sheet={@shown.sheet}
+          ranked={@ranked}
+          focus={focus}
+          may_change={@shown.allowed.has(:change)}
+          on.choose={@chosen = value}
+        />
+      } else {
+        <NothingToMeasure/>
+      }
       if not @contents.home.notes.is_blank() {
         <div class="card stack">
           <h2>"Adviser's notes"</h2><p class="note">{@contents.home.notes}</p>

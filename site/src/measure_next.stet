@@ -1,0 +1,88 @@
+// Names the measurement that's most worth taking, and takes the adviser's reading of it.
+import icons { Icon }
+import ../../share/grid
+import ../../share/lengths { Length }
+import ../../share/measurements { Measurement }
+import ../../share/roof { Corner }
+import ../../share/stakes { Stake }
+import ../../src/measuring
+import ../../src/surveys { Sheet }
+import ./form_fields { MetersField }
+
+// `focus` is the first of `ranked`, unless the person has chosen another.
+pub view MeasureNext(
+  sheet: Sheet,
+  ranked: [Stake],
+  focus: Stake,
+  may_change: Bool,
+  on.choose: Measurement,
+) {
+  live roof = sheet.contents.roof
+  live is_first = ranked.first()?.measurement == focus.measurement
+
+  <div class="card stack measure-next" tabindex="-1">
+    <hgroup aria-live="polite">
+      <p class="eyebrow">
+        if @is_first { "Measure next" } else { "Also worth measuring" }
+      </p>
+      <h2>{focus.measurement.name_in(@roof)}</h2>
+      <p>"{focus.panels.size.with_noun("panel", "panels")} at stake · now {focus.range.label()}"</p>
+    </hgroup>
+    if may_change {
+      <p>{directions(focus.measurement, @roof.outline.corner)}</p>
+      <ReadingForm key={focus.measurement.name_in(@roof)} sheet={sheet} stake={focus}/>
+    }
+  </div>
+  if ranked.size > 1 {
+    <div class="stakes" role="group" aria-label="Panels at stake">
+      for stake in ranked key stake.measurement.name_in(@roof) {
+        <button
+          class="plain"
+          aria-pressed={stake.measurement == focus.measurement}
+          on.click={on.choose(stake.measurement)}
+        >
+          <span>"{stake.measurement.name_in(@roof)} "</span>
+          <span class="muted">{stake.panels.size.with_noun("panel", "panels")}</span>
+        </button>
+      }
+    </div>
+  }
+}
+
+view ReadingForm(sheet: Sheet, stake: Stake) {
+  var reading: Length? = none
+
+  <form
+    class="screen-only"
+    on.submit={await Server.measuring.record_reading(sheet.id, stake.measurement, form)}
+  >
+    <MetersField label="Tape reading" name="reading" value={edit @reading}/>
+    if @reading is some(typed)
+        and stake.measurement.pinned_in(sheet.contents.roof, typed) is some(roof) {
+      plan = grid.plan(roof, sheet.contents.standard)
+      <output>"That makes {plan.certain.size} certain and {plan.doubtful.size} doubtful."</output>
+    }
+    <button class="primary">"Save reading"</button>
+  </form>
+}
+
+fn directions(measurement: Measurement, corner: Corner) -> Text {
+  match measurement {
+    :roof_width => "Measure along the eaves, from edge to edge."
+    :roof_slope => "Measure up the slope, from the eaves to the ridge."
+    :obstacle(_, :across) => "Measure from the roof's {corner.name} edge to its {corner.name} side."
+    :obstacle(_, :up) => "Measure up the slope, from the eaves to its lower side."
+    :obstacle(_, :width) => "Measure it from side to side, in line with the eaves."
+    :obstacle(_, :depth) => "Measure it up the slope, from its lower side to its upper."
+  }
+}
+
+pub view NothingToMeasure() {
+  <div class="card stack settled">
+    <Icon name={icons.circle_check}/>
+    <hgroup>
+      <h2>"Nothing left to measure"</h2>
+      <p>"The count is the same wherever in these ranges the true lengths lie."</p>
+    </hgroup>
+  </div>
+}

@@ -1,0 +1,83 @@
+// An adviser takes the measurements that the page asks for.
+import test_tabs { BrowserTab, css }
+import server/scenarios
+import ./company { ann_and_dee, counts, survey_with_chimney }
+import ./drawing { place, tape }
+import ./main { play }
+import ./measuring
+
+with scenarios, test_tabs
+
+fn asked_for(tab: BrowserTab) -> Text { tab.texts(css(".measure-next hgroup > *")).join(" / ") }
+
+fn enter(tab: BrowserTab, reading: Str) {
+  tab.type("Tape reading", reading)
+  tab.click("Save reading")
+}
+
+test "two readings settle a roof that has five rough measurements" {
+  play(() => {
+    (ann, _) = ann_and_dee()
+    tab = ann.open_tab("/surveys/{survey_with_chimney(ann)}")
+    expect asked_for(tab) == "Measure next / Roof width / 3 panels at stake · now 7–8 m"
+    expect tab.count(css(".at-stake")) == 3 and tab.texts(css(".asked text")) == ["Width 7–8 m"]
+
+    tab.type("Tape reading", "7.62")
+    expect tab.is_visible("That makes 16 certain and 1 doubtful.")
+    tab.click("Save reading")
+    expect counts(tab) == "16 certain, 1 doubtful" and tab.value("Tape reading") == ""
+    expect asked_for(tab)
+      == "Measure next / Chimney 1 distance from the side / 1 panel at stake · now 1.8–2.1 m"
+
+    enter(tab, "1.9")
+    expect counts(tab) == "17 certain, 0 doubtful" and tab.is_visible("Nothing left to measure")
+  })
+}
+
+test "another measurement can be chosen, and the drawing shows where to take it" {
+  play(() => {
+    (ann, _) = ann_and_dee()
+    tab = ann.open_tab("/surveys/{survey_with_chimney(ann)}")
+    expect tab.texts(css(".stakes button")) == [
+      "Roof width 3 panels",
+      "Chimney 1 distance from the side 1 panel",
+      "Chimney 1 width 1 panel",
+    ]
+
+    tab.click("Chimney 1 width 1 panel")
+    expect place(tab, ".at-stake") == "2.7 2.1 1 1.5" and tape(tab) == "1.95 2.75 2.5 2.75"
+    tab.click("Chimney 1 distance from the side 1 panel")
+    expect tape(tab) == "0 2.75 1.95 2.75"
+    enter(tab, "2.05")
+    expect counts(tab) == "13 certain, 3 doubtful"
+    expect asked_for(tab).starts_with("Measure next / Roof width")
+  })
+}
+
+test "a reading that's outside its range is refused" {
+  play(() => {
+    (ann, _) = ann_and_dee()
+    tab = ann.open_tab("/surveys/{survey_with_chimney(ann)}")
+    enter(tab, each("6.999", "8.001"))
+    expect tab.is_visible(
+      "That's outside 7–8 m. Check the reading, or edit the range if that was wrong."
+    )
+    expect counts(tab) == "13 certain, 4 doubtful"
+  })
+}
+
+test "a reading of an obstacle that isn't there is refused" {
+  play(() => {
+    (ann, _) = ann_and_dee()
+    reading = Server.measuring.record_reading(survey_with_chimney(ann), :obstacle(2, :width), 0.5)
+    expect ann.send(reading) fails e and e.message == "That chimney or vent has been removed."
+  })
+}
+
+test "a designer sees what's at stake, but isn't asked for a reading" {
+  play(() => {
+    (ann, dee) = ann_and_dee()
+    tab = dee.open_tab("/surveys/{survey_with_chimney(ann)}")
+    expect asked_for(tab).contains("Roof width") and not tab.is_visible("Save reading")
+  })
+}
