@@ -34,3 +34,7 @@ Approvals:
 - An obstacle that's wholly beyond the roof's edge is accepted, since it may be a neighbor's, and the survey shows a warning.
 - Of two measurements with as many panels at stake, the one with the wider range is asked for first.
 - A tape reading has to be within its range. Editing a range can widen or move it, which may lower the count.
+- A designer can only approve a survey that its adviser has sent for review. It stays in review if it changes meanwhile, and the designer has to look again.
+- A change to the address or the notes withdraws an approval too, and undoing a change doesn't restore one. The adviser then sends the survey for review again. Saving a form as it was isn't a change.
+- A designer can send back a survey that's already approved, which ends the approval.
+- Designers and admins can survey roofs too.

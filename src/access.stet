@@ -3,6 +3,7 @@
 import calls
 import server/backend { User }
 import server/private_rows { Private }
+import ../share/status { Status }
 import ./roles { Role }
 import ./state { State }
 import ./survey { Survey }
@@ -44,7 +45,7 @@ pub fn survey(db: State, user: User, id: Str) -> Opened {
   open(user, id, stored) else fail calls.not_found(missing)
 }
 
-pub type Action = change | delete
+pub type Action = change | delete | submit | approve | send_back
 
 // Returns the survey if `user` may do `action` to it. Otherwise the page shows why they may not.
 pub fn survey_to(action: Action, db: State, user: User, id: Str) -> Opened {
@@ -59,11 +60,24 @@ pub fn allowed(user: User, opened: Opened) -> List<Action> {
 }
 
 fn refusal(action: Action, user: User, opened: Opened) -> Str? {
-  who_may(action, is_own: opened.adviser_id == user.id)
+  wrong_person(action, is_own: opened.adviser_id == user.id, by_designer: is_designer(user))
+    else wrong_time(action, opened.survey.status)
 }
 
-// The first row that matches wins.
-table who_may(action: Action, is_own: Bool) -> Str? {
-  :change or :delete | true  => none
-  :change or :delete | false => "Only this survey's adviser can do that."
+// In both tables, the first row that matches wins.
+table wrong_person(action: Action, is_own: Bool, by_designer: Bool) -> Str? {
+  :change or :delete or :submit | true  | _     => none
+  :change or :delete or :submit | false | _     => "Only this survey's adviser can do that."
+  _                             | _     | false => "Only a designer can do that."
+  :approve or :send_back        | true  | true  => "Another designer has to review your own survey."
+  _                             | _     | true  => none
+}
+
+table wrong_time(action: Action, status: Status) -> Str? {
+  :submit or :approve    | :approved  => "This survey is already approved."
+  :submit                | :in_review => "This survey is already in review."
+  :approve or :send_back | :in_review => none
+  :send_back             | :approved  => none
+  :approve or :send_back | _          => "This survey is with its adviser, and not in review."
+  _                      | _          => none
 }

@@ -3,11 +3,16 @@ import server/access_test { Customer }
 import server/scenarios { TestClient, anonymous }
 import server/two_worlds
 import ../share/examples { plain_standard, rough_outline }
+import ../share/measurements
 import ./account { joined, signed_in }
-import ./company { Change, ann_and_dee, set_standard, sheet, start_survey, survey_with_chimney }
+import ./company {
+  Change, ann_and_dee, approve, set_standard, sheet, start_survey, submit, survey_with_chimney,
+}
 import ./main { play }
 import ./people { invited }
 import ./surveys { Sheet }
+import ./measuring
+import ./reviews
 
 // This fails if a user can see or change what's another's, or use what's only for staff. It finds
 // each export by itself.
@@ -27,7 +32,7 @@ test "only designers can tell what someone's email address is" with scenarios {
   two_worlds.run(play, worlds => {
     (admin, (bo, _)) = (signed_in("admin"), invited("bo"))
     set_standard(admin, plain_standard)
-    _ = measure_a_roof(bo, "9 Oak Lane")
+    try_to_review(bo, Seen.of(sheet(bo, measure_a_roof(bo, "9 Oak Lane"))))
     _ = worlds.secretly_either(
       owner: admin,
       outsiders: [bo, anonymous()],
@@ -52,6 +57,7 @@ test "an adviser can't tell what address another is surveying" with scenarios {
     id = copy ann.send(Server.surveys.list())[0].id
     guess = Seen.of(Sheet { ..sheet(bo, start_survey(bo)), id })
     expect bo.send(Server.surveys.delete(guess)) fails e and e.kind is :not_found
+    try_to_review(bo, guess)
     for change in Change.all { expect change.make(bo, id) fails e and e.kind is :not_found }
   })
 }
@@ -70,11 +76,15 @@ fn set_up_users(name: Str) -> Customer {
   ((clerk, _), (leaver, leaver_id)) =
     (invited("clerk-{name}", :designer), invited("left-{name}", :designer))
   set_standard(admin, plain_standard)
-  _ = measure_a_roof(user, "1 {name} Street")
+  review_twice(user, admin, measure_a_roof(user, "1 {name} Street"))
   Customer {
     people: [user],
     staff: [copy admin, copy clerk],  // They may see every user's data.
-    staff_only: ["/_calls/people/*", "/_calls/standards/set"],
+    staff_only: [
+      "/_calls/people/*",
+      "/_calls/standards/set",
+      "/_calls/reviews/* except /_calls/reviews/submit",
+    ],
     refused: [(signed_out, "/_calls/account/me"), (clerk, only_for_admins)],
     leavers: [(leaver, admin.new_call(Server.people.set_disabled(leaver_id, true)))],
   }
@@ -84,6 +94,23 @@ fn set_up_users(name: Str) -> Customer {
 fn measure_a_roof(adviser: TestClient, address: Str) -> Text {
   id = survey_with_chimney(adviser, address)
   Change.obstacle.make(adviser, id)
-  Change.reading.make(adviser, id)
+  roof = copy sheet(adviser, id).contents.roof
+  for measurement in measurements.all_of(roof) {
+    range = measurement.range_in(roof) else panic("it's one of this roof's")
+    adviser.send(Server.measuring.record_reading(id, measurement, range.low))
+  }
+
   id
+}
+
+fn review_twice(adviser: TestClient, designer: TestClient, id: Str) {
+  submit(adviser, id)
+  approve(designer, id)
+  designer.send(Server.reviews.send_back(Seen.of(sheet(designer, id)), "Look for vents."))
+  submit(adviser, id)
+}
+
+fn try_to_review(adviser: TestClient, seen: Seen<Sheet>) {
+  expect adviser.send(Server.reviews.approve(seen)) fails _
+  expect adviser.send(Server.reviews.send_back(seen, "Look for vents.")) fails _
 }

@@ -7,8 +7,10 @@ import ../share/examples { plain_standard, rough_chimney, rough_outline }
 import ../share/lengths { Range }
 import ../share/roof { Footprint, Obstacle, Outline }
 import ../share/standard { Standard }
+import ../share/status { Status }
 import ./measuring
 import ./people { invited }
+import ./reviews
 import ./standards
 import ./surveys { Sheet }
 
@@ -34,6 +36,25 @@ pub fn survey_with_chimney(adviser: TestClient, address: Str = "4 Elm Row") -> T
   id = start_survey(adviser, address)
   adviser.send(Server.measuring.add_obstacle(id, :chimney, rough_chimney))
   id
+}
+
+pub fn approved_survey(
+  adviser: TestClient,
+  designer: TestClient,
+  address: Str = "4 Elm Row",
+) -> Text {
+  id = survey_with_chimney(adviser, address)
+  submit(adviser, id)
+  approve(designer, id)
+  id
+}
+
+pub fn submit(client: TestClient, id: Str) {
+  client.send(Server.reviews.submit(Seen.of(sheet(client, id))))
+}
+
+pub fn approve(client: TestClient, id: Str) {
+  client.send(Server.reviews.approve(Seen.of(sheet(client, id))))
 }
 
 // Each kind of change that an adviser can make to `survey_with_chimney`.
@@ -66,6 +87,8 @@ pub fn Change.make(self, client: TestClient, id: Str) {
 }
 
 pub fn sheet(client: TestClient, id: Str) -> Sheet { client.send(Server.surveys.get(id)).sheet }
+
+pub fn status(client: TestClient, id: Str) -> Status { client.send(Server.surveys.get(id)).status }
 
 pub fn counts(tab: BrowserTab) -> Text { tab.texts(css(".counts > span")).join(", ") }
 

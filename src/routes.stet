@@ -6,6 +6,7 @@ import ./account_mail
 import ./measuring
 import ./people
 import ./reset
+import ./reviews
 import ./standards
 import ./state { database }
 import ./surveys
@@ -23,6 +24,7 @@ pub fn add(edit router: backend.Router) {
   measuring.add_routes(edit router)
   people.add_routes(edit router)
   reset.add_routes(edit router)
+  reviews.add_routes(edit router)
   standards.add_routes(edit router)
   surveys.add_routes(edit router)
   backend.add_sign_out(edit router, database)

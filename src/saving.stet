@@ -11,6 +11,7 @@ pub fn revise(edit db: State, edit tx: Tx, take opened: Opened, contents: Conten
   if contents == opened.survey.contents { return }
 
   opened.survey.contents = contents
+  if opened.survey.status is :approved { opened.survey.status = :withdrawn }
   save(edit db, edit tx, opened)
 }
 
@@ -18,7 +19,7 @@ pub fn revise_roof(edit db: State, edit tx: Tx, opened: Opened, roof: Roof) {
   revise(edit db, edit tx, opened, Contents { ..opened.survey.contents, roof })
 }
 
-fn save(edit db: State, edit tx: Tx, take opened: Opened) {
+pub fn save(edit db: State, edit tx: Tx, take opened: Opened) {
   opened.survey.revision += 1
   opened.survey.changed_at = tx.now
   db.surveys.put(opened.id, Private(opened.adviser_id, opened.survey))

@@ -61,19 +61,58 @@ pub State is saved_state.Stored {
     only_own_name = names.all_changes(before.names, (member_id, _, _) => member_id == tx.user_id)
     tx.guard_rule(
       "only a designer can set someone else's name",
-      only_own_name or tx.role >= Role.designer.rank(),
+      only_own_name or is_by_designer(tx),
     )
 
     only_designers_add = standards.all_changes(before.standards, (_, old_row, new_row) => {
-      tx.role >= Role.designer.rank() and old_row is none and new_row?.designer_id == tx.user_id
+      is_by_designer(tx) and old_row is none and new_row?.designer_id == tx.user_id
     })
 
     kept_standards = tx.keeps_rule("only a designer sets the standard", only_designers_add)
     proved require kept_standards
 
-    only_own = surveys.all_old_rows(before.surveys, stored => stored.owner == tx.user_id)
-      and surveys.all_new_values(before.surveys, stored => stored.owner, id => id == tx.user_id)
-    kept_advisers = tx.keeps_rule("only its adviser starts, changes or deletes a survey", only_own)
+    only_advisers_measure =
+      surveys.all_changes(before.surveys, (_, was, now) => respects_adviser(was, now, tx))
+    kept_advisers =
+      tx.keeps_rule("only its adviser starts, measures or deletes a survey", only_advisers_measure)
     proved require kept_advisers
+
+    only_designers_approve =
+      surveys.all_changes(before.surveys, (_, was, now) => is_rightly_approved(was, now, tx))
+    kept_approvers =
+      tx.keeps_rule("only a designer approves, and never their own survey", only_designers_approve)
+    proved require kept_approvers
+
+    approvals_are_current = surveys.all_changes(before.surveys, (_, was, now) => {
+      inside(now)?.status != :approved or inside(now)?.contents == inside(was)?.contents
+    })
+
+    kept_approvals = tx.keeps_rule("any change withdraws an approval", approvals_are_current)
+    proved require kept_approvals
   }
+}
+
+// In the rules below, `was` is none for a new survey, and `now` is none for a deleted one.
+
+fn respects_adviser(was: Private<Survey>?, now: Private<Survey>?, tx: saved_state.Tx) -> Bool {
+  if (was?.owner else now?.owner) == tx.user_id { return true }
+
+  (before, after) = (inside(was)?.contents, inside(now)?.contents)
+  is_by_designer(tx) and before?.home == after?.home and before?.roof == after?.roof
+}
+
+fn is_rightly_approved(was: Private<Survey>?, now: Private<Survey>?, tx: saved_state.Tx) -> Bool {
+  (before, after) = (inside(was), inside(now))
+  if after?.status != :approved { return true }
+  if before?.status == :approved and before?.review == after?.review { return true }
+
+  is_own = was?.owner == tx.user_id or now?.owner == tx.user_id
+  is_by_designer(tx) and not is_own and after?.review?.designer_id == tx.user_id
+}
+
+fn is_by_designer(tx: saved_state.Tx) -> Bool { tx.role >= Role.designer.rank() }
+
+fn inside(row: Private<Survey>?) -> Survey? {
+  stored = try row
+  copy stored.read(private_rows.read_as(stored.owner))
 }

@@ -1,25 +1,88 @@
 // These tests break each rule in `State.rules` on purpose. The mutations never do, so nothing else
 // would notice if a rule were weakened or removed.
-import ../share/standard { suggested }
+import ../share/contents { Contents, Home }
+import ../share/examples { plain_standard, roof_with, rough_chimney, rough_outline }
+import ./survey { Review }
 
-// Returns whether the rules let `user_id` make this edit.
-fn is_allowed(user_id: Str, role: Int = 0, make_edit: fn(edit State)) -> Bool {
-  before = State {}
-  var after = copy before, tx = saved_state.fake_tx(user_id, Moment.epoch(), role)
-  make_edit(edit after)
-  saved_state.run_rules(before, after, edit tx)
-  tx.broken_rule is none  // It's an Error, whose text() is the rule's message, or else its name.
+fn unapproved() -> Survey {
+  home = Home { address: "4 Elm Row" }
+  contents = Contents { home, roof: roof_with(rough_outline, []), standard: plain_standard }
+  Survey { contents, changed_at: Moment.epoch(), status: :in_review }
 }
 
+fn approved_by(designer_id: Str) -> Survey {
+  Survey { ..unapproved(), status: :approved, review: Review { designer_id, at: Moment.epoch() } }
+}
+
+// The test is run once with a new roof, and once with a new address.
+fn changed(take survey: Survey) -> Survey {
+  if each(true, false) {
+    survey.contents.roof = roof_with(rough_outline, [rough_chimney])
+  } else {
+    survey.contents.home.address = "6 Elm Row"
+  }
+
+  survey
+}
+
+fn set_by(designer_id: Str) -> SavedStandard {
+  SavedStandard { standard: plain_standard, designer_id, set_at: Moment.epoch() }
+}
+
+// Returns whether the rules let `user_id` make this edit. Dee is the only designer.
+fn is_allowed(user_id: Str, survey: Private<Survey>? = none, make_edit: fn(edit State)) -> Bool {
+  var before = State {}
+  before.standards.put("1", set_by("dee"))
+  if survey is some(stored) { before.surveys.put("elm", stored) }
+
+  role = if user_id == "dee" { Role.designer } else { Role.adviser }
+  var after = copy before, tx = saved_state.fake_tx(user_id, Moment.epoch(), role.rank())
+  make_edit(edit after)
+  saved_state.run_rules(before, after, edit tx)
+  tx.broken_rule is none
+}
+
+fn may_replace(user_id: Str, was: Private<Survey>?, now: Private<Survey>?) -> Bool {
+  is_allowed(user_id, was, current => {
+    if now is some(stored) {
+      current.surveys.put("elm", stored)
+    } else {
+      current.surveys.remove("elm")
+    }
+  })
+}
+
+fn anns(survey: Survey) -> Private<Survey> { Private("ann", survey) }
+
 test "only a designer can set someone else's name" {
-  expect is_allowed("ann", current => current.names.put("ann", "Ann"))
+  expect is_allowed(each("ann", "dee"), current => current.names.put("ann", "Ann"))
   expect not is_allowed("bo", current => current.names.put("ann", "Ann"))
-  expect is_allowed("bo", Role.designer.rank(), current => current.names.put("ann", "Ann"))
 }
 
 test "only a designer sets the standard, and in their own name" {
-  saved = SavedStandard { standard: suggested, designer_id: "dee", set_at: Moment.epoch() }
-  expect is_allowed("dee", Role.designer.rank(), current => current.standards.put("1", saved))
-  expect not is_allowed("dee", current => current.standards.put("1", saved))
-  expect not is_allowed("eve", Role.designer.rank(), current => current.standards.put("1", saved))
+  expect is_allowed("dee", current => current.standards.put("2", set_by("dee")))
+  expect not is_allowed(each("ann", "dee"), current => current.standards.put("2", set_by("ann")))
+  expect not is_allowed("dee", current => current.standards.remove("1"))
+}
+
+test "only its adviser starts, measures or deletes a survey" {
+  user_id = each("ann", "bo", "dee")
+  expect may_replace(user_id, none, anns(unapproved())) == (user_id == "ann")
+  expect may_replace(user_id, anns(unapproved()), anns(changed(unapproved()))) == (user_id == "ann")
+  expect may_replace(user_id, anns(unapproved()), none) == (user_id == "ann")
+}
+
+test "only a designer approves, in their own name, and never their own survey" {
+  expect may_replace("dee", anns(unapproved()), anns(approved_by("dee")))
+  expect not may_replace("dee", anns(unapproved()), anns(approved_by("eve")))
+  expect not may_replace("ann", anns(unapproved()), anns(approved_by(each("ann", "dee"))))
+  expect not may_replace("ann", anns(approved_by("dee")), anns(approved_by("eve")))
+  expect not may_replace("dee", Private("dee", unapproved()), Private("dee", approved_by("dee")))
+  expect not may_replace("dee", none, Private("dee", approved_by("dee")))
+}
+
+test "a survey can't change and be approved" {
+  (approved, still_approved) = (approved_by("dee"), changed(approved_by("dee")))
+  expect not may_replace("ann", anns(approved), anns(still_approved))
+  expect may_replace("ann", anns(approved), anns(Survey { ..still_approved, status: :withdrawn }))
 }

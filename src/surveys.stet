@@ -6,6 +6,7 @@ import server/private_rows { Private }
 import ../share/contents { Address, Contents, Home }
 import ../share/grid
 import ../share/roof { Outline, Roof }
+import ../share/status { Status }
 import ./access { Action, Opened }
 import ./account
 import ./state { State }
@@ -46,12 +47,27 @@ pub fn Sheet.new(opened: Opened) -> Sheet {
   Sheet { id: opened.id, revision: opened.survey.revision, contents: opened.survey.contents }
 }
 
-pub data ShownSurvey { sheet: Sheet, adviser: Text, allowed: List<Action>, next_obstacle: Int }
+pub data ShownReview { designer: Text, at: Moment, request: Text }
+
+pub data ShownSurvey {
+  sheet: Sheet,
+  status: Status,
+  review: ShownReview?,
+  adviser: Text,
+  allowed: List<Action>,
+  next_obstacle: Int,
+}
 
 export query get(user: User, db: State, id: Text) -> ShownSurvey {
   opened = access.survey(db, user, id)
   ShownSurvey {
     sheet: Sheet(opened),
+    status: opened.survey.status,
+    review: opened.survey.review.map(review => ShownReview {
+      designer: account.name_of(db, review.designer_id),
+      at: review.at,
+      request: review.request,
+    }),
     adviser: account.name_of(db, opened.adviser_id),
     allowed: access.allowed(user, opened),
     next_obstacle: opened.survey.obstacles_added + 1,

@@ -1,0 +1,118 @@
+import calls { Edit }
+import tasks
+import server/scenarios
+import ../share/examples { rough_outline }
+import ../share/lengths { Range }
+import ../share/roof { Outline }
+import ./company {
+  Change, ann_and_dee, approve, approved_survey, every_change, sheet, status, submit,
+  survey_with_chimney,
+}
+import ./main { play }
+import ./measuring
+import ./people { invited }
+
+with scenarios
+
+test "every kind of change withdraws an approval" {
+  play(() => {
+    (ann, dee) = ann_and_dee()
+    id = approved_survey(ann, dee)
+    expect status(ann, id) is :approved
+    every_change().make(ann, id)
+    expect status(ann, id) is :withdrawn
+  })
+}
+
+test "saving a form as it was keeps an approval, but undoing a change doesn't bring one back" {
+  play(() => {
+    (ann, dee) = ann_and_dee()
+    id = approved_survey(ann, dee)
+    _ = ann.send(Server.measuring.update_outline(id, Edit.of(rough_outline, rough_outline)))
+    expect status(ann, id) is :approved
+
+    wider = Outline { ..rough_outline, width: Range(8, 9) }
+    _ = ann.send(Server.measuring.update_outline(id, Edit.of(rough_outline, wider)))
+    _ = ann.send(Server.measuring.update_outline(id, Edit.of(wider, rough_outline)))
+    expect status(ann, id) is :withdrawn
+  })
+}
+
+test "a survey that has changed since the designer saw it isn't approved or sent back" {
+  play(() => {
+    (ann, dee) = ann_and_dee()
+    id = survey_with_chimney(ann)
+    submit(ann, id)
+    seen = Seen.of(sheet(dee, id))
+    every_change().make(ann, id)
+    expect dee.send(Server.reviews.approve(seen)) fails e and e.code == "changed_elsewhere"
+    expect dee.send(Server.reviews.send_back(seen, "No.")) fails e and e.code == "changed_elsewhere"
+    expect status(ann, id) is :in_review
+  })
+}
+
+test "a late approval doesn't override another designer's sending back" {
+  play(() => {
+    ((ann, dee), (eve, _)) = (ann_and_dee(), invited("eve", :designer))
+    id = survey_with_chimney(ann)
+    submit(ann, id)
+    seen = Seen.of(sheet(dee, id))
+    eve.send(Server.reviews.send_back(seen, "There's a vent in the photo."))
+    submit(ann, id)
+    expect dee.send(Server.reviews.approve(seen)) fails e and e.code == "changed_elsewhere"
+  })
+}
+
+test "each step is refused for the wrong person, and at the wrong time" {
+  play(() => {
+    (ann, dee) = ann_and_dee()
+    id = survey_with_chimney(ann)
+    expect approve(dee, id) fails e
+      and e.message == "This survey is with its adviser, and not in review."
+    expect dee.send(Server.reviews.send_back(Seen.of(sheet(dee, id)), "No.")) fails e
+      and e.kind is :forbidden
+    expect submit(dee, id) fails e and e.message == "Only this survey's adviser can do that."
+    submit(ann, id)
+    expect submit(ann, id) fails e and e.message == "This survey is already in review."
+    expect approve(ann, id) fails e and e.message == "Only a designer can do that."
+    expect ann.send(Server.reviews.send_back(Seen.of(sheet(ann, id)), "No.")) fails e
+      and e.kind is :forbidden
+    approve(dee, id)
+    expect approve(dee, id) fails e and e.message == "This survey is already approved."
+    expect submit(ann, id) fails e and e.message == "This survey is already approved."
+
+    own = survey_with_chimney(dee)
+    submit(dee, own)
+    expect approve(dee, own) fails e
+      and e.message == "Another designer has to review your own survey."
+  })
+}
+
+test "whichever of an approval and a change arrives first, the changed roof isn't approved" {
+  play(() => {
+    (ann, dee) = ann_and_dee()
+    id = survey_with_chimney(ann)
+    submit(ann, id)
+    approval = Server.reviews.approve(Seen.of(sheet(dee, id)))
+    simulate(only: [], () => {
+      _ = tasks.map_index(2, i => if i == 0 {
+        _ = dee.post_call(approval)
+      } else {
+        Change.reading.make(ann, id)
+      })
+
+      expect status(ann, id) is :in_review | :withdrawn
+    })
+  })
+}
+
+test "a change and its withdrawal are saved together, even if the server crashes" {
+  play(() => {
+    (ann, dee) = ann_and_dee()
+    id = approved_survey(ann, dee)
+    approved = sheet(dee, id).contents
+    _ = simulate(() => ann.post_call(Server.measuring.record_reading(id, :roof_width, 7.6)))
+    expect status(dee, id)
+      == if sheet(dee, id).contents == approved { :approved } else { :withdrawn }
+  })
+}
