@@ -1,4 +1,4 @@
-// Where a survey has got to.
+// Where a survey has got to. A list shows them in this order, with those that are waiting first.
 pub table Status | title: Str {
   in_review      | "In review"
   withdrawn      | "Approval withdrawn"

@@ -11,6 +11,7 @@ pub fn revise(edit db: State, edit tx: Tx, take opened: Opened, contents: Conten
   if contents == opened.survey.contents { return }
 
   opened.survey.contents = contents
+  opened.survey.revision += 1
   if opened.survey.status is :approved { opened.survey.status = :withdrawn }
   save(edit db, edit tx, opened)
 }
@@ -20,7 +21,6 @@ pub fn revise_roof(edit db: State, edit tx: Tx, opened: Opened, roof: Roof) {
 }
 
 pub fn save(edit db: State, edit tx: Tx, take opened: Opened) {
-  opened.survey.revision += 1
   opened.survey.changed_at = tx.now
   db.surveys.put(opened.id, Private(opened.adviser_id, opened.survey))
 }

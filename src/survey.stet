@@ -9,7 +9,7 @@ pub data Survey {
   contents: Contents,
   status: Status = :surveying,
   review: Review? = none,  // This is the latest. Only `status` says whether an approval stands.
-  revision: Int = 1,       // This goes up with every change, even one that undoes the last.
+  revision: Int = 1,  // This goes up with each change to `contents`, even one that undoes another.
   changed_at: Moment,
   obstacles_added: Int = 0,  // This numbers them, so that a removed one's number isn't reused.
 }

@@ -16,6 +16,7 @@ pub data Summary {
   key id: Text,
   address: Text,
   adviser: Text,
+  status: Status,
   certain: Int,
   doubtful: Int,
   changed_at: Moment,
@@ -34,17 +35,24 @@ fn summary(db: State, opened: Opened) -> Summary {
     id: opened.id,
     address: home.address,
     adviser: account.name_of(db, opened.adviser_id),
+    status: opened.survey.status,
     certain: plan.certain.size,
     doubtful: plan.doubtful.size,
     changed_at: opened.survey.changed_at,
   }
 }
 
-// A survey as someone saw it.
-pub data Sheet { key id: Text, revision: Int, contents: Contents }
+// A survey as someone saw it when they decided on it. A decision is refused if the contents have
+// changed since, or if a designer has reviewed it since.
+pub data Sheet { key id: Text, revision: Int, contents: Contents, reviewed_at: Moment? }
 
 pub fn Sheet.new(opened: Opened) -> Sheet {
-  Sheet { id: opened.id, revision: opened.survey.revision, contents: opened.survey.contents }
+  Sheet {
+    id: opened.id,
+    revision: opened.survey.revision,
+    contents: opened.survey.contents,
+    reviewed_at: opened.survey.review?.at,
+  }
 }
 
 pub data ShownReview { designer: Text, at: Moment, request: Text }

@@ -57,7 +57,7 @@ test "an adviser sees their own surveys, and a designer sees all, even after a r
     expect bo.open_tab("/surveys/{id}").is_visible("That survey has been deleted, or isn't yours.")
     expect anonymous().send(Server.surveys.get(id)) fails e and e.kind is :signed_out
     expect dee.open_tab("/").texts(css("tbody td")).join("|")
-      == "9 Oak Lane|bo|now|12|4|4 Elm Row|ann|1 hour ago|15|3"
+      == "9 Oak Lane|bo|Surveying|now|12|4|4 Elm Row|ann|Surveying|1 hour ago|15|3"
   })
 }
 

@@ -7,6 +7,7 @@ import ./drawing_card { DrawingCard }
 import ./layout { Shell }
 import ./measure_next { MeasureNext, NothingToMeasure }
 import ./measurement_cards { MeasurementCards }
+import ./review { ReviewButtons, ReviewNotice, StatusBadge }
 import ./survey_menu { SurveyMenu }
 
 view SurveyScreen(id: Text) at "/surveys/{id}" in Shell {
@@ -18,9 +19,15 @@ view SurveyScreen(id: Text) at "/surveys/{id}" in Shell {
 
   <title>{@contents.home.address}</title>
   <header>
-    <hgroup><h1>{@contents.home.address}</h1><p>"Adviser: {@shown.adviser}"</p></hgroup>
-    <div class="row screen-only"><SurveyMenu shown={@shown}/></div>
+    <hgroup>
+      <h1>{@contents.home.address}</h1>
+      <p class="row"><StatusBadge status={@shown.status}/>"Adviser: {@shown.adviser}"</p>
+    </hgroup>
+    <div class="row screen-only" tabindex="-1">
+      <ReviewButtons shown={@shown}/><SurveyMenu shown={@shown}/>
+    </div>
   </header>
+  <ReviewNotice shown={@shown}/>
   <StrayObstacles roof={@contents.roof}/>
   <div class="with-sidebar">
     <DrawingCard roof={@contents.roof} standard={@contents.standard} focus={@focus}/>

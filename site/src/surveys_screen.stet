@@ -2,10 +2,12 @@
 import icons { Icon }
 import extra/data_table
 import widgets/relative_time { RelativeTime }
+import ../../share/status { Status }
 import ../../src/account
 import ../../src/standards
 import ../../src/surveys { Summary }
 import ./layout { Shell }
+import ./review { StatusBadge }
 
 view SurveysScreen() at "/" in Shell {
   live me = await Server.account.me()
@@ -35,19 +37,37 @@ view SurveysScreen() at "/" in Shell {
       <p>"There are no surveys yet. An address and two rough lengths are enough to start one."</p>
     </div>
   } else {
+    <Totals summaries={@summaries}/>
     <SurveyTable summaries={@summaries} shows_adviser={@me.is_designer}/>
   }
 }
+
+view Totals(summaries: List<Summary>) {
+  approved = summaries.filter(it => it.status is :approved)
+  in_review = summaries.count(it => it.status is :in_review)
+
+  <dl class="stats">
+    <div><dt>"Being measured"</dt><dd>"{summaries.size - in_review - approved.size}"</dd></div>
+    <div><dt>"Waiting for review"</dt><dd>"{in_review}"</dd></div>
+    <div><dt>"Roofs approved"</dt><dd>{approved.size.with_commas()}</dd></div>
+    <div><dt>"Panels approved"</dt><dd>{approved.sum(it => it.certain).with_commas()}</dd></div>
+  </dl>
+}
+
+const status_options =
+  Status.all.map(it => data_table.FilterOption { value: it.name, label: it.title })
 
 view SurveyTable(summaries: List<Summary>, shows_adviser: Bool) {
   live columns = [
     data_table.column("address", "Address"),
     data_table.column("adviser", "Adviser", filter: true),
+    data_table.column("status", "Status", filter: true, options: status_options),
     data_table.column("changed_at", "Changed", searchable: false),
     data_table.column("certain", "Certain", numeric: true, searchable: false),
     data_table.column("doubtful", "Doubtful", numeric: true, searchable: false),
   ].filter(column => shows_adviser or column.field != "adviser")
-  live table = data_table.table(summaries, it => it.id, @columns, default_sort: "-changed_at")
+  live table =
+    data_table.table(summaries, it => it.id, @columns, default_sort: "status,-changed_at")
 
   <div class="stack">
     <data_table.Toolbar table={@table}/>
@@ -55,6 +75,7 @@ view SurveyTable(summaries: List<Summary>, shows_adviser: Bool) {
       view cell(summary, field) {
         match field {
           "address" => <a class="row-link" href="/surveys/{summary.id}">{summary.address}</a>
+          "status" => <StatusBadge status={summary.status}/>
           "changed_at" => <RelativeTime at={summary.changed_at} is_past={true}/>
           else => "{@table.cell_text(summary, field)}"
         }
