@@ -38,3 +38,4 @@ Approvals:
 - A change to the address or the notes withdraws an approval too, and undoing a change doesn't restore one. The adviser then sends the survey for review again. Saving a form as it was isn't a change.
 - A designer can send back a survey that's already approved, which ends the approval.
 - Designers and admins can survey roofs too.
+- Deleting a survey deletes its history too, even if it was approved.

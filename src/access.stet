@@ -6,7 +6,7 @@ import server/private_rows { Private }
 import ../share/status { Status }
 import ./roles { Role }
 import ./state { State }
-import ./survey { Survey }
+import ./survey { Entry, Survey }
 
 // An admin can do all that a designer can.
 pub fn is_designer(user: User) -> Bool { user.role >= Role.designer.rank() }
@@ -43,6 +43,16 @@ pub fn survey(db: State, user: User, id: Str) -> Opened {
   missing = "That survey has been deleted, or isn't yours."
   stored = db.surveys.get(id) else fail calls.not_found(missing)
   open(user, id, stored) else fail calls.not_found(missing)
+}
+
+// Whoever may see a survey may see its history.
+pub fn history(db: State, user: User, id: Str) -> List<Entry> {
+  claim if succeeds {
+    db.surveys.row(id)?.owner == user.id or user.role >= Role.designer.rank()
+  }
+
+  reader = private_rows.read_as(survey(db, user, id).id)
+  db.history.all().under(id).values().filter_map(stored => copy stored.read(reader))
 }
 
 pub type Action = change | delete | submit | approve | send_back

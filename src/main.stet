@@ -17,8 +17,8 @@ import ./people
 import ./routes
 import ./state { database }
 
-// No query or mutation can look inside a survey without going through access.stet.
-claim never uses private_rows.read_as except [access.open, state.State.rules]
+// No query or mutation can look inside a survey or its history without going through access.stet.
+claim never uses private_rows.read_as except [access.open, access.history, state.State.rules]
 
 fn main() {
   system.private_file_modes()  // so that this machine's other users can't read what it saves

@@ -15,7 +15,7 @@ pub type Request = Text
 export mutation submit(user: User, edit db: State, edit tx: Tx, seen: Seen<Sheet>) {
   var opened = as_seen(:submit, db, user, seen)
   opened.survey.status = :in_review
-  saving.save(edit db, edit tx, opened)
+  saving.save(edit db, edit tx, opened, :submitted)
 }
 
 export mutation approve(user: User, edit db: State, edit tx: Tx, seen: Seen<Sheet>) {
@@ -30,7 +30,7 @@ export mutation approve(user: User, edit db: State, edit tx: Tx, seen: Seen<Shee
   var opened = as_seen(:approve, db, user, seen)
   opened.survey.status = :approved
   opened.survey.review = Review { designer_id: user.id, at: tx.now }
-  saving.save(edit db, edit tx, opened)
+  saving.save(edit db, edit tx, opened, :approved)
 }
 
 export mutation send_back(
@@ -43,7 +43,7 @@ export mutation send_back(
   var opened = as_seen(:send_back, db, user, seen)
   opened.survey.status = :sent_back
   opened.survey.review = Review { designer_id: user.id, at: tx.now, request }
-  saving.save(edit db, edit tx, opened)
+  saving.save(edit db, edit tx, opened, :sent_back, ["“{request}”"])
 }
 
 // `seen` comes from the browser, so it's only compared. The saved row says what the user may do.

@@ -1,26 +1,42 @@
-// Every change to a survey is saved through here.
+// Every change to a survey is saved through here, along with its entry in the history.
 import server/backend { Tx }
 import server/private_rows { Private }
 import ../share/contents { Contents }
+import ../share/grid
 import ../share/roof { Roof }
 import ./access { Opened }
+import ./changes
 import ./state { State }
+import ./survey { Entry, Event }
 
-// Saving a form as it was isn't a change.
+// Replaces the survey's contents, which withdraws its approval. Saving a form as it was isn't a
+// change.
 pub fn revise(edit db: State, edit tx: Tx, take opened: Opened, contents: Contents) {
   if contents == opened.survey.contents { return }
 
+  details = changes.between(opened.survey.contents, contents)
+  was_approved = opened.survey.status is :approved
   opened.survey.contents = contents
   opened.survey.revision += 1
-  if opened.survey.status is :approved { opened.survey.status = :withdrawn }
-  save(edit db, edit tx, opened)
+  if was_approved { opened.survey.status = :withdrawn }
+  save(edit db, edit tx, opened, if was_approved { :withdrawn } else { :changed }, details)
 }
 
 pub fn revise_roof(edit db: State, edit tx: Tx, opened: Opened, roof: Roof) {
   revise(edit db, edit tx, opened, Contents { ..opened.survey.contents, roof })
 }
 
-pub fn save(edit db: State, edit tx: Tx, take opened: Opened) {
+pub fn save(
+  edit db: State,
+  edit tx: Tx,
+  take opened: Opened,
+  event: Event,
+  details: List<Text> = [],
+) {
+  certain = grid.plan(opened.survey.contents.roof, opened.survey.contents.standard).certain.size
+  entry = Entry { event, author_id: tx.user_id, at: tx.now, details, certain }
+  db.history.insert((opened.id, tx.new_id()), Private(opened.id, entry))
+
   opened.survey.changed_at = tx.now
   db.surveys.put(opened.id, Private(opened.adviser_id, opened.survey))
 }

@@ -6,7 +6,7 @@ import server/saved_state
 import server/store
 import ../share/standard { Standard }
 import ./roles { Role }
-import ./survey { Survey }
+import ./survey { Entry, Survey }
 
 // A form shows the message that follows each `where`.
 pub type UserName = Text
@@ -27,6 +27,9 @@ pub type State {
 
   // By id. A row's owner is the survey's adviser.
   pub surveys: store.Table<Text, Private<Survey>, store.InMemory, SurveyIndexes> = store.Table(),
+
+  // By the survey's id and then the entry's. A row's owner is the survey's id.
+  pub history: store.Table<(Text, Text), Private<Entry>> = store.Table(),
 }
 
 pub State is store.Tables
@@ -56,7 +59,7 @@ pub State is saved_state.Stored {
   // This runs after every change, whichever mutation, job or sign-up made it. If a rule is broken,
   // nothing is saved. state.tests tries to break each one.
   fn rules(before: State, after: State, edit tx: saved_state.Tx) {
-    State { names, standards, surveys } = after
+    State { names, standards, surveys, history } = after
 
     only_own_name = names.all_changes(before.names, (member_id, _, _) => member_id == tx.user_id)
     tx.guard_rule(
@@ -89,6 +92,19 @@ pub State is saved_state.Stored {
 
     kept_approvals = tx.keeps_rule("any change withdraws an approval", approvals_are_current)
     proved require kept_approvals
+
+    is_recorded = surveys.all_changes(before.surveys, (id, _, now) => {
+      entries = history.count_under(id)
+      if now is none { entries == 0 } else { entries > before.history.count_under(id) }
+    })
+
+    kept_record = tx.keeps_rule("every change is in the survey's history", is_recorded)
+    proved require kept_record
+
+    is_not_rewritten =
+      history.all_changes(before.history, (key, was, _) => was is none or not surveys.has(key.0))
+    kept_history = tx.keeps_rule("nobody rewrites a survey's history", is_not_rewritten)
+    proved require kept_history
   }
 }
 

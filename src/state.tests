@@ -29,11 +29,18 @@ fn set_by(designer_id: Str) -> SavedStandard {
   SavedStandard { standard: plain_standard, designer_id, set_at: Moment.epoch() }
 }
 
+fn entry_by(author_id: Str) -> Private<Entry> {
+  Private("elm", Entry { event: :changed, author_id, at: Moment.epoch(), details: [], certain: 0 })
+}
+
 // Returns whether the rules let `user_id` make this edit. Dee is the only designer.
 fn is_allowed(user_id: Str, survey: Private<Survey>? = none, make_edit: fn(edit State)) -> Bool {
   var before = State {}
   before.standards.put("1", set_by("dee"))
-  if survey is some(stored) { before.surveys.put("elm", stored) }
+  if survey is some(stored) {
+    before.surveys.put("elm", stored)
+    before.history.put(("elm", "1"), entry_by("ann"))
+  }
 
   role = if user_id == "dee" { Role.designer } else { Role.adviser }
   var after = copy before, tx = saved_state.fake_tx(user_id, Moment.epoch(), role.rank())
@@ -46,8 +53,10 @@ fn may_replace(user_id: Str, was: Private<Survey>?, now: Private<Survey>?) -> Bo
   is_allowed(user_id, was, current => {
     if now is some(stored) {
       current.surveys.put("elm", stored)
+      current.history.put(("elm", "2"), entry_by(user_id))
     } else {
       current.surveys.remove("elm")
+      current.history.remove(("elm", "1"))
     }
   })
 }
@@ -85,4 +94,12 @@ test "a survey can't change and be approved" {
   (approved, still_approved) = (approved_by("dee"), changed(approved_by("dee")))
   expect not may_replace("ann", anns(approved), anns(still_approved))
   expect may_replace("ann", anns(approved), anns(Survey { ..still_approved, status: :withdrawn }))
+}
+
+test "every change is in the history, and nobody rewrites that" {
+  (saved, edited) = (anns(unapproved()), anns(changed(unapproved())))
+  expect not is_allowed("ann", saved, current => current.surveys.put("elm", edited))
+  expect not is_allowed("ann", saved, current => current.surveys.remove("elm"))
+  expect not is_allowed("ann", saved, current => current.history.remove(("elm", "1")))
+  expect not is_allowed("dee", saved, current => current.history.put(("elm", "1"), entry_by("bo")))
 }

@@ -1,4 +1,4 @@
-// A survey as it's saved.
+// A survey and its history, as they're saved.
 import ../share/contents { Contents, Note }
 import ../share/status { Status }
 
@@ -13,3 +13,9 @@ pub data Survey {
   changed_at: Moment,
   obstacles_added: Int = 0,  // This numbers them, so that a removed one's number isn't reused.
 }
+
+// `withdrawn` is a change to a survey that was approved.
+pub type Event = started | changed | withdrawn | submitted | approved | sent_back
+
+// `certain` is the count of certain panels just after the event.
+pub data Entry { event: Event, author_id: Text, at: Moment, details: List<Text>, certain: Int }

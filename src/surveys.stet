@@ -2,13 +2,14 @@
 import calls { Seen }
 import fields
 import server/backend { Tx, User }
-import server/private_rows { Private }
 import ../share/contents { Address, Contents, Home }
 import ../share/grid
 import ../share/roof { Outline, Roof }
 import ../share/status { Status }
 import ./access { Action, Opened }
 import ./account
+import ./changes
+import ./saving
 import ./state { State }
 import ./survey { Survey }
 
@@ -93,9 +94,12 @@ export mutation start(
   standard = db.newest_standard()?.standard
     else fail calls.invalid("A designer has to set the panel standard before a survey can start.")
 
-  contents = Contents { home: Home { address }, roof: Roof { outline }, standard }
   id = tx.new_id()
-  db.surveys.insert(id, Private(user.id, Survey { contents, changed_at: tx.now }))
+  if db.surveys.has(id) { panic("a new id is never in use") }
+
+  contents = Contents { home: Home { address }, roof: Roof { outline }, standard }
+  opened = Opened { id, adviser_id: user.id, survey: Survey { contents, changed_at: tx.now } }
+  saving.save(edit db, edit tx, opened, :started, changes.at_start(contents))
   id
 }
 
@@ -103,4 +107,5 @@ export mutation delete(user: User, edit db: State, seen: Seen<Sheet>) {
   opened = access.survey_to(:delete, db, user, seen.value.id)
   seen.check_unchanged(Sheet(opened))
   db.surveys.remove(opened.id)
+  _ = db.history.remove_range(:under(opened.id))
 }

@@ -58,7 +58,7 @@ pub view ReviewButtons(shown: ShownSurvey) {
     <button
       class.primary={@plan.doubtful.is_empty()}
       on.click={
-        // The adviser is answering the review that has just arrived, so that mustn't stop them.
+        // allow(unchecked-edit): The review that they're answering mustn't stop the adviser.
         await Server.reviews.submit(calls.Seen.of(shown.sheet))
         toasts.show("It's with the designers now.", kind: :success)
       }

@@ -1,0 +1,45 @@
+// Says in words what has changed in a survey, for its history.
+import ../share/contents { Contents }
+import ../share/measurements { Dimension }
+import ../share/roof { Obstacle, Roof }
+
+pub fn between(before: Contents, after: Contents) -> List<Text> {
+  var lines = List<Text>()
+  compare(edit lines, "Address", before.home.address, after.home.address)
+  compare(edit lines, "Notes", quoted(before.home.notes), quoted(after.home.notes))
+  compare(edit lines, "Standard", before.standard.summary(), after.standard.summary())
+  lines + between_roofs(before.roof, after.roof)
+}
+
+pub fn at_start(contents: Contents) -> List<Text> {
+  outline = contents.roof.outline
+  ["Roof width: {outline.width.label()}", "Slope length: {outline.slope.label()}"]
+}
+
+fn between_roofs(before: Roof, after: Roof) -> List<Text> {
+  var lines = List<Text>()
+  compare(edit lines, "Starting corner", before.outline.corner.name, after.outline.corner.name)
+  compare(edit lines, "Panels", before.outline.orientation.name, after.outline.orientation.name)
+  for measurement in measurements.all_of(after) {
+    if measurement.range_in(before) is some(was) and measurement.range_in(after) is some(now) {
+      compare(edit lines, measurement.name_in(after), was.label(), now.label())
+    }
+  }
+
+  added = after.obstacles.filter(it => before.index_of(it.number) is none)
+  removed = before.obstacles.filter(it => after.index_of(it.number) is none)
+  lines + added.map(it => "Added {described(it)}") + removed.map(it => "Removed {it.name()}")
+}
+
+fn compare(edit lines: List<Text>, name: Str, was: Str, now: Str) {
+  if was != now { lines.push("{name}: {was} → {now}") }
+}
+
+fn quoted(notes: Str) -> Text {
+  if notes.is_empty() { "none" } else { "“{notes}”" }
+}
+
+fn described(obstacle: Obstacle) -> Text {
+  ranges = Dimension.all.map(it => "{it.title} {it.range_in(obstacle.footprint).label()}")
+  "{obstacle.name()}: {ranges.join(", ")}"
+}
