@@ -55,7 +55,7 @@ pub fn history(db: State, user: User, id: Str) -> List<Entry> {
   db.history.all().under(id).values().filter_map(stored => copy stored.read(reader))
 }
 
-pub type Action = change | delete | submit | approve | send_back
+pub type Action = change | delete | submit | approve | send_back | redraw
 
 // Returns the survey if `user` may do `action` to it. Otherwise the page shows why they may not.
 pub fn survey_to(action: Action, db: State, user: User, id: Str) -> Opened {

@@ -13,6 +13,7 @@ import ./people { invited }
 import ./surveys { Sheet }
 import ./measuring
 import ./reviews
+import ./standards
 
 // This fails if a user can see or change what's another's, or use what's only for staff. It finds
 // each export by itself.
@@ -82,7 +83,7 @@ fn set_up_users(name: Str) -> Customer {
     staff: [copy admin, copy clerk],  // They may see every user's data.
     staff_only: [
       "/_calls/people/*",
-      "/_calls/standards/set",
+      "/_calls/standards/* except /_calls/standards/current",
       "/_calls/reviews/* except /_calls/reviews/submit",
     ],
     refused: [(signed_out, "/_calls/account/me"), (clerk, only_for_admins)],
@@ -107,10 +108,12 @@ fn review_twice(adviser: TestClient, designer: TestClient, id: Str) {
   submit(adviser, id)
   approve(designer, id)
   designer.send(Server.reviews.send_back(Seen.of(sheet(designer, id)), "Look for vents."))
+  designer.send(Server.standards.redraw(Seen.of(sheet(designer, id))))
   submit(adviser, id)
 }
 
 fn try_to_review(adviser: TestClient, seen: Seen<Sheet>) {
   expect adviser.send(Server.reviews.approve(seen)) fails _
   expect adviser.send(Server.reviews.send_back(seen, "Look for vents.")) fails _
+  expect adviser.send(Server.standards.redraw(seen)) fails _
 }

@@ -2,11 +2,11 @@
 // the survey as they saw it, and is refused if it has changed since.
 import calls { Seen }
 import server/backend { Tx, User }
-import ./access { Action, Opened }
+import ./access
 import ./saving
 import ./state { State }
 import ./survey { Review }
-import ./surveys { Sheet }
+import ./surveys { Sheet, as_seen }
 
 pub type Request = Text
   where not it.is_blank() and it.char_count() <= 1_000,
@@ -44,11 +44,4 @@ export mutation send_back(
   opened.survey.status = :sent_back
   opened.survey.review = Review { designer_id: user.id, at: tx.now, request }
   saving.save(edit db, edit tx, opened, :sent_back, ["“{request}”"])
-}
-
-// `seen` comes from the browser, so it's only compared. The saved row says what the user may do.
-fn as_seen(action: Action, db: State, user: User, seen: Seen<Sheet>) -> Opened {
-  opened = access.survey_to(action, db, user, seen.value.id)
-  seen.check_unchanged(Sheet(opened))
-  opened
 }

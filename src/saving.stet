@@ -7,7 +7,7 @@ import ../share/roof { Roof }
 import ./access { Opened }
 import ./changes
 import ./state { State }
-import ./survey { Entry, Event }
+import ./survey { Entry, Event, Survey }
 
 // Replaces the survey's contents, which withdraws its approval. Saving a form as it was isn't a
 // change.
@@ -26,17 +26,28 @@ pub fn revise_roof(edit db: State, edit tx: Tx, opened: Opened, roof: Roof) {
   revise(edit db, edit tx, opened, Contents { ..opened.survey.contents, roof })
 }
 
-pub fn save(
-  edit db: State,
-  edit tx: Tx,
-  take opened: Opened,
-  event: Event,
-  details: List<Text> = [],
-) {
+pub fn save(edit db: State, edit tx: Tx, opened: Opened, event: Event, details: List<Text> = []) {
+  // It saves this survey and no other, and adds one entry to its history.
+  spec id = opened.id
+  claim db.surveys.differs_only_at(old db.surveys, id) and identical(db.current, old db.current)
+  claim db.surveys.row(id)?.owner == opened.adviser_id
+  claim identical(
+    state.inside(db.surveys.row(id)),
+    some(Survey { ..opened.survey, changed_at: tx.now }),
+  )
+  claim every key: Text {
+    db.history.count_in(:under(key))
+      == (old db.history).count_in(:under(key)) + (if key == id { 1 } else { 0 })
+  }
+
+  claim every key: (Text, Text) {
+    (old db.history).row(key) is none or identical(db.history.row(key), (old db.history).row(key))
+  }
+
   certain = grid.plan(opened.survey.contents.roof, opened.survey.contents.standard).certain.size
   entry = Entry { event, author_id: tx.user_id, at: tx.now, details, certain }
   db.history.insert((opened.id, tx.new_id()), Private(opened.id, entry))
 
-  opened.survey.changed_at = tx.now
-  db.surveys.put(opened.id, Private(opened.adviser_id, opened.survey))
+  survey = Survey { ..opened.survey, changed_at: tx.now }
+  db.surveys.put(opened.id, Private(opened.adviser_id, survey))
 }

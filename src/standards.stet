@@ -1,10 +1,13 @@
 // The company's standard, which everyone may read and only a designer may set.
-import calls { Edit }
+import calls { Edit, Seen }
 import server/backend { Tx, User }
+import ../share/contents { Contents }
 import ../share/standard { Standard, suggested }
-import ./access
+import ./access { Opened }
 import ./account
+import ./saving
 import ./state { SavedStandard, State }
+import ./surveys { Sheet }
 
 pub data Signature { name: Text, at: Moment }
 
@@ -12,19 +15,59 @@ pub data Signature { name: Text, at: Moment }
 pub data CurrentStandard { standard: Standard, set_by: Signature? }
 
 export query current(_: User, db: State) -> CurrentStandard {
-  saved = db.newest_standard() else return CurrentStandard { standard: suggested, set_by: none }
+  saved = db.current else return CurrentStandard { standard: suggested, set_by: none }
   set_by = Signature { name: account.name_of(db, saved.designer_id), at: saved.set_at }
   CurrentStandard { standard: saved.standard, set_by }
 }
 
+// Approved surveys are left alone, since their counts may have been quoted to customers.
 export mutation set(user: User, edit db: State, edit tx: Tx, change: Edit<Standard>) -> Standard {
   access.check_may_set_standard(user)
-  before = db.newest_standard()?.standard
+  before = db.current?.standard
   standard = change.over(before else suggested)
-  if before != standard {
-    saved = SavedStandard { standard, designer_id: user.id, set_at: tx.now }
-    db.standards.insert(tx.new_id(), saved)
-  }
+  if before == standard { return standard }
 
+  db.current = SavedStandard { standard, designer_id: user.id, set_at: tx.now }
+  redraw_unapproved(standard, edit db, edit tx, user)
   standard
+}
+
+// Moves one survey to the current standard, which withdraws any approval.
+export mutation redraw(user: User, edit db: State, edit tx: Tx, seen: Seen<Sheet>) {
+  opened = surveys.as_seen(:redraw, db, user, seen)
+  newest = db.current else panic("no survey starts without a standard")
+  draw_with(newest.standard, edit db, edit tx, opened)
+}
+
+fn redraw_unapproved(standard: Standard, edit db: State, edit tx: Tx, user: User) {
+  spec start = db
+  for id in db.surveys.all().keys() {
+    invariant every key: Text { is_only_redrawn(start, db, key) }
+
+    opened = access.survey(db, user, id)
+    if opened.survey.status is not :approved { draw_with(standard, edit db, edit tx, opened) }
+  }
+}
+
+fn draw_with(standard: Standard, edit db: State, edit tx: Tx, opened: Opened) {
+  proved require db.surveys.row(opened.id)?.owner == opened.adviser_id
+  proved require identical(state.inside(db.surveys.row(opened.id)), some(opened.survey))
+  claim every id: Text { is_only_redrawn(old db, db, id) }
+
+  saving.revise(edit db, edit tx, opened, Contents { ..opened.survey.contents, standard })
+}
+
+// A survey is either untouched, or else has the same adviser and measurements, isn't approved, and
+// has more history.
+spec fn is_only_redrawn(before: State, after: State, id: Text) -> Bool {
+  (was, now) = (before.surveys.row(id), after.surveys.row(id))
+  new_entries = after.history.count_in(:under(id)) - before.history.count_in(:under(id))
+  (identical(was, now) and new_entries >= 0)
+    or (state.inside(was) is some(earlier)
+      and state.inside(now) is some(later)
+      and was?.owner == now?.owner
+      and identical(earlier.contents.home, later.contents.home)
+      and identical(earlier.contents.roof, later.contents.roof)
+      and later.status is not :approved
+      and new_entries > 0)
 }

@@ -1,7 +1,12 @@
 import test_tabs
 import server/scenarios { anonymous, becomes_true }
+import ../share/examples { plain_standard }
+import ./company {
+  Change, ann_and_dee, approved_survey, counts, set_standard, sheet, start_survey, status, submit,
+}
 import ./main { play }
 import ./people { invited }
+import ./reviews
 
 test "a designer sets the standard, and is told if a length is in the wrong unit"
     with scenarios, test_tabs {
@@ -49,5 +54,51 @@ test "an adviser can read the standard, but has no way to save it" with scenario
     expect becomes_true(15s, () => tab.is_visible("Gap between panels"))
     expect tab.value("Gap between panels") == "0.025"
     expect tab.is_disabled("Gap between panels") and not tab.is_visible("Save standard")
+  })
+}
+
+// With this, the example roof's sixth column needs only 6.9 m, and the seventh needs 8 m.
+const tighter = Standard { ..plain_standard, edge_clearance: 0.2 }
+
+test "a new standard redraws a survey in review, so it has to be looked at again"
+    with scenarios, test_tabs {
+  play(() => {
+    (ann, dee) = ann_and_dee()
+    id = start_survey(ann)
+    submit(ann, id)
+    approval = Server.reviews.approve(Seen.of(sheet(dee, id)))
+    set_standard(dee, tighter)
+    expect counts(ann.open_tab("/surveys/{id}")) == "18 certain, 3 doubtful"
+    expect dee.send(approval) fails e and e.code == "changed_elsewhere"
+  })
+}
+
+test "an approved survey keeps its standard until a designer redraws it" with scenarios, test_tabs {
+  play(() => {
+    (ann, dee) = ann_and_dee()
+    id = approved_survey(ann, dee)
+    set_standard(dee, tighter)
+    van = ann.open_tab("/surveys/{id}")
+    expect counts(van) == "13 certain, 4 doubtful" and van.is_visible("Approved")
+    expect van.is_visible("This is drawn with an older panel standard.")
+    expect not van.is_visible("Use the current standard")
+    expect ann.send(Server.standards.redraw(Seen.of(sheet(ann, id)))) fails e
+      and e.message == "Only a designer can do that."
+
+    office = dee.open_tab("/surveys/{id}")
+    office.click("Use the current standard")
+    office.click("Redraw")
+    expect status(dee, id) is :withdrawn and sheet(dee, id).contents.standard == tighter
+    expect not office.is_visible("This is drawn with an older panel standard.")
+  })
+}
+
+test "a reading doesn't lower the count, even if the standard has become stricter" with scenarios {
+  play(() => {
+    (ann, dee) = ann_and_dee()
+    id = approved_survey(ann, dee)
+    set_standard(dee, Standard { ..plain_standard, edge_clearance: 2 })
+    Change.reading.make(ann, id)
+    expect ann.send(Server.surveys.list())[0].certain == 16
   })
 }

@@ -23,7 +23,7 @@ pub SurveyIndexes is store.Indexes<Text, Private<Survey>> {
 pub type State {
   // By user id. Show these to others, and not email addresses.
   pub names: store.Table<Text, UserName> = store.Table(),
-  pub standards: store.Table<Text, SavedStandard> = store.Table(),  // by id, so the oldest is first
+  pub current: SavedStandard? = none,
 
   // By id. A row's owner is the survey's adviser.
   pub surveys: store.Table<Text, Private<Survey>, store.InMemory, SurveyIndexes> = store.Table(),
@@ -33,10 +33,6 @@ pub type State {
 }
 
 pub State is store.Tables
-
-pub fn State.newest_standard(self) -> SavedStandard? {
-  copy @standards.all().reversed().limit(1).values().first()
-}
 
 pub const database = saved_state.Database<State>.new()
 
@@ -59,7 +55,7 @@ pub State is saved_state.Stored {
   // This runs after every change, whichever mutation, job or sign-up made it. If a rule is broken,
   // nothing is saved. state.tests tries to break each one.
   fn rules(before: State, after: State, edit tx: saved_state.Tx) {
-    State { names, standards, surveys, history } = after
+    State { names, current, surveys, history } = after
 
     only_own_name = names.all_changes(before.names, (member_id, _, _) => member_id == tx.user_id)
     tx.guard_rule(
@@ -67,11 +63,9 @@ pub State is saved_state.Stored {
       only_own_name or is_by_designer(tx),
     )
 
-    only_designers_add = standards.all_changes(before.standards, (_, old_row, new_row) => {
-      is_by_designer(tx) and old_row is none and new_row?.designer_id == tx.user_id
-    })
-
-    kept_standards = tx.keeps_rule("only a designer sets the standard", only_designers_add)
+    only_designers_set =
+      current == before.current or (is_by_designer(tx) and current?.designer_id == tx.user_id)
+    kept_standards = tx.keeps_rule("only a designer sets the standard", only_designers_set)
     proved require kept_standards
 
     only_advisers_measure =
@@ -105,6 +99,17 @@ pub State is saved_state.Stored {
       history.all_changes(before.history, (key, was, _) => was is none or not surveys.has(key.0))
     kept_history = tx.keeps_rule("nobody rewrites a survey's history", is_not_rewritten)
     proved require kept_history
+
+    uses_standard = surveys.all_changes(before.surveys, (_, was, now) => {
+      standard = inside(now)?.contents.standard else return true
+      standard == inside(was)?.contents.standard
+        or (standard == current?.standard and (was is none or is_by_designer(tx)))
+    })
+
+    tx.guard_rule(
+      "a survey starts on the current standard, and only a designer redraws it",
+      uses_standard,
+    )
   }
 }
 
@@ -113,8 +118,9 @@ pub State is saved_state.Stored {
 fn respects_adviser(was: Private<Survey>?, now: Private<Survey>?, tx: saved_state.Tx) -> Bool {
   if (was?.owner else now?.owner) == tx.user_id { return true }
 
-  (before, after) = (inside(was)?.contents, inside(now)?.contents)
-  is_by_designer(tx) and before?.home == after?.home and before?.roof == after?.roof
+  before = inside(was)?.contents else return false
+  after = inside(now)?.contents else return false
+  is_by_designer(tx) and before.home == after.home and before.roof == after.roof
 }
 
 fn is_rightly_approved(was: Private<Survey>?, now: Private<Survey>?, tx: saved_state.Tx) -> Bool {
@@ -128,7 +134,8 @@ fn is_rightly_approved(was: Private<Survey>?, now: Private<Survey>?, tx: saved_s
 
 fn is_by_designer(tx: saved_state.Tx) -> Bool { tx.role >= Role.designer.rank() }
 
-fn inside(row: Private<Survey>?) -> Survey? {
+// This is for the rules and for proofs. A claim in main.stet keeps any export from calling it.
+pub fn inside(row: Private<Survey>?) -> Survey? {
   stored = try row
   copy stored.read(private_rows.read_as(stored.owner))
 }

@@ -36,7 +36,7 @@ fn entry_by(author_id: Str) -> Private<Entry> {
 // Returns whether the rules let `user_id` make this edit. Dee is the only designer.
 fn is_allowed(user_id: Str, survey: Private<Survey>? = none, make_edit: fn(edit State)) -> Bool {
   var before = State {}
-  before.standards.put("1", set_by("dee"))
+  before.current = set_by("eve")
   if survey is some(stored) {
     before.surveys.put("elm", stored)
     before.history.put(("elm", "1"), entry_by("ann"))
@@ -50,13 +50,13 @@ fn is_allowed(user_id: Str, survey: Private<Survey>? = none, make_edit: fn(edit 
 }
 
 fn may_replace(user_id: Str, was: Private<Survey>?, now: Private<Survey>?) -> Bool {
-  is_allowed(user_id, was, current => {
+  is_allowed(user_id, was, db => {
     if now is some(stored) {
-      current.surveys.put("elm", stored)
-      current.history.put(("elm", "2"), entry_by(user_id))
+      db.surveys.put("elm", stored)
+      db.history.put(("elm", "2"), entry_by(user_id))
     } else {
-      current.surveys.remove("elm")
-      current.history.remove(("elm", "1"))
+      db.surveys.remove("elm")
+      db.history.remove(("elm", "1"))
     }
   })
 }
@@ -64,14 +64,14 @@ fn may_replace(user_id: Str, was: Private<Survey>?, now: Private<Survey>?) -> Bo
 fn anns(survey: Survey) -> Private<Survey> { Private("ann", survey) }
 
 test "only a designer can set someone else's name" {
-  expect is_allowed(each("ann", "dee"), current => current.names.put("ann", "Ann"))
-  expect not is_allowed("bo", current => current.names.put("ann", "Ann"))
+  expect is_allowed(each("ann", "dee"), db => db.names.put("ann", "Ann"))
+  expect not is_allowed("bo", db => db.names.put("ann", "Ann"))
 }
 
 test "only a designer sets the standard, and in their own name" {
-  expect is_allowed("dee", current => current.standards.put("2", set_by("dee")))
-  expect not is_allowed(each("ann", "dee"), current => current.standards.put("2", set_by("ann")))
-  expect not is_allowed("dee", current => current.standards.remove("1"))
+  expect is_allowed("dee", db => { db.current = set_by("dee") })
+  expect not is_allowed(each("ann", "dee"), db => { db.current = set_by("ann") })
+  expect not is_allowed("dee", db => { db.current = none })
 }
 
 test "only its adviser starts, measures or deletes a survey" {
@@ -96,10 +96,19 @@ test "a survey can't change and be approved" {
   expect may_replace("ann", anns(approved), anns(Survey { ..still_approved, status: :withdrawn }))
 }
 
+test "a survey starts on the current standard, and only a designer redraws it" {
+  var lax = unapproved()
+  lax.contents.standard.edge_clearance = 0
+  expect not may_replace("ann", none, anns(lax))
+  expect not may_replace(each("ann", "dee"), anns(unapproved()), anns(lax))
+  expect not may_replace("ann", anns(lax), anns(unapproved()))
+  expect may_replace("dee", anns(lax), anns(unapproved()))
+}
+
 test "every change is in the history, and nobody rewrites that" {
   (saved, edited) = (anns(unapproved()), anns(changed(unapproved())))
-  expect not is_allowed("ann", saved, current => current.surveys.put("elm", edited))
-  expect not is_allowed("ann", saved, current => current.surveys.remove("elm"))
-  expect not is_allowed("ann", saved, current => current.history.remove(("elm", "1")))
-  expect not is_allowed("dee", saved, current => current.history.put(("elm", "1"), entry_by("bo")))
+  expect not is_allowed("ann", saved, db => db.surveys.put("elm", edited))
+  expect not is_allowed("ann", saved, db => db.surveys.remove("elm"))
+  expect not is_allowed("ann", saved, db => db.history.remove(("elm", "1")))
+  expect not is_allowed("dee", saved, db => db.history.put(("elm", "1"), entry_by("bo")))
 }

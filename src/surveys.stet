@@ -56,6 +56,13 @@ pub fn Sheet.new(opened: Opened) -> Sheet {
   }
 }
 
+// `seen` comes from the browser, so it's only compared. The saved row says what the user may do.
+pub fn as_seen(action: Action, db: State, user: User, seen: Seen<Sheet>) -> Opened {
+  opened = access.survey_to(action, db, user, seen.value.id)
+  seen.check_unchanged(Sheet(opened))
+  opened
+}
+
 pub data ShownReview { designer: Text, at: Moment, request: Text }
 
 pub data ShownSurvey {
@@ -65,6 +72,7 @@ pub data ShownSurvey {
   adviser: Text,
   allowed: List<Action>,
   next_obstacle: Int,
+  has_old_standard: Bool,
 }
 
 export query get(user: User, db: State, id: Text) -> ShownSurvey {
@@ -80,6 +88,7 @@ export query get(user: User, db: State, id: Text) -> ShownSurvey {
     adviser: account.name_of(db, opened.adviser_id),
     allowed: access.allowed(user, opened),
     next_obstacle: opened.survey.obstacles_added + 1,
+    has_old_standard: db.current?.standard != opened.survey.contents.standard,
   }
 }
 
@@ -91,7 +100,7 @@ export mutation start(
   address: Address,
   outline: Outline,
 ) -> Text {
-  standard = db.newest_standard()?.standard
+  standard = db.current?.standard
     else fail calls.invalid("A designer has to set the panel standard before a survey can start.")
 
   id = tx.new_id()
@@ -104,8 +113,7 @@ export mutation start(
 }
 
 export mutation delete(user: User, edit db: State, seen: Seen<Sheet>) {
-  opened = access.survey_to(:delete, db, user, seen.value.id)
-  seen.check_unchanged(Sheet(opened))
+  opened = as_seen(:delete, db, user, seen)
   db.surveys.remove(opened.id)
   _ = db.history.remove_range(:under(opened.id))
 }

@@ -1,7 +1,6 @@
 // One survey, where its adviser measures and a designer reviews.
 import widgets/tabs
 import ../../share/measurements { Measurement }
-import ../../share/roof { Roof }
 import ../../share/stakes
 import ../../src/history
 import ../../src/surveys { ShownSurvey }
@@ -12,6 +11,7 @@ import ./measure_next { MeasureNext, NothingToMeasure }
 import ./measurement_cards { MeasurementCards }
 import ./review { ReviewButtons, ReviewNotice, StatusBadge }
 import ./survey_menu { SurveyMenu }
+import ./warnings { OldStandard, StrayObstacles }
 
 table Section  | title: Str {
   measurements | "Measurements"
@@ -35,6 +35,7 @@ view SurveyScreen(id: Text) at "/surveys/{id}" in Shell {
     </div>
   </header>
   <ReviewNotice shown={@shown}/>
+  if @shown.has_old_standard { <OldStandard shown={@shown}/> }
   <StrayObstacles roof={@contents.roof}/>
   <Workbench shown={@shown}/>
   <tabs.Tabs
@@ -82,13 +83,4 @@ view Workbench(shown: ShownSurvey) {
       }
     </aside>
   </div>
-}
-
-// This isn't refused, since a neighbor's chimney can be close enough to matter.
-view StrayObstacles(roof: Roof) {
-  for obstacle in roof.obstacles if obstacle.footprint.is_beyond(roof.outline) {
-    <p class="alert warning">
-      "{obstacle.name()} is beyond the edge of the roof. Check where it is."
-    </p>
-  }
 }

@@ -1,0 +1,36 @@
+// What someone should know before they rely on a drawing.
+import calls
+import widgets/dialog
+import ../../share/roof { Roof }
+import ../../src/standards
+import ../../src/surveys { ShownSurvey }
+
+// This isn't refused, since a neighbor's chimney can be close enough to matter.
+pub view StrayObstacles(roof: Roof) {
+  for obstacle in roof.obstacles if obstacle.footprint.is_beyond(roof.outline) {
+    <p class="alert warning">
+      "{obstacle.name()} is beyond the edge of the roof. Check where it is."
+    </p>
+  }
+}
+
+pub view OldStandard(shown: ShownSurvey) {
+  live decision = calls.deciding_on(shown.sheet)
+
+  action redraw() {
+    skip if running
+
+    detail = "Its approval is withdrawn, and {shown.adviser} has to send it for review again."
+    if shown.status is not :approved
+        or await dialog.confirm("Redraw this survey?", detail, accept: "Redraw") {
+      await Server.standards.redraw(@decision.seen)
+    }
+  }
+
+  <div class="alert warning row spread">
+    <span>"This is drawn with an older panel standard."</span>
+    if shown.allowed.has(:redraw) {
+      <button class="small screen-only" on.click={redraw()}>"Use the current standard"</button>
+    }
+  </div>
+}
