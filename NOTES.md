@@ -39,3 +39,4 @@ Approvals:
 - A designer can send back a survey that's already approved, which ends the approval.
 - Designers and admins can survey roofs too.
 - Deleting a survey deletes its history too, even if it was approved.
+- A designer can hand someone else's survey to anyone who can sign in. It keeps its approval, and from then on counts as the new adviser's own, and not the old one's.

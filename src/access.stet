@@ -55,7 +55,7 @@ pub fn history(db: State, user: User, id: Str) -> List<Entry> {
   db.history.all().under(id).values().filter_map(stored => copy stored.read(reader))
 }
 
-pub type Action = change | delete | submit | approve | send_back | redraw
+pub type Action = change | delete | submit | approve | send_back | redraw | hand_over
 
 // Returns the survey if `user` may do `action` to it. Otherwise the page shows why they may not.
 pub fn survey_to(action: Action, db: State, user: User, id: Str) -> Opened {
@@ -74,12 +74,14 @@ fn refusal(action: Action, user: User, opened: Opened) -> Str? {
     else wrong_time(action, opened.survey.status)
 }
 
-// In both tables, the first row that matches wins.
+// In both tables, the first row that matches wins. A designer who could hand over their own survey
+// could then approve it.
 table wrong_person(action: Action, is_own: Bool, by_designer: Bool) -> Str? {
   :change or :delete or :submit | true  | _     => none
   :change or :delete or :submit | false | _     => "Only this survey's adviser can do that."
   _                             | _     | false => "Only a designer can do that."
   :approve or :send_back        | true  | true  => "Another designer has to review your own survey."
+  :hand_over                    | true  | true  => "Another designer has to hand over your survey."
   _                             | _     | true  => none
 }
 

@@ -77,6 +77,8 @@ fn set_up_users(name: Str) -> Customer {
   ((clerk, _), (leaver, leaver_id)) =
     (invited("clerk-{name}", :designer), invited("left-{name}", :designer))
   set_standard(admin, plain_standard)
+  handed = Seen.of(sheet(admin, start_survey(user, "2 {name} Street")))
+  admin.send(Server.surveys.hand_over(handed, leaver_id))
   review_twice(user, admin, measure_a_roof(user, "1 {name} Street"))
   Customer {
     people: [user],
@@ -85,6 +87,7 @@ fn set_up_users(name: Str) -> Customer {
       "/_calls/people/*",
       "/_calls/standards/* except /_calls/standards/current",
       "/_calls/reviews/* except /_calls/reviews/submit",
+      "/_calls/surveys/hand_over",
     ],
     refused: [(signed_out, "/_calls/account/me"), (clerk, only_for_admins)],
     leavers: [(leaver, admin.new_call(Server.people.set_disabled(leaver_id, true)))],
@@ -116,4 +119,5 @@ fn try_to_review(adviser: TestClient, seen: Seen<Sheet>) {
   expect adviser.send(Server.reviews.approve(seen)) fails _
   expect adviser.send(Server.reviews.send_back(seen, "Look for vents.")) fails _
   expect adviser.send(Server.standards.redraw(seen)) fails _
+  expect adviser.send(Server.surveys.hand_over(seen, seen.value.adviser_id)) fails _
 }

@@ -116,8 +116,9 @@ pub State is saved_state.Stored {
 // In the rules below, `was` is none for a new survey, and `now` is none for a deleted one.
 
 fn respects_adviser(was: Private<Survey>?, now: Private<Survey>?, tx: saved_state.Tx) -> Bool {
-  if (was?.owner else now?.owner) == tx.user_id { return true }
+  if (was?.owner else now?.owner) == tx.user_id { return now is none or now?.owner == tx.user_id }
 
+  // A designer can review, redraw or hand over someone else's survey.
   before = inside(was)?.contents else return false
   after = inside(now)?.contents else return false
   is_by_designer(tx) and before.home == after.home and before.roof == after.roof

@@ -81,6 +81,13 @@ test "only its adviser starts, measures or deletes a survey" {
   expect may_replace(user_id, anns(unapproved()), none) == (user_id == "ann")
 }
 
+test "only a designer hands over a survey, and not their own" {
+  bos = Private("bo", unapproved())
+  expect may_replace("dee", anns(unapproved()), bos)
+  expect not may_replace(each("ann", "bo"), anns(unapproved()), bos)
+  expect not may_replace("dee", Private("dee", unapproved()), bos)
+}
+
 test "only a designer approves, in their own name, and never their own survey" {
   expect may_replace("dee", anns(unapproved()), anns(approved_by("dee")))
   expect not may_replace("dee", anns(unapproved()), anns(approved_by("eve")))

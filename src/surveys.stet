@@ -1,4 +1,4 @@
-// Starting, listing, reading and deleting surveys.
+// Starting, listing, reading, handing over and deleting surveys.
 import calls { Seen }
 import fields
 import server/backend { Tx, User }
@@ -43,13 +43,20 @@ fn summary(db: State, opened: Opened) -> Summary {
   }
 }
 
-// A survey as someone saw it when they decided on it. A decision is refused if the contents have
-// changed since, or if a designer has reviewed it since.
-pub data Sheet { key id: Text, revision: Int, contents: Contents, reviewed_at: Moment? }
+// A survey as someone saw it when they decided on it. The decision is refused if any of this has
+// changed since.
+pub data Sheet {
+  key id: Text,
+  adviser_id: Text,
+  revision: Int,
+  contents: Contents,
+  reviewed_at: Moment?,
+}
 
 pub fn Sheet.new(opened: Opened) -> Sheet {
   Sheet {
     id: opened.id,
+    adviser_id: opened.adviser_id,
     revision: opened.survey.revision,
     contents: opened.survey.contents,
     reviewed_at: opened.survey.review?.at,
@@ -110,6 +117,24 @@ export mutation start(
   opened = Opened { id, adviser_id: user.id, survey: Survey { contents, changed_at: tx.now } }
   saving.save(edit db, edit tx, opened, :started, changes.at_start(contents))
   id
+}
+
+export mutation hand_over(
+  user: User,
+  edit db: State,
+  edit tx: Tx,
+  seen: Seen<Sheet>,
+  adviser_id: Text,
+) {
+  opened = as_seen(:hand_over, db, user, seen)
+  can_sign_in =
+    tx.members.get(adviser_id) is some(member) and not member.disabled and not member.invited
+  if not can_sign_in {
+    fail calls.invalid("That person can't sign in, so choose another.", field: "adviser_id")
+  }
+
+  detail = "Adviser: {account.name_of(db, opened.adviser_id)} → {account.name_of(db, adviser_id)}"
+  saving.save(edit db, edit tx, Opened { ..opened, adviser_id }, :handed_over, [detail])
 }
 
 export mutation delete(user: User, edit db: State, seen: Seen<Sheet>) {

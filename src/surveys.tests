@@ -1,7 +1,7 @@
 import test_tabs { css }
 import server/scenarios { anonymous, kill, wait }
 import ../share/examples { rough_outline }
-import ./company { ann_and_dee, counts, sheet, start_survey, type_range }
+import ./company { Change, ann_and_dee, approved_survey, counts, sheet, start_survey, type_range }
 import ./main { play }
 import ./people { invited }
 
@@ -68,5 +68,42 @@ test "only its adviser can delete a survey" {
     expect dee.send(deleting) fails e and e.kind is :forbidden
     ann.send(deleting)
     expect dee.send(Server.surveys.list()).is_empty()
+  })
+}
+
+test "a designer hands an approved survey to another adviser" with test_tabs {
+  play(() => {
+    ((ann, dee), (bo, _)) = (ann_and_dee(), invited("bo"))
+    id = approved_survey(ann, dee)
+    tab = dee.open_tab("/surveys/{id}")
+    tab.click("More")
+    tab.click("Hand over")
+    tab.type("New adviser", "bo (bo@example.com)")
+    tab.click("Hand it over")
+    tab.click("History")
+    expect tab.is_visible("Adviser: ann → bo") and tab.is_visible("Approved")
+
+    expect ann.send(Server.surveys.list()).is_empty() and bo.send(Server.surveys.list()).size == 1
+    expect Change.reading.make(ann, id) fails e and e.kind is :not_found
+    Change.reading.make(bo, id)
+    expect company.status(bo, id) is :withdrawn
+  })
+}
+
+test "a survey isn't handed over by its own adviser, or to someone who can't sign in" {
+  play(() => {
+    ((ann, dee), (_, bo_id)) = (ann_and_dee(), invited("bo"))
+    (anns, dees) = (Seen.of(sheet(ann, start_survey(ann))), Seen.of(sheet(dee, start_survey(dee))))
+    expect ann.send(Server.surveys.hand_over(anns, bo_id)) fails e and e.kind is :forbidden
+    expect dee.send(Server.surveys.hand_over(dees, bo_id)) fails e and e.kind is :forbidden
+
+    dee.send(Server.people.set_disabled(bo_id, true))
+    dee.send(Server.people.invite("cy", "cy@example.com", :adviser))
+    invitee =
+      dee.send(Server.people.list()).first_where(it => it.is_invited) else panic("Cy is listed")
+    for adviser_id in [bo_id, invitee.id, "nobody"] {
+      expect dee.send(Server.surveys.hand_over(anns, adviser_id)) fails e
+        and e.message == "That person can't sign in, so choose another."
+    }
   })
 }

@@ -4,12 +4,13 @@ import ../../src/history { ShownEntry }
 import ../../src/survey { Event }
 
 table deed(event: Event) -> Str {
-  :started   => "started the survey"
-  :changed   => "made a change"
-  :withdrawn => "made a change, which withdrew the approval"
-  :submitted => "sent it for review"
-  :approved  => "approved it"
-  :sent_back => "sent it back"
+  :started     => "started the survey"
+  :changed     => "made a change"
+  :withdrawn   => "made a change, which withdrew the approval"
+  :submitted   => "sent it for review"
+  :approved    => "approved it"
+  :sent_back   => "sent it back"
+  :handed_over => "handed it over"
 }
 
 pub view HistoryList(entries: [ShownEntry]) {

@@ -6,10 +6,12 @@ import widgets/dialog
 import widgets/menus { Menu, MenuItem }
 import ../../src/surveys { ShownSurvey }
 import ./edit_dialogs { HomeDialog }
+import ./hand_over_dialog { HandOverDialog }
 
 pub view SurveyMenu(shown: ShownSurvey) {
   live decision = calls.deciding_on(shown.sheet)
   var is_editing = false
+  var is_handing_over = false
 
   action delete() {
     skip if running
@@ -26,9 +28,15 @@ pub view SurveyMenu(shown: ShownSurvey) {
     if shown.allowed.has(:change) {
       <MenuItem on.click={@is_editing = true}>"Edit address and notes"</MenuItem>
     }
+    if shown.allowed.has(:hand_over) {
+      <MenuItem on.click={@is_handing_over = true}>"Hand over"</MenuItem>
+    }
     <MenuItem on.click={Window.print()}>"Print"</MenuItem>
     if shown.allowed.has(:delete) { <MenuItem on.click={delete()}>"Delete survey"</MenuItem> }
   </Menu>
+  if @is_handing_over {
+    <HandOverDialog shown={shown} on.close={@is_handing_over = false}/>
+  }
   if @is_editing {
     <HomeDialog key={shown.sheet.id} sheet={shown.sheet} on.close={@is_editing = false}/>
   }
