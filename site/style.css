@@ -25,7 +25,7 @@
   .with-sidebar, .with-preview { grid-template-columns: minmax(0, 1fr) }
 }
 
-.drawing-card { margin: 0 }
+.drawing-card, .drawing-card figcaption { --gap: 0.4rem; margin: 0 }
 .range { gap: 0.25rem; margin: 0; padding: 0; border: 0 }
 .range legend { margin-bottom: 0.4rem; padding: 0; font-size: inherit }
 .range legend .muted { font-weight: normal }
@@ -33,18 +33,25 @@
 /* A survey */
 h1, .note { overflow-wrap: anywhere }
 .note { white-space: pre-wrap }
+.flow > .alert { max-width: none; margin-block-end: 1.5rem }
+.add-obstacle { justify-content: space-between; padding: 0.75rem 1.25rem; border: 1px dashed var(--pencil); border-radius: var(--radius) }
+.history { max-width: 46.5rem }
 .cards { display: grid; grid-template-columns: repeat(auto-fill, minmax(min(100%, 19rem), 1fr)); gap: 1rem; outline: 0 }
 .cards > .card { --gap: 0.4rem }
-.cards > .empty { align-content: center; padding-inline: 0.5rem }
 .measurements { display: block; margin: 0; font-variant-numeric: tabular-nums }
-.measurements > div { display: flex; justify-content: space-between; gap: 1rem; padding-block: 0.4rem; border-top: 1px solid var(--border) }
+.measurements > div { display: flex; align-items: baseline; justify-content: space-between; gap: 1rem; padding-block: 0.4rem; border-top: 1px solid var(--border) }
 .measurements dt { color: var(--muted-foreground); font-weight: normal }
 .measurements dt::first-letter { text-transform: uppercase }
 .measurements dd { margin: 0; white-space: nowrap }
 .roof-dialog { width: 68rem }
 
+@media screen and (max-width: 40rem) {
+  .drawing-card { padding: 0.75rem }
+}
+
 @media print {
-  .screen-only { display: none }
+  :root { color-scheme: light }
+  .screen-only, button { display: none !important }
 }
 
 /* Signing in */

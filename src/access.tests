@@ -6,7 +6,7 @@ import ../share/examples { plain_standard, rough_outline }
 import ../share/measurements
 import ./account { joined, signed_in }
 import ./company {
-  Change, ann_and_dee, approve, set_standard, sheet, start_survey, submit, survey_with_chimney,
+  Change, ann_and_dee, set_standard, sheet, start_survey, submit, survey_with_chimney,
 }
 import ./main { play }
 import ./people { invited }
@@ -79,7 +79,7 @@ fn set_up_users(name: Str) -> Customer {
   set_standard(admin, plain_standard)
   handed = Seen.of(sheet(admin, start_survey(user, "2 {name} Street")))
   admin.send(Server.surveys.hand_over(handed, leaver_id))
-  review_twice(user, admin, measure_a_roof(user, "1 {name} Street"))
+  review(user, admin, name)
   Customer {
     people: [user],
     staff: [copy admin, copy clerk],  // They may see every user's data.
@@ -107,12 +107,15 @@ fn measure_a_roof(adviser: TestClient, address: Str) -> Text {
   id
 }
 
-fn review_twice(adviser: TestClient, designer: TestClient, id: Str) {
-  submit(adviser, id)
-  approve(designer, id)
-  designer.send(Server.reviews.send_back(Seen.of(sheet(designer, id)), "Look for vents."))
-  designer.send(Server.standards.redraw(Seen.of(sheet(designer, id))))
-  submit(adviser, id)
+// A review only works once, so each gets a survey of its own.
+fn review(adviser: TestClient, designer: TestClient, name: Str) {
+  ids = [1, 3].map(number => measure_a_roof(adviser, "{number} {name} Street"))
+  for id in ids { submit(adviser, id) }
+
+  seen = ids.map(id => Seen.of(sheet(designer, id)))
+  designer.send(Server.standards.redraw(seen[0]))
+  designer.send(Server.reviews.approve(seen[0]))
+  designer.send(Server.reviews.send_back(seen[1], "Look for vents."))
 }
 
 fn try_to_review(adviser: TestClient, seen: Seen<Sheet>) {

@@ -41,6 +41,7 @@ text { fill: var(--foreground); text-anchor: middle; dominant-baseline: central 
 .counts .doubtful::before { border: 1.5px dashed var(--doubtful-edge); background: var(--doubtful) }
 .key-origin::before { border: 3px solid var(--foreground); border-radius: 50% }
 .key-maybe::before { border: 1px solid var(--pencil); background: repeating-linear-gradient(-45deg, var(--pencil) 0 1px, transparent 1px 4px) }
+.key-stake::before { border: 1.5px dashed var(--tape); background: var(--at-stake) }
 .key-clearance::before { border: 1.5px dotted var(--brick) }
 
 /* The drawing shrinks to fit a phone, so its words have to grow. */

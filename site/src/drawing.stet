@@ -113,10 +113,11 @@ pub view Counts(plan: Plan) {
   </p>
 }
 
-pub view Legend() {
+pub view Legend(has_focus: Bool) {
   <p class="legend">
     <span class="key-origin">"Starting corner"</span>
     <span class="key-maybe">"Might reach here"</span>
     <span class="key-clearance">"Clearance"</span>
+    if has_focus { <span class="key-stake">"At stake"</span> }
   </p>
 }

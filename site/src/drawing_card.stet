@@ -8,8 +8,11 @@ import ./drawing { Counts, Drawing, Legend }
 
 pub view DrawingCard(roof: Roof, standard: Standard, focus: Stake? = none) {
   <figure class="card stack drawing-card">
-    <div class="row spread"><Counts plan={grid.plan(roof, standard)}/><Legend/></div>
+    <Counts plan={grid.plan(roof, standard)}/>
     <Zoomable label="Drawing"><Drawing roof={roof} standard={standard} focus={focus}/></Zoomable>
-    <figcaption class="muted">{standard.summary()}</figcaption>
+    <figcaption class="stack muted">
+      <Legend has_focus={focus is not none}/>
+      <small>{standard.summary()}</small>
+    </figcaption>
   </figure>
 }

@@ -5,7 +5,7 @@ h2 { font-size: 1.25rem; line-height: 1.25 }
 output { font-weight: 600 }
 .settled :global(svg) { width: 1.75rem; height: 1.75rem; color: var(--success) }
 
-.stakes { display: grid; gap: 2px; max-height: 15rem; overflow-y: auto }
+.stakes { display: grid; gap: 2px; max-height: 21rem; overflow-y: auto }
 .stakes button { display: flex; justify-content: space-between; gap: 1rem; padding: 0.5rem 0.75rem; border-radius: var(--radius); text-align: start; outline-offset: -2px }
 .stakes button:hover, .stakes button[aria-pressed=true] { background: var(--accent) }
 .stakes button[aria-pressed=true] { font-weight: 600 }

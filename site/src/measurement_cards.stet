@@ -4,10 +4,10 @@ import icons { Icon }
 import widgets/dialog
 import ../../share/lengths { Range }
 import ../../share/measurements { Dimension }
-import ../../share/roof { Kind, Obstacle, max_obstacles }
+import ../../share/roof { Obstacle }
 import ../../src/measuring
 import ../../src/surveys { Sheet, ShownSurvey }
-import ./edit_dialogs { NewObstacleDialog, ObstacleDialog, OutlineDialog }
+import ./edit_dialogs { ObstacleDialog, OutlineDialog }
 
 pub view MeasurementCards(shown: ShownSurvey) {
   live obstacles = shown.sheet.contents.roof.obstacles
@@ -18,7 +18,6 @@ pub view MeasurementCards(shown: ShownSurvey) {
     for obstacle in @obstacles {
       <ObstacleCard sheet={shown.sheet} obstacle={obstacle} may_change={@may_change}/>
     }
-    if @may_change and @obstacles.size < max_obstacles { <AddObstacle shown={shown}/> }
   </div>
 }
 
@@ -90,25 +89,4 @@ view ObstacleCard(sheet: Sheet, obstacle: Obstacle, may_change: Bool) {
 
 view RangeRow(label: Str, range: Range) {
   <div><dt>{label}</dt><dd>{range.label()}</dd></div>
-}
-
-view AddObstacle(shown: ShownSurvey) {
-  var adding: Kind? = none
-
-  <div class="empty screen-only">
-    <p>"Is anything else on this roof?"</p>
-    <div class="row">
-      for kind in Kind.all {
-        <button on.click={@adding = kind}><Icon name={icons.plus}/>"Add {kind.name}"</button>
-      }
-    </div>
-  </div>
-  if @adding is some(kind) {
-    <NewObstacleDialog
-      sheet={shown.sheet}
-      kind={kind}
-      number={shown.next_obstacle}
-      on.close={@adding = none}
-    />
-  }
 }

@@ -38,7 +38,7 @@ pub view FootprintFields(edit footprint: Draft<Footprint>, corner: Corner) {
 
 view RangeField(label: Str, hint: Str, edit range: Draft<Range>) {
   <fieldset class="range" form-part={edit @range}>
-    <legend>{label}<span class="muted">" {hint}"</span></legend>
+    <legend>{label}<span class="muted">" ({hint})"</span></legend>
     <div class="pair">
       <RangeEnd label={label} word="from" value={edit @range.low}/>
       <RangeEnd label={label} word="to" value={edit @range.high}/>

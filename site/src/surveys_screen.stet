@@ -38,7 +38,7 @@ view SurveysScreen() at "/" in Shell {
     </div>
   } else {
     <Totals summaries={@summaries}/>
-    <SurveyTable summaries={@summaries} shows_adviser={@me.is_designer}/>
+    <SurveyTable summaries={@summaries} is_designer={@me.is_designer}/>
   }
 }
 
@@ -46,7 +46,7 @@ view Totals(summaries: List<Summary>) {
   approved = summaries.filter(it => it.status is :approved)
   in_review = summaries.count(it => it.status is :in_review)
 
-  <dl class="stats">
+  <dl class="stats wide-only">
     <div><dt>"Being measured"</dt><dd>"{summaries.size - in_review - approved.size}"</dd></div>
     <div><dt>"Waiting for review"</dt><dd>"{in_review}"</dd></div>
     <div><dt>"Roofs approved"</dt><dd>{approved.size.with_commas()}</dd></div>
@@ -57,7 +57,7 @@ view Totals(summaries: List<Summary>) {
 const status_options =
   Status.all.map(it => data_table.FilterOption { value: it.name, label: it.title })
 
-view SurveyTable(summaries: List<Summary>, shows_adviser: Bool) {
+view SurveyTable(summaries: List<Summary>, is_designer: Bool) {
   live columns = [
     data_table.column("address", "Address"),
     data_table.column("adviser", "Adviser", filter: true),
@@ -65,9 +65,11 @@ view SurveyTable(summaries: List<Summary>, shows_adviser: Bool) {
     data_table.column("changed_at", "Changed", searchable: false),
     data_table.column("certain", "Certain", numeric: true, searchable: false),
     data_table.column("doubtful", "Doubtful", numeric: true, searchable: false),
-  ].filter(column => shows_adviser or column.field != "adviser")
-  live table =
-    data_table.table(summaries, it => it.id, @columns, default_sort: "status,-changed_at")
+  ].filter(column => is_designer or column.field != "adviser")
+
+  // A designer is looking for what to review, and an adviser for the roof that they were just on.
+  live order = if is_designer { "status,-changed_at" } else { "-changed_at" }
+  live table = data_table.table(summaries, it => it.id, @columns, default_sort: @order)
 
   <div class="stack">
     <data_table.Toolbar table={@table}/>

@@ -1,0 +1,73 @@
+// The drawing, and beside it the measurement that it points out.
+import icons { Icon }
+import ../../share/measurements { Measurement }
+import ../../share/roof { Kind, max_obstacles }
+import ../../share/stakes
+import ../../src/surveys { ShownSurvey }
+import ./drawing_card { DrawingCard }
+import ./edit_dialogs { NewObstacleDialog }
+import ./measure_next { MeasureNext, NothingToMeasure }
+
+pub view Workbench(shown: ShownSurvey) {
+  live contents = shown.sheet.contents
+  var chosen: Measurement? = none
+  live ranked = stakes.ranked(@contents.roof, @contents.standard)
+  live focus = @ranked.first_where(it => it.measurement == @chosen) else @ranked.first()
+
+  <div class="with-sidebar">
+    <div class="stack">
+      <DrawingCard roof={@contents.roof} standard={@contents.standard} focus={@focus}/>
+      if shown.allowed.has(:change) { <AddObstacle shown={shown}/> }
+    </div>
+    <aside class="stack" tabindex="-1">
+      if @focus is some(focus) {
+        <MeasureNext
+          sheet={shown.sheet}
+          ranked={@ranked}
+          focus={focus}
+          may_change={shown.allowed.has(:change)}
+          on.choose={@chosen = value}
+        />
+      } else {
+        <NothingToMeasure/>
+      }
+      if not @contents.home.notes.is_blank() {
+        <div class="card stack">
+          <h2>"Adviser's notes"</h2><p class="note">{@contents.home.notes}</p>
+        </div>
+      }
+    </aside>
+  </div>
+}
+
+view AddObstacle(shown: ShownSurvey) {
+  live obstacles = shown.sheet.contents.roof.obstacles
+  var adding: Kind? = none
+
+  <div class="row add-obstacle screen-only">
+    <p>
+      if @obstacles.is_empty() {
+        "Add any chimneys and vents before you measure."
+      } else if @obstacles.size < max_obstacles {
+        "Is anything else on this roof?"
+      } else {
+        "A roof can have up to {max_obstacles} chimneys and vents."
+      }
+    </p>
+    <div class="row">
+      for kind in Kind.all {
+        <button disabled={@obstacles.size >= max_obstacles} on.click={@adding = kind}>
+          <Icon name={icons.plus}/>"Add {kind.name}"
+        </button>
+      }
+    </div>
+  </div>
+  if @adding is some(kind) {
+    <NewObstacleDialog
+      sheet={shown.sheet}
+      kind={kind}
+      number={shown.next_obstacle}
+      on.close={@adding = none}
+    />
+  }
+}
