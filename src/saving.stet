@@ -40,9 +40,7 @@ pub fn save(edit db: State, edit tx: Tx, opened: Opened, event: Event, details: 
       == (old db.history).count_in(:under(key)) + (if key == id { 1 } else { 0 })
   }
 
-  claim every key: (Text, Text) {
-    (old db.history).row(key) is none or identical(db.history.row(key), (old db.history).row(key))
-  }
+  claim has_all_history_of(db, old db)
 
   certain = grid.plan(opened.survey.contents.roof, opened.survey.contents.standard).certain.size
   entry = Entry { event, author_id: tx.user_id, at: tx.now, details, certain }
@@ -50,4 +48,10 @@ pub fn save(edit db: State, edit tx: Tx, opened: Opened, event: Event, details: 
 
   survey = Survey { ..opened.survey, changed_at: tx.now }
   db.surveys.put(opened.id, Private(opened.adviser_id, survey))
+}
+
+pub spec fn has_all_history_of(after: State, before: State) -> Bool {
+  every key: (Text, Text) {
+    before.history.row(key) is none or identical(after.history.row(key), before.history.row(key))
+  }
 }

@@ -43,6 +43,7 @@ fn redraw_unapproved(standard: Standard, edit db: State, edit tx: Tx, user: User
   spec start = db
   for id in db.surveys.all().keys() {
     invariant every key: Text { is_only_redrawn(start, db, key) }
+    invariant saving.has_all_history_of(db, start)
 
     opened = access.survey(db, user, id)
     if opened.survey.status is not :approved { draw_with(standard, edit db, edit tx, opened) }
@@ -53,6 +54,7 @@ fn draw_with(standard: Standard, edit db: State, edit tx: Tx, opened: Opened) {
   proved require db.surveys.row(opened.id)?.owner == opened.adviser_id
   proved require identical(state.inside(db.surveys.row(opened.id)), some(opened.survey))
   claim every id: Text { is_only_redrawn(old db, db, id) }
+  claim saving.has_all_history_of(db, old db)
 
   saving.revise(edit db, edit tx, opened, Contents { ..opened.survey.contents, standard })
 }

@@ -1,8 +1,10 @@
 // These tests break each rule in `State.rules` on purpose. The mutations never do, so nothing else
 // would notice if a rule were weakened or removed.
+import server/private_rows { Private }
 import ../share/contents { Contents, Home }
 import ../share/examples { plain_standard, roof_with, rough_chimney, rough_outline }
-import ./survey { Review }
+import ./state { SavedStandard }
+import ./survey { Entry, Review, Survey }
 
 fn unapproved() -> Survey {
   home = Home { address: "4 Elm Row" }

@@ -1,0 +1,66 @@
+// The tests behind `State.rules`. Each says whether one change to the saved data keeps its rule.
+// Where one looks at a changed row, `was` is none for a new row, and `now` for a deleted one.
+import server/saved_state { Tx }
+import ./roles { Role }
+import ./state { State, inside }
+
+fn is_by_designer(tx: Tx) -> Bool { tx.role >= Role.designer.rank() }
+
+pub fn may_set_names(before: State, after: State, tx: Tx) -> Bool {
+  is_by_designer(tx) or after.names.all_changes(before.names, (id, _, _) => id == tx.user_id)
+}
+
+pub fn may_set_standard(before: State, after: State, tx: Tx) -> Bool {
+  after.current == before.current
+    or (is_by_designer(tx) and after.current?.designer_id == tx.user_id)
+}
+
+pub fn follows_standard(before: State, after: State, tx: Tx) -> Bool {
+  after.surveys.all_changes(before.surveys, (_, was, now) => {
+    standard = inside(now)?.contents.standard else return true
+    standard == inside(was)?.contents.standard
+      or (standard == after.current?.standard and (was is none or is_by_designer(tx)))
+  })
+}
+
+pub fn respects_advisers(before: State, after: State, tx: Tx) -> Bool {
+  after.surveys.all_changes(before.surveys, (_, was, now) => {
+    if (was?.owner else now?.owner) == tx.user_id { return now is none or now?.owner == tx.user_id }
+
+    // A designer can review, redraw or hand over someone else's survey.
+    earlier = inside(was)?.contents else return false
+    later = inside(now)?.contents else return false
+    is_by_designer(tx) and earlier.home == later.home and earlier.roof == later.roof
+  })
+}
+
+pub fn may_approve(before: State, after: State, tx: Tx) -> Bool {
+  after.surveys.all_changes(before.surveys, (_, was, now) => {
+    (earlier, later) = (inside(was), inside(now))
+    if later?.status != :approved { return true }
+    if earlier?.status == :approved and earlier?.review == later?.review { return true }
+
+    is_own = was?.owner == tx.user_id or now?.owner == tx.user_id
+    is_by_designer(tx) and not is_own and later?.review?.designer_id == tx.user_id
+  })
+}
+
+pub fn approves_nothing_changed(before: State, after: State) -> Bool {
+  after.surveys.all_changes(before.surveys, (_, was, now) => {
+    inside(now)?.status != :approved or inside(now)?.contents == inside(was)?.contents
+  })
+}
+
+pub fn is_recorded(before: State, after: State) -> Bool {
+  after.surveys.all_changes(before.surveys, (id, _, now) => {
+    entries = after.history.count_under(id)
+    if now is none { entries == 0 } else { entries > before.history.count_under(id) }
+  })
+}
+
+pub fn keeps_history(before: State, after: State) -> Bool {
+  after.history.all_changes(
+    before.history,
+    (key, was, _) => was is none or not after.surveys.has(key.0),
+  )
+}
