@@ -1,0 +1,86 @@
+#!/usr/bin/env python3
+"""Runs the built server with the largest roof that it allows, among a thousand ordinary ones."""
+import http.cookiejar
+import json
+import os
+import subprocess
+import time
+import urllib.error
+import urllib.request
+import uuid
+from concurrent.futures import ThreadPoolExecutor
+
+URL = os.environ["URL"].rstrip("/")
+EMAIL, PASSWORD = "admin@example.com", uuid.uuid4().hex
+browser = urllib.request.build_opener(
+    urllib.request.ProxyHandler({}), urllib.request.HTTPCookieProcessor(http.cookiejar.CookieJar())
+)
+
+
+def call(export, **arguments):
+    headers = {"content-type": "application/json", "origin": URL, "idempotency-key": uuid.uuid4().hex}
+    request = urllib.request.Request(f"{URL}/_calls/{export}", json.dumps(arguments).encode(), headers)
+    try:
+        with browser.open(request, timeout=60) as reply:
+            return json.loads(reply.read() or "null")
+    except urllib.error.HTTPError as refusal:
+        raise SystemExit(f"{export} got {refusal.code}: {refusal.read().decode()}")
+
+
+def timed(export, **arguments):
+    began = time.monotonic()
+    result = call(export, **arguments)
+    print(f"{export} took {time.monotonic() - began:.3f} s")
+    return result
+
+
+def wait_for_server():
+    for _ in range(300):
+        try:
+            return browser.open(f"{URL}/healthz", timeout=5).close()
+        except OSError:
+            time.sleep(0.1)
+    raise SystemExit("The server didn't start.")
+
+
+def between(low, high):
+    return {"low": low, "high": high}
+
+
+def set_standard(**changes):
+    was = call("standards/current")["standard"]
+    timed("standards/set", change={"was": was, "now": {**was, **changes}})
+
+
+def start(address, width, slope):
+    return call("surveys/start", address=address, outline={"width": width, "slope": slope})
+
+
+def check():
+    call("account/sign_in", email=EMAIL, password=PASSWORD)
+    set_standard()
+    with ThreadPoolExecutor(8) as pool:
+        list(pool.map(lambda n: start(f"{n} Elm Row", between(9, 10), between(5, 6)), range(1000)))
+
+    largest = start("🏠" * 120, between(39.5, 40), between(40, 40))
+    size = between(0.1, 0.2)
+    for n in range(20):
+        footprint = {"across": between(n, n), "up": between(n, n), "width": size, "depth": size}
+        call("measuring/add_obstacle", id=largest, kind="vent", footprint=footprint)
+
+    # That gives 80 rows of 80 panels. The last column is doubtful, and each vent takes one panel.
+    set_standard(panel_width=0.5, panel_length=0.5, gap=0, edge_clearance=0, obstacle_clearance=0)
+    counts = {row["id"]: (row["certain"], row["doubtful"]) for row in timed("surveys/list")}
+    assert counts.pop(largest) == (79 * 80 - 20, 80)
+    assert list(counts.values()) == [(180, 60)] * 1000
+
+
+settings = {**os.environ, "ADMIN_EMAIL": EMAIL, "ADMIN_PASSWORD": PASSWORD}
+with open("server.log", "w") as log:
+    server = subprocess.Popen([os.environ["PROGRAM"]], env=settings, stdout=log, stderr=log)
+    try:
+        wait_for_server()
+        check()
+    finally:
+        server.terminate()
+        server.wait()
