@@ -38,10 +38,12 @@ test "narrowing ranges settles panels, and removing the chimney frees its own" {
     tab = ann.open_tab("/surveys/{survey_with_chimney(ann)}")
     tab.click("Edit Chimney 1")
     tab.type("Distance from the side to", "1.9")
+    expect tab.texts(css("dialog .counts strong")) == ["14", "3"]
     tab.click("Save")
     expect counts(tab) == "14 certain, 3 doubtful"
     tab.click("Edit roof")
     tab.type("Roof width from", "7.6")
+    expect tab.texts(css("dialog .counts strong")) == ["17", "0"]
     tab.click("Save")
     expect counts(tab) == "17 certain, 0 doubtful"
     tab.click("Remove Chimney 1")

@@ -1,10 +1,14 @@
 // An adviser takes the measurements that the page asks for.
 import test_tabs { BrowserTab, css }
 import server/scenarios
-import ./company { ann_and_dee, counts, survey_with_chimney }
+import ../share/examples { rough_chimney, rough_outline }
+import ../share/lengths { Range }
+import ../share/roof { Footprint, Outline }
+import ./company { ann_and_dee, counts, start_survey, survey_with_chimney }
 import ./drawing { place, tape }
 import ./main { play }
 import ./measuring
+import ./surveys
 
 with scenarios, test_tabs
 
@@ -51,6 +55,34 @@ test "another measurement can be chosen, and the drawing shows where to take it"
     enter(tab, "2.05")
     expect counts(tab) == "13 certain, 3 doubtful"
     expect asked_for(tab).starts_with("Measure next / Roof width")
+  })
+}
+
+test "the drawing shows where to measure up the slope too" {
+  play(() => {
+    (ann, _) = ann_and_dee()
+    id = start_survey(ann)
+    deep = Footprint { ..rough_chimney, depth: Range(0.8, 1.2) }
+    ann.send(Server.measuring.add_obstacle(id, :chimney, deep))
+    tab = ann.open_tab("/surveys/{id}")
+    tab.click("Chimney 1 distance from the eaves 2 panels")
+    expect tape(tab) == "2.225 0 2.225 2.5"
+    tab.click("Chimney 1 depth 2 panels")
+    expect tape(tab) == "2.225 2.5 2.225 3.5"
+  })
+}
+
+test "a survey that starts on the right is measured from the right" {
+  play(() => {
+    (ann, _) = ann_and_dee()
+    id = ann.send(Server.surveys.start("4 Elm Row", Outline { ..rough_outline, corner: :right }))
+    ann.send(Server.measuring.add_obstacle(id, :chimney, rough_chimney))
+    tab = ann.open_tab("/surveys/{id}")
+    tab.click("Chimney 1 distance from the side 1 panel")
+    expect tab.is_visible("Measure from the roof's right edge to its right side.")
+    expect tape(tab) == "7 2.75 5.05 2.75"
+    tab.click(each("Add vent", "Edit Chimney 1"))
+    expect tab.has_text(css("dialog"), "right edge to its right side")
   })
 }
 

@@ -50,10 +50,11 @@ test "a designer whose screen changes under them is stopped once" {
     id = start_survey(ann)
     submit(ann, id)
     office = dee.open_tab("/surveys/{id}")
-    office.click("Approve")
+    is_confirming = each(true, false)
+    if is_confirming { office.click("Approve") }
     Change.reading.make(ann, id)
     wait(15s)
-    office.click("Approve anyway")
+    office.click(if is_confirming { "Approve anyway" } else { "Approve" })
     expect soon_shows(office, "has changed since") and status(dee, id) is :in_review
 
     expect counts(office) == "18 certain, 0 doubtful"

@@ -102,3 +102,18 @@ test "a reading doesn't lower the count, even if the standard has become stricte
     expect ann.send(Server.surveys.list())[0].certain == 16
   })
 }
+
+test "each field sets its own part of the standard" with scenarios, test_tabs {
+  play(() => {
+    (dee, _) = invited("dee", :designer)
+    tab = dee.open_tab("/standard")
+    tab.type("Panel width", "1")
+    tab.type("Panel length", "1.5")
+    tab.type("Gap between panels", "0.1")
+    tab.type("Clearance from edges", "0.5")
+    tab.type("Clearance from obstacles", "0.2")
+    expect counts(tab) == "11 certain, 2 doubtful"
+    tab.click("Save standard")
+    expect dee.send(Server.standards.current()).standard == plain_standard
+  })
+}
