@@ -12,6 +12,7 @@ Who may see and do what:
 - Only a survey's adviser can change its address, its notes or its measurements, send it for review, or delete it.
 - Only a designer sets the standard, which is the panel size, the gap between panels and the clearances.
 - Only a designer approves a survey or sends it back, and never their own.
+- Only a designer hands a survey to another adviser, and never their own.
 - An admin can do all that a designer can, and gives out roles.
 
 The drawing:
