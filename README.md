@@ -35,8 +35,9 @@ A query can only look inside a survey or its history through src/access.stet, wh
 The proofs don't show that a call never panics.
 
 ## What's only tested
-- Which panels are doubtful, and which are at stake on each measurement. share/every_roof.tests compares them with a slow model that tries every roof on a quarter-meter grid. Given those, it's proved that the measurement with the most is ranked first, and that one with none, or that's already exact, isn't asked for.
+- Which panels are doubtful, and which are at stake on each measurement. share/every_roof.tests compares them with a slow model that tries every roof on a quarter-meter grid. Of the measurements that are listed, it's proved that the one with the most comes first, and that none is already exact or has no panels.
 - That a survey starts on the current standard, and only a designer redraws it. The server also checks that on every change.
+- That the server saves just the range or the reading that the adviser sent.
 - Everything on the page, including that it draws each shape in the right place and that Approve sends what was on the screen.
 - The words in the history, the order of the review steps, and what happens with stale screens, races, lost replies and crashes.
 
