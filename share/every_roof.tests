@@ -1,25 +1,27 @@
 // Compares the drawing and the stakes with a slow, plain model, which tries every roof that the
-// ranges allow. To keep those few, each length here is a whole number of quarter meters.
+// ranges allow. To keep those few, a case either has wide ranges in quarter meters, or ranges of a
+// few millimeters round the very lengths at which a panel stops fitting.
 import random
 import ./examples { roof_with }
 import ./grid { Panel, Span }
 import ./lengths { Meters, Range }
 import ./measurements { Dimension, Measurement }
-import ./roof { Footprint, Outline, Roof }
+import ./roof { Footprint, Orientation, Outline, Roof }
 import ./stakes
 import ./standard { Standard }
 
-data Sizes { width: Int, length: Int, gap: Int, edge: Int, obstacle: Int }
+// `across` and `up` are a panel's sides as it lies on the roof.
+data Sizes { across: Int, up: Int, gap: Int, edge: Int, obstacle: Int }
 
 // The ranges are the roof's width and slope, and then each obstacle's across, up, width and depth.
-data Case { sizes: Sizes, ranges: List<(Int, Int)> }
+// Every length is a count of `unit` millimeters.
+data Case { unit: Int, sizes: Sizes, ranges: List<(Int, Int)> }
 
-fn random_case(seed: u64) -> Case {
+fn rough_case(seed: u64) -> Case {
   var rng = random.new(seed)
-  width = 2 + rng.below(2)
   sizes = Sizes {
-    width,
-    length: width + rng.below(2),
+    across: 2 + rng.below(3),
+    up: 2 + rng.below(3),
     gap: rng.below(3),
     edge: rng.below(3),
     obstacle: rng.below(2),
@@ -33,8 +35,50 @@ fn random_case(seed: u64) -> Case {
   var ranges = lows.map(low => (low, low))
   for _ in 0..5 { ranges[rng.below(lows.size)].1 += rng.below(4) }
 
-  Case { sizes, ranges }
+  Case { unit: 250, sizes, ranges }
 }
+
+// Each edge of the roof, and each side of an obstacle, is about one clearance from some panel.
+fn close_case(seed: u64) -> Case {
+  var rng = random.new(seed)
+  sizes = Sizes {
+    across: 500 + rng.below(2501),
+    up: 500 + rng.below(2501),
+    gap: rng.below(2) * rng.below(501),
+    edge: rng.below(2) * rng.below(3001),
+    obstacle: rng.below(2) * rng.below(501),
+  }
+
+  var snug = List<Int>()
+  for side in [sizes.across, sizes.up] {
+    snug.push(start_of(1 + rng.below(3), side, sizes) + side + sizes.edge)
+  }
+
+  for _ in 0..rng.below(3) {
+    (across, width) = wedged(rng.below(2), 1 + rng.below(2), sizes.across, sizes)
+    (up, depth) = wedged(rng.below(2), 1 + rng.below(2), sizes.up, sizes)
+    snug.extend([across, up, width, depth])
+  }
+
+  var ranges = List<(Int, Int)>()
+  for length in snug {
+    low = max(0, length + 1 - rng.below(3))
+    ranges.push((low, low))
+  }
+
+  for _ in 0..5 { ranges[rng.below(snug.size)].1 += rng.below(3) }
+
+  Case { unit: 1, sizes, ranges }
+}
+
+// Returns the position and the size of an obstacle that just clears two panels, `apart` places
+// apart.
+fn wedged(first: Int, apart: Int, side: Int, sizes: Sizes) -> (Int, Int) {
+  position = start_of(first, side, sizes) + side + sizes.obstacle
+  (position, start_of(first + apart, side, sizes) - sizes.obstacle - position)
+}
+
+fn start_of(index: Int, side: Int, sizes: Sizes) -> Int { sizes.edge + index * (side + sizes.gap) }
 
 fn every_roof(ranges: [(Int, Int)]) -> List<List<Int>> {
   var roofs: List<List<Int>> = [[]]
@@ -46,7 +90,7 @@ fn every_roof(ranges: [(Int, Int)]) -> List<List<Int>> {
 }
 
 fn fits(x: Int, y: Int, sizes: Sizes, values: [Int]) -> Bool {
-  (right, top, margin) = (x + sizes.width, y + sizes.length, sizes.obstacle)
+  (right, top, margin) = (x + sizes.across, y + sizes.up, sizes.obstacle)
   collides = values[2..].chunks(4).any(it => {
     x < it[0] + it[2] + margin
       and it[0] - margin < right
@@ -64,11 +108,11 @@ fn slow_answer(case: Case) -> Answer {
   var answer = Answer { at_stake: case.ranges.map(_ => List<Panel>()) }
   for row in 0..15 {
     for column in 0..15 {
-      x = sizes.edge + column * (sizes.width + sizes.gap)
-      y = sizes.edge + row * (sizes.length + sizes.gap)
+      x = start_of(column, sizes.across, sizes)
+      y = start_of(row, sizes.up, sizes)
       if x > case.ranges[0].1 or y > case.ranges[1].1 { continue }
 
-      panel = Panel { across: span(x, sizes.width), up: span(y, sizes.length) }
+      panel = Panel { across: case.span(x, sizes.across), up: case.span(y, sizes.up) }
       fitting = roofs.count(values => fits(x, y, sizes, values))
       if fitting == roofs.size {
         answer.certain.push(panel)
@@ -91,8 +135,15 @@ fn hangs_on(index: Int, x: Int, y: Int, case: Case, values: List<Int>) -> Bool {
 }
 
 test "the drawing and the stakes are what trying every roof gives" (seed: u64) {
-  case = random_case(seed)
-  (roof, standard, expected) = (real_roof(case), real_standard(case.sizes), slow_answer(case))
+  compare(rough_case(seed))
+}
+
+test "trying every roof gives the same when a millimeter decides" (seed: u64) {
+  compare(close_case(seed))
+}
+
+fn compare(case: Case) {
+  (roof, standard, expected) = (case.roof(), case.standard(), slow_answer(case))
   drawn = grid.plan(roof, standard)
   expect drawn.certain == expected.certain and drawn.doubtful == expected.doubtful
 
@@ -105,8 +156,11 @@ test "the drawing and the stakes are what trying every roof gives" (seed: u64) {
 
 // ## From the model's numbers to the app's types
 
-fn meters(quarters: Int) -> Meters { Meters.units(quarters * 250) }
-fn span(start: Int, size: Int) -> Span { Span { start: meters(start), end: meters(start + size) } }
+fn Case.meters(self, count: Int) -> Meters { Meters.units(count * @unit) }
+
+fn Case.span(self, start: Int, size: Int) -> Span {
+  Span { start: @meters(start), end: @meters(start + size) }
+}
 
 fn measurement(index: Int) -> Measurement {
   match index {
@@ -116,21 +170,22 @@ fn measurement(index: Int) -> Measurement {
   }
 }
 
-fn real_roof(case: Case) -> Roof {
-  ranges = case.ranges.map(((low, high)) => Range(meters(low), meters(high)))
+fn Case.roof(self) -> Roof {
+  ranges = @ranges.map(((low, high)) => Range(@meters(low), @meters(high)))
+  orientation: Orientation = if @sizes.across > @sizes.up { :landscape } else { :portrait }
   roof_with(
-    Outline { width: ranges[0], slope: ranges[1], corner: :left, orientation: :portrait },
+    Outline { width: ranges[0], slope: ranges[1], corner: :left, orientation },
     ranges[2..].chunks(4)
       .map(it => Footprint { across: it[0], up: it[1], width: it[2], depth: it[3] }),
   )
 }
 
-fn real_standard(sizes: Sizes) -> Standard {
+fn Case.standard(self) -> Standard {
   Standard {
-    panel_width: meters(sizes.width),
-    panel_length: meters(sizes.length),
-    gap: meters(sizes.gap),
-    edge_clearance: meters(sizes.edge),
-    obstacle_clearance: meters(sizes.obstacle),
+    panel_width: @meters(min(@sizes.across, @sizes.up)),
+    panel_length: @meters(max(@sizes.across, @sizes.up)),
+    gap: @meters(@sizes.gap),
+    edge_clearance: @meters(@sizes.edge),
+    obstacle_clearance: @meters(@sizes.obstacle),
   }
 }
