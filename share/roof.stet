@@ -37,3 +37,11 @@ pub data Roof { outline: Outline, obstacles: List<Obstacle> = [] }
 pub fn Roof.index_of(self, number: Int) -> Size? {
   @obstacles.find_where(obstacle => obstacle.number == number)
 }
+
+// Readings, edits and stakes all find an obstacle by its number. The server's `State.invariants`
+// keeps this true of every roof that it saves.
+pub fn Roof.has_distinct_numbers(self) -> Bool {
+  every later in 0..@obstacles.size {
+    every earlier in 0..later { @obstacles[earlier].number != @obstacles[later].number }
+  }
+}

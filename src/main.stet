@@ -18,7 +18,12 @@ import ./routes
 import ./state { database }
 
 // No query or mutation can look inside a survey or its history without going through access.stet.
-claim never uses private_rows.read_as except [access.open, access.history, state.State.rules]
+claim never uses private_rows.read_as except [
+  access.open,
+  access.history,
+  state.State.rules,
+  state.State.invariants,
+]
 
 fn main() {
   system.private_file_modes()  // so that this machine's other users can't read what it saves

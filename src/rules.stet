@@ -1,8 +1,10 @@
-// The tests behind `State.rules`. Each says whether one change to the saved data keeps its rule.
-// Where one looks at a changed row, `was` is none for a new row, and `now` for a deleted one.
+// The tests behind `State.rules` and `State.invariants`. Each says whether one change to the saved
+// data keeps its rule. Where one looks at a changed row, `was` is none for a new row, and `now` for
+// a deleted one.
 import server/saved_state { Tx }
 import ./roles { Role }
 import ./state { State, inside }
+import ./survey { Survey }
 
 fn is_by_designer(tx: Tx) -> Bool { tx.role >= Role.designer.rank() }
 
@@ -31,6 +33,30 @@ pub fn respects_advisers(before: State, after: State, tx: Tx) -> Bool {
     earlier = inside(was)?.contents else return false
     later = inside(now)?.contents else return false
     is_by_designer(tx) and earlier.home == later.home and earlier.roof == later.roof
+  })
+}
+
+// No change spoils a survey's numbers. A start counts every row as new, so none begins spoiled.
+pub fn keeps_numbers_distinct(before: State, after: State) -> Bool {
+  after.surveys.all_changes(before.surveys, (_, was, now) => {
+    is_well_numbered(inside(now)) or not is_well_numbered(inside(was))
+  })
+}
+
+fn is_well_numbered(row: Survey?) -> Bool {
+  survey = row else return true
+  roof = survey.contents.roof
+  roof.has_distinct_numbers() and roof.obstacles.all(it => it.number <= survey.obstacles_added)
+}
+
+// Otherwise a reading or an edit from a screen that's behind could land on another obstacle.
+pub fn reuses_no_number(before: State, after: State) -> Bool {
+  after.surveys.all_changes(before.surveys, (_, was, now) => {
+    earlier = inside(was) else return true
+    later = inside(now) else return true
+    later.obstacles_added >= earlier.obstacles_added and later.contents.roof.obstacles.all(it => {
+      it.number > earlier.obstacles_added or earlier.contents.roof.index_of(it.number) is not none
+    })
   })
 }
 

@@ -3,6 +3,7 @@
 import server/private_rows { Private }
 import ../share/contents { Contents, Home }
 import ../share/examples { plain_standard, roof_with, rough_chimney, rough_outline }
+import ../share/roof { Obstacle, Roof }
 import ./state { SavedStandard }
 import ./survey { Entry, Review, Survey }
 
@@ -19,6 +20,7 @@ fn approved_by(designer_id: Str) -> Survey {
 // The test is run once with a new roof, and once with a new address.
 fn changed(take survey: Survey) -> Survey {
   if each(true, false) {
+    survey.obstacles_added = 1
     survey.contents.roof = roof_with(rough_outline, [rough_chimney])
   } else {
     survey.contents.home.address = "6 Elm Row"
@@ -88,6 +90,26 @@ test "only a designer hands over a survey, and not their own" {
   expect may_replace("dee", anns(unapproved()), bos)
   expect not may_replace(each("ann", "bo"), anns(unapproved()), bos)
   expect not may_replace("dee", Private("dee", unapproved()), bos)
+}
+
+fn with_vents(numbers: [Int], added: Int) -> Private<Survey> {
+  obstacles = numbers.map(number => Obstacle { number, kind: :vent, footprint: rough_chimney })
+  contents = Contents { ..unapproved().contents, roof: Roof { outline: rough_outline, obstacles } }
+  anns(Survey { ..unapproved(), contents, obstacles_added: added })
+}
+
+test "no two obstacles share a number, and none has one that's still to be given out" {
+  expect may_replace("ann", none, with_vents([1, 2, 3], added: 3))
+  expect not may_replace("ann", none, with_vents([1, 2, 1], added: 3))
+  expect not may_replace("ann", with_vents([1], added: 1), with_vents([1, 1], added: 2))
+  expect not may_replace("ann", with_vents([1], added: 1), with_vents([1, 2], added: 1))
+}
+
+test "an obstacle's number is never reused" {
+  second_removed = with_vents([1], added: 2)
+  expect may_replace("ann", second_removed, with_vents([1, 3], added: 3))
+  expect not may_replace("ann", second_removed, with_vents([1, 2], added: each(2, 3)))
+  expect not may_replace("ann", second_removed, with_vents([1], added: 1))
 }
 
 test "only a designer approves, in their own name, and never their own survey" {

@@ -70,6 +70,7 @@ spec fn is_only_redrawn(before: State, after: State, id: Text) -> Bool {
       and was?.owner == now?.owner
       and identical(earlier.contents.home, later.contents.home)
       and identical(earlier.contents.roof, later.contents.roof)
+      and earlier.obstacles_added == later.obstacles_added
       and later.status is not :approved
       and new_entries > 0)
 }

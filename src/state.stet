@@ -79,6 +79,10 @@ pub State is saved_state.Stored {
     )
     proved require kept_advisers
 
+    kept_numbers =
+      tx.keeps_rule("an obstacle's number is never reused", rules.reuses_no_number(before, after))
+    proved require kept_numbers
+
     kept_approvers = tx.keeps_rule(
       "only a designer approves, and never their own survey",
       rules.may_approve(before, after, tx),
@@ -98,6 +102,15 @@ pub State is saved_state.Stored {
     kept_history =
       tx.keeps_rule("nobody rewrites a survey's history", rules.keeps_history(before, after))
     proved require kept_history
+  }
+
+  // This runs after every change too, and a new release doesn't start on rows that break it.
+  fn invariants(before: State, after: State, edit checks: saved_state.Checks) {
+    kept_distinct = checks.keeps_rule(
+      "no two obstacles on a roof share a number",
+      rules.keeps_numbers_distinct(before, after),
+    )
+    proved require kept_distinct
   }
 }
 
