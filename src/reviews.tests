@@ -85,6 +85,8 @@ test "each step is refused for the wrong person, and at the wrong time" {
     submit(dee, own)
     expect approve(dee, own) fails e
       and e.message == "Another designer has to review your own survey."
+    expect dee.send(Server.reviews.send_back(Seen.of(sheet(dee, own)), "No.")) fails e
+      and e.message == "Another designer has to review your own survey."
   })
 }
 

@@ -2,6 +2,7 @@
 // data keeps its rule. Where one looks at a changed row, `was` is none for a new row, and `now` for
 // a deleted one.
 import server/saved_state { Tx }
+import ../share/status { Status }
 import ./roles { Role }
 import ./state { State, inside }
 import ./survey { Survey }
@@ -60,14 +61,33 @@ pub fn reuses_no_number(before: State, after: State) -> Bool {
   })
 }
 
-pub fn may_approve(before: State, after: State, tx: Tx) -> Bool {
+pub fn may_submit(before: State, after: State, tx: Tx) -> Bool {
+  after.surveys.all_changes(before.surveys, (_, was, now) => {
+    is_submitted = inside(now)?.status == :in_review and inside(was)?.status != :in_review
+    not is_submitted or (was?.owner else now?.owner) == tx.user_id
+  })
+}
+
+// `verdict` is the status that a review leaves a survey in.
+pub fn may_review(verdict: Status, before: State, after: State, tx: Tx) -> Bool {
   after.surveys.all_changes(before.surveys, (_, was, now) => {
     (earlier, later) = (inside(was), inside(now))
-    if later?.status != :approved { return true }
-    if earlier?.status == :approved and earlier?.review == later?.review { return true }
+    if later?.status != verdict { return true }
+    if earlier?.status == verdict and earlier?.review == later?.review { return true }
 
     is_own = was?.owner == tx.user_id or now?.owner == tx.user_id
     is_by_designer(tx) and not is_own and later?.review?.designer_id == tx.user_id
+  })
+}
+
+pub fn reviews_only_submitted(before: State, after: State) -> Bool {
+  after.surveys.all_changes(before.surveys, (_, was, now) => {
+    earlier = inside(was)?.status
+    match inside(now)?.status {
+      some(:approved) => earlier is some(:in_review | :approved)
+      some(:sent_back) => earlier is some(:in_review | :approved | :sent_back)
+      else => true
+    }
   })
 }
 

@@ -4,6 +4,7 @@ import server/private_rows { Private }
 import ../share/contents { Contents, Home }
 import ../share/examples { plain_standard, roof_with, rough_chimney, rough_outline }
 import ../share/roof { Obstacle, Roof }
+import ../share/status { Status }
 import ./state { SavedStandard }
 import ./survey { Entry, Review, Survey }
 
@@ -16,6 +17,12 @@ fn unapproved() -> Survey {
 fn approved_by(designer_id: Str) -> Survey {
   Survey { ..unapproved(), status: :approved, review: Review { designer_id, at: Moment.epoch() } }
 }
+
+fn sent_back_by(designer_id: Str) -> Survey {
+  Survey { ..approved_by(designer_id), status: :sent_back }
+}
+
+fn with_status(status: Status) -> Survey { Survey { ..unapproved(), status } }
 
 // The test is run once with a new roof, and once with a new address.
 fn changed(take survey: Survey) -> Survey {
@@ -110,6 +117,28 @@ test "an obstacle's number is never reused" {
   expect may_replace("ann", second_removed, with_vents([1, 3], added: 3))
   expect not may_replace("ann", second_removed, with_vents([1, 2], added: each(2, 3)))
   expect not may_replace("ann", second_removed, with_vents([1], added: 1))
+}
+
+test "only its adviser sends a survey for review" {
+  (user_id, waiting) = (each("ann", "bo", "dee"), with_status(:in_review))
+  unsent = anns(with_status(each(:surveying, :sent_back, :withdrawn, :approved)))
+  expect may_replace(user_id, unsent, anns(waiting)) == (user_id == "ann")
+  expect not may_replace("dee", unsent, Private("dee", waiting))
+}
+
+test "a survey is only reviewed once it's been sent for review" {
+  unsent = anns(with_status(each(:surveying, :withdrawn)))
+  expect not may_replace("dee", unsent, anns(each(approved_by("dee"), sent_back_by("dee"))))
+  expect not may_replace("dee", anns(sent_back_by("eve")), anns(approved_by("dee")))
+  expect may_replace("dee", anns(approved_by("eve")), anns(sent_back_by("dee")))
+}
+
+test "only a designer sends back, in their own name, and never their own survey" {
+  expect may_replace("dee", anns(unapproved()), anns(sent_back_by("dee")))
+  expect not may_replace("dee", anns(unapproved()), anns(sent_back_by("eve")))
+  expect not may_replace("ann", anns(unapproved()), anns(sent_back_by(each("ann", "dee"))))
+  expect not may_replace("ann", anns(sent_back_by("dee")), anns(sent_back_by("eve")))
+  expect not may_replace("dee", Private("dee", unapproved()), Private("dee", sent_back_by("dee")))
 }
 
 test "only a designer approves, in their own name, and never their own survey" {

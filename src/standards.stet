@@ -59,8 +59,8 @@ fn draw_with(standard: Standard, edit db: State, edit tx: Tx, opened: Opened) {
   saving.revise(edit db, edit tx, opened, Contents { ..opened.survey.contents, standard })
 }
 
-// A survey is either untouched, or else has the same adviser and measurements, isn't approved, and
-// has more history.
+// A survey is either untouched, or else has more history, and the same adviser, measurements and
+// review. Its status is the same too, except that an approval is withdrawn.
 spec fn is_only_redrawn(before: State, after: State, id: Text) -> Bool {
   (was, now) = (before.surveys.row(id), after.surveys.row(id))
   new_entries = after.history.count_in(:under(id)) - before.history.count_in(:under(id))
@@ -71,6 +71,7 @@ spec fn is_only_redrawn(before: State, after: State, id: Text) -> Bool {
       and identical(earlier.contents.home, later.contents.home)
       and identical(earlier.contents.roof, later.contents.roof)
       and earlier.obstacles_added == later.obstacles_added
-      and later.status is not :approved
+      and later.status == (if earlier.status is :approved { :withdrawn } else { earlier.status })
+      and identical(earlier.review, later.review)
       and new_entries > 0)
 }

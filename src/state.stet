@@ -83,9 +83,27 @@ pub State is saved_state.Stored {
       tx.keeps_rule("an obstacle's number is never reused", rules.reuses_no_number(before, after))
     proved require kept_numbers
 
+    kept_submitters = tx.keeps_rule(
+      "only its adviser sends a survey for review",
+      rules.may_submit(before, after, tx),
+    )
+    proved require kept_submitters
+
+    kept_order = tx.keeps_rule(
+      "a survey is only reviewed once it's been sent for review",
+      rules.reviews_only_submitted(before, after),
+    )
+    proved require kept_order
+
+    kept_senders = tx.keeps_rule(
+      "only a designer sends a survey back, and never their own",
+      rules.may_review(:sent_back, before, after, tx),
+    )
+    proved require kept_senders
+
     kept_approvers = tx.keeps_rule(
       "only a designer approves, and never their own survey",
-      rules.may_approve(before, after, tx),
+      rules.may_review(:approved, before, after, tx),
     )
     proved require kept_approvers
 
