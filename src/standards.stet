@@ -42,7 +42,7 @@ export mutation redraw(user: User, edit db: State, edit tx: Tx, seen: Seen<Sheet
 fn redraw_unapproved(standard: Standard, edit db: State, edit tx: Tx, user: User) {
   spec start = db
   for id in db.surveys.all().keys() {
-    invariant every key: Text { is_only_redrawn(start, db, key) }
+    invariant every key: Text { is_only_redrawn(standard, start, db, key) }
     invariant saving.has_all_history_of(db, start)
 
     opened = access.survey(db, user, id)
@@ -53,20 +53,21 @@ fn redraw_unapproved(standard: Standard, edit db: State, edit tx: Tx, user: User
 fn draw_with(standard: Standard, edit db: State, edit tx: Tx, opened: Opened) {
   proved require db.surveys.row(opened.id)?.owner == opened.adviser_id
   proved require identical(state.inside(db.surveys.row(opened.id)), some(opened.survey))
-  claim every id: Text { is_only_redrawn(old db, db, id) }
+  claim every id: Text { is_only_redrawn(standard, old db, db, id) }
   claim saving.has_all_history_of(db, old db)
 
   saving.revise(edit db, edit tx, opened, Contents { ..opened.survey.contents, standard })
 }
 
-// A survey is either untouched, or else has more history, and the same adviser, measurements and
-// review. Its status is the same too, except that an approval is withdrawn.
-spec fn is_only_redrawn(before: State, after: State, id: Text) -> Bool {
+// A survey is either untouched, or else has `standard`, more history, and the same adviser,
+// measurements and review. Its status is the same too, except that an approval is withdrawn.
+spec fn is_only_redrawn(standard: Standard, before: State, after: State, id: Text) -> Bool {
   (was, now) = (before.surveys.row(id), after.surveys.row(id))
   new_entries = after.history.count_in(:under(id)) - before.history.count_in(:under(id))
   (identical(was, now) and new_entries >= 0)
     or (state.inside(was) is some(earlier)
       and state.inside(now) is some(later)
+      and identical(later.contents.standard, standard)
       and was?.owner == now?.owner
       and identical(earlier.contents.home, later.contents.home)
       and identical(earlier.contents.roof, later.contents.roof)

@@ -63,15 +63,17 @@ pub State is saved_state.Stored {
       "only a designer sets someone else's name",
       rules.may_set_names(before, after, tx),
     )
-    tx.guard_rule(
-      "a survey starts on the current standard, and only a designer redraws it",
-      rules.follows_standard(before, after, tx),
-    )
 
     // For each of the rest, `stet prove` also shows that no mutation can break it.
     kept_standard =
       tx.keeps_rule("only a designer sets the standard", rules.may_set_standard(before, after, tx))
     proved require kept_standard
+
+    kept_drawing = tx.keeps_rule(
+      "a survey starts on the current standard, and only a designer redraws it",
+      rules.follows_standard(before, after, tx),
+    )
+    proved require kept_drawing
 
     kept_advisers = tx.keeps_rule(
       "only its adviser starts, measures or deletes a survey",
