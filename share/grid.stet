@@ -16,6 +16,8 @@ pub type Fit = certain | doubtful | impossible
 pub data Plan { certain: List<Panel>, doubtful: List<Panel> }
 
 pub fn plan(roof: Roof, standard: Standard) -> Plan {
+  claim never panics
+
   panels = candidates(roof.outline, standard)
   Plan {
     certain: panels.filter(panel => fit(panel, roof, standard) is :certain),
@@ -24,6 +26,9 @@ pub fn plan(roof: Roof, standard: Standard) -> Plan {
 }
 
 // ## The grid
+
+// The longest roof has room for this many of the smallest panel.
+const max_in_line = 80
 
 // Returns the panels that the largest possible roof has room for, a row at a time.
 pub fn candidates(outline: Outline, standard: Standard) -> List<Panel> {
@@ -41,6 +46,7 @@ pub fn candidates(outline: Outline, standard: Standard) -> List<Panel> {
 }
 
 fn crossings(columns: [Span], rows: [Span], gap: Gap) -> List<Panel> {
+  proved require columns.size <= max_in_line and rows.size <= max_in_line
   proved require are_spaced(columns, gap) and are_spaced(rows, gap)
   claim every panel in result { columns.has(panel.across) and rows.has(panel.up) }
   claim every up in rows {
@@ -56,7 +62,7 @@ fn crossings(columns: [Span], rows: [Span], gap: Gap) -> List<Panel> {
       every across in columns { panels.has(Panel { across, up: rows[r] }) }
     }
 
-    invariant are_apart(panels, gap)
+    invariant are_apart(panels, gap) and panels.size <= row * max_in_line
 
     panels.append(columns.map(across => Panel { across, up }))
   }
@@ -93,7 +99,7 @@ fn spans(side: PanelSide, roof_length: Length, standard: Standard) -> List<Span>
     result.has(span) == has_place(span, side, roof_length, standard)
   }
 
-  claim are_spaced(result, standard.gap)
+  claim are_spaced(result, standard.gap) and result.size <= max_in_line
   claim every span in result {
     span.start >= standard.edge_clearance and span.end - span.start == side
   }
@@ -104,10 +110,9 @@ fn spans(side: PanelSide, roof_length: Length, standard: Standard) -> List<Span>
   List.filled_by(count, i => span_at(i, side, standard))
 }
 
-// The longest roof has room for 80 of the smallest panel.
 spec fn has_place(span: Span, side: PanelSide, roof_length: Length, standard: Standard) -> Bool {
   span.end + standard.edge_clearance <= roof_length
-    and any i in 0..80 { span == span_at(i, side, standard) }
+    and any i in 0..max_in_line { span == span_at(i, side, standard) }
 }
 
 fn span_at(index: Int, side: PanelSide, standard: Standard) -> Span {
