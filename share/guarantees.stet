@@ -1,5 +1,6 @@
 // What the drawing promises, proved for every roof and every standard. The definitions here speak
 // of true measurements, and share no code with grid.stet, which works on the ends of the ranges.
+import ./contents { Contents }
 import ./grid { Panel, plan }
 import ./lengths { Length, Range }
 import ./measurements { Measurement }
@@ -109,18 +110,25 @@ spec fn is_within(narrow: Range, wide: Range) -> Bool {
   wide.low <= narrow.low and narrow.high <= wide.high
 }
 
+pub spec fn is_narrower_outline(narrow: Outline, wide: Outline) -> Bool {
+  narrow.orientation == wide.orientation
+    and is_within(narrow.width, wide.width)
+    and is_within(narrow.slope, wide.slope)
+}
+
+pub spec fn is_narrower_footprint(narrow: Footprint, wide: Footprint) -> Bool {
+  is_within(narrow.across, wide.across)
+    and is_within(narrow.up, wide.up)
+    and is_within(narrow.width, wide.width)
+    and is_within(narrow.depth, wide.depth)
+}
+
 // It's the same roof, with any number of its ranges narrowed.
-spec fn is_narrowing(narrow: Roof, wide: Roof) -> Bool {
-  narrow.outline.orientation == wide.outline.orientation
-    and is_within(narrow.outline.width, wide.outline.width)
-    and is_within(narrow.outline.slope, wide.outline.slope)
+pub spec fn is_narrowing(narrow: Roof, wide: Roof) -> Bool {
+  is_narrower_outline(narrow.outline, wide.outline)
     and narrow.obstacles.size == wide.obstacles.size
     and every i in 0..wide.obstacles.size {
-      (inner, outer) = (narrow.obstacles[i].footprint, wide.obstacles[i].footprint)
-      is_within(inner.across, outer.across)
-        and is_within(inner.up, outer.up)
-        and is_within(inner.width, outer.width)
-        and is_within(inner.depth, outer.depth)
+      is_narrower_footprint(narrow.obstacles[i].footprint, wide.obstacles[i].footprint)
     }
 }
 
@@ -165,5 +173,23 @@ pub proof fn a_reading_loses_no_panel(
 
   if measurement.pinned_in(roof, reading) is some(pinned) {
     narrowing_loses_no_panel(pinned, roof, standard)
+  }
+}
+
+// Each survey is drawn with its own copy of the standard.
+pub spec fn certain_count(contents: Contents) -> Int {
+  opaque
+  plan(contents.roof, contents.standard).certain.size
+}
+
+// This is the form in which the server's proofs use it.
+pub proof fn narrowing_keeps_count(before: Contents, after: Contents) {
+  about certain_count(before), certain_count(after)
+  claim if is_narrowing(after.roof, before.roof) and after.standard == before.standard {
+    certain_count(after) >= certain_count(before)
+  }
+
+  if is_narrowing(after.roof, before.roof) {
+    narrowing_loses_no_panel(after.roof, before.roof, before.standard)
   }
 }

@@ -54,6 +54,11 @@ pub fn Measurement.name_in(self, roof: Roof) -> Text {
 pub fn Measurement.pinned_in(self, roof: Roof, reading: Length) -> Roof? {
   claim (result is not none) == (@range_in(roof) is some(was) and was.low <= reading <= was.high)
   claim if result is some(after) { @range_in(after) == exactly(reading) }
+  claim if result is some(after) {
+    every other: Measurement {
+      other == self or other.range_in(after) == other.range_in(roof)
+    }
+  }
 
   if not (try @range_in(roof)).has(reading) { return none }
 

@@ -2,14 +2,17 @@
 import calls { Edit, Seen }
 import server/backend { Tx, User }
 import ../share/contents { Contents, Home }
+import ../share/guarantees { certain_count, is_narrower_footprint, is_narrower_outline }
 import ../share/lengths { Length }
 import ../share/measurements { Measurement }
-import ../share/roof { Footprint, Kind, Obstacle, Outline, max_obstacles }
+import ../share/roof { Footprint, Kind, Obstacle, Outline, Roof, max_obstacles }
 import ./access
 import ./saving
 import ./state { State }
 
 const removed = "That chimney or vent has been removed."
+
+spec fn saved(db: State, id: Text) -> Contents? { state.inside(db.surveys.row(id))?.contents }
 
 // A reading that's outside its range may well be a slip, and could cost panels that were certain.
 export mutation record_reading(
@@ -20,6 +23,21 @@ export mutation record_reading(
   measurement: Measurement,
   reading: Length,
 ) {
+  // The survey's adviser can enter any reading that's within its range.
+  claim succeeds
+    == ((old db).surveys.row(id)?.owner == user.id
+      and saved(old db, id) is some(was)
+      and measurement.pinned_in(was.roof, reading) is not none)
+
+  // That reading is all that changes, and it never lowers the count.
+  claim if succeeds {
+    saved(old db, id) is some(was)
+      and saved(db, id) is some(now)
+      and measurement.pinned_in(was.roof, reading) == now.roof
+      and now == Contents { ..was, roof: now.roof }
+      and certain_count(now) >= certain_count(was)
+  }
+
   opened = access.survey_to(:change, db, user, id)
   roof = opened.survey.contents.roof
   range = measurement.range_in(roof) else fail calls.invalid(removed)
@@ -51,6 +69,17 @@ export mutation update_outline(
   id: Text,
   change: Edit<Outline>,
 ) -> Outline {
+  // It saves the outline that was sent, and a narrower one never lowers the count.
+  claim if succeeds {
+    saved(old db, id) is some(was)
+      and saved(db, id) is some(now)
+      and result == change.over(was.roof.outline)
+      and now == Contents { ..was, roof: Roof { ..was.roof, outline: result } }
+      and if is_narrower_outline(result, was.roof.outline) {
+        certain_count(now) >= certain_count(was)
+      }
+  }
+
   opened = access.survey_to(:change, db, user, id)
   var roof = copy opened.survey.contents.roof
   outline = change.over(roof.outline)
@@ -93,6 +122,23 @@ export mutation update_obstacle(
   number: Int,
   change: Edit<Footprint>,
 ) -> Footprint {
+  // It saves the ranges that were sent, for that obstacle alone. Narrower ones never lower the
+  // count.
+  claim if succeeds {
+    saved(old db, id) is some(was)
+      and saved(db, id) is some(now)
+      and was.roof.index_of(number) is some(at)
+      and result == change.over(was.roof.obstacles[at].footprint)
+      and now.roof.obstacles == was.roof.obstacles.with_item_at(at, Obstacle {
+        ..was.roof.obstacles[at],
+        footprint: result,
+      })
+      and now == Contents { ..was, roof: Roof { ..was.roof, obstacles: now.roof.obstacles } }
+      and if is_narrower_footprint(result, was.roof.obstacles[at].footprint) {
+        certain_count(now) >= certain_count(was)
+      }
+  }
+
   opened = access.survey_to(:change, db, user, id)
   var roof = copy opened.survey.contents.roof
   index = roof.index_of(number) else fail calls.invalid(removed)

@@ -2,6 +2,8 @@
 // data keeps its rule. Where one looks at a changed row, `was` is none for a new row, and `now` for
 // a deleted one.
 import server/saved_state { Tx }
+import ../share/contents { Contents }
+import ../share/guarantees { certain_count, is_narrowing }
 import ../share/status { Status }
 import ./roles { Role }
 import ./state { State, inside }
@@ -24,6 +26,24 @@ pub fn follows_standard(before: State, after: State, tx: Tx) -> Bool {
     standard == inside(was)?.contents.standard
       or (standard == after.current?.standard and (was is none or is_by_designer(tx)))
   })
+}
+
+// A new standard can cost panels, so it mustn't come along with a measurement.
+pub fn measures_on_same_standard(before: State, after: State) -> Bool {
+  after.surveys.all_changes(before.surveys, (_, was, now) => {
+    earlier = inside(was)?.contents else return true
+    later = inside(now)?.contents else return true
+    keeps_roof_or_standard(earlier, later)
+  })
+}
+
+fn keeps_roof_or_standard(earlier: Contents, later: Contents) -> Bool {
+  // So whichever mutation narrows a saved survey's ranges, it doesn't lower the count.
+  claim if result and later.roof != earlier.roof and is_narrowing(later.roof, earlier.roof) {
+    certain_count(later) >= certain_count(earlier)
+  }
+
+  later.roof == earlier.roof or later.standard == earlier.standard
 }
 
 pub fn respects_advisers(before: State, after: State, tx: Tx) -> Bool {

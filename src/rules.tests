@@ -165,6 +165,16 @@ test "a survey starts on the current standard, and only a designer redraws it" {
   expect may_replace("dee", anns(lax), anns(unapproved()))
 }
 
+test "measuring a roof never changes its standard, even if a designer does it" {
+  var lax = unapproved()
+  lax.contents.standard.edge_clearance = 0
+  var narrowed = unapproved()
+  narrowed.contents.roof.outline.width.low = 7.1
+  expect not may_replace("dee", Private("dee", lax), Private("dee", narrowed))
+  expect may_replace("dee", Private("dee", lax), Private("dee", unapproved()))
+  expect may_replace("dee", Private("dee", unapproved()), Private("dee", narrowed))
+}
+
 test "every change is in the history, and nobody rewrites that" {
   (saved, edited) = (anns(unapproved()), anns(changed(unapproved())))
   expect not is_allowed("ann", saved, db => db.surveys.put("elm", edited))

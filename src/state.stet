@@ -75,6 +75,12 @@ pub State is saved_state.Stored {
     )
     proved require kept_drawing
 
+    kept_count = tx.keeps_rule(
+      "measuring a roof never changes its standard",
+      rules.measures_on_same_standard(before, after),
+    )
+    proved require kept_count
+
     kept_advisers = tx.keeps_rule(
       "only its adviser starts, measures or deletes a survey",
       rules.respects_advisers(before, after, tx),
