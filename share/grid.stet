@@ -110,12 +110,17 @@ fn spans(side: PanelSide, roof_length: Length, standard: Standard) -> List<Span>
   List.filled_by(count, i => span_at(i, side, standard))
 }
 
-spec fn has_place(span: Span, side: PanelSide, roof_length: Length, standard: Standard) -> Bool {
+internal spec fn has_place(
+  span: Span,
+  side: PanelSide,
+  roof_length: Length,
+  standard: Standard,
+) -> Bool {
   span.end + standard.edge_clearance <= roof_length
     and any i in 0..max_in_line { span == span_at(i, side, standard) }
 }
 
-fn span_at(index: Int, side: PanelSide, standard: Standard) -> Span {
+internal fn span_at(index: Int, side: PanelSide, standard: Standard) -> Span {
   start = standard.edge_clearance + (side + standard.gap) * index
   Span { start, end: start + side }
 }

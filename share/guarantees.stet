@@ -9,7 +9,7 @@ import ./standard { Clearance, Standard }
 
 // ## Every certain panel clears the edges and the obstacles
 
-spec fn is_in(value: Length, range: Range) -> Bool { range.low <= value <= range.high }
+pub spec fn is_in(value: Length, range: Range) -> Bool { range.low <= value <= range.high }
 
 spec fn always_clears_edges(panel: Panel, outline: Outline, clearance: Clearance) -> Bool {
   every width: Length, slope: Length {
@@ -65,7 +65,7 @@ pub proof fn panels_that_always_fit_are_certain(roof: Roof, standard: Standard, 
   prove grid.fit(panel, roof, standard) is :certain
 }
 
-spec fn has_area(panel: Panel) -> Bool {
+pub spec fn has_area(panel: Panel) -> Bool {
   panel.across.end - panel.across.start >= 0.5 and panel.up.end - panel.up.start >= 0.5
 }
 
