@@ -10,6 +10,11 @@ pub data Span { start: Meters, end: Meters }
 
 pub data Panel { across: Span, up: Span }
 
+// The proofs need this to know that no sum overflows.
+internal spec fn Panel.is_on_largest_roof(self) -> Bool {
+  0 <= @across.start < @across.end <= 40 and 0 <= @up.start < @up.end <= 40
+}
+
 // Whether something holds for all the values within the ranges, for some of them, or for none.
 pub type Fit = certain | doubtful | impossible
 
@@ -17,6 +22,7 @@ pub data Plan { certain: List<Panel>, doubtful: List<Panel> }
 
 pub fn plan(roof: Roof, standard: Standard) -> Plan {
   claim never panics
+  claim every panel in result.doubtful { panel.is_on_largest_roof() }
 
   panels = candidates(roof.outline, standard)
   Plan {

@@ -12,6 +12,10 @@ pub table Dimension | title: Str {
 pub type Measurement = roof_width | roof_slope | obstacle(number: Int, dimension: Dimension)
 
 pub fn all_of(roof: Roof) -> List<Measurement> {
+  claim every measurement: Measurement {
+    result.has(measurement) == (measurement.range_in(roof) is not none)
+  }
+
   var found: List<Measurement> = [:roof_width, :roof_slope]
   for obstacle in roof.obstacles {
     for dimension in Dimension.all { found.push(:obstacle(obstacle.number, dimension)) }

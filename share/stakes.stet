@@ -13,14 +13,40 @@ pub data Stake { measurement: Measurement, range: Range, panels: List<Panel> }
 pub fn ranked(roof: Roof, standard: Standard) -> List<Stake> {
   claim every stake in result { stake.panels.size > 0 and not stake.range.is_exact() }
   claim every stake in result { stake.panels.size <= result[0].panels.size }
+  claim every later in 0..result.size {
+    every earlier in 0..later { may_come_before(result[earlier], result[later]) }
+  }
+
+  // Sorting neither adds a stake nor loses one. worth_measuring.stet proves the rest from these.
+  claim every stake in result { stake_in(roof, standard, stake.measurement) == stake }
+  claim every measurement: Measurement {
+    if stake_in(roof, standard, measurement) is some(stake) { result.has(stake) }
+  }
 
   doubtful = grid.plan(roof, standard).doubtful
   var found = measurements.all_of(roof).filter_map(it => stake_on(it, doubtful, roof, standard))
+  prove every measurement in measurements.all_of(roof) {
+    if stake_on(measurement, doubtful, roof, standard) is some(stake) { found.has(stake) }
+  }
+
   found.sort_by(stake => (-stake.panels.size, -stake.range.spread()))
   found
 }
 
+spec fn may_come_before(first: Stake, second: Stake) -> Bool {
+  first.panels.size > second.panels.size
+    or (first.panels.size == second.panels.size
+      and first.range.high - first.range.low >= second.range.high - second.range.low)
+}
+
+internal spec fn stake_in(roof: Roof, standard: Standard, measurement: Measurement) -> Stake? {
+  stake_on(measurement, grid.plan(roof, standard).doubtful, roof, standard)
+}
+
 fn stake_on(measurement: Measurement, doubtful: [Panel], roof: Roof, standard: Standard) -> Stake? {
+  proved require every panel in doubtful { panel.is_on_largest_roof() }
+  claim never panics
+
   range = try measurement.range_in(roof)
   if range.is_exact() { return none }
 
