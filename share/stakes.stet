@@ -65,7 +65,7 @@ fn stake_on(measurement: Measurement, doubtful: [Panel], roof: Roof, standard: S
 }
 
 // A measurement in one direction can't matter if the panel is sure to be clear in the other.
-fn could_decide(
+internal fn could_decide(
   dimension: Dimension,
   panel: Panel,
   footprint: Footprint,

@@ -27,3 +27,15 @@ test "a corner panel is at stake on both the width and the slope" {
   expect ranking(Outline { ..rough_outline, slope: Range(5.5, 6) }, [])
     == ["Slope length: 6", "Roof width: 3"]
 }
+
+// Either reading gives 13, but until there is one, only 12 panels are certain.
+test "a measurement is asked for even if it only decides which of two panels fits" {
+  chimney = Footprint { ..rough_chimney, across: Range(1.699, 1.7), width: exactly(0.801) }
+  roof = roof_with(Outline { ..rough_outline, width: exactly(7) }, [chimney])
+  expect ranking(roof.outline, [chimney]) == ["Chimney 1 distance from the side: 2"]
+  expect grid.plan(roof, plain_standard).certain.size == 12
+
+  measured =
+    Measurement.obstacle(1, :across).pinned_in(roof, each(1.699, 1.7)) else panic("it's in range")
+  expect grid.plan(measured, plain_standard).certain.size == 13
+}
