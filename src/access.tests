@@ -1,7 +1,8 @@
-import calls { Seen }
+import calls { Edit, Seen }
 import server/access_test { Customer }
 import server/scenarios { TestClient, anonymous }
 import server/two_worlds
+import ../share/contents { Home }
 import ../share/examples { plain_standard, rough_outline }
 import ../share/measurements
 import ./account { joined, signed_in }
@@ -56,11 +57,61 @@ test "an adviser can't tell what address another is surveying" with scenarios {
 
     // Bo's guess is right in one of the two worlds.
     id = copy ann.send(Server.surveys.list())[0].id
-    guess = Seen.of(Sheet { ..sheet(bo, start_survey(bo)), id })
-    expect bo.send(Server.surveys.delete(guess)) fails e and e.kind is :not_found
-    try_to_review(bo, guess)
-    for change in Change.all { expect change.make(bo, id) fails e and e.kind is :not_found }
+    pry(bo, Sheet { ..sheet(bo, start_survey(bo)), id })
   })
+}
+
+test "an adviser can't tell that another has a survey, or what's been done to it" with scenarios {
+  set_time_limit(5m)
+  two_worlds.run(play, worlds => {
+    ((ann, dee), (bo, _)) = (ann_and_dee(), invited("bo"))
+    started = worlds.secretly(owner: ann, outsiders: [bo, anonymous()], () => {
+      review(ann, dee, "ann")
+      ann.post_call(Server.surveys.start("4 Elm Row", rough_outline))
+    })
+
+    pry(bo, Sheet { ..sheet(bo, survey_with_chimney(bo)), id: started.text_at("") })
+  })
+}
+
+// They know its id and all that it said, so their guesses are right in the world where it's
+// untouched.
+test "a former adviser or designer can't tell what has become of a survey" with scenarios {
+  set_time_limit(5m)
+  two_worlds.run(play, worlds => {
+    ((ann, ann_id), (bo, _), (eve, eve_id)) =
+      (invited("ann"), invited("bo"), invited("eve", :designer))
+    set_standard(eve, plain_standard)
+    id = survey_with_chimney(bo)
+    eve.send(Server.surveys.hand_over(Seen.of(sheet(eve, id)), ann_id))
+    (remembered, admin) = (sheet(eve, id), signed_in("admin"))
+    admin.send(Server.people.set_role(eve_id, :adviser))
+    outsiders = [bo, signed_in("eve")]
+    _ = worlds.secretly(owner: ann, outsiders: outsiders, () => {
+      for change in [Change.reading, :obstacle, :new_obstacle] { change.make(ann, id) }
+      home = remembered.contents.home
+      _ = ann.send(Server.measuring.update_home(id, Edit.of(home, Home {
+        ..home,
+        notes: "Away in May",
+      })))
+
+      submit(ann, id)
+      admin.post_call(Server.reviews.send_back(Seen.of(sheet(admin, id)), "Look for vents."))
+    })
+
+    for outsider in outsiders { pry(outsider, remembered) }
+  })
+}
+
+// Aims every change that a survey can have at one that isn't the outsider's.
+fn pry(outsider: TestClient, guessed: Sheet) {
+  (guess, id) = (Seen.of(guessed), guessed.id)
+  expect outsider.send(Server.surveys.delete(guess)) fails e and e.kind is :not_found
+  expect outsider.send(Server.reviews.submit(guess)) fails e and e.kind is :not_found
+  try_to_review(outsider, guess)
+  for change in Change.all {
+    expect change.make(outsider, id) fails e and e.kind is :not_found
+  }
 }
 
 // List what a lower role may use after `except`, so that a route that's added later is refused too.
