@@ -29,12 +29,16 @@ pub fn open(user: User, id: Str, stored: Private<Survey>) -> Opened? {
 }
 
 pub fn surveys(db: State, user: User) -> List<Opened> {
+  spec visible = if is_designer(user) { db.surveys.entries() } else { db.surveys_of(user.id) }
+  claim identical(result, visible.filter_map(((id, stored)) => open(user, id, stored)))
+
   rows = if is_designer(user) {
     db.surveys.all().to_list()
   } else {
     db.surveys.all_with_key(it => it.adviser, user.id).to_list()
   }
 
+  proof same_members_sorted(rows, visible, (first, second) => first.0 < second.0)
   rows.filter_map(((id, stored)) => open(user, id, stored))
 }
 
@@ -52,7 +56,15 @@ pub fn history(db: State, user: User, id: Str) -> List<Entry> {
   }
 
   reader = private_rows.read_as(survey(db, user, id).id)
-  db.history.all().under(id).values().filter_map(stored => copy stored.read(reader))
+  history_rows(db, id).filter_map(((_, stored)) => copy stored.read(reader))
+}
+
+fn history_rows(db: State, id: Str) -> List<((Text, Text), Private<Entry>)> {
+  claim identical(result, db.history_of(id))
+
+  rows = db.history.all().under(id).to_list()
+  proof same_members_sorted(rows, db.history_of(id), (first, second) => first.0 < second.0)
+  rows
 }
 
 pub type Action = change | delete | submit | approve | send_back | redraw | hand_over

@@ -145,3 +145,11 @@ pub fn inside(row: Private<Survey>?) -> Survey? {
   stored = try row
   copy stored.read(private_rows.read_as(stored.owner))
 }
+
+pub spec fn State.surveys_of(self, adviser_id: Str) -> [(Text, Private<Survey>)] {
+  @surveys.entries().filter(((_, stored)) => stored.owner == adviser_id)
+}
+
+pub spec fn State.history_of(self, survey_id: Str) -> [((Text, Text), Private<Entry>)] {
+  @history.entries().filter(((key, _)) => key.0 == survey_id)
+}
