@@ -14,6 +14,10 @@ const removed = "That chimney or vent has been removed."
 
 spec fn saved(db: State, id: Text) -> Contents? { state.inside(db.surveys.row(id))?.contents }
 
+spec fn differ_only_in_obstacles(was: Contents, now: Contents) -> Bool {
+  now == Contents { ..was, roof: Roof { ..was.roof, obstacles: now.roof.obstacles } }
+}
+
 // A reading that's outside its range may well be a slip, and could cost panels that were certain.
 export mutation record_reading(
   user: User,
@@ -103,6 +107,16 @@ export mutation add_obstacle(
   kind: Kind,
   footprint: Footprint,
 ) {
+  // It adds the obstacle that was sent, and keeps the rest.
+  claim if succeeds {
+    saved(old db, id) is some(was)
+      and saved(db, id) is some(now)
+      and now.roof.obstacles.last() is some(added)
+      and now.roof.obstacles
+        == was.roof.obstacles + [Obstacle { number: added.number, kind, footprint }]
+      and differ_only_in_obstacles(was, now)
+  }
+
   var opened = access.survey_to(:change, db, user, id)
   var roof = copy opened.survey.contents.roof
   if roof.obstacles.size >= max_obstacles {
@@ -133,7 +147,7 @@ export mutation update_obstacle(
         ..was.roof.obstacles[at],
         footprint: result,
       })
-      and now == Contents { ..was, roof: Roof { ..was.roof, obstacles: now.roof.obstacles } }
+      and differ_only_in_obstacles(was, now)
       and if is_narrower_footprint(result, was.roof.obstacles[at].footprint) {
         certain_count(now) >= certain_count(was)
       }
@@ -155,6 +169,18 @@ export mutation remove_obstacle(
   id: Text,
   seen: Seen<Obstacle>,
 ) {
+  // It removes the obstacle that the adviser saw, and no other.
+  claim if succeeds {
+    saved(old db, id) is some(was)
+      and saved(db, id) is some(now)
+      and differ_only_in_obstacles(was, now)
+      and match was.roof.index_of(seen.value.number) {
+        some(at) => was.roof.obstacles[at] == seen.value
+          and now.roof.obstacles == was.roof.obstacles.without(at)
+        none => now == was
+      }
+  }
+
   opened = access.survey_to(:change, db, user, id)
   var roof = copy opened.survey.contents.roof
   index = roof.index_of(seen.value.number) else return

@@ -38,6 +38,26 @@ test "an obstacle's number is never reused, so a late edit can't land on another
   })
 }
 
+test "a removal, an edit and a reading each find their own obstacle among several" {
+  play(() => {
+    (ann, _) = ann_and_dee()
+    id = survey_with_chimney(ann)
+    for _ in 0..3 {
+      ann.send(Server.measuring.add_obstacle(id, :vent, rough_chimney))
+    }
+
+    second = copy sheet(ann, id).contents.roof.obstacles[1]
+    ann.send(Server.measuring.remove_obstacle(id, Seen.of(second)))
+    moved = Footprint { ..rough_chimney, up: exactly(1) }
+    _ = ann.send(Server.measuring.update_obstacle(id, 3, Edit.of(rough_chimney, moved)))
+    ann.send(Server.measuring.record_reading(id, :obstacle(4, :width), 0.55))
+
+    measured = Footprint { ..rough_chimney, width: exactly(0.55) }
+    expect sheet(ann, id).contents.roof.obstacles.map(it => (it.number, it.footprint))
+      == [(1, rough_chimney), (3, moved), (4, measured)]
+  })
+}
+
 test "an obstacle that has changed isn't overwritten or removed from a screen that's behind" {
   play(() => {
     (ann, _) = ann_and_dee()
