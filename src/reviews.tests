@@ -51,6 +51,19 @@ test "a survey that has changed since the designer saw it isn't approved or sent
   })
 }
 
+test "a designer has to look again even if a change has been undone" {
+  play(() => {
+    (ann, dee) = ann_and_dee()
+    id = survey_with_chimney(ann)
+    submit(ann, id)
+    seen = Seen.of(sheet(dee, id))
+    wider = Outline { ..rough_outline, width: Range(8, 9) }
+    _ = ann.send(Server.measuring.update_outline(id, Edit.of(rough_outline, wider)))
+    _ = ann.send(Server.measuring.update_outline(id, Edit.of(wider, rough_outline)))
+    expect dee.send(Server.reviews.approve(seen)) fails e and e.code == "changed_elsewhere"
+  })
+}
+
 test "a late approval doesn't override another designer's sending back" {
   play(() => {
     ((ann, dee), (eve, _)) = (ann_and_dee(), invited("eve", :designer))
