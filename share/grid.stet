@@ -1,6 +1,6 @@
 // Lays a grid of panels on a roof, and sorts them into certain and doubtful. A panel's place never
 // depends on a measurement, which is why measuring can't move one that was certain.
-// guarantees.stet proves what this file promises.
+// guarantees.stet and true_roofs.stet prove what this file promises.
 import ./lengths { Length, Meters, Range }
 import ./roof { Footprint, Orientation, Outline, Roof }
 import ./standard { Clearance, Gap, PanelSide, Standard }

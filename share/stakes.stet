@@ -13,6 +13,7 @@ pub data Stake { measurement: Measurement, range: Range, panels: List<Panel> }
 pub fn ranked(roof: Roof, standard: Standard) -> List<Stake> {
   claim every stake in result { stake.panels.size > 0 and not stake.range.is_exact() }
   claim every stake in result { stake.panels.size <= result[0].panels.size }
+  claim every stake in result { stake.measurement.range_in(roof) == stake.range }
   claim every later in 0..result.size {
     every earlier in 0..later { may_come_before(result[earlier], result[later]) }
   }

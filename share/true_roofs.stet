@@ -67,6 +67,10 @@ pub proof fn drawn_panels_are_on_the_grid(roof: Roof, standard: Standard, panel:
   candidates_are_the_grid(roof, standard, panel)
 }
 
+pub proof fn no_doubtful_panel_is_counted_twice(roof: Roof, standard: Standard) {
+  claim plan(roof, standard).doubtful.all_distinct(panel => panel)
+}
+
 pub proof fn a_certain_panel_fits_every_roof(
   roof: Roof,
   standard: Standard,

@@ -179,7 +179,7 @@ proof fn no_panel_is_listed_twice(measurement: Measurement, roof: Roof, standard
     stake.panels.all_distinct(panel => panel)
   }
 
-  prove plan(roof, standard).doubtful.all_distinct(panel => panel)
+  true_roofs.no_doubtful_panel_is_counted_twice(roof, standard)
 }
 
 proof fn listed_means_at_stake(
