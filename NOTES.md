@@ -4,11 +4,12 @@
 - **Should a new panel size or clearance withdraw approvals that were already given?** For now it doesn't. An approved survey keeps the standard that it was approved with, and says so, until a designer redraws it. That's so even if its adviser then narrows a range, which could otherwise lower the count. Saving a standard redraws every survey that isn't approved at the time.
 - **Is the clearance round an obstacle's corner square or rounded?** For now it's square, which is the stricter of the two.
 - **May a designer approve a drawing that still has doubtful panels?** For now they may, after a warning. The approval is then for the certain panels alone.
+- **Should the app ask for a measurement that only decides which of two panels fits?** That can happen when a chimney is a millimeter too wide to stand between them, so that every reading gives the same total. For now it asks, since neither panel is certain until it's measured.
 
 ## Rules that always hold
 Who may see and do what:
 - Nobody gets in without an invitation, and a visitor sees nothing but the way to sign in.
-- An adviser sees only their own surveys. Designers see them all.
+- An adviser sees only their own surveys, and learns nothing of another's, not even that it exists. Designers see them all.
 - Only a survey's adviser can change its address, its notes or its measurements, send it for review, or delete it.
 - Only a designer sets the standard, which is the panel size, the gap between panels and the clearances.
 - Only a designer approves a survey or sends it back, and never their own.
@@ -19,6 +20,8 @@ The drawing:
 - Every certain panel clears the edges and the obstacles, wherever in their ranges the true measurements lie.
 - Narrowing a range never lowers the count of certain panels.
 - The app asks for a precise measurement only if that could change the count, and names the one with the most panels at stake.
+- "Nothing left to measure" means that the count is the same for all values within the ranges.
+- No two obstacles on a roof share a number, and a removed one's number is never used again.
 
 Approvals:
 - An approval covers only the measurements that the designer saw.

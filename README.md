@@ -18,28 +18,58 @@ People get in only by invitation. Designers can invite and disable advisers. Adm
 To check it, run `stet prove --thorough` and `stet test --thorough --scripts`. One script needs Python 3.
 
 ## What's proved
-For every roof and standard (share/guarantees.stet):
-- Every certain panel clears the edges and every obstacle, for all values within the ranges.
-- Every panel of the grid that always clears them is marked certain.
-- Certain panels are full size, and at least the gap apart.
+### The drawing
+For every roof and standard (share/guarantees.stet and share/true_roofs.stet):
+- A certain panel clears the edges and every obstacle, for all values within the ranges.
+- A doubtful panel clears them for some values, and not for others.
+- A panel of the grid that isn't drawn clears them for none.
+- Certain panels are full size, and at least the gap apart. No panel is counted twice.
 - Narrowing ranges, or entering a tape reading, never lowers the count of certain panels.
 
-For every change that the server can make (`State.rules` in src/state.stet, and `approve` in src/reviews.stet):
-- An approval is saved only for the address, notes, measurements and standard that the designer's page sent with it. Once any of those changes, the survey isn't approved.
-- Only a designer or an admin sets the standard or approves, and nobody approves a survey whose adviser they are.
-- Only a survey's adviser changes its address, notes or measurements, or deletes it.
+### What to measure
+A panel is at stake on a measurement if it fits on just one of two roofs that are within the ranges and differ in that measurement alone. For every standard, and every roof whose obstacles have distinct numbers, as a saved one's do (share/worth_measuring.stet, and `ranked` in share/stakes.stet):
+- A measurement is listed exactly when it has a panel at stake, and it's listed with just those panels.
+- The first has the most at stake. Of two that tie, the one with the wider range comes first.
+- The list is empty exactly when no panel is doubtful. The certain panels are then just those that fit, for all values within the ranges, so "Nothing left to measure" means that the count is settled.
+
+These proofs and those about the drawing take each value in whole millimeters. They stop at the lists that the page draws from.
+
+### Saved surveys
+For every change that the server can make (`State.rules` and `State.invariants` in src/state.stet):
+- Only a survey's adviser changes its address, notes or measurements, sends it for review, or deletes it.
+- Only a designer or an admin approves a survey or sends it back, and never one whose adviser they are, or that hasn't been sent for review.
+- Once a survey's address, notes, measurements or standard change, it isn't approved.
+- Only a designer or an admin sets the standard, or moves a survey to it. A survey starts on the current one.
+- A change that narrows a survey's ranges leaves its standard alone, and so never lowers its count of certain panels.
+- No two obstacles on a roof share a number, and a removed one's number is never used again.
 - Every change to a survey adds to its history, and no entry is edited or removed while the survey exists.
 
-A query can only look inside a survey or its history through src/access.stet, which is proved to open them only for their adviser, a designer or an admin. That each query passes it the real caller is only tested.
+The server checks these on every change too. Of rows that another release saved, it checks only the obstacles' numbers, as it starts.
 
-The proofs don't show that a call never panics.
+For particular calls (src/reviews.stet and src/measuring.stet):
+- An approval is saved only for the address, notes, measurements and standard that the designer's page sent with it.
+- A tape reading, an edit of the roof or an obstacle, and adding or removing an obstacle each change just the measurements that were sent. A reading or a narrower range never lowers the saved survey's count.
+- An adviser's reading of their own roof is accepted if it's within its range.
+
+### Privacy
+Of an adviser who isn't also a designer or an admin (src/privacy.stet):
+- Their list of surveys, any survey or history that they ask for, the standard and their own account give the same reply or refusal, whatever other people's surveys and histories hold, and whether or not those exist.
+- Any change that they try on someone else's survey is refused just as if there were no such survey.
+
+These proofs call the real queries and mutations, but only those that the file lists. They trust sign-in to say who is calling, and say nothing of how long a reply takes. Any query, even a new one, can only look inside a survey or its history through src/access.stet.
+
+Laying out a roof never panics. That isn't proved of the server's calls or of the page.
 
 ## What's only tested
-- Which panels are doubtful, and which are at stake on each measurement. share/every_roof.tests compares them with a slow model that tries every roof on a quarter-meter grid. Of the measurements that are listed, it's proved that the one with the most comes first, and that none is already exact or has no panels.
-- That a survey starts on the current standard, and only a designer redraws it. The server also checks that on every change.
-- That the server saves just the range or the reading that the adviser sent.
-- Everything on the page, including that it draws each shape in the right place and that Approve sends what was on the screen.
-- The words in the history, the order of the review steps, and what happens with stale screens, races, lost replies and crashes.
+- That valid calls are accepted, apart from a tape reading.
+- That nothing else gives away another's survey, such as the reply to a change of one's own. src/access.tests plays scenes with and without the secret, and compares every reply to another adviser, a former one, a demoted designer and a visitor.
+- Invitations, signing in and giving out roles. That only a designer sets someone else's name is also checked on every change.
+- That a new survey, an address or a note is saved as it was sent, and that a new standard redraws every unapproved survey.
+- That no measurement is listed twice.
+- Everything on the page, including that it draws each shape in the right place, asks for the first measurement in the list, and has Approve send what was on the screen.
+- The words in the history, and what happens with stale screens, races, lost replies and crashes.
+
+As a check on the proofs' own definitions, share/every_roof.tests compares the drawing and the stakes with a slow model that tries every roof. It covers portrait and landscape, with wide ranges in quarter meters, and narrow ones where a millimeter decides.
 
 ## Finding your way
 - share/ has the geometry, which the page and the server both use. Start at grid.stet and stakes.stet.
