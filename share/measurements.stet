@@ -64,6 +64,16 @@ pub fn Measurement.pinned_in(self, roof: Roof, reading: Length) -> Roof? {
     }
   }
 
+  claim if result is some(after) {
+    after.outline.corner == roof.outline.corner
+      and after.outline.orientation == roof.outline.orientation
+      and after.obstacles.size == roof.obstacles.size
+      and after.has_distinct_numbers() == roof.has_distinct_numbers()
+      and every i, was in roof.obstacles {
+        after.obstacles[i].number == was.number and after.obstacles[i].kind == was.kind
+      }
+  }
+
   if not (try @range_in(roof)).has(reading) { return none }
 
   var pinned = roof
