@@ -1,23 +1,31 @@
 // An adviser changes their survey through the page.
+import calls { Edit }
 import test_tabs { BrowserTab, css }
 import server/scenarios { wait }
-import ./company { ann_and_dee, counts, start_survey, survey_with_chimney, type_range }
+import ../share/examples { rough_outline }
+import ../share/roof { Outline }
+import ./company { ann_and_dee, counts, sheet, start_survey, survey_with_chimney, type_range }
 import ./drawing { place }
 import ./main { play }
+import ./measuring
 
 with scenarios, test_tabs
 
 fn measurements(tab: BrowserTab) -> Text { tab.texts(css(".measurements dd")).join(", ") }
 
+fn type_chimney(tab: BrowserTab) {
+  tab.click("Add chimney")
+  type_range(tab, "Distance from the side", "1.8", "2.1")
+  type_range(tab, "Distance from the eaves", "2.4", "2.6")
+  type_range(tab, "Width", "0.5", "0.6")
+  type_range(tab, "Depth", "0.5", "0.5")
+}
+
 test "a chimney is added once, whatever the network does, and is drawn where it might be" {
   play(() => {
     (ann, _) = ann_and_dee()
     tab = ann.open_tab("/surveys/{start_survey(ann)}")
-    tab.click("Add chimney")
-    type_range(tab, "Distance from the side", "1.8", "2.1")
-    type_range(tab, "Distance from the eaves", "2.4", "2.6")
-    type_range(tab, "Width", "0.5", "0.6")
-    type_range(tab, "Depth", "0.5", "0.5")
+    type_chimney(tab)
     expect tab.texts(css("dialog .counts strong")) == ["13", "4"]
     tab.set_network(each(:ok, :lost_request(1), :lost_reply(1), :repeat(5s)))
     tab.click("Save")
@@ -29,6 +37,26 @@ test "a chimney is added once, whatever the network does, and is drawn where it 
     expect place(tab, ".obstacle") == "1.95 2.5 0.55 0.5"
     expect place(tab, ".clearance + .maybe") == "1.8 2.4 0.9 0.7"
     expect place(tab, ".clearance") == "1.6 2.2 1.3 1.1"
+  })
+}
+
+test "a chimney that's measured from the left isn't saved as measured from the right" {
+  play(() => {
+    (ann, _) = ann_and_dee()
+    id = start_survey(ann)
+    phone = ann.open_tab("/surveys/{id}")
+    type_chimney(phone)
+    is_late = each(true, false)
+    if is_late {
+      phone.set_network(:late_request(5s))
+      phone.click("Save")
+    }
+
+    flip = Edit.of(rough_outline, Outline { ..rough_outline, corner: :right })
+    _ = ann.send(Server.measuring.update_outline(id, flip))
+    wait(15s)
+    if not is_late { phone.click("Save") }
+    expect sheet(ann, id).contents.roof.obstacles.is_empty()
   })
 }
 
