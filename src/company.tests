@@ -5,7 +5,7 @@ import server/scenarios { TestClient }
 import ../share/contents { Home }
 import ../share/examples { plain_standard, rough_chimney, rough_outline }
 import ../share/lengths { Range }
-import ../share/roof { Footprint, Obstacle, Outline }
+import ../share/roof { Corner, Footprint, Obstacle, Outline }
 import ../share/standard { Standard }
 import ../share/status { Status }
 import ./measuring
@@ -31,10 +31,13 @@ pub fn start_survey(adviser: TestClient, address: Str = "4 Elm Row") -> Text {
   adviser.send(Server.surveys.start(address, rough_outline))
 }
 
+// The example roof's starting corner.
+pub const from_left = Seen.of(Corner.left)
+
 // This one has 13 certain panels and 4 doubtful ones.
 pub fn survey_with_chimney(adviser: TestClient, address: Str = "4 Elm Row") -> Text {
   id = start_survey(adviser, address)
-  adviser.send(Server.measuring.add_obstacle(id, :chimney, rough_chimney))
+  adviser.send(Server.measuring.add_obstacle(id, :chimney, from_left, rough_chimney))
   id
 }
 
@@ -74,7 +77,7 @@ pub fn Change.make(self, client: TestClient, id: Str) {
       change = Edit.of(rough_outline, Outline { ..rough_outline, slope: Range(5.801, 6.2) })
       _ = client.send(Server.measuring.update_outline(id, change))
     }
-    :new_obstacle => client.send(Server.measuring.add_obstacle(id, :vent, rough_chimney))
+    :new_obstacle => client.send(Server.measuring.add_obstacle(id, :vent, from_left, rough_chimney))
     :obstacle => {
       change = Edit.of(rough_chimney, Footprint { ..rough_chimney, across: Range(1.8, 1.9) })
       _ = client.send(Server.measuring.update_obstacle(id, 1, change))

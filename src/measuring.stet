@@ -5,7 +5,7 @@ import ../share/contents { Contents, Home }
 import ../share/guarantees { certain_count, is_narrower_footprint, is_narrower_outline }
 import ../share/lengths { Length }
 import ../share/measurements { Measurement }
-import ../share/roof { Footprint, Kind, Obstacle, Outline, Roof, max_obstacles }
+import ../share/roof { Corner, Footprint, Kind, Obstacle, Outline, Roof, max_obstacles }
 import ./access
 import ./saving
 import ./state { State }
@@ -99,14 +99,19 @@ export mutation update_outline(
   outline
 }
 
+// `corner` is the one that the adviser measured from.
 export mutation add_obstacle(
   user: User,
   edit db: State,
   edit tx: Tx,
   id: Text,
   kind: Kind,
+  corner: Seen<Corner>,
   footprint: Footprint,
 ) {
+  // It's never saved on the other side of the roof from where it was measured.
+  claim if succeeds { saved(db, id)?.roof.outline.corner == corner.value }
+
   // It adds the obstacle that was sent, and keeps the rest.
   claim if succeeds {
     saved(old db, id) is some(was)

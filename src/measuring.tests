@@ -2,7 +2,7 @@ import tasks
 import server/scenarios
 import ../share/examples { rough_chimney, rough_outline }
 import ../share/lengths { exactly }
-import ./company { ann_and_dee, every_change, sheet, start_survey, survey_with_chimney }
+import ./company { ann_and_dee, every_change, from_left, sheet, start_survey, survey_with_chimney }
 import ./main { play }
 import ./people { invited }
 
@@ -29,7 +29,7 @@ test "an obstacle's number is never reused, so a late edit can't land on another
     id = survey_with_chimney(ann)
     first = copy sheet(ann, id).contents.roof.obstacles[0]
     ann.send(Server.measuring.remove_obstacle(id, Seen.of(first)))
-    ann.send(Server.measuring.add_obstacle(id, :chimney, rough_chimney))
+    ann.send(Server.measuring.add_obstacle(id, :chimney, from_left, rough_chimney))
 
     ann.send(Server.measuring.remove_obstacle(id, Seen.of(first)))
     moved = Edit.of(rough_chimney, Footprint { ..rough_chimney, up: exactly(1) })
@@ -43,7 +43,7 @@ test "a removal, an edit and a reading each find their own obstacle among severa
     (ann, _) = ann_and_dee()
     id = survey_with_chimney(ann)
     for _ in 0..3 {
-      ann.send(Server.measuring.add_obstacle(id, :vent, rough_chimney))
+      ann.send(Server.measuring.add_obstacle(id, :vent, from_left, rough_chimney))
     }
 
     second = copy sheet(ann, id).contents.roof.obstacles[1]
@@ -87,7 +87,7 @@ test "of 25 vents that are added at once, 20 are saved, each with its own number
   play(() => {
     (ann, _) = ann_and_dee()
     id = start_survey(ann)
-    adding = Server.measuring.add_obstacle(id, :vent, rough_chimney)
+    adding = Server.measuring.add_obstacle(id, :vent, from_left, rough_chimney)
     replies = tasks.map_index(25, _ => ann.post_call(adding))
     expect replies.count(reply => reply.contains("up to 20 chimneys and vents")) == 5
     expect sheet(ann, id).contents.roof.obstacles.map(it => it.number)

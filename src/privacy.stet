@@ -5,7 +5,7 @@ import server/backend { Tx, User }
 import ../share/contents { Home }
 import ../share/lengths { Length }
 import ../share/measurements { Measurement }
-import ../share/roof { Footprint, Kind, Obstacle, Outline }
+import ../share/roof { Corner, Footprint, Kind, Obstacle, Outline }
 import ./account
 import ./history
 import ./measuring
@@ -98,7 +98,7 @@ pub type Attempt =
   | record_reading(id: Text, measurement: Measurement, reading: Length)
   | update_home(id: Text, change: Edit<Home>)
   | update_outline(id: Text, change: Edit<Outline>)
-  | add_obstacle(id: Text, kind: Kind, footprint: Footprint)
+  | add_obstacle(id: Text, kind: Kind, corner: Seen<Corner>, footprint: Footprint)
   | update_obstacle(id: Text, number: Int, change: Edit<Footprint>)
   | remove_obstacle(id: Text, seen: Seen<Obstacle>)
   | submit(seen: Seen<Sheet>)
@@ -129,7 +129,7 @@ pub fn a_refusal_tells_nothing(
 fn Attempt.survey_id(self) -> Text {
   match self {
     :record_reading(id, _, _) | :update_home(id, _) | :update_outline(id, _) => id
-    :add_obstacle(id, _, _) | :update_obstacle(id, _, _) | :remove_obstacle(id, _) => id
+    :add_obstacle(id, _, _, _) | :update_obstacle(id, _, _) | :remove_obstacle(id, _) => id
     :submit(seen) | :approve(seen) | :send_back(seen, _) => seen.value.id
     :redraw(seen) | :hand_over(seen, _) | :delete(seen) => seen.value.id
   }
@@ -141,8 +141,8 @@ fn Attempt.make(self, user: User, edit db: State, edit tx: Tx) {
       measuring.record_reading(user, edit db, edit tx, id, measurement, reading)
     :update_home(id, change) => _ = measuring.update_home(user, edit db, edit tx, id, change)
     :update_outline(id, change) => _ = measuring.update_outline(user, edit db, edit tx, id, change)
-    :add_obstacle(id, kind, footprint) =>
-      measuring.add_obstacle(user, edit db, edit tx, id, kind, footprint)
+    :add_obstacle(id, kind, corner, footprint) =>
+      measuring.add_obstacle(user, edit db, edit tx, id, kind, corner, footprint)
     :update_obstacle(id, number, change) =>
       _ = measuring.update_obstacle(user, edit db, edit tx, id, number, change)
     :remove_obstacle(id, seen) => measuring.remove_obstacle(user, edit db, edit tx, id, seen)

@@ -4,7 +4,7 @@ import server/scenarios
 import ../share/examples { rough_chimney, rough_outline }
 import ../share/lengths { Range }
 import ../share/roof { Footprint, Outline }
-import ./company { ann_and_dee, counts, start_survey, survey_with_chimney }
+import ./company { ann_and_dee, counts, from_left, start_survey, survey_with_chimney }
 import ./drawing { place, tape }
 import ./main { play }
 import ./measuring
@@ -63,7 +63,7 @@ test "the drawing shows where to measure up the slope too" {
     (ann, _) = ann_and_dee()
     id = start_survey(ann)
     deep = Footprint { ..rough_chimney, depth: Range(0.8, 1.2) }
-    ann.send(Server.measuring.add_obstacle(id, :chimney, deep))
+    ann.send(Server.measuring.add_obstacle(id, :chimney, from_left, deep))
     tab = ann.open_tab("/surveys/{id}")
     tab.click("Chimney 1 distance from the eaves 2 panels")
     expect tape(tab) == "2.225 0 2.225 2.5"
@@ -76,7 +76,7 @@ test "a survey that starts on the right is measured from the right" {
   play(() => {
     (ann, _) = ann_and_dee()
     id = ann.send(Server.surveys.start("4 Elm Row", Outline { ..rough_outline, corner: :right }))
-    ann.send(Server.measuring.add_obstacle(id, :chimney, rough_chimney))
+    ann.send(Server.measuring.add_obstacle(id, :chimney, from_left, rough_chimney))
     tab = ann.open_tab("/surveys/{id}")
     tab.click("Chimney 1 distance from the side 1 panel")
     expect tab.is_visible("Measure from the roof's right edge to its right side.")

@@ -81,6 +81,15 @@ pub fn reuses_no_number(before: State, after: State) -> Bool {
   })
 }
 
+// Obstacles are measured from the starting corner, so another would move them across the roof.
+pub fn keeps_obstacles_corner(before: State, after: State) -> Bool {
+  after.surveys.all_changes(before.surveys, (_, was, now) => {
+    earlier = inside(was)?.contents.roof else return true
+    later = inside(now)?.contents.roof else return true
+    later.outline.corner == earlier.outline.corner or later.obstacles.is_empty()
+  })
+}
+
 pub fn may_submit(before: State, after: State, tx: Tx) -> Bool {
   after.surveys.all_changes(before.surveys, (_, was, now) => {
     is_submitted = inside(now)?.status == :in_review and inside(was)?.status != :in_review

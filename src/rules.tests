@@ -119,6 +119,19 @@ test "an obstacle's number is never reused" {
   expect not may_replace("ann", second_removed, with_vents([1], added: 1))
 }
 
+test "the starting corner only changes on a roof with no obstacles" {
+  var survey = unapproved()
+  has_chimney = each(true, false)
+  if has_chimney {
+    survey.obstacles_added = 1
+    survey.contents.roof = roof_with(rough_outline, [rough_chimney])
+  }
+
+  was = anns(survey)
+  survey.contents.roof.outline.corner = :right
+  expect may_replace("ann", was, anns(survey)) != has_chimney
+}
+
 test "only its adviser sends a survey for review" {
   (user_id, waiting) = (each("ann", "bo", "dee"), with_status(:in_review))
   unsent = anns(with_status(each(:surveying, :sent_back, :withdrawn, :approved)))

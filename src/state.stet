@@ -91,6 +91,12 @@ pub State is saved_state.Stored {
       tx.keeps_rule("an obstacle's number is never reused", rules.reuses_no_number(before, after))
     proved require kept_numbers
 
+    kept_corner = tx.keeps_rule(
+      "an obstacle stays measured from the same corner",
+      rules.keeps_obstacles_corner(before, after),
+    )
+    proved require kept_corner
+
     kept_submitters = tx.keeps_rule(
       "only its adviser sends a survey for review",
       rules.may_submit(before, after, tx),

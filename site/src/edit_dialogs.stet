@@ -1,4 +1,5 @@
 // The dialogs in which an adviser changes a survey. Those for the roof draw it as it's typed.
+import calls
 import editing { Draft }
 import widgets/dialog { AlertDialog }
 import ../../share/roof { Footprint, Kind, Obstacle, Roof, max_obstacles }
@@ -54,6 +55,8 @@ pub view OutlineDialog(sheet: Sheet, on.close) {
 
 pub view NewObstacleDialog(sheet: Sheet, kind: Kind, number: Int, on.close) {
   var draft = Draft<Footprint>.blank()
+  live corner = sheet.contents.roof.outline.corner
+  live decision = calls.deciding_on(@corner)
   live preview = with_typed(sheet.contents.roof, number, kind, @draft.value())
 
   <RoofDialog label="New {kind.name}" sheet={sheet} preview={@preview} on.close={on.close()}>
@@ -61,11 +64,11 @@ pub view NewObstacleDialog(sheet: Sheet, kind: Kind, number: Int, on.close) {
       edits={edit @draft}
       key={sheet.id}
       on.submit={
-        await Server.measuring.add_obstacle(sheet.id, kind, form)
+        await Server.measuring.add_obstacle(sheet.id, kind, @decision.seen, form)
         on.close()
       }
     >
-      <FootprintFields footprint={edit @draft} corner={sheet.contents.roof.outline.corner}/>
+      <FootprintFields footprint={edit @draft} corner={@corner}/>
       <SaveButtons on.cancel={on.close()}/>
     </form>
   </RoofDialog>
