@@ -21,6 +21,7 @@ The drawing:
 - Narrowing a range never lowers the count of certain panels.
 - The app asks for a precise measurement only if that could change the count, and names the one with the most panels at stake.
 - "Nothing left to measure" means that the count is the same for all values within the ranges.
+- An obstacle is only ever drawn from the corner that it was measured from.
 - No two obstacles on a roof share a number, and a removed one's number is never used again.
 
 Approvals:
@@ -34,7 +35,7 @@ Approvals:
 - The grid starts at the left or the right corner of the eaves, one edge clearance in from each edge. The adviser chooses the corner, and whether the panels are in portrait or landscape. The grid never shifts to fit more in.
 - A panel is doubtful if it fits for some values within the ranges but not for all. One that fits for none isn't drawn. A panel that's exactly the clearance away fits.
 - A panel is at stake on a measurement if that measurement could decide whether it fits. One panel can be at stake on several.
-- The starting corner can't change while the roof has a chimney or a vent, since those are measured from it.
+- The starting corner can't change while the roof has a chimney or a vent, since those are measured from it. If it changes while the first is being entered, that save is stopped once, and the adviser is told to measure from the new corner.
 - An obstacle that's wholly beyond the roof's edge is accepted, since it may be a neighbor's, and the survey shows a warning.
 - Of two measurements with as many panels at stake, the one with the wider range is asked for first.
 - A tape reading has to be within its range. Editing a range can widen or move it, which may lower the count.

@@ -42,6 +42,7 @@ For every change that the server can make (`State.rules` and `State.invariants` 
 - Only a designer or an admin sets the standard, or moves a survey to it. A survey starts on the current one.
 - A change that narrows a survey's ranges leaves its standard alone, and so never lowers its count of certain panels.
 - No two obstacles on a roof share a number, and a removed one's number is never used again.
+- The starting corner never changes under a chimney or a vent.
 - Every change to a survey adds to its history, and no entry is edited or removed while the survey exists.
 
 The server checks these on every change too. Of rows that another release saved, it checks only the obstacles' numbers, as it starts.
@@ -49,6 +50,7 @@ The server checks these on every change too. Of rows that another release saved,
 For particular calls (src/reviews.stet and src/measuring.stet):
 - An approval is saved only for the address, notes, measurements and standard that the designer's page sent with it.
 - A tape reading, an edit of the roof or an obstacle, and adding or removing an obstacle each change just the measurements that were sent. A reading or a narrower range never lowers the saved survey's count.
+- An obstacle is added only if the roof still starts at the corner that the adviser's page sent with it.
 - An adviser's reading of their own roof is accepted if it's within its range.
 
 ### Privacy

@@ -57,6 +57,14 @@ test "a chimney that's measured from the left isn't saved as measured from the r
     wait(15s)
     if not is_late { phone.click("Save") }
     expect sheet(ann, id).contents.roof.obstacles.is_empty()
+
+    // The adviser is told why, and only has to retype that one range.
+    phone.set_network(:ok)
+    expect phone.is_visible("The starting corner has changed, so measure from the right edge.")
+    type_range(phone, "Distance from the side", "4.3", "5.7")
+    phone.click("Save")
+    expect measurements(phone)
+      == "7–8 m, 5.8–6.2 m, bottom right, portrait, 4.3–5.7 m, 2.4–2.6 m, 0.5–0.6 m, 0.5 m"
   })
 }
 

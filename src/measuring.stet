@@ -124,6 +124,7 @@ export mutation add_obstacle(
 
   var opened = access.survey_to(:change, db, user, id)
   var roof = copy opened.survey.contents.roof
+  corner.check_unchanged(roof.outline.corner)
   if roof.obstacles.size >= max_obstacles {
     fail calls.invalid("A roof can have up to {max_obstacles} chimneys and vents.")
   }

@@ -66,7 +66,7 @@ def check():
     size = between(0.1, 0.2)
     for n in range(20):
         footprint = {"across": between(n, n), "up": between(n, n), "width": size, "depth": size}
-        call("measuring/add_obstacle", id=largest, kind="vent", footprint=footprint)
+        call("measuring/add_obstacle", id=largest, kind="vent", corner="left", footprint=footprint)
 
     # That gives 80 rows of 80 panels. The last column is doubtful, and each vent takes one panel.
     set_standard(panel_width=0.5, panel_length=0.5, gap=0, edge_clearance=0, obstacle_clearance=0)

@@ -55,6 +55,7 @@ pub view OutlineDialog(sheet: Sheet, on.close) {
 
 pub view NewObstacleDialog(sheet: Sheet, kind: Kind, number: Int, on.close) {
   var draft = Draft<Footprint>.blank()
+  var first_corner = sheet.contents.roof.outline.corner
   live corner = sheet.contents.roof.outline.corner
   live decision = calls.deciding_on(@corner)
   live preview = with_typed(sheet.contents.roof, number, kind, @draft.value())
@@ -69,6 +70,11 @@ pub view NewObstacleDialog(sheet: Sheet, kind: Kind, number: Int, on.close) {
       }
     >
       <FootprintFields footprint={edit @draft} corner={@corner}/>
+      if @corner != @first_corner {
+        <p class="alert warning" role="alert">
+          "The starting corner has changed, so measure from the {@corner.name} edge."
+        </p>
+      }
       <SaveButtons on.cancel={on.close()}/>
     </form>
   </RoofDialog>

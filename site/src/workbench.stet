@@ -64,6 +64,7 @@ view AddObstacle(shown: ShownSurvey) {
   </div>
   if @adding is some(kind) {
     <NewObstacleDialog
+      key={shown.sheet.id}
       sheet={shown.sheet}
       kind={kind}
       number={shown.next_obstacle}
