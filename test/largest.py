@@ -56,8 +56,7 @@ def start(address, width, slope):
     return call("surveys/start", address=address, outline={"width": width, "slope": slope})
 
 
-def check():
-    call("account/sign_in", email=EMAIL, password=PASSWORD)
+def check_largest_roof():
     set_standard()
     with ThreadPoolExecutor(8) as pool:
         list(pool.map(lambda n: start(f"{n} Elm Row", between(9, 10), between(5, 6)), range(1000)))
@@ -75,12 +74,18 @@ def check():
     assert list(counts.values()) == [(180, 60)] * 1000
 
 
-settings = {**os.environ, "ADMIN_EMAIL": EMAIL, "ADMIN_PASSWORD": PASSWORD}
-with open("server.log", "w") as log:
-    server = subprocess.Popen([os.environ["PROGRAM"]], env=settings, stdout=log, stderr=log)
-    try:
-        wait_for_server()
-        check()
-    finally:
-        server.terminate()
-        server.wait()
+def with_server(check):
+    settings = {**os.environ, "ADMIN_EMAIL": EMAIL, "ADMIN_PASSWORD": PASSWORD}
+    with open("server.log", "w") as log:
+        server = subprocess.Popen([os.environ["PROGRAM"]], env=settings, stdout=log, stderr=log)
+        try:
+            wait_for_server()
+            call("account/sign_in", email=EMAIL, password=PASSWORD)
+            check()
+        finally:
+            server.terminate()
+            server.wait()
+
+
+if __name__ == "__main__":
+    with_server(check_largest_roof)
