@@ -9,6 +9,9 @@ pub data ShownEntry { event: Event, author: Text, at: Moment, details: List<Text
 
 // Gives the newest entry first.
 export query of_survey(user: User, db: State, id: Text) -> List<ShownEntry> {
+  // The reply stays small, however long the history gets.
+  claim if succeeds { result.size <= 50 }
+
   access.history(db, user, id).reversed().map(entry => ShownEntry {
     event: entry.event,
     author: account.name_of(db, entry.author_id),
