@@ -1,9 +1,10 @@
 // An adviser takes the measurements that the page asks for.
+import calls { Seen }
 import test_tabs { BrowserTab, css }
 import server/scenarios
 import ../share/examples { rough_chimney, rough_outline }
 import ../share/lengths { Range }
-import ../share/roof { Footprint, Outline }
+import ../share/roof { Corner, Footprint, Outline }
 import ./company { ann_and_dee, counts, from_left, start_survey, survey_with_chimney }
 import ./drawing { place, tape }
 import ./main { play }
@@ -76,7 +77,7 @@ test "a survey that starts on the right is measured from the right" {
   play(() => {
     (ann, _) = ann_and_dee()
     id = ann.send(Server.surveys.start("4 Elm Row", Outline { ..rough_outline, corner: :right }))
-    ann.send(Server.measuring.add_obstacle(id, :chimney, from_left, rough_chimney))
+    ann.send(Server.measuring.add_obstacle(id, :chimney, Seen.of(Corner.right), rough_chimney))
     tab = ann.open_tab("/surveys/{id}")
     tab.click("Chimney 1 distance from the side 1 panel")
     expect tab.is_visible("Measure from the roof's right edge to its right side.")
