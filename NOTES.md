@@ -43,5 +43,6 @@ Approvals:
 - A change to the address or the notes withdraws an approval too, and undoing a change doesn't restore one. The adviser then sends the survey for review again. Saving a form as it was isn't a change.
 - A designer can send back a survey that's already approved, which ends the approval.
 - Designers and admins can survey roofs too.
+- A history is shown newest first, 50 entries to a page.
 - Deleting a survey deletes its history too, even if it was approved.
 - A designer can hand someone else's survey to anyone who can sign in. It keeps its approval, and from then on counts as the new adviser's own, and not the old one's.

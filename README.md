@@ -15,7 +15,7 @@ Sign in at http://127.0.0.1:8081, set the standard, and invite a colleague under
 
 People get in only by invitation. Designers can invite and disable advisers. Admins give roles, and can demote or disable each other.
 
-To check it, run `stet prove --thorough` and `stet test --thorough --scripts`. One script needs Python 3.
+To check it, run `stet prove --thorough` and `stet test --thorough --scripts`. One script needs Python 3, as does slow/long_history.py, which you run by hand after `stet build`.
 
 ## What's proved
 ### The drawing
@@ -47,11 +47,12 @@ For every change that the server can make (`State.rules` and `State.invariants` 
 
 The server checks these on every change too. Of rows that another release saved, it checks only the obstacles' numbers, as it starts.
 
-For particular calls (src/reviews.stet and src/measuring.stet):
+For particular calls (src/reviews.stet, src/measuring.stet and src/history.stet):
 - An approval is saved only for the address, notes, measurements and standard that the designer's page sent with it.
 - A tape reading, an edit of the roof or an obstacle, and adding or removing an obstacle each change just the measurements that were sent. A reading or a narrower range never lowers the saved survey's count.
 - An obstacle is added only if the roof still starts at the corner that the adviser's page sent with it.
 - An adviser's reading of their own roof is accepted if it's within its range.
+- A history is sent at most 50 entries at a time.
 
 ### Privacy
 Of an adviser who isn't also a designer or an admin (src/privacy.stet):
@@ -69,6 +70,7 @@ Laying out a roof never panics. That isn't proved of the server's calls or of th
 - That a new survey, an address or a note is saved as it was sent, and that a new standard redraws every unapproved survey.
 - That no measurement is listed twice.
 - Everything on the page, including that it draws each shape in the right place, asks for the first measurement in the list, and has Approve send what was on the screen.
+- That a history's pages hold every entry once, in order.
 - The words in the history, and what happens with stale screens, races, lost replies and crashes.
 
 As a check on the proofs' own definitions, share/every_roof.tests compares the drawing and the stakes with a slow model that tries every roof. It covers portrait and landscape, with wide ranges in quarter meters, and narrow ones where a millimeter decides.
@@ -79,7 +81,7 @@ As a check on the proofs' own definitions, share/every_roof.tests compares the d
 - site/ is the page, which starts in src/app.stet.
 - NOTES.md has the open questions, and the rules that the brief left to us.
 
-The page uses Stet's look, data_table, zoomable, dialog, menus, tabs, toasts, icons, avatar and relative_time. It leaves out range_slider, since a thumb can't pick a millimeter out of 40 m, and combobox, since a plain select does for a short list of colleagues. It has no tooltips, since advisers work on phones. Each obstacle's four lengths, the history and the people are lists and not tables, so they don't use data_table.
+The page uses Stet's look, data_table, pagination, zoomable, dialog, menus, tabs, toasts, icons, avatar and relative_time. It leaves out range_slider, since a thumb can't pick a millimeter out of 40 m, and combobox, since a plain select does for a short list of colleagues. It has no tooltips, since advisers work on phones. Each obstacle's four lengths, the history and the people are lists and not tables, so they don't use data_table.
 
 ## Putting it online
 Stet's pages are experimental, and `stet doc KNOWN.pages` lists their known bugs.

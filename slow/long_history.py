@@ -27,7 +27,7 @@ def check_long_history():
 
     # The survey's screen needs both of these.
     sheet = timed("surveys/get", id=survey)["sheet"]
-    newest = timed("history/of_survey", id=survey)[0]
+    newest = timed("history/of_survey", id=survey, page=1)["entries"][0]
     assert newest["details"][0].endswith(f"“{was['notes']}”")
     timed("surveys/delete", seen=sheet)
 

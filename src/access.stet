@@ -49,22 +49,37 @@ pub fn survey(db: State, user: User, id: Str) -> Opened {
   open(user, id, stored) else fail calls.not_found(missing)
 }
 
-// Whoever may see a survey may see its history.
-pub fn history(db: State, user: User, id: Str) -> List<Entry> {
+const entries_per_page = 50
+
+pub type PageNumber = Size where it >= 1
+pub data HistoryPage<T> { entries: List<T>, page_count: Size }
+
+// Whoever may see a survey may see its history. The first page starts with the newest entry.
+pub fn history(db: State, user: User, id: Str, page: PageNumber) -> HistoryPage<Entry> {
   claim if succeeds {
     db.surveys.row(id)?.owner == user.id or user.role >= Role.designer.rank()
   }
 
   reader = private_rows.read_as(survey(db, user, id).id)
-  history_rows(db, id).filter_map(((_, stored)) => copy stored.read(reader))
+  keys = history_keys(db, id)
+  end = max(0, keys.size - (page - 1) * entries_per_page)
+  rows = history_rows(db, keys[max(0, end - entries_per_page)..end])
+  HistoryPage {
+    entries: rows.filter_map(stored => copy stored.read(reader)).reversed(),
+    page_count: keys.size.ceil_div(entries_per_page),
+  }
 }
 
-fn history_rows(db: State, id: Str) -> List<((Text, Text), Private<Entry>)> {
-  claim identical(result, db.history_of(id))
+fn history_keys(db: State, id: Str) -> List<(Text, Text)> {
+  claim identical(result, db.history_keys_of(id))
 
-  rows = db.history.all().under(id).to_list()
-  proof same_members_sorted(rows, db.history_of(id), (first, second) => first.0 < second.0)
-  rows
+  keys = db.history.keys_in(:under(id))
+  proof same_members_sorted(keys, db.history_keys_of(id), (first, second) => first < second)
+  keys
+}
+
+fn history_rows(db: State, keys: [(Text, Text)]) -> List<Private<Entry>> {
+  keys.map(key => db.history.get(key) else panic("the keys came from this table"))
 }
 
 pub type Action = change | delete | submit | approve | send_back | redraw | hand_over

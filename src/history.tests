@@ -40,7 +40,7 @@ test "the history says who did what, and how many panels were certain then" with
     ]
     expect tab.texts(css(".history .badge"))
       == [18, 17, 16, 13, 13, 13, 15].map(it => "{it} certain")
-    expect invited("bo").0.send(Server.history.of_survey(id)) fails e and e.kind is :not_found
+    expect invited("bo").0.send(Server.history.of_survey(id, 1)) fails e and e.kind is :not_found
   })
 }
 
@@ -55,12 +55,38 @@ test "changes that aren't lengths are recorded too, and so is a designer's reque
     company.submit(ann, id)
     dee.send(Server.reviews.send_back(Seen.of(sheet(dee, id)), "Any vents?"))
 
-    expect ann.send(Server.history.of_survey(id))[..4].flat_map(it => it.details) == [
+    expect ann.send(Server.history.of_survey(id, 1)).entries[..4].flat_map(it => it.details) == [
       "“Any vents?”",
       "Address: 4 Elm Row → 6 Elm Row",
       "Notes: none → “Slate”",
       "Starting corner: left → right",
       "Panels: portrait → landscape",
     ]
+  })
+}
+
+test "every entry of a long history is on one page, newest first" with test_tabs {
+  play(() => {
+    (ann, dee) = ann_and_dee()
+    (_, id, _) = (start_survey(ann), start_survey(ann, "1"), start_survey(ann))
+    (total, page_count) = each((50, 1), (51, 2), (101, 3))
+    var expected: List<Text> = ["Roof width: 7–8 m", "Slope length: 5.8–6.2 m"]
+    for number in 1..total {
+      change = Edit.of(Home { address: "{number}" }, Home { address: "{number + 1}" })
+      _ = ann.send(Server.measuring.update_home(id, change))
+      expected.insert(0, "Address: {number} → {number + 1}")
+    }
+
+    tab = dee.open_tab("/surveys/{id}")
+    tab.click("History")
+    var shown = tab.texts(css(".history .note"))
+    for _ in 1..page_count {
+      tab.click("Next page")
+      shown.append(tab.texts(css(".history .note")))
+    }
+
+    expect shown == expected
+    expect dee.send(Server.history.of_survey(id, page_count + 1))
+      == HistoryPage { entries: [], page_count }
   })
 }

@@ -6,6 +6,7 @@ import ../share/contents { Home }
 import ../share/lengths { Length }
 import ../share/measurements { Measurement }
 import ../share/roof { Corner, Footprint, Kind, Obstacle, Outline }
+import ./access { PageNumber }
 import ./account
 import ./history
 import ./measuring
@@ -52,17 +53,22 @@ pub fn a_survey_tells_nothing(user: User, first: State, second: State, id: Text)
   proof_only(identical(one, other))
 }
 
-pub fn a_history_tells_nothing(user: User, first: State, second: State, id: Text) -> ProofOnly<Bool>
-    fails nothing {
+pub fn a_history_tells_nothing(
+  user: User,
+  first: State,
+  second: State,
+  id: Text,
+  page: PageNumber,
+) -> ProofOnly<Bool> fails nothing {
   proved require differ_only_in_secrets(user, first, second)
   claim result
 
   proof if first.surveys.row(id)?.owner == user.id {
-    same_members_sorted(first.history_of(id), second.history_of(id), (a, b) => a.0 < b.0)
+    same_members_sorted(first.history_keys_of(id), second.history_keys_of(id), (a, b) => a < b)
   }
 
-  one = outcome(() => history.of_survey(user, first, id))
-  other = outcome(() => history.of_survey(user, second, id))
+  one = outcome(() => history.of_survey(user, first, id, page))
+  other = outcome(() => history.of_survey(user, second, id, page))
   proof_only(identical(one, other))
 }
 

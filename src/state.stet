@@ -156,6 +156,6 @@ pub spec fn State.surveys_of(self, adviser_id: Str) -> [(Text, Private<Survey>)]
   @surveys.entries().filter(((_, stored)) => stored.owner == adviser_id)
 }
 
-pub spec fn State.history_of(self, survey_id: Str) -> [((Text, Text), Private<Entry>)] {
-  @history.entries().filter(((key, _)) => key.0 == survey_id)
+pub spec fn State.history_keys_of(self, survey_id: Str) -> [(Text, Text)] {
+  @history.entries().map(((key, _)) => key).filter(key => key.0 == survey_id)
 }

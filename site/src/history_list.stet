@@ -1,4 +1,4 @@
-// A survey's history, newest first, with the count of certain panels after each step.
+// A page of a survey's history, newest first, with the count of certain panels after each step.
 import locale
 import ../../src/history { ShownEntry }
 import ../../src/survey { Event }
@@ -15,7 +15,7 @@ table deed(event: Event) -> Str {
 
 pub view HistoryList(entries: [ShownEntry]) {
   <ol class="list history">
-    for i, entry in entries key entries.size - i {
+    for i, entry in entries key i {
       <li>
         <div>
           <p><strong>{entry.author}</strong>" {deed(entry.event)}"</p>

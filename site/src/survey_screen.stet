@@ -1,4 +1,5 @@
 // One survey, where its adviser measures and a designer reviews.
+import extra/data_table/pagination { Pagination }
 import widgets/tabs
 import ../../src/history
 import ../../src/surveys { ShownSurvey }
@@ -15,10 +16,10 @@ table Section  | title: Str {
   history      | "History"
 }
 
-view SurveyScreen(id: Text) at "/surveys/{id}" in Shell {
+view SurveyScreen(id: Text, edit page: Size = 1) at "/surveys/{id}" in Shell {
   live shown = await Server.surveys.get(id)
   live contents = @shown.sheet.contents
-  live entries = await Server.history.of_survey(id)
+  live past = await Server.history.of_survey(id, max(1, @page))
   var section = Section.measurements
 
   <title>{@contents.home.address}</title>
@@ -47,7 +48,12 @@ view SurveyScreen(id: Text) at "/surveys/{id}" in Shell {
   <tabs.Panel id="sections">
     match @section {
       :measurements => <MeasurementCards shown={@shown}/>
-      :history => <HistoryList entries={@entries}/>
+      :history => {
+        <HistoryList entries={@past.entries}/>
+        if @past.page_count > 1 {
+          <Pagination page={@page} page_count={@past.page_count} on.change={@page = value}/>
+        }
+      }
     }
   </tabs.Panel>
 }
