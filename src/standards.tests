@@ -103,6 +103,24 @@ test "a reading doesn't lower the count, even if the standard has become stricte
   })
 }
 
+test "saving the standard as it is redraws a survey that has lost its approval since"
+    with scenarios, test_tabs {
+  play(() => {
+    (ann, dee) = ann_and_dee()
+    (changed, untouched) = (approved_survey(ann, dee), approved_survey(ann, dee))
+    stricter = Standard { ..plain_standard, edge_clearance: 1 }
+    set_standard(dee, stricter)
+    Change.reading.make(ann, changed)
+
+    tab = invited("eve", :designer).0.open_tab("/standard")
+    expect tab.is_visible("Saving redraws every survey that isn't approved.")
+    tab.click("Save standard")
+    expect sheet(dee, changed).contents.standard == stricter
+    expect status(dee, untouched) is :approved
+    expect dee.send(Server.standards.current()).set_by?.name == "dee"
+  })
+}
+
 test "each field sets its own part of the standard" with scenarios, test_tabs {
   play(() => {
     (dee, _) = invited("dee", :designer)
