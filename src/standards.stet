@@ -22,6 +22,13 @@ export query current(_: User, db: State) -> CurrentStandard {
 
 // Approved surveys are left alone, since their counts may have been quoted to customers.
 export mutation set(user: User, edit db: State, edit tx: Tx, change: Edit<Standard>) -> Standard {
+  // It saves the standard that was sent, and every unapproved survey is then drawn with it.
+  claim if succeeds {
+    result == change.over((old db).current?.standard else suggested)
+      and db.current?.standard == result
+      and every id: Text { not is_left_behind(result, db, id) }
+  }
+
   access.check_may_set_standard(user)
   before = db.current?.standard
   standard = change.over(before else suggested)
@@ -40,8 +47,14 @@ export mutation redraw(user: User, edit db: State, edit tx: Tx, seen: Seen<Sheet
 }
 
 fn redraw_unapproved(standard: Standard, edit db: State, edit tx: Tx, user: User) {
+  claim if succeeds {
+    every id: Text { not is_left_behind(standard, db, id) }
+  }
+
   spec start = db
-  for id in db.surveys.all().keys() {
+  ids = db.surveys.all().keys()
+  for at, id in ids {
+    invariant every done in ids[..at] { not is_left_behind(standard, db, done) }
     invariant every key: Text { is_only_redrawn(standard, start, db, key) }
     invariant saving.has_all_history_of(db, start)
 
@@ -54,9 +67,16 @@ fn draw_with(standard: Standard, edit db: State, edit tx: Tx, opened: Opened) {
   proved require db.surveys.row(opened.id)?.owner == opened.adviser_id
   proved require identical(state.inside(db.surveys.row(opened.id)), some(opened.survey))
   claim every id: Text { is_only_redrawn(standard, old db, db, id) }
+  claim not is_left_behind(standard, db, opened.id)
   claim saving.has_all_history_of(db, old db)
 
   saving.revise(edit db, edit tx, opened, Contents { ..opened.survey.contents, standard })
+}
+
+spec fn is_left_behind(standard: Standard, db: State, id: Text) -> Bool {
+  state.inside(db.surveys.row(id)) is some(survey)
+    and survey.status is not :approved
+    and survey.contents.standard != standard
 }
 
 // A survey is either untouched, or else has `standard`, more history, and the same adviser,
