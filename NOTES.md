@@ -1,7 +1,7 @@
 # Notes
 
 ## Open questions
-- **Should a new panel size or clearance withdraw approvals that were already given?** For now it doesn't. An approved survey keeps the standard that it was approved with, and says so, until a designer redraws it. That's so even if its adviser then narrows a range, which could otherwise lower the count. Saving a standard redraws every survey that isn't approved at the time.
+- **Should a new panel size or clearance withdraw approvals that were already given?** For now it doesn't. An approved survey keeps the standard that it was approved with, and says so, until a designer redraws it. That's so even if its adviser then narrows a range, which could otherwise lower the count. Saving a standard redraws every survey that isn't approved at the time, even if no size has changed.
 - **Is the clearance round an obstacle's corner square or rounded?** For now it's square, which is the stricter of the two.
 - **May a designer approve a drawing that still has doubtful panels?** For now they may, after a warning. The approval is then for the certain panels alone.
 - **Should the app ask for a measurement that only decides which of two panels fits?** That can happen when a chimney is a millimeter too wide to stand between them, so that every reading gives the same total. For now it asks, since neither panel is certain until it's measured.

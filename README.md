@@ -47,11 +47,12 @@ For every change that the server can make (`State.rules` and `State.invariants` 
 
 The server checks these on every change too. Of rows that another release saved, it checks only the obstacles' numbers, as it starts.
 
-For particular calls (src/reviews.stet, src/measuring.stet and src/history.stet):
+For particular calls (src/reviews.stet, src/measuring.stet, src/standards.stet and src/history.stet):
 - An approval is saved only for the address, notes, measurements and standard that the designer's page sent with it.
 - A tape reading, an edit of the roof or an obstacle, and adding or removing an obstacle each change just the measurements that were sent. A reading or a narrower range never lowers the saved survey's count.
 - An obstacle is added only if the roof still starts at the corner that the adviser's page sent with it.
 - An adviser's reading of their own roof is accepted if it's within its range.
+- A standard is saved as it was sent, and every survey that isn't approved at that moment is then drawn with it.
 - A history is sent at most 50 entries at a time.
 
 ### Privacy
@@ -67,7 +68,7 @@ Laying out a roof never panics. That isn't proved of the server's calls or of th
 - That valid calls are accepted, apart from a tape reading.
 - That nothing else gives away another's survey, such as the reply to a change of one's own. src/access.tests plays scenes with and without the secret, and compares every reply to another adviser, a former one, a demoted designer and a visitor.
 - Invitations, signing in and giving out roles. That only a designer sets someone else's name is also checked on every change.
-- That a new survey, an address or a note is saved as it was sent, and that a new standard redraws every unapproved survey.
+- That a new survey, an address or a note is saved as it was sent, and that saving a standard leaves approved surveys alone.
 - That no measurement is listed twice.
 - Everything on the page, including that it draws each shape in the right place, asks for the first measurement in the list, and has Approve send what was on the screen.
 - That a history's pages hold every entry once, in order.

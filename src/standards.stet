@@ -32,9 +32,11 @@ export mutation set(user: User, edit db: State, edit tx: Tx, change: Edit<Standa
   access.check_may_set_standard(user)
   before = db.current?.standard
   standard = change.over(before else suggested)
-  if before == standard { return standard }
+  if before != standard {
+    db.current = SavedStandard { standard, designer_id: user.id, set_at: tx.now }
+  }
 
-  db.current = SavedStandard { standard, designer_id: user.id, set_at: tx.now }
+  // Even if the standard is as it was, a survey on an older one may have lost its approval.
   redraw_unapproved(standard, edit db, edit tx, user)
   standard
 }
