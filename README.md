@@ -47,8 +47,9 @@ For every change that the server can make (`State.rules` and `State.invariants` 
 
 The server checks these on every change too. Of rows that another release saved, it checks only the obstacles' numbers, as it starts.
 
-For particular calls (src/reviews.stet, src/measuring.stet, src/standards.stet and src/history.stet):
+For particular calls (each has its claims at its top, in src/):
 - An approval is saved only for the address, notes, measurements and standard that the designer's page sent with it.
+- A new survey has the address and the roof that were sent.
 - A tape reading, an edit of the roof or an obstacle, and adding or removing an obstacle each change just the measurements that were sent. A reading or a narrower range never lowers the saved survey's count.
 - An obstacle is added only if the roof still starts at the corner that the adviser's page sent with it.
 - An adviser's reading of their own roof is accepted if it's within its range.
@@ -60,7 +61,7 @@ Of an adviser who isn't also a designer or an admin (src/privacy.stet):
 - Their list of surveys, any survey or history that they ask for, the standard and their own account give the same reply or refusal, whatever other people's surveys and histories hold, and whether or not those exist.
 - Any change that they try on someone else's survey is refused just as if there were no such survey.
 
-These proofs call the real queries and mutations, but only those that the file lists. They trust sign-in to say who is calling, and say nothing of how long a reply takes. Any query, even a new one, can only look inside a survey or its history through src/access.stet.
+An adviser is proved to rank below a designer (src/roles.stet). These proofs call the real queries and mutations, but only those that the file lists. They trust sign-in to say who is calling, and say nothing of how long a reply takes. Any query, even a new one, can only look inside a survey or its history through src/access.stet.
 
 Laying out a roof never panics. That isn't proved of the server's calls or of the page.
 
@@ -68,7 +69,7 @@ Laying out a roof never panics. That isn't proved of the server's calls or of th
 - That valid calls are accepted, apart from a tape reading.
 - That nothing else gives away another's survey, such as the reply to a change of one's own. src/access.tests plays scenes with and without the secret, and compares every reply to another adviser, a former one, a demoted designer and a visitor.
 - Invitations, signing in and giving out roles. That only a designer sets someone else's name is also checked on every change.
-- That a new survey, an address or a note is saved as it was sent, and that saving a standard leaves approved surveys alone.
+- That an edited address or note is saved as it was sent, and that saving a standard leaves approved surveys alone.
 - That no measurement is listed twice.
 - Everything on the page, including that it draws each shape in the right place, asks for the first measurement in the list, and has Approve send what was on the screen.
 - That a history's pages hold every entry once, in order.

@@ -11,6 +11,9 @@ pub table Role.rank(self) -> Int {
   :admin    => 5
 }
 
+// Every rule about who may see or do what compares ranks, and would mean nothing without this.
+claim Role.adviser.rank() < Role.designer.rank() < Role.admin.rank()
+
 pub fn with_rank(rank: Int) -> Role {
   Role.all.filter(role => role.rank() <= rank).max_by(role => role.rank()) else :adviser
 }

@@ -107,6 +107,13 @@ export mutation start(
   address: Address,
   outline: Outline,
 ) -> Text {
+  // It saves the address and the roof that were sent.
+  claim if succeeds {
+    state.inside(db.surveys.row(result)) is some(saved)
+      and saved.contents.home == Home { address }
+      and saved.contents.roof == Roof { outline }
+  }
+
   standard = db.current?.standard
     else fail calls.invalid("A designer has to set the panel standard before a survey can start.")
 
