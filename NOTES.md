@@ -1,6 +1,10 @@
 # Notes
 
 ## Open questions
+- **May a survey get a new approval on a standard that's been replaced?** For now it may, under a warning that doesn't say what differs. That happens when an approved survey outlasts its standard, and is then changed and reviewed again. Its certain panels can be inside the clearance that's now required. The alternative is to make the designer redraw it first, even after a corrected address.
+- **May a designer approve measurements that they took themselves?** For now they may, once another designer has handed the survey to someone else. The alternative is to bar everyone who has measured it, which could leave a small company with nobody to approve it.
+- **May an adviser delete an approved survey?** For now they may. Its history goes too, so the app keeps no record of what was approved. The alternative is to keep it, marked as canceled.
+- **Should there be a limit on one person's surveys and changes?** For now there's none. One account can fill the server, or stop the standard from being changed, since all the redrawn surveys have to fit in one save of 64 MiB. That failed with 15,000 unapproved surveys that had the longest notes, and worked with 90,000 that had no notes or obstacles.
 - **Should a new panel size or clearance withdraw approvals that were already given?** For now it doesn't. An approved survey keeps the standard that it was approved with, and says so, until a designer redraws it. That's so even if its adviser then narrows a range, which could otherwise lower the count. Saving a standard redraws every survey that isn't approved at the time, even if no size has changed.
 - **Is the clearance round an obstacle's corner square or rounded?** For now it's square, which is the stricter of the two.
 - **May a designer approve a drawing that still has doubtful panels?** For now they may, after a warning. The approval is then for the certain panels alone.
@@ -44,5 +48,4 @@ Approvals:
 - A designer can send back a survey that's already approved, which ends the approval.
 - Designers and admins can survey roofs too.
 - A history is shown newest first, 50 entries to a page.
-- Deleting a survey deletes its history too, even if it was approved.
 - A designer can hand someone else's survey to anyone who can sign in. It keeps its approval, and from then on counts as the new adviser's own, and not the old one's.

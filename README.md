@@ -37,10 +37,10 @@ These proofs and those about the drawing take each value in whole millimeters. T
 ### Saved surveys
 For every change that the server can make (`State.rules` and `State.invariants` in src/state.stet):
 - Only a survey's adviser changes its address, notes or measurements, sends it for review, or deletes it.
-- Only a designer or an admin approves a survey or sends it back, and never one whose adviser they are, or that hasn't been sent for review.
+- Only a designer or an admin approves a survey or sends it back, and never one whose adviser they are, or that hasn't been sent for review. That doesn't bar a designer who used to be its adviser.
 - Once a survey's address, notes, measurements or standard change, it isn't approved.
-- Only a designer or an admin sets the standard, or moves a survey to it. A survey starts on the current one.
-- A change that narrows a survey's ranges leaves its standard alone, and so never lowers its count of certain panels.
+- Only a designer or an admin sets the standard, or moves a survey to it. A survey starts on the current one, but may be approved on an older one.
+- A change that narrows a survey's ranges leaves its standard alone, and so never lowers its count of certain panels, unless it also turns them.
 - No two obstacles on a roof share a number, and a removed one's number is never used again.
 - The starting corner never changes under a chimney or a vent.
 - Every change to a survey adds to its history, and no entry is edited or removed while the survey exists.
@@ -48,9 +48,9 @@ For every change that the server can make (`State.rules` and `State.invariants` 
 The server checks these on every change too. Of rows that another release saved, it checks only the obstacles' numbers, as it starts.
 
 For particular calls (each has its claims at its top, in src/):
-- An approval is saved only for the address, notes, measurements and standard that the designer's page sent with it.
+- Approve saves an approval only for the address, notes, measurements and standard that the designer's page sent with it. A new way to approve would need that claim too.
 - A new survey has the address and the roof that were sent.
-- A tape reading, an edit of the roof or an obstacle, and adding or removing an obstacle each change just the measurements that were sent. A reading or a narrower range never lowers the saved survey's count.
+- A tape reading, an edit of the roof or an obstacle, and adding or removing an obstacle each change just the measurements that were sent. A reading, or a narrower range by itself, never lowers the saved survey's count.
 - An obstacle is added only if the roof still starts at the corner that the adviser's page sent with it.
 - An adviser's reading of their own roof is accepted if it's within its range.
 - A standard is saved as it was sent, and every survey that isn't approved at that moment is then drawn with it.
@@ -73,7 +73,9 @@ Laying out a roof never panics. That isn't proved of the server's calls or of th
 - That no measurement is listed twice.
 - Everything on the page, including that it draws each shape in the right place, asks for the first measurement in the list, and has Approve send what was on the screen.
 - That a history's pages hold every entry once, in order.
-- The words in the history, and what happens with stale screens, races, lost replies and crashes.
+- The counts in the list of surveys, and that a survey is handed to the person who was chosen.
+- What each entry in the history says, including who made it and its count.
+- What happens with stale screens, races, lost replies and crashes.
 
 As a check on the proofs' own definitions, share/every_roof.tests compares the drawing and the stakes with a slow model that tries every roof. It covers portrait and landscape, with wide ranges in quarter meters, and narrow ones where a millimeter decides.
 
