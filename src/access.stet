@@ -70,6 +70,7 @@ pub fn history(db: State, user: User, id: Str, page: PageNumber) -> HistoryPage<
   }
 }
 
+// This lists them all, since a proof can't tell which rows a walk with a limit gives.
 fn history_keys(db: State, id: Str) -> List<(Text, Text)> {
   claim identical(result, db.history_keys_of(id))
 
