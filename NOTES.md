@@ -2,13 +2,7 @@
 
 ## Open questions
 - **May a survey get a new approval on a standard that's been replaced?** For now it may, under a warning that doesn't say what differs. That happens when an approved survey outlasts its standard, and is then changed and reviewed again. Its certain panels can be inside the clearance that's now required. The alternative is to make the designer redraw it first, even after a corrected address.
-- **May a designer approve measurements that they took themselves?** For now they may, once another designer has handed the survey to someone else. The alternative is to bar everyone who has measured it, which could leave a small company with nobody to approve it.
 - **May an adviser delete an approved survey?** For now they may. Its history goes too, so the app keeps no record of what was approved. The alternative is to keep it, marked as canceled.
-- **Should there be a limit on one person's surveys and changes?** For now there's none. One account can fill the server, or stop the standard from being changed, since all the redrawn surveys have to fit in one save of 64 MiB. That failed with 15,000 unapproved surveys that had the longest notes, and worked with 90,000 that had no notes or obstacles.
-- **Should a new panel size or clearance withdraw approvals that were already given?** For now it doesn't. An approved survey keeps the standard that it was approved with, and says so, until a designer redraws it. That's so even if its adviser then narrows a range, which could otherwise lower the count. Saving a standard redraws every survey that isn't approved at the time, even if no size has changed.
-- **Is the clearance round an obstacle's corner square or rounded?** For now it's square, which is the stricter of the two.
-- **May a designer approve a drawing that still has doubtful panels?** For now they may, after a warning. The approval is then for the certain panels alone.
-- **Should the app ask for a measurement that only decides which of two panels fits?** That can happen when a chimney is a millimeter too wide to stand between them, so that every reading gives the same total. For now it asks, since neither panel is certain until it's measured.
 
 ## Rules that always hold
 Who may see and do what:
@@ -38,14 +32,21 @@ Approvals:
 - A roof has up to 20 chimneys and vents.
 - The grid starts at the left or the right corner of the eaves, one edge clearance in from each edge. The adviser chooses the corner, and whether the panels are in portrait or landscape. The grid never shifts to fit more in.
 - A panel is doubtful if it fits for some values within the ranges but not for all. One that fits for none isn't drawn. A panel that's exactly the clearance away fits.
+- The clearance round an obstacle's corner is square.
 - A panel is at stake on a measurement if that measurement could decide whether it fits. One panel can be at stake on several.
+- The app asks for a measurement that only decides which of two panels fits, since neither is certain until it's taken.
 - The starting corner can't change while the roof has a chimney or a vent, since those are measured from it. If it changes while the first is being entered, that save is stopped once, and the adviser is told to measure from the new corner.
 - An obstacle that's wholly beyond the roof's edge is accepted, since it may be a neighbor's, and the survey shows a warning.
 - Of two measurements with as many panels at stake, the one with the wider range is asked for first.
 - A tape reading has to be within its range. Editing a range can widen or move it, which may lower the count.
 - A designer can only approve a survey that its adviser has sent for review. It stays in review if it changes meanwhile, and the designer has to look again.
+- A designer may approve a drawing that has doubtful panels, after a warning. The approval is for the certain panels alone.
+- A designer may approve a survey that they once measured, after another designer has handed it to someone else.
+- A new standard leaves existing approvals alone. An approved survey keeps its standard until a designer redraws it, even if its adviser changes it meanwhile.
+- Saving a standard redraws every survey that isn't approved at the time, even if no size has changed.
 - A change to the address or the notes withdraws an approval too, and undoing a change doesn't restore one. The adviser then sends the survey for review again. Saving a form as it was isn't a change.
 - A designer can send back a survey that's already approved, which ends the approval.
 - Designers and admins can survey roofs too.
 - A history is shown newest first, 50 entries to a page.
 - A designer can hand someone else's survey to anyone who can sign in. It keeps its approval, and from then on counts as the new adviser's own, and not the old one's.
+- There's no quota on anyone's surveys or changes, since everyone is an invited colleague.

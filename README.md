@@ -15,6 +15,8 @@ Sign in at http://127.0.0.1:8081, set the standard, and invite a colleague under
 
 People get in only by invitation. Designers can invite and disable advisers. Admins give roles, and can demote or disable each other.
 
+There's no quota, but saving a standard has a limit: all the surveys that it redraws have to fit in one save of 64 MiB. Otherwise it's refused with 413, and nothing changes. That happened with 15,000 unapproved surveys that had the longest notes, and didn't with 90,000 that had no notes or obstacles.
+
 To check it, run `stet prove --thorough` and `stet test --thorough --scripts`. One script needs Python 3, as does slow/long_history.py, which you run by hand after `stet build`.
 
 ## What's proved
