@@ -4,10 +4,11 @@ import test_tabs { BrowserTab, css }
 import server/scenarios { TestClient }
 import ../share/contents { Home }
 import ../share/examples { plain_standard, rough_chimney, rough_outline }
-import ../share/lengths { Range }
+import ../share/lengths { Range, exactly }
 import ../share/roof { Corner, Footprint, Obstacle, Outline }
-import ../share/standard { Standard }
+import ../share/standard { Clearance, Standard }
 import ../share/status { Status }
+import ./history { ShownEntry }
 import ./measuring
 import ./people { invited }
 import ./reviews
@@ -24,6 +25,10 @@ pub fn ann_and_dee() -> (TestClient, TestClient) {
 pub fn set_standard(designer: TestClient, standard: Standard) {
   before = designer.send(Server.standards.current()).standard
   _ = designer.send(Server.standards.set(Edit.of(before, standard)))
+}
+
+pub fn set_edge_clearance(designer: TestClient, edge_clearance: Clearance) {
+  set_standard(designer, Standard { ..plain_standard, edge_clearance })
 }
 
 // Returns the id of a new survey, which has 15 certain panels and 3 doubtful ones.
@@ -47,6 +52,15 @@ pub fn approved_survey(
   address: Str = "4 Elm Row",
 ) -> Text {
   id = survey_with_chimney(adviser, address)
+  submit(adviser, id)
+  approve(designer, id)
+  id
+}
+
+// This roof has just enough room for 6 × 3 certain panels, and has no doubtful ones.
+pub fn approved_snug_survey(adviser: TestClient, designer: TestClient) -> Text {
+  outline = Outline { width: Range(7.5, 7.55), slope: exactly(5.8) }
+  id = adviser.send(Server.surveys.start("4 Elm Row", outline))
   submit(adviser, id)
   approve(designer, id)
   id
@@ -92,6 +106,11 @@ pub fn Change.make(self, client: TestClient, id: Str) {
 pub fn sheet(client: TestClient, id: Str) -> Sheet { client.send(Server.surveys.get(id)).sheet }
 
 pub fn status(client: TestClient, id: Str) -> Status { client.send(Server.surveys.get(id)).status }
+
+// The newest is first.
+pub fn entries(client: TestClient, id: Str) -> List<ShownEntry> {
+  client.send(Server.history.of_survey(id, 1)).entries
+}
 
 pub fn counts(tab: BrowserTab) -> Text { tab.texts(css(".counts > span")).join(", ") }
 
