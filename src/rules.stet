@@ -98,11 +98,14 @@ pub fn may_submit(before: State, after: State, tx: Tx) -> Bool {
 }
 
 // `verdict` is the status that a review leaves a survey in.
+fn is_new_verdict(verdict: Status, earlier: Survey?, later: Survey?) -> Bool {
+  later?.status == verdict and (earlier?.status != verdict or earlier?.review != later?.review)
+}
+
 pub fn may_review(verdict: Status, before: State, after: State, tx: Tx) -> Bool {
   after.surveys.all_changes(before.surveys, (_, was, now) => {
-    (earlier, later) = (inside(was), inside(now))
-    if later?.status != verdict { return true }
-    if earlier?.status == verdict and earlier?.review == later?.review { return true }
+    later = inside(now)
+    if not is_new_verdict(verdict, inside(was), later) { return true }
 
     is_own = was?.owner == tx.user_id or now?.owner == tx.user_id
     is_by_designer(tx) and not is_own and later?.review?.designer_id == tx.user_id
@@ -123,6 +126,14 @@ pub fn reviews_only_submitted(before: State, after: State) -> Bool {
 pub fn approves_nothing_changed(before: State, after: State) -> Bool {
   after.surveys.all_changes(before.surveys, (_, was, now) => {
     inside(now)?.status != :approved or inside(now)?.contents == inside(was)?.contents
+  })
+}
+
+// An approval that has already been given outlasts its standard.
+pub fn approves_on_current_standard(before: State, after: State) -> Bool {
+  after.surveys.all_changes(before.surveys, (_, was, now) => {
+    not is_new_verdict(:approved, inside(was), inside(now))
+      or inside(now)?.contents.standard == after.current?.standard
   })
 }
 

@@ -3,6 +3,7 @@
 import server/private_rows { Private }
 import ../share/contents { Contents, Home }
 import ../share/examples { plain_standard, roof_with, rough_chimney, rough_outline }
+import ../share/lengths { Meters }
 import ../share/roof { Obstacle, Roof }
 import ../share/status { Status }
 import ./state { SavedStandard }
@@ -167,6 +168,31 @@ test "a survey can't change and be approved" {
   (approved, still_approved) = (approved_by("dee"), changed(approved_by("dee")))
   expect not may_replace("ann", anns(approved), anns(still_approved))
   expect may_replace("ann", anns(approved), anns(Survey { ..still_approved, status: :withdrawn }))
+}
+
+// The test is run once for each size, a millimeter larger and a millimeter smaller.
+fn on_another_standard(take survey: Survey) -> Survey {
+  step: Meters = each(0.001, -0.001)
+  edit standard = survey.contents.standard
+  match each(0..5) {
+    0 => standard.panel_width += step
+    1 => standard.panel_length += step
+    2 => standard.gap += step
+    3 => standard.edge_clearance += step
+    else => standard.obstacle_clearance += step
+  }
+
+  survey
+}
+
+test "an approval is only given on the current standard, but outlasts it" {
+  waiting = on_another_standard(unapproved())
+  by_dee = Survey { ..approved_by("dee"), contents: waiting.contents }
+  by_eve = Survey { ..approved_by("eve"), contents: waiting.contents }
+  expect not may_replace("dee", anns(waiting), anns(by_dee))
+  expect not may_replace("dee", anns(by_eve), anns(by_dee))
+  expect may_replace("dee", anns(waiting), anns(Survey { ..by_dee, status: :sent_back }))
+  expect may_replace("dee", anns(by_eve), Private("bo", by_eve))
 }
 
 test "a survey starts on the current standard, and only a designer redraws it" {

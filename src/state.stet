@@ -127,6 +127,12 @@ pub State is saved_state.Stored {
     )
     proved require kept_approvals
 
+    kept_current = tx.keeps_rule(
+      "an approval is only given on the current standard",
+      rules.approves_on_current_standard(before, after),
+    )
+    proved require kept_current
+
     kept_record =
       tx.keeps_rule("every change is in the survey's history", rules.is_recorded(before, after))
     proved require kept_record
