@@ -1,7 +1,6 @@
 # Notes
 
 ## Open questions
-- **May a survey get a new approval on a standard that's been replaced?** For now it may, under a warning that doesn't say what differs. That happens when an approved survey outlasts its standard, and is then changed and reviewed again. Its certain panels can be inside the clearance that's now required. The alternative is to make the designer redraw it first, even after a corrected address.
 - **May an adviser delete an approved survey?** For now they may. Its history goes too, so the app keeps no record of what was approved. The alternative is to keep it, marked as canceled.
 
 ## Rules that always hold
@@ -25,6 +24,7 @@ The drawing:
 Approvals:
 - An approval covers only the measurements that the designer saw.
 - Any later change by the adviser withdraws it.
+- No approval is ever given, by any route, on a standard other than the one that's current at that moment.
 - Every change to a survey is in its history, and nobody can rewrite that.
 
 ## Other rules
@@ -43,6 +43,8 @@ Approvals:
 - A designer may approve a drawing that has doubtful panels, after a warning. The approval is for the certain panels alone.
 - A designer may approve a survey that they once measured, after another designer has handed it to someone else.
 - A new standard leaves existing approvals alone. An approved survey keeps its standard until a designer redraws it, even if its adviser changes it meanwhile.
+- A survey is on an older standard if any size differs from the current one's, whether it's stricter or looser. It can still be measured, sent for review and sent back, but a designer is offered the redraw in place of approving it. None of those steps redraws it, and nor does approving.
+- A survey that's redrawn while it's in review stays in review.
 - Saving a standard redraws every survey that isn't approved at the time, even if no size has changed.
 - A change to the address or the notes withdraws an approval too, and undoing a change doesn't restore one. The adviser then sends the survey for review again. Saving a form as it was isn't a change.
 - A designer can send back a survey that's already approved, which ends the approval.

@@ -88,21 +88,22 @@ pub type Action = change | delete | submit | approve | send_back | redraw | hand
 // Returns the survey if `user` may do `action` to it. Otherwise the page shows why they may not.
 pub fn survey_to(action: Action, db: State, user: User, id: Str) -> Opened {
   opened = survey(db, user, id)
-  if refusal(action, user, opened) is some(reason) { fail calls.forbidden(reason) }
+  if refusal(action, db, user, opened) is some(reason) { fail calls.forbidden(reason) }
   opened
 }
 
 // The page offers just these.
-pub fn allowed(user: User, opened: Opened) -> List<Action> {
-  Action.all.filter(action => refusal(action, user, opened) is none)
+pub fn allowed(db: State, user: User, opened: Opened) -> List<Action> {
+  Action.all.filter(action => refusal(action, db, user, opened) is none)
 }
 
-fn refusal(action: Action, user: User, opened: Opened) -> Str? {
+fn refusal(action: Action, db: State, user: User, opened: Opened) -> Str? {
   wrong_person(action, is_own: opened.adviser_id == user.id, by_designer: is_designer(user))
     else wrong_time(action, opened.survey.status)
+    else wrong_standard(action, is_current: db.current?.standard == opened.survey.contents.standard)
 }
 
-// In both tables, the first row that matches wins. A designer who could hand over their own survey
+// In each table, the first row that matches wins. A designer who could hand over their own survey
 // could then approve it.
 table wrong_person(action: Action, is_own: Bool, by_designer: Bool) -> Str? {
   :change or :delete or :submit | true  | _     => none
@@ -120,4 +121,9 @@ table wrong_time(action: Action, status: Status) -> Str? {
   :send_back             | :approved  => none
   :approve or :send_back | _          => "This survey is with its adviser, and not in review."
   _                      | _          => none
+}
+
+table wrong_standard(action: Action, is_current: Bool) -> Str? {
+  :approve | false => "This survey is drawn with an older standard. Redraw it before you approve it."
+  _        | _     => none
 }

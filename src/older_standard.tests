@@ -1,23 +1,110 @@
 // What becomes of a survey that was approved before the standard changed.
+import calls { Edit, Seen }
+import tasks
+import test_tabs { css }
 import server/scenarios
+import ../share/examples { plain_standard }
+import ../share/standard { Standard }
 import ./company {
-  ann_and_dee, approve, approved_snug_survey, entries, set_edge_clearance, status, submit,
+  Change, ann_and_dee, approve, approved_snug_survey, counts, entries, set_edge_clearance, sheet,
+  status, submit,
 }
 import ./main { play }
 import ./measuring
+import ./reviews
+import ./standards
 
 with scenarios
+
+const refusal = "This survey is drawn with an older standard. Redraw it before you approve it."
 
 test "a survey isn't approved again with panels inside today's clearance" {
   play(() => {
     (ann, dee) = ann_and_dee()
     id = approved_snug_survey(ann, dee)
     set_edge_clearance(dee, 0.6)
+    expect status(ann, id) is :approved
     ann.send(Server.measuring.record_reading(id, :roof_width, 7.52))
+    expect status(ann, id) is :withdrawn and entries(ann, id)[0].certain == 18
     submit(ann, id)
 
     before = entries(dee, id)
-    expect approve(dee, id) fails e and e.kind is :forbidden
+    expect approve(dee, id) fails e and e.kind is :forbidden and e.message == refusal
     expect status(dee, id) is :in_review and entries(dee, id) == before
+  })
+}
+
+test "the designer is offered the redraw, and can approve the new drawing at once" with test_tabs {
+  play(() => {
+    (ann, dee) = ann_and_dee()
+    id = approved_snug_survey(ann, dee)
+    set_edge_clearance(dee, 0.6)
+    ann.send(Server.measuring.record_reading(id, :roof_width, 7.52))
+    submit(ann, id)
+    stale = Server.reviews.approve(Seen.of(sheet(dee, id)))
+
+    office = dee.open_tab("/surveys/{id}")
+    expect counts(office) == "18 certain, 0 doubtful" and not office.is_visible("Approve")
+    expect office.is_visible("It can't be approved until a designer redraws it.")
+    office.click("Use the current standard")
+    expect counts(office) == "10 certain, 0 doubtful" and office.is_visible("In review")
+    expect office.count(css(".alert")) == 0
+    expect dee.send(stale) fails e and e.code == "changed_elsewhere"
+
+    office.click("Approve")
+    office.click("Surveys")
+    expect office.texts(css(".stats dd")) == ["0", "0", "1", "10"]
+  })
+}
+
+test "a looser standard stops an approval too, but not sending back" {
+  play(() => {
+    (ann, dee) = ann_and_dee()
+    id = approved_snug_survey(ann, dee)
+    set_edge_clearance(dee, 0.4)
+    Change.address.make(ann, id)
+    submit(ann, id)
+    expect approve(dee, id) fails e and e.message == refusal
+
+    dee.send(Server.reviews.send_back(Seen.of(sheet(dee, id)), "Any vents?"))
+    expect status(ann, id) is :sent_back and sheet(ann, id).contents.standard == plain_standard
+  })
+}
+
+test "a standard that's changed and changed back needs no redraw" with test_tabs {
+  play(() => {
+    (ann, dee) = ann_and_dee()
+    id = approved_snug_survey(ann, dee)
+    set_edge_clearance(dee, 0.6)
+    set_edge_clearance(dee, 0.5)
+    Change.address.make(ann, id)
+    submit(ann, id)
+
+    office = dee.open_tab("/surveys/{id}")
+    expect office.count(css(".alert")) == 0
+    office.click("Approve")
+    expect status(dee, id) is :approved and counts(office) == "18 certain, 0 doubtful"
+  })
+}
+
+test "an approval that races a new standard is given before it, or not at all" {
+  play(() => {
+    (ann, dee) = ann_and_dee()
+    id = approved_snug_survey(ann, dee)
+    Change.address.make(ann, id)
+    submit(ann, id)
+    approval = Server.reviews.approve(Seen.of(sheet(dee, id)))
+    stricter = Edit.of(plain_standard, Standard { ..plain_standard, edge_clearance: 0.6 })
+    simulate(only: [], () => {
+      _ = tasks.map_index(2, i => if i == 0 {
+        _ = dee.post_call(approval)
+      } else {
+        _ = dee.send(Server.standards.set(stricter))
+      })
+
+      newest = copy entries(dee, id)[0]
+      expect (status(dee, id), newest.certain) is (:approved, 18) | (:in_review, 10)
+      expect dee.send(Server.standards.current()).set_by is some(set_by) and newest.at <= set_by.at
+    })
   })
 }

@@ -93,7 +93,7 @@ export query get(user: User, db: State, id: Text) -> ShownSurvey {
       request: review.request,
     }),
     adviser: account.name_of(db, opened.adviser_id),
-    allowed: access.allowed(user, opened),
+    allowed: access.allowed(db, user, opened),
     next_obstacle: opened.survey.obstacles_added + 1,
     has_old_standard: db.current?.standard != opened.survey.contents.standard,
   }

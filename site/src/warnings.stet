@@ -28,7 +28,12 @@ pub view OldStandard(shown: ShownSurvey) {
   }
 
   <div class="alert warning row spread">
-    <span>"This is drawn with an older panel standard."</span>
+    <div>
+      <p>"This is drawn with an older panel standard."</p>
+      if shown.status is not :approved {
+        <p>"It can't be approved until a designer redraws it."</p>
+      }
+    </div>
     if shown.allowed.has(:redraw) {
       <button class="small screen-only" on.click={redraw()}>"Use the current standard"</button>
     }
