@@ -20,6 +20,24 @@ pub fn Standard.summary(self) -> Text {
   "{panels}, {edges} from edges and {obstacles} from obstacles"
 }
 
+pub data Difference { key name: Text, older: Meters, current: Meters }
+
+pub fn differences(older: Standard, current: Standard) -> List<Difference> {
+  // A survey is never held back over a size that goes unnamed.
+  claim result.is_empty() == (older == current)
+
+  sizes: [(Str, Meters, Meters)] = [
+    ("Panel width", older.panel_width, current.panel_width),
+    ("Panel length", older.panel_length, current.panel_length),
+    ("Gap between panels", older.gap, current.gap),
+    ("Clearance from edges", older.edge_clearance, current.edge_clearance),
+    ("Clearance from obstacles", older.obstacle_clearance, current.obstacle_clearance),
+  ]
+  sizes
+    .map(((name, was, now)) => Difference { name, older: was, current: now })
+    .filter(size => size.older != size.current)
+}
+
 // This is only a suggestion for the designer's form. No roof is drawn with it until they save it.
 pub const suggested = Standard {
   panel_width: 1.134,

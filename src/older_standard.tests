@@ -6,8 +6,8 @@ import server/scenarios
 import ../share/examples { plain_standard }
 import ../share/standard { Standard }
 import ./company {
-  Change, ann_and_dee, approve, approved_snug_survey, counts, entries, set_edge_clearance, sheet,
-  status, submit,
+  Change, ann_and_dee, approve, approved_snug_survey, counts, entries, set_edge_clearance,
+  set_standard, sheet, status, submit,
 }
 import ./main { play }
 import ./measuring
@@ -31,6 +31,46 @@ test "a survey isn't approved again with panels inside today's clearance" {
     before = entries(dee, id)
     expect approve(dee, id) fails e and e.kind is :forbidden and e.message == refusal
     expect status(dee, id) is :in_review and entries(dee, id) == before
+  })
+}
+
+test "the adviser and the designer are both told what differs, and both counts" with test_tabs {
+  play(() => {
+    (ann, dee) = ann_and_dee()
+    id = approved_snug_survey(ann, dee)
+    set_edge_clearance(dee, 0.6)
+    for tab in [ann.open_tab("/surveys/{id}"), dee.open_tab("/surveys/{id}")] {
+      expect tab.is_visible("Approved") and counts(tab) == "18 certain, 0 doubtful"
+      expect tab.texts(css(".old-standard li")) == [
+        "Clearance from edges: 0.5 m here, 0.6 m on the current standard",
+        "Certain panels: 18 here, 10 on the current standard",
+      ]
+    }
+  })
+}
+
+test "the warning names every size that differs, and counts no doubtful panel" with test_tabs {
+  play(() => {
+    (ann, dee) = ann_and_dee()
+    id = approved_snug_survey(ann, dee)
+
+    // There's room for two rows of seven. An eighth column would need 7.52 m.
+    set_standard(dee, Standard {
+      panel_width: 0.89,
+      panel_length: 2,
+      gap: 0,
+      edge_clearance: 0.2,
+      obstacle_clearance: 0.201,
+    })
+
+    expect ann.open_tab("/surveys/{id}").texts(css(".old-standard li")) == [
+      "Panel width: 1 m here, 0.89 m on the current standard",
+      "Panel length: 1.5 m here, 2 m on the current standard",
+      "Gap between panels: 0.1 m here, 0 m on the current standard",
+      "Clearance from edges: 0.5 m here, 0.2 m on the current standard",
+      "Clearance from obstacles: 0.2 m here, 0.201 m on the current standard",
+      "Certain panels: 18 here, 14 on the current standard",
+    ]
   })
 }
 

@@ -5,6 +5,7 @@ import server/backend { Tx, User }
 import ../share/contents { Address, Contents, Home }
 import ../share/grid
 import ../share/roof { Outline, Roof }
+import ../share/standard { Standard }
 import ../share/status { Status }
 import ./access { Action, Opened }
 import ./account
@@ -79,11 +80,12 @@ pub data ShownSurvey {
   adviser: Text,
   allowed: List<Action>,
   next_obstacle: Int,
-  has_old_standard: Bool,
+  newer_standard: Standard?,  // the current one, if the survey is drawn with another
 }
 
 export query get(user: User, db: State, id: Text) -> ShownSurvey {
   opened = access.survey(db, user, id)
+  current = db.current?.standard
   ShownSurvey {
     sheet: Sheet(opened),
     status: opened.survey.status,
@@ -95,7 +97,7 @@ export query get(user: User, db: State, id: Text) -> ShownSurvey {
     adviser: account.name_of(db, opened.adviser_id),
     allowed: access.allowed(db, user, opened),
     next_obstacle: opened.survey.obstacles_added + 1,
-    has_old_standard: db.current?.standard != opened.survey.contents.standard,
+    newer_standard: if current != opened.survey.contents.standard { current } else { none },
   }
 }
 

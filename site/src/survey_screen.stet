@@ -33,7 +33,7 @@ view SurveyScreen(id: Text, edit page: Size = 1) at "/surveys/{id}" in Shell {
     </div>
   </header>
   <ReviewNotice shown={@shown}/>
-  if @shown.has_old_standard { <OldStandard shown={@shown}/> }
+  if @shown.newer_standard is some(current) { <OldStandard shown={@shown} current={current}/> }
   <StrayObstacles roof={@contents.roof}/>
   <Workbench shown={@shown}/>
   <tabs.Tabs

@@ -1,7 +1,10 @@
 // What someone should know before they rely on a drawing.
 import calls
 import widgets/dialog
+import ../../share/grid
+import ../../share/lengths { with_unit }
 import ../../share/roof { Roof }
+import ../../share/standard { Standard, differences }
 import ../../src/standards
 import ../../src/surveys { ShownSurvey }
 
@@ -14,7 +17,10 @@ pub view StrayObstacles(roof: Roof) {
   }
 }
 
-pub view OldStandard(shown: ShownSurvey) {
+pub view OldStandard(shown: ShownSurvey, current: Standard) {
+  live contents = shown.sheet.contents
+  live certain_here = grid.plan(@contents.roof, @contents.standard).certain.size
+  live certain_if_redrawn = grid.plan(@contents.roof, current).certain.size
   live decision = calls.deciding_on(shown.sheet)
 
   action redraw() {
@@ -27,9 +33,19 @@ pub view OldStandard(shown: ShownSurvey) {
     }
   }
 
-  <div class="alert warning row spread">
+  <div class="alert warning row spread old-standard">
     <div>
-      <p>"This is drawn with an older panel standard."</p>
+      <p><strong>"This is drawn with an older panel standard."</strong></p>
+      <ul>
+        for size in differences(@contents.standard, current) {
+          <li>
+            "{size.name}: {with_unit(size.older)} here, {with_unit(size.current)} on the current standard"
+          </li>
+        }
+        <li>
+          "Certain panels: {@certain_here} here, {@certain_if_redrawn} on the current standard"
+        </li>
+      </ul>
       if shown.status is not :approved {
         <p>"It can't be approved until a designer redraws it."</p>
       }
