@@ -7,7 +7,7 @@ import ../share/lengths { Meters }
 import ../share/roof { Obstacle, Roof }
 import ../share/status { Status }
 import ./state { SavedStandard }
-import ./survey { Entry, Review, Survey }
+import ./survey { Entry, Event, Review, Survey }
 
 fn unapproved() -> Survey {
   home = Home { address: "4 Elm Row" }
@@ -41,8 +41,8 @@ fn set_by(designer_id: Str) -> SavedStandard {
   SavedStandard { standard: plain_standard, designer_id, set_at: Moment.epoch() }
 }
 
-fn entry_by(author_id: Str) -> Private<Entry> {
-  Private("elm", Entry { event: :changed, author_id, at: Moment.epoch(), details: [], certain: 0 })
+fn entry_by(author_id: Str, event: Event = :changed) -> Private<Entry> {
+  Private("elm", Entry { event, author_id, at: Moment.epoch(), details: [], certain: 0 })
 }
 
 // Returns whether the rules let `user_id` make this edit. Dee is the only designer.
@@ -54,6 +54,10 @@ fn is_allowed(user_id: Str, survey: Private<Survey>? = none, make_edit: fn(edit 
     before.history.put(("elm", "1"), entry_by("ann"))
   }
 
+  is_allowed_on(before, user_id, make_edit)
+}
+
+fn is_allowed_on(before: State, user_id: Str, make_edit: fn(edit State)) -> Bool {
   role = if user_id == "dee" { Role.designer } else { Role.adviser }
   var after = copy before, tx = saved_state.fake_tx(user_id, Moment.epoch(), role.rank())
   make_edit(edit after)
@@ -65,7 +69,8 @@ fn may_replace(user_id: Str, was: Private<Survey>?, now: Private<Survey>?) -> Bo
   is_allowed(user_id, was, db => {
     if now is some(stored) {
       db.surveys.put("elm", stored)
-      db.history.put(("elm", "2"), entry_by(user_id))
+      event = if inside(now)?.status == :approved { Event.approved } else { :changed }
+      db.history.put(("elm", "2"), entry_by(user_id, event))
     } else {
       db.surveys.remove("elm")
       db.history.remove(("elm", "1"))
@@ -220,4 +225,28 @@ test "every change is in the history, and nobody rewrites that" {
   expect not is_allowed("ann", saved, db => db.surveys.remove("elm"))
   expect not is_allowed("ann", saved, db => db.history.remove(("elm", "1")))
   expect not is_allowed("dee", saved, db => db.history.put(("elm", "1"), entry_by("bo")))
+}
+
+test "a survey that's given an approval has one in its history" {
+  event = each(Event.approved, :changed)
+  is_saved = is_allowed("dee", anns(unapproved()), db => {
+    db.surveys.put("elm", anns(approved_by("dee")))
+    db.history.put(("elm", "2"), entry_by("dee", event))
+  })
+
+  expect is_saved == (event is :approved)
+}
+
+test "a survey with an approval in its history is never deleted, whatever its status" {
+  event = each(Event.approved, :sent_back)
+  var before = State {}
+  before.surveys.put("elm", anns(with_status(each(:approved, :withdrawn, :in_review, :sent_back))))
+  before.history.put(("elm", "1"), entry_by("dee", event))
+  before.history.put(("elm", "2"), entry_by("ann"))
+  is_deleted = is_allowed_on(before, "ann", db => {
+    db.surveys.remove("elm")
+    _ = db.history.remove_range(:under("elm"))
+  })
+
+  expect is_deleted == (event is not :approved)
 }

@@ -21,6 +21,15 @@ pub SurveyIndexes is store.Indexes<Text, Private<Survey>> {
   fn add_keys(edit self, _id: Text, stored: Private<Survey>) { @adviser.add(stored.owner) }
 }
 
+// `approvals` is by the survey's id. Only the history remembers an approval that has ended.
+pub data HistoryIndexes { approvals: store.Index<Text> }
+
+pub HistoryIndexes is store.Indexes<(Text, Text), Private<Entry>> {
+  fn add_keys(edit self, key: (Text, Text), stored: Private<Entry>) {
+    if stored.read_for_index(@approvals).event is :approved { @approvals.add(key.0) }
+  }
+}
+
 pub type State {
   // By user id. Show these to others, and not email addresses.
   pub names: store.Table<Text, UserName> = store.Table(),
@@ -30,7 +39,7 @@ pub type State {
   pub surveys: store.Table<Text, Private<Survey>, store.InMemory, SurveyIndexes> = store.Table(),
 
   // By the survey's id and then the entry's. A row's owner is the survey's id.
-  pub history: store.Table<(Text, Text), Private<Entry>> = store.Table(),
+  pub history: store.Table<(Text, Text), Private<Entry>, store.InMemory, HistoryIndexes> = store.Table(),
 }
 
 pub State is store.Tables
@@ -140,6 +149,16 @@ pub State is saved_state.Stored {
     kept_history =
       tx.keeps_rule("nobody rewrites a survey's history", rules.keeps_history(before, after))
     proved require kept_history
+
+    kept_on_record = tx.keeps_rule(
+      "a survey that's given an approval has one in its history",
+      rules.records_approvals(before, after),
+    )
+    proved require kept_on_record
+
+    kept_for_good =
+      tx.keeps_rule("an approval is never erased", rules.erases_no_approval(before, after))
+    proved require kept_for_good
   }
 
   // This runs after every change too, and a new release doesn't start on rows that break it.
@@ -156,6 +175,10 @@ pub State is saved_state.Stored {
 pub fn inside(row: Private<Survey>?) -> Survey? {
   stored = try row
   copy stored.read(private_rows.read_as(stored.owner))
+}
+
+pub fn State.was_ever_approved(self, survey_id: Str) -> Bool {
+  @history.count_by(it => it.approvals, survey_id) > 0
 }
 
 pub spec fn State.surveys_of(self, adviser_id: Str) -> [(Text, Private<Survey>)] {
