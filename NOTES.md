@@ -1,7 +1,7 @@
 # Notes
 
 ## Open questions
-- **May an adviser delete an approved survey?** For now they may. Its history goes too, so the app keeps no record of what was approved. The alternative is to keep it, marked as canceled.
+There are none.
 
 ## Rules that always hold
 Who may see and do what:
@@ -26,6 +26,7 @@ Approvals:
 - Any later change by the adviser withdraws it.
 - No approval is ever given, by any route, on a standard other than the one that's current at that moment.
 - Every change to a survey is in its history, and nobody can rewrite that.
+- A survey that has ever been approved is never lost, and nor is any of its history.
 
 ## Other rules
 - Lengths are in meters, to the millimeter, and go up to 40 m. A panel's sides are from 0.5 to 3 m, the gap is up to 0.5 m, and a clearance is up to 3 m.

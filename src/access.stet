@@ -101,6 +101,7 @@ fn refusal(action: Action, db: State, user: User, opened: Opened) -> Str? {
   wrong_person(action, is_own: opened.adviser_id == user.id, by_designer: is_designer(user))
     else wrong_time(action, opened.survey.status)
     else wrong_standard(action, is_current: db.current?.standard == opened.survey.contents.standard)
+    else wrong_ending(action, was_approved: db.was_ever_approved(opened.id))
 }
 
 // In each table, the first row that matches wins. A designer who could hand over their own survey
@@ -126,4 +127,9 @@ table wrong_time(action: Action, status: Status) -> Str? {
 table wrong_standard(action: Action, is_current: Bool) -> Str? {
   :approve | false => "This survey is drawn with an older standard. Redraw it before you approve it."
   _        | _     => none
+}
+
+table wrong_ending(action: Action, was_approved: Bool) -> Str? {
+  :delete | true => "A survey that has been approved can't be deleted."
+  _       | _    => none
 }

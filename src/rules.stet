@@ -1,14 +1,13 @@
 // The tests behind `State.rules` and `State.invariants`. Each says whether one change to the saved
 // data keeps its rule. Where one looks at a changed row, `was` is none for a new row, and `now` for
 // a deleted one.
-import server/private_rows { Private }
 import server/saved_state { Tx }
 import ../share/contents { Contents }
 import ../share/guarantees { certain_count, is_narrowing }
 import ../share/status { Status }
 import ./roles { Role }
-import ./state { State, inside }
-import ./survey { Entry, Survey }
+import ./state { State, inside, is_approval }
+import ./survey { Survey }
 
 fn is_by_designer(tx: Tx) -> Bool { tx.role >= Role.designer.rank() }
 
@@ -155,10 +154,6 @@ pub fn records_approvals(before: State, after: State) -> Bool {
 // this keeps every survey that has been approved, and all of its history.
 pub fn erases_no_approval(before: State, after: State) -> Bool {
   after.history.all_old_rows(before.history, entry => not is_approval(entry))
-}
-
-fn is_approval(stored: Private<Entry>) -> Bool {
-  stored.read(private_rows.read_as(stored.owner))?.event == :approved
 }
 
 pub fn keeps_history(before: State, after: State) -> Bool {

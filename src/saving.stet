@@ -41,6 +41,7 @@ pub fn save(edit db: State, edit tx: Tx, opened: Opened, event: Event, details: 
   }
 
   claim has_all_history_of(db, old db)
+  claim if event is :approved { db.was_ever_approved(id) }
 
   certain = grid.plan(opened.survey.contents.roof, opened.survey.contents.standard).certain.size
   entry = Entry { event, author_id: tx.user_id, at: tx.now, details, certain }

@@ -39,7 +39,8 @@ pub type State {
   pub surveys: store.Table<Text, Private<Survey>, store.InMemory, SurveyIndexes> = store.Table(),
 
   // By the survey's id and then the entry's. A row's owner is the survey's id.
-  pub history: store.Table<(Text, Text), Private<Entry>, store.InMemory, HistoryIndexes> = store.Table(),
+  pub history: store.Table<(Text, Text), Private<Entry>, store.InMemory, HistoryIndexes> =
+    store.Table(),
 }
 
 pub State is store.Tables
@@ -171,13 +172,21 @@ pub State is saved_state.Stored {
   }
 }
 
-// This is for the rules and for proofs. A claim in main.stet keeps any export from calling it.
+// These two are for the rules and for proofs. A claim in main.stet keeps exports from calling them.
 pub fn inside(row: Private<Survey>?) -> Survey? {
   stored = try row
   copy stored.read(private_rows.read_as(stored.owner))
 }
 
+pub fn is_approval(stored: Private<Entry>) -> Bool {
+  stored.read(private_rows.read_as(stored.owner))?.event == :approved
+}
+
 pub fn State.was_ever_approved(self, survey_id: Str) -> Bool {
+  claim result == any key: (Text, Text) {
+    key.0 == survey_id and @history.row(key) is some(entry) and is_approval(entry)
+  }
+
   @history.count_by(it => it.approvals, survey_id) > 0
 }
 
