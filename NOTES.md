@@ -7,7 +7,7 @@ There are none.
 Who may see and do what:
 - Nobody gets in without an invitation, and a visitor sees nothing but the way to sign in.
 - An adviser sees only their own surveys, and learns nothing of another's, not even that it exists. Designers see them all.
-- Only a survey's adviser can change its address, its notes or its measurements, send it for review, or delete it.
+- Only a survey's adviser can change its address, its notes or its measurements, send it for review, delete it or cancel it.
 - Only a designer sets the standard, which is the panel size, the gap between panels and the clearances.
 - Only a designer approves a survey or sends it back, and never their own.
 - Only a designer hands a survey to another adviser, and never their own.
@@ -27,6 +27,7 @@ Approvals:
 - No approval is ever given, by any route, on a standard other than the one that's current at that moment.
 - Every change to a survey is in its history, and nobody can rewrite that.
 - A survey that has ever been approved is never lost, and nor is any of its history.
+- Nothing changes a canceled survey, and saving a standard never changes an approved one.
 
 ## Other rules
 - Lengths are in meters, to the millimeter, and go up to 40 m. A panel's sides are from 0.5 to 3 m, the gap is up to 0.5 m, and a clearance is up to 3 m.
@@ -46,9 +47,12 @@ Approvals:
 - A new standard leaves existing approvals alone. An approved survey keeps its standard until a designer redraws it, even if its adviser changes it meanwhile.
 - A survey is on an older standard if any size differs from the current one's, whether it's stricter or looser. It can still be measured, sent for review and sent back, but a designer is offered the redraw in place of approving it. None of those steps redraws it, and nor does approving.
 - A survey that's redrawn while it's in review stays in review.
-- Saving a standard redraws every survey that isn't approved at the time, even if no size has changed.
+- Saving a standard redraws every survey that isn't approved or canceled at the time, even if no size has changed.
 - A change to the address or the notes withdraws an approval too, and undoing a change doesn't restore one. The adviser then sends the survey for review again. Saving a form as it was isn't a change.
 - A designer can send back a survey that's already approved, which ends the approval.
+- A survey that has ever been approved can be canceled, but not deleted. Any other can be deleted, along with its history, but not canceled. Either is refused if the survey has changed since its adviser saw it.
+- Canceling takes a reason of up to 1,000 characters that isn't blank. It's final, and ends any approval. The history says who canceled the survey, when and why.
+- A canceled survey keeps its drawing and its history, which the same people can read. It can't even be redrawn or handed over.
 - Designers and admins can survey roofs too.
 - A history is shown newest first, 50 entries to a page.
 - A designer can hand someone else's survey to anyone who can sign in. It keeps its approval, and from then on counts as the new adviser's own, and not the old one's.

@@ -5,4 +5,7 @@ pub table Status | title: Str {
   sent_back      | "Sent back"
   surveying      | "Surveying"
   approved       | "Approved"
+  canceled       | "Canceled"
 }
+
+pub fn Status.is_in_progress(self) -> Bool { self is not :approved | :canceled }

@@ -83,7 +83,7 @@ fn history_rows(db: State, keys: [(Text, Text)]) -> List<Private<Entry>> {
   keys.map(key => db.history.get(key) else panic("the keys came from this table"))
 }
 
-pub type Action = change | delete | submit | approve | send_back | redraw | hand_over
+pub type Action = change | delete | cancel | submit | approve | send_back | redraw | hand_over
 
 // Returns the survey if `user` may do `action` to it. Otherwise the page shows why they may not.
 pub fn survey_to(action: Action, db: State, user: User, id: Str) -> Opened {
@@ -107,15 +107,16 @@ fn refusal(action: Action, db: State, user: User, opened: Opened) -> Str? {
 // In each table, the first row that matches wins. A designer who could hand over their own survey
 // could then approve it.
 table wrong_person(action: Action, is_own: Bool, by_designer: Bool) -> Str? {
-  :change or :delete or :submit | true  | _     => none
-  :change or :delete or :submit | false | _     => "Only this survey's adviser can do that."
-  _                             | _     | false => "Only a designer can do that."
-  :approve or :send_back        | true  | true  => "Another designer has to review your own survey."
-  :hand_over                    | true  | true  => "Another designer has to hand over your survey."
-  _                             | _     | true  => none
+  :change or :delete or :cancel or :submit | true  | _     => none
+  :change or :delete or :cancel or :submit | false | _     => "Only this survey's adviser can do that."
+  _                                        | _     | false => "Only a designer can do that."
+  :approve or :send_back                   | true  | true  => "Another designer has to review your own survey."
+  :hand_over                               | true  | true  => "Another designer has to hand over your survey."
+  _                                        | _     | true  => none
 }
 
 table wrong_time(action: Action, status: Status) -> Str? {
+  _                      | :canceled  => "This survey has been canceled, so nothing can change it."
   :submit or :approve    | :approved  => "This survey is already approved."
   :submit                | :in_review => "This survey is already in review."
   :approve or :send_back | :in_review => none
@@ -130,6 +131,7 @@ table wrong_standard(action: Action, is_current: Bool) -> Str? {
 }
 
 table wrong_ending(action: Action, was_approved: Bool) -> Str? {
-  :delete | true => "A survey that has been approved can't be deleted."
-  _       | _    => none
+  :delete | true  => "A survey that has been approved can't be deleted. Cancel it instead."
+  :cancel | false => "A survey that was never approved can't be canceled. Delete it instead."
+  _       | _     => none
 }

@@ -7,7 +7,8 @@ import ../share/examples { plain_standard, rough_outline }
 import ../share/measurements
 import ./account { joined, signed_in }
 import ./company {
-  Change, ann_and_dee, set_standard, sheet, start_survey, submit, survey_with_chimney,
+  Change, ann_and_dee, approved_survey, cancel, set_standard, sheet, start_survey, submit,
+  survey_with_chimney,
 }
 import ./main { play }
 import ./people { invited }
@@ -24,10 +25,26 @@ test "each route keeps users apart" with scenarios {
     :shared("/_calls/account/join"),
     :shared("/_calls/reset/*"),
     :shared("/_calls/standards/current"),
+    :untested("/_calls/surveys/cancel"),  // The next test has it.
   ])
 }
 
-// The test above lets a `:shared` route send anything. This one plays a scene twice, changing only
+// Canceling has to follow an approval, and the test above can only try one that comes last.
+test "canceling keeps users apart" with scenarios {
+  set_time_limit(5m)
+  access_test.run(play, set_up_canceling, [
+    :untested("/_calls/* except /_calls/surveys/cancel /_calls/surveys/get /_calls/surveys/list"),
+  ])
+}
+
+fn set_up_canceling(name: Str) -> Customer {
+  (user, admin) = (joined(name), signed_in("admin"))
+  set_standard(admin, plain_standard)
+  cancel(user, approved_survey(user, admin, "5 {name} Street"))
+  Customer { people: [user], staff: [admin] }
+}
+
+// The first test lets a `:shared` route send anything. This one plays a scene twice, changing only
 // a secret, and fails if any route then sends an outsider something different.
 test "only designers can tell what someone's email address is" with scenarios {
   set_time_limit(5m)
@@ -67,6 +84,7 @@ test "an adviser can't tell that another has a survey, or what's been done to it
     ((ann, dee), (bo, _)) = (ann_and_dee(), invited("bo"))
     started = worlds.secretly(owner: ann, outsiders: [bo, anonymous()], () => {
       review(ann, dee, "ann")
+      cancel(ann, approved_survey(ann, dee))
       ann.post_call(Server.surveys.start("4 Elm Row", rough_outline))
     })
 
@@ -107,6 +125,7 @@ test "a former adviser or designer can't tell what has become of a survey" with 
 fn pry(outsider: TestClient, guessed: Sheet) {
   (guess, id) = (Seen.of(guessed), guessed.id)
   expect outsider.send(Server.surveys.delete(guess)) fails e and e.kind is :not_found
+  expect outsider.send(Server.surveys.cancel(guess, "Moved")) fails e and e.kind is :not_found
   expect outsider.send(Server.reviews.submit(guess)) fails e and e.kind is :not_found
   try_to_review(outsider, guess)
   for change in Change.all {
@@ -173,5 +192,6 @@ fn try_to_review(adviser: TestClient, seen: Seen<Sheet>) {
   expect adviser.send(Server.reviews.approve(seen)) fails _
   expect adviser.send(Server.reviews.send_back(seen, "Look for vents.")) fails _
   expect adviser.send(Server.standards.redraw(seen)) fails _
+  expect adviser.send(Server.surveys.cancel(seen, "Moved")) fails _
   expect adviser.send(Server.surveys.hand_over(seen, seen.value.adviser_id)) fails _
 }

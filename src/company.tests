@@ -74,6 +74,10 @@ pub fn approve(client: TestClient, id: Str) {
   client.send(Server.reviews.approve(Seen.of(sheet(client, id))))
 }
 
+pub fn cancel(client: TestClient, id: Str) {
+  client.send(Server.surveys.cancel(Seen.of(sheet(client, id)), "Customer moved house"))
+}
+
 // Each kind of change that an adviser can make to `survey_with_chimney`.
 pub type Change = reading | address | outline | new_obstacle | obstacle | removal
 

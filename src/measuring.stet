@@ -27,9 +27,10 @@ export mutation record_reading(
   measurement: Measurement,
   reading: Length,
 ) {
-  // The survey's adviser can enter any reading that's within its range.
+  // The survey's adviser can enter any reading that's within its range, until it's canceled.
   claim succeeds
     == ((old db).surveys.row(id)?.owner == user.id
+      and state.inside((old db).surveys.row(id))?.status != :canceled
       and saved(old db, id) is some(was)
       and measurement.pinned_in(was.roof, reading) is not none)
 
@@ -192,5 +193,6 @@ export mutation remove_obstacle(
   index = roof.index_of(seen.value.number) else return
   seen.check_unchanged(roof.obstacles[index])
   _ = roof.obstacles.remove(index)
+  prove if opened.survey.contents.roof.has_distinct_numbers() { roof.has_distinct_numbers() }
   saving.revise_roof(edit db, edit tx, opened, roof)
 }

@@ -14,7 +14,7 @@ import ./reviews { Request }
 import ./roles { Role }
 import ./standards
 import ./state { State }
-import ./surveys { Sheet }
+import ./surveys { Reason, Sheet }
 
 // A refusal can give as much away as a reply.
 type Outcome<T, E> = replied(T) | refused(E)
@@ -113,6 +113,7 @@ pub type Attempt =
   | redraw(seen: Seen<Sheet>)
   | hand_over(seen: Seen<Sheet>, adviser_id: Text)
   | delete(seen: Seen<Sheet>)
+  | cancel(seen: Seen<Sheet>, reason: Reason)
 
 // An attempt on someone else's survey is refused just as it would be if there were no such survey.
 pub fn a_refusal_tells_nothing(
@@ -137,7 +138,7 @@ fn Attempt.survey_id(self) -> Text {
     :record_reading(id, _, _) | :update_home(id, _) | :update_outline(id, _) => id
     :add_obstacle(id, _, _, _) | :update_obstacle(id, _, _) | :remove_obstacle(id, _) => id
     :submit(seen) | :approve(seen) | :send_back(seen, _) => seen.value.id
-    :redraw(seen) | :hand_over(seen, _) | :delete(seen) => seen.value.id
+    :redraw(seen) | :hand_over(seen, _) | :delete(seen) | :cancel(seen, _) => seen.value.id
   }
 }
 
@@ -158,5 +159,6 @@ fn Attempt.make(self, user: User, edit db: State, edit tx: Tx) {
     :redraw(seen) => standards.redraw(user, edit db, edit tx, seen)
     :hand_over(seen, adviser_id) => surveys.hand_over(user, edit db, edit tx, seen, adviser_id)
     :delete(seen) => surveys.delete(user, edit db, seen)
+    :cancel(seen, reason) => surveys.cancel(user, edit db, edit tx, seen, reason)
   }
 }

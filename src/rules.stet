@@ -137,6 +137,19 @@ pub fn approves_on_current_standard(before: State, after: State) -> Bool {
   })
 }
 
+pub fn may_cancel(before: State, after: State, tx: Tx) -> Bool {
+  after.surveys.all_changes(before.surveys, (id, was, now) => {
+    inside(now)?.status != :canceled
+      or (was?.owner == tx.user_id
+        and before.was_ever_approved(id)
+        and inside(now)?.contents == inside(was)?.contents)
+  })
+}
+
+pub fn leaves_canceled_alone(before: State, after: State) -> Bool {
+  after.surveys.all_changes(before.surveys, (_, was, _) => inside(was)?.status != :canceled)
+}
+
 pub fn is_recorded(before: State, after: State) -> Bool {
   after.surveys.all_changes(before.surveys, (id, _, now) => {
     entries = after.history.count_under(id)

@@ -250,3 +250,34 @@ test "a survey with an approval in its history is never deleted, whatever its st
 
   expect is_deleted == (event is not :approved)
 }
+
+// Ann's survey has `event` in its history.
+fn may_replace_after(event: Event, user_id: Str, was: Survey, now: Private<Survey>) -> Bool {
+  var before = State {}
+  before.current = set_by("eve")
+  before.surveys.put("elm", anns(was))
+  before.history.put(("elm", "1"), entry_by("dee", event))
+  is_allowed_on(before, user_id, db => {
+    db.surveys.put("elm", now)
+    db.history.put(("elm", "2"), entry_by(user_id))
+  })
+}
+
+test "only its adviser cancels a survey, as it stands, and only one that has been approved" {
+  canceled = with_status(:canceled)
+  expect may_replace_after(:approved, "ann", unapproved(), anns(canceled))
+  expect not may_replace_after(:approved, each("bo", "dee"), unapproved(), anns(canceled))
+  expect not may_replace_after(:sent_back, "ann", unapproved(), anns(canceled))
+  expect not may_replace_after(:approved, "ann", unapproved(), anns(changed(canceled)))
+}
+
+test "nothing changes a canceled survey" {
+  var was = with_status(each(:canceled, :withdrawn))
+  was.contents.standard.edge_clearance = 0
+  may_change = was.status is not :canceled
+  expect may_replace_after(:approved, "ann", was, anns(changed(was))) == may_change
+  expect may_replace_after(:approved, "ann", was, anns(Survey { ..was, status: :in_review }))
+    == may_change
+  expect may_replace_after(:approved, "dee", was, anns(with_status(was.status))) == may_change
+  expect may_replace_after(:approved, "dee", was, Private("bo", was)) == may_change
+}

@@ -20,14 +20,17 @@ export query current(_: User, db: State) -> CurrentStandard {
   CurrentStandard { standard: saved.standard, set_by }
 }
 
-// Approved surveys are left alone, since their counts may have been quoted to customers.
+// Approved and canceled surveys are left alone, since their counts may have been quoted to
+// customers.
 export mutation set(user: User, edit db: State, edit tx: Tx, change: Edit<Standard>) -> Standard {
-  // It saves the standard that was sent, and every unapproved survey is then drawn with it.
+  // It saves the standard that was sent, and every survey in progress is then drawn with it.
   claim if succeeds {
     result == change.over((old db).current?.standard else suggested)
       and db.current?.standard == result
       and every id: Text { not is_left_behind(result, db, id) }
   }
+
+  claim every id: Text { keeps_if_finished(old db, db, id) }
 
   access.check_may_set_standard(user)
   before = db.current?.standard
@@ -37,7 +40,7 @@ export mutation set(user: User, edit db: State, edit tx: Tx, change: Edit<Standa
   }
 
   // Even if the standard is as it was, a survey on an older one may have lost its approval.
-  redraw_unapproved(standard, edit db, edit tx, user)
+  redraw_in_progress(standard, edit db, edit tx, user)
   standard
 }
 
@@ -48,7 +51,7 @@ export mutation redraw(user: User, edit db: State, edit tx: Tx, seen: Seen<Sheet
   draw_with(newest.standard, edit db, edit tx, opened)
 }
 
-fn redraw_unapproved(standard: Standard, edit db: State, edit tx: Tx, user: User) {
+fn redraw_in_progress(standard: Standard, edit db: State, edit tx: Tx, user: User) {
   claim if succeeds {
     every id: Text { not is_left_behind(standard, db, id) }
   }
@@ -58,10 +61,11 @@ fn redraw_unapproved(standard: Standard, edit db: State, edit tx: Tx, user: User
   for at, id in ids {
     invariant every done in ids[..at] { not is_left_behind(standard, db, done) }
     invariant every key: Text { is_only_redrawn(standard, start, db, key) }
+    invariant every key: Text { keeps_if_finished(start, db, key) }
     invariant saving.has_all_history_of(db, start)
 
     opened = access.survey(db, user, id)
-    if opened.survey.status is not :approved { draw_with(standard, edit db, edit tx, opened) }
+    if opened.survey.status.is_in_progress() { draw_with(standard, edit db, edit tx, opened) }
   }
 }
 
@@ -77,8 +81,14 @@ fn draw_with(standard: Standard, edit db: State, edit tx: Tx, opened: Opened) {
 
 spec fn is_left_behind(standard: Standard, db: State, id: Text) -> Bool {
   state.inside(db.surveys.row(id)) is some(survey)
-    and survey.status is not :approved
+    and survey.status is not :approved | :canceled
     and survey.contents.standard != standard
+}
+
+spec fn keeps_if_finished(before: State, after: State, id: Text) -> Bool {
+  if state.inside(before.surveys.row(id))?.status is some(:approved | :canceled) {
+    identical(after.surveys.row(id), before.surveys.row(id))
+  }
 }
 
 // A survey is either untouched, or else has `standard`, more history, and the same adviser,

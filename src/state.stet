@@ -143,6 +143,16 @@ pub State is saved_state.Stored {
     )
     proved require kept_current
 
+    kept_cancelers = tx.keeps_rule(
+      "only its adviser cancels a survey, as it stands, and only one that has been approved",
+      rules.may_cancel(before, after, tx),
+    )
+    proved require kept_cancelers
+
+    kept_canceled =
+      tx.keeps_rule("nothing changes a canceled survey", rules.leaves_canceled_alone(before, after))
+    proved require kept_canceled
+
     kept_record =
       tx.keeps_rule("every change is in the survey's history", rules.is_recorded(before, after))
     proved require kept_record

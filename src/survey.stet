@@ -15,7 +15,15 @@ pub data Survey {
 }
 
 // `withdrawn` is a change to a survey that was approved.
-pub type Event = started | changed | withdrawn | submitted | approved | sent_back | handed_over
+pub type Event =
+  | started
+  | changed
+  | withdrawn
+  | submitted
+  | approved
+  | sent_back
+  | handed_over
+  | canceled
 
 // `certain` is the count of certain panels just after the event.
 pub data Entry { event: Event, author_id: Text, at: Moment, details: List<Text>, certain: Int }

@@ -1,4 +1,4 @@
-// Starting, listing, reading, handing over and deleting surveys.
+// Starting, listing, reading, handing over, deleting and canceling surveys.
 import calls { Seen }
 import fields
 import server/backend { Tx, User }
@@ -150,4 +150,14 @@ export mutation delete(user: User, edit db: State, seen: Seen<Sheet>) {
   opened = as_seen(:delete, db, user, seen)
   db.surveys.remove(opened.id)
   _ = db.history.remove_range(:under(opened.id))
+}
+
+pub type Reason = Text
+  where not it.is_blank() and it.char_count() <= 1_000, "Give a reason, in up to 1,000 characters."
+
+// This takes the place of deleting, for a survey that has ever been approved.
+export mutation cancel(user: User, edit db: State, edit tx: Tx, seen: Seen<Sheet>, reason: Reason) {
+  var opened = as_seen(:cancel, db, user, seen)
+  opened.survey.status = :canceled
+  saving.save(edit db, edit tx, opened, :canceled, ["“{reason}”"])
 }

@@ -11,6 +11,7 @@ table deed(event: Event) -> Str {
   :approved    => "approved it"
   :sent_back   => "sent it back"
   :handed_over => "handed it over"
+  :canceled    => "canceled it"
 }
 
 pub view HistoryList(entries: [ShownEntry]) {

@@ -15,6 +15,7 @@ table tone(status: Status) -> Literal {
   :approved  => "success"
   :sent_back => "warning"
   :withdrawn => "danger"
+  :canceled  => "neutral"
 }
 
 pub view StatusBadge(status: Status) { <span class="badge {tone(status)}">{status.title}</span> }

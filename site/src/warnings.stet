@@ -46,7 +46,7 @@ pub view OldStandard(shown: ShownSurvey, current: Standard) {
           "Certain panels: {@certain_here} here, {@certain_if_redrawn} on the current standard"
         </li>
       </ul>
-      if shown.status is not :approved {
+      if shown.status.is_in_progress() {
         <p>"It can't be approved until a designer redraws it."</p>
       }
     </div>
