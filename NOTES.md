@@ -53,6 +53,7 @@ Approvals:
 - A survey that has ever been approved can be canceled, but not deleted. Any other can be deleted, along with its history, but not canceled. Either is refused if the survey has changed since its adviser saw it.
 - Canceling takes a reason of up to 1,000 characters that isn't blank. It's final, and ends any approval. The history says who canceled the survey, when and why.
 - A canceled survey keeps its drawing and its history, which the same people can read. It can't even be redrawn or handed over.
+- A canceled survey's page and its printed sheet say that it's canceled. It asks for no measurement, and doesn't say "Nothing left to measure". It still warns of an older standard, since someone may quote from it.
 - Designers and admins can survey roofs too.
 - A history is shown newest first, 50 entries to a page.
 - A designer can hand someone else's survey to anyone who can sign in. It keeps its approval, and from then on counts as the new adviser's own, and not the old one's.

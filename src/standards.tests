@@ -113,7 +113,7 @@ test "saving the standard as it is redraws a survey that has lost its approval s
     Change.reading.make(ann, changed)
 
     tab = invited("eve", :designer).0.open_tab("/standard")
-    expect tab.is_visible("Saving redraws every survey that isn't approved.")
+    expect tab.is_visible("Saving redraws every survey that isn't approved or canceled.")
     tab.click("Save standard")
     expect sheet(dee, changed).contents.standard == stricter
     expect status(dee, untouched) is :approved

@@ -24,12 +24,13 @@ pub view ReviewNotice(shown: ShownSurvey) {
   review = shown.review else return
   when = locale.date_time(review.at)
 
-  if shown.status is :approved | :withdrawn or not review.request.is_empty() {
+  if shown.status is :approved | :withdrawn | :canceled or not review.request.is_empty() {
     <p class="alert note {tone(shown.status)}" role="status">
       match shown.status {
         :approved => "{review.designer} approved this drawing on {when}. Any change withdraws the approval."
         :withdrawn => "This survey has changed since {review.designer} approved it, so it needs another review."
         :sent_back => "{review.designer} sent this back: “{review.request}”"
+        :canceled => "This survey has been canceled, so it isn't approved, and can't be changed."
         else => "At the last review, {review.designer} asked: “{review.request}”"
       }
     </p>

@@ -65,7 +65,7 @@ view StandardForm(standard: Standard, may_set: Bool) {
       disabled={not may_set}
     />
     if may_set {
-      <p class="muted">"Saving redraws every survey that isn't approved."</p>
+      <p class="muted">"Saving redraws every survey that isn't approved or canceled."</p>
       <footer><button class="primary">"Save standard"</button></footer>
     }
   </form>

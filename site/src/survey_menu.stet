@@ -5,6 +5,7 @@ import router
 import widgets/dialog
 import widgets/menus { Menu, MenuItem }
 import ../../src/surveys { ShownSurvey }
+import ./cancel_dialog { CancelDialog }
 import ./edit_dialogs { HomeDialog }
 import ./hand_over_dialog { HandOverDialog }
 
@@ -12,6 +13,7 @@ pub view SurveyMenu(shown: ShownSurvey) {
   live decision = calls.deciding_on(shown.sheet)
   var is_editing = false
   var is_handing_over = false
+  var is_canceling = false
 
   action delete() {
     skip if running
@@ -33,7 +35,19 @@ pub view SurveyMenu(shown: ShownSurvey) {
     }
     <MenuItem on.click={Window.print()}>"Print"</MenuItem>
     if shown.allowed.has(:delete) { <MenuItem on.click={delete()}>"Delete survey"</MenuItem> }
+    if shown.allowed.has(:cancel) {
+      <MenuItem on.click={@is_canceling = true}>"Cancel survey"</MenuItem>
+    }
   </Menu>
+  if @is_canceling {
+    <CancelDialog
+      on.confirm={
+        await Server.surveys.cancel(@decision.seen, value.reason)
+        @is_canceling = false
+      }
+      on.close={@is_canceling = false}
+    />
+  }
   if @is_handing_over {
     <HandOverDialog shown={shown} on.close={@is_handing_over = false}/>
   }

@@ -9,10 +9,11 @@ import ../../src/standards
 import ../../src/surveys { ShownSurvey }
 
 // This isn't refused, since a neighbor's chimney can be close enough to matter.
-pub view StrayObstacles(roof: Roof) {
+pub view StrayObstacles(roof: Roof, is_canceled: Bool) {
   for obstacle in roof.obstacles if obstacle.footprint.is_beyond(roof.outline) {
     <p class="alert warning">
-      "{obstacle.name()} is beyond the edge of the roof. Check where it is."
+      "{obstacle.name()} is beyond the edge of the roof."
+      if not is_canceled { " Check where it is." }
     </p>
   }
 }

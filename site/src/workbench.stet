@@ -2,7 +2,7 @@
 import icons { Icon }
 import ../../share/measurements { Measurement }
 import ../../share/roof { Kind, max_obstacles }
-import ../../share/stakes
+import ../../share/stakes { Stake }
 import ../../src/surveys { ShownSurvey }
 import ./drawing_card { DrawingCard }
 import ./edit_dialogs { NewObstacleDialog }
@@ -11,7 +11,13 @@ import ./measure_next { MeasureNext, NothingToMeasure }
 pub view Workbench(shown: ShownSurvey) {
   live contents = shown.sheet.contents
   var chosen: Measurement? = none
-  live ranked = stakes.ranked(@contents.roof, @contents.standard)
+  live is_canceled = shown.status is :canceled
+  live ranked = if @is_canceled {
+    List<Stake>()
+  } else {
+    stakes.ranked(@contents.roof, @contents.standard)
+  }
+
   live focus = @ranked.first_where(it => it.measurement == @chosen) else @ranked.first()
 
   <div class="with-sidebar">
@@ -28,7 +34,7 @@ pub view Workbench(shown: ShownSurvey) {
           may_change={shown.allowed.has(:change)}
           on.choose={@chosen = value}
         />
-      } else {
+      } else if not @is_canceled {
         <NothingToMeasure/>
       }
       if not @contents.home.notes.is_blank() {
