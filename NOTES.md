@@ -54,6 +54,7 @@ Approvals:
 - Canceling takes a reason of up to 1,000 characters that isn't blank. It's final, and ends any approval. The history says who canceled the survey, when and why.
 - A canceled survey keeps its drawing and its history, which the same people can read. It can't even be redrawn or handed over.
 - A canceled survey's page and its printed sheet say that it's canceled. It asks for no measurement, and doesn't say "Nothing left to measure". It still warns of an older standard, since someone may quote from it.
+- Canceled surveys come last in everyone's list, until they sort it by a column. They count in none of its totals.
 - Designers and admins can survey roofs too.
 - A history is shown newest first, 50 entries to a page.
 - A designer can hand someone else's survey to anyone who can sign in. It keeps its approval, and from then on counts as the new adviser's own, and not the old one's.

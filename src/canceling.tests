@@ -126,3 +126,21 @@ test "a canceled survey's printed sheet says so" {
     expect tab.is_visible("Canceled") and tab.is_visible(notice)
   })
 }
+
+test "a canceled survey comes last in each list, and counts in no total" {
+  play(() => {
+    (ann, dee) = ann_and_dee()
+    cancel(ann, approved_snug_survey(ann, dee))
+    for tab in [ann.open_tab("/"), dee.open_tab("/")] {
+      expect tab.texts(css(".stats dd")) == ["0", "0", "0", "0"]
+    }
+
+    _ = start_survey(ann, "1 Ash Way")
+    _ = approved_survey(ann, dee, "2 Ash Way")
+    cancel(ann, approved_survey(ann, dee, "3 Ash Way"))
+    (van, office) = (ann.open_tab("/"), dee.open_tab("/"))
+    expect van.texts(css(".row-link")) == ["2 Ash Way", "1 Ash Way", "3 Ash Way", "4 Elm Row"]
+    expect office.texts(css(".row-link")) == ["1 Ash Way", "2 Ash Way", "3 Ash Way", "4 Elm Row"]
+    for tab in [van, office] { expect tab.texts(css(".stats dd")) == ["1", "0", "1", "13"] }
+  })
+}

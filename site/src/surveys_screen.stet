@@ -44,10 +44,11 @@ view SurveysScreen() at "/" in Shell {
 
 view Totals(summaries: List<Summary>) {
   approved = summaries.filter(it => it.status is :approved)
+  being_measured = summaries.count(it => it.status is :surveying | :sent_back | :withdrawn)
   in_review = summaries.count(it => it.status is :in_review)
 
   <dl class="stats wide-only">
-    <div><dt>"Being measured"</dt><dd>"{summaries.size - in_review - approved.size}"</dd></div>
+    <div><dt>"Being measured"</dt><dd>"{being_measured}"</dd></div>
     <div><dt>"Waiting for review"</dt><dd>"{in_review}"</dd></div>
     <div><dt>"Roofs approved"</dt><dd>{approved.size.with_commas()}</dd></div>
     <div><dt>"Panels approved"</dt><dd>{approved.sum(it => it.certain).with_commas()}</dd></div>
@@ -68,8 +69,10 @@ view SurveyTable(summaries: List<Summary>, is_designer: Bool) {
   ].filter(column => is_designer or column.field != "adviser")
 
   // A designer is looking for what to review, and an adviser for the roof that they were just on.
-  live order = if is_designer { "status,-changed_at" } else { "-changed_at" }
-  live table = data_table.table(summaries, it => it.id, @columns, default_sort: @order)
+  // No column puts an adviser's canceled surveys last, so their rows stay in the order given.
+  live rows = summaries.sorted_by(it => (it.status is :canceled, -it.changed_at.ms()))
+  live order = if is_designer { "status,-changed_at" } else { "" }
+  live table = data_table.table(@rows, it => it.id, @columns, default_sort: @order)
 
   <div class="stack">
     <data_table.Toolbar table={@table}/>
