@@ -3,6 +3,7 @@
 import http.cookiejar
 import json
 import os
+import re
 import subprocess
 import time
 import urllib.error
@@ -11,7 +12,7 @@ import uuid
 from concurrent.futures import ThreadPoolExecutor
 
 URL = os.environ["URL"].rstrip("/")
-EMAIL, PASSWORD = "admin@example.com", uuid.uuid4().hex
+EMAIL, PASSWORD = "admin@example.com", "only-for-these-tests"
 browser = urllib.request.build_opener(
     urllib.request.ProxyHandler({}), urllib.request.HTTPCookieProcessor(http.cookiejar.CookieJar())
 )
@@ -56,6 +57,28 @@ def start(address, width, slope):
     return call("surveys/start", address=address, outline={"width": width, "slope": slope})
 
 
+def sign_in(email):
+    call("account/sign_in", email=email, password=PASSWORD)
+
+
+def invite(email, role):
+    def mailed_codes():
+        with open("server.log") as log:
+            return re.findall(r"http\S+#([\w.~-]+)", log.read())
+
+    earlier = len(mailed_codes())
+    call("people/invite", name=email.split("@")[0], email=email, role=role)
+    for _ in range(300):
+        if codes := mailed_codes()[earlier:]:
+            return call("reset/set_password", code=codes[0], password=PASSWORD)
+        time.sleep(0.1)
+    raise SystemExit("No invitation was mailed.")
+
+
+def decide(export, survey, **arguments):
+    timed(export, seen=call("surveys/get", id=survey)["sheet"], **arguments)
+
+
 def check_largest_roof():
     set_standard()
     with ThreadPoolExecutor(8) as pool:
@@ -73,14 +96,25 @@ def check_largest_roof():
     assert counts.pop(largest) == (79 * 80 - 20, 80)
     assert list(counts.values()) == [(180, 60)] * 1000
 
+    decide("reviews/submit", largest)
+    invite("dee@example.com", "designer")
+    sign_in("dee@example.com")
+    decide("reviews/approve", largest)
+    sign_in(EMAIL)
+    decide("surveys/cancel", largest, reason="🏠" * 1000)
+    set_standard(edge_clearance=0.5)
+    assert timed("surveys/get", id=largest)["allowed"] == []
+    newest = call("history/of_survey", id=largest, page=1)["entries"][0]
+    assert (newest["event"], newest["certain"]) == ("canceled", 79 * 80 - 20)
+
 
 def with_server(check):
-    settings = {**os.environ, "ADMIN_EMAIL": EMAIL, "ADMIN_PASSWORD": PASSWORD}
+    settings = {**os.environ, "ADMIN_EMAIL": EMAIL, "ADMIN_PASSWORD": PASSWORD, "SMTP": "log"}
     with open("server.log", "w") as log:
         server = subprocess.Popen([os.environ["PROGRAM"]], env=settings, stdout=log, stderr=log)
         try:
             wait_for_server()
-            call("account/sign_in", email=EMAIL, password=PASSWORD)
+            sign_in(EMAIL)
             check()
         finally:
             server.terminate()

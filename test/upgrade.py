@@ -1,0 +1,47 @@
+#!/usr/bin/env python3
+"""Starts the built server on data that was saved before surveys could be canceled.
+
+Commit 8dca3e2's server wrote before_canceling.tar.gz, with test accounts. Ann has five surveys,
+whose addresses say where they've got to. Four were approved with 18 panels, and then the edge
+clearance went from 0.5 to 0.6 m.
+"""
+import os
+import pathlib
+import sys
+import tarfile
+
+sys.dont_write_bytecode = True
+from largest import EMAIL, call, decide, sign_in, with_server
+
+
+def expect_refused(export, survey, why, **arguments):
+    try:
+        decide(export, survey, **arguments)
+    except SystemExit as refusal:
+        assert why in str(refusal), refusal
+    else:
+        raise SystemExit(f"{export} wasn't refused.")
+
+
+def check_old_surveys():
+    ids = {row["address"]: row["id"] for row in call("surveys/list")}
+    expect_refused("reviews/approve", ids["in_review"], "older standard")
+
+    sign_in("ann@example.com")
+    expect_refused("surveys/cancel", ids["never approved"], "can't be canceled", reason="Moved")
+    decide("surveys/delete", ids["never approved"])
+    for address in ["approved", "withdrawn", "in_review", "sent_back"]:
+        survey = ids[address]
+        past = call("history/of_survey", id=survey, page=1)["entries"]
+        expect_refused("surveys/delete", survey, "can't be deleted")
+        expect_refused("surveys/cancel", survey, "Give a reason", reason="   ")
+        decide("surveys/cancel", survey, reason="Moved")
+        assert call("history/of_survey", id=survey, page=1)["entries"][1:] == past
+
+    sign_in(EMAIL)
+    assert [(row["status"], row["certain"]) for row in call("surveys/list")] == [("canceled", 18)] * 4
+
+
+with tarfile.open(pathlib.Path(__file__).with_name("before_canceling.tar.gz")) as saved:
+    saved.extractall(os.environ.get("DATA", "data"))
+with_server(check_old_surveys)
