@@ -56,6 +56,7 @@ Approvals:
 - A canceled survey's page and its printed sheet say that it's canceled. It asks for no measurement, and doesn't say "Nothing left to measure". It still warns of an older standard, since someone may quote from it.
 - Canceled surveys come last in everyone's list, until they sort it by a column. They count in none of its totals.
 - Designers and admins can survey roofs too.
+- A survey has only its latest drawing. Once an approved one is changed or redrawn, its history gives the count that was approved, and what has changed since.
 - A history is shown newest first, 50 entries to a page.
 - A designer can hand someone else's survey to anyone who can sign in. It keeps its approval, and from then on counts as the new adviser's own, and not the old one's.
 - There's no quota on anyone's surveys or changes, since everyone is an invited colleague.

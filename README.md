@@ -4,7 +4,8 @@ A solar roof survey that starts from rough dimensions, and asks for a precise me
 
 1. A **designer** sets the standard: the panel size, the gap and the clearances.
 2. An **adviser** enters a roof and its chimneys and vents, with each length as a range. The app draws each panel as certain or doubtful, and points to the measurement with the most panels at stake.
-3. A designer approves the drawing or sends it back. Any later change withdraws the approval, and the survey's history says what changed.
+3. A designer approves the drawing, on the current standard, or sends it back. Any later change withdraws the approval, and the survey's history says what changed.
+4. A survey that has ever been approved is kept for good. Its adviser can cancel it, but can't delete it.
 
 ## Starting it
 It's written in Stet, and needs Node 22.15 or later.
@@ -17,7 +18,7 @@ People get in only by invitation. Designers can invite and disable advisers. Adm
 
 There's no quota, but saving a standard has a limit: all the surveys that it redraws have to fit in one save of 64 MiB. Otherwise it's refused with 413, and nothing changes. That happened with 15,000 unapproved surveys that had the longest notes, and didn't with 90,000 that had no notes or obstacles.
 
-To check it, run `stet prove --thorough` and `stet test --thorough --scripts`. One script needs Python 3, as does slow/long_history.py, which you run by hand after `stet build`.
+To check it, run `stet prove --thorough` and `stet test --thorough --scripts`. Two scripts need Python 3, as does slow/long_history.py, which you run by hand after `stet build`.
 
 ## What's proved
 ### The drawing
@@ -38,14 +39,17 @@ These proofs and those about the drawing take each value in whole millimeters. T
 
 ### Saved surveys
 For every change that the server can make (`State.rules` and `State.invariants` in src/state.stet):
-- Only a survey's adviser changes its address, notes or measurements, sends it for review, or deletes it.
+- Only a survey's adviser changes its address, notes or measurements, sends it for review, deletes it or cancels it.
 - Only a designer or an admin approves a survey or sends it back, and never one whose adviser they are, or that hasn't been sent for review. That doesn't bar a designer who used to be its adviser.
 - Once a survey's address, notes, measurements or standard change, it isn't approved.
-- Only a designer or an admin sets the standard, or moves a survey to it. A survey starts on the current one, but may be approved on an older one.
+- Only a designer or an admin sets the standard, or moves a survey to it. A survey starts on the current one.
+- An approval is only ever given on the standard that's current at that moment.
 - A change that narrows a survey's ranges leaves its standard alone, and so never lowers its count of certain panels, unless it also turns them.
 - No two obstacles on a roof share a number, and a removed one's number is never used again.
 - The starting corner never changes under a chimney or a vent.
 - Every change to a survey adds to its history, and no entry is edited or removed while the survey exists.
+- A survey that's given an approval has one in its history. Such a survey is never deleted, and nor is any of its history.
+- Only a survey with an approval in its history is canceled, and that leaves its address, notes, measurements and standard as they were. Nothing changes the survey after that.
 
 The server checks these on every change too. Of rows that another release saved, it checks only the obstacles' numbers, as it starts.
 
@@ -54,8 +58,8 @@ For particular calls (each has its claims at its top, in src/):
 - A new survey has the address and the roof that were sent.
 - A tape reading, an edit of the roof or an obstacle, and adding or removing an obstacle each change just the measurements that were sent. A reading, or a narrower range by itself, never lowers the saved survey's count.
 - An obstacle is added only if the roof still starts at the corner that the adviser's page sent with it.
-- An adviser's reading of their own roof is accepted if it's within its range.
-- A standard is saved as it was sent, and every survey that isn't approved at that moment is then drawn with it.
+- An adviser's reading of their own roof is accepted if it's within its range, unless the survey is canceled.
+- A standard is saved as it was sent, and every survey that isn't approved or canceled at that moment is then drawn with it. Those that are stay exactly as they were.
 - A history is sent at most 50 entries at a time.
 
 ### Privacy
@@ -63,7 +67,7 @@ Of an adviser who isn't also a designer or an admin (src/privacy.stet):
 - Their list of surveys, any survey or history that they ask for, the standard and their own account give the same reply or refusal, whatever other people's surveys and histories hold, and whether or not those exist.
 - Any change that they try on someone else's survey is refused just as if there were no such survey.
 
-An adviser is proved to rank below a designer (src/roles.stet). These proofs call the real queries and mutations, but only those that the file lists. They trust sign-in to say who is calling, and say nothing of how long a reply takes. Any query, even a new one, can only look inside a survey or its history through src/access.stet.
+An adviser is proved to rank below a designer (src/roles.stet). These proofs call the real queries and mutations, but only those that the file lists. They trust sign-in to say who is calling, and say nothing of how long a reply takes. Any query, even a new one, can only look inside a survey or its history through src/access.stet. The one exception is an index that says whether a survey has ever been approved, which the proofs above cover for today's queries.
 
 Laying out a roof never panics. That isn't proved of the server's calls or of the page.
 
@@ -71,11 +75,14 @@ Laying out a roof never panics. That isn't proved of the server's calls or of th
 - That valid calls are accepted, apart from a tape reading.
 - That nothing else gives away another's survey, such as the reply to a change of one's own. src/access.tests plays scenes with and without the secret, and compares every reply to another adviser, a former one, a demoted designer and a visitor.
 - Invitations, signing in and giving out roles. That only a designer sets someone else's name is also checked on every change.
-- That an edited address or note is saved as it was sent, and that saving a standard leaves approved surveys alone.
+- That an edited address or note is saved as it was sent.
+- That nothing is added to a canceled survey's history.
+- That surveys which were approved under the last release are kept too. test/upgrade.py starts on data that it wrote.
+- The names, values and counts in the warning about an older standard. It's proved only that some size is listed whenever the standards differ.
 - That no measurement is listed twice.
 - Everything on the page, including that it draws each shape in the right place, asks for the first measurement in the list, and has Approve send what was on the screen.
 - That a history's pages hold every entry once, in order.
-- The counts in the list of surveys, and that a survey is handed to the person who was chosen.
+- The counts and the order in the list of surveys, and that a survey is handed to the person who was chosen.
 - What each entry in the history says, including who made it and its count.
 - What happens with stale screens, races, lost replies and crashes.
 
@@ -85,9 +92,9 @@ As a check on the proofs' own definitions, share/every_roof.tests compares the d
 - share/ has the geometry, which the page and the server both use. Start at grid.stet and stakes.stet.
 - src/ is the server. state.stet has the data and its rules, and access.stet says who may do what.
 - site/ is the page, which starts in src/app.stet.
-- NOTES.md has the open questions, and the rules that the brief left to us.
+- NOTES.md has any open questions, and the rules that the brief left to us.
 
-The page uses Stet's look, data_table, pagination, zoomable, dialog, menus, tabs, toasts, icons, avatar and relative_time. It leaves out range_slider, since a thumb can't pick a millimeter out of 40 m, and combobox, since a plain select does for a short list of colleagues. It has no tooltips, since advisers work on phones. Each obstacle's four lengths, the history and the people are lists and not tables, so they don't use data_table.
+The page uses Stet's look, data_table, pagination, zoomable, dialog, menus, tabs, toasts, icons, avatar and relative_time. It leaves out range_slider, since a thumb can't pick a millimeter out of 40 m, and combobox, since a plain select does for a short list of colleagues. It has no tooltips, since advisers work on phones. Each obstacle's four lengths, the sizes in a warning, the history and the people are lists and not tables, so they don't use data_table.
 
 ## Putting it online
 Stet's pages are experimental, and `stet doc KNOWN.pages` lists their known bugs.
@@ -98,3 +105,5 @@ For a hosting service, run `stet release --verify --target x86_64-linux-gnu` and
 - DATA is the folder that it saves in, which has to be on a disk that lasts. After the first start, set DATA_THERE=1, so that it won't start empty if that disk is missing. Back it up with `out/backup --from FOLDER --to NEW_FOLDER`, and never with cp.
 - ADMIN_EMAIL and ADMIN_PASSWORD add an admin. Use an address that's yours, since its mail can reset the password. If no admin can sign in, a new address adds another.
 - SMTP is the mail relay's HOST:PORT, and SMTP_LOGIN is user:password@HOST if it needs a login. MAIL_FROM is the sender's address, and SITE_URL is where a mail's links lead.
+
+Once a survey has been canceled, a release from before canceling won't start on that data.
