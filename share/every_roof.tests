@@ -14,8 +14,8 @@ import ./standard { Standard }
 data Sizes { across: Int, up: Int, gap: Int, edge: Int, obstacle: Int }
 
 // The ranges are the roof's width and slope, and then each obstacle's across, up, width and depth.
-// Every length is a count of `unit` millimeters.
-data Case { unit: Int, sizes: Sizes, ranges: List<(Int, Int)> }
+// The shifts are along and then up. Every length is a count of `unit` millimeters.
+data Case { unit: Int, sizes: Sizes, shifts: (Int, Int), ranges: List<(Int, Int)> }
 
 fn rough_case(seed: u64) -> Case {
   var rng = random.new(seed)
@@ -35,7 +35,8 @@ fn rough_case(seed: u64) -> Case {
   var ranges = lows.map(low => (low, low))
   for _ in 0..5 { ranges[rng.below(lows.size)].1 += rng.below(4) }
 
-  Case { unit: 250, sizes, ranges }
+  // A shift has to be whole tenths of a meter too, so these are half meters.
+  Case { unit: 250, sizes, shifts: (2 * rng.below(2), 2 * rng.below(2)), ranges }
 }
 
 // Each edge of the roof, and each side of an obstacle, is about one clearance from some panel.
@@ -49,15 +50,16 @@ fn close_case(seed: u64) -> Case {
     obstacle: rng.below(2) * rng.below(501),
   }
 
+  shifts = (rng.below(2) * rng.below(36) * 100, rng.below(2) * rng.below(36) * 100)
   var snug = List<Int>()
-  for side in [sizes.across, sizes.up] {
-    snug.push(start_of(1 + rng.below(3), side, sizes) + side + sizes.edge)
+  for (side, shift) in [(sizes.across, shifts.0), (sizes.up, shifts.1)] {
+    snug.push(shift + start_of(1 + rng.below(3), side, sizes) + side + sizes.edge)
   }
 
   for _ in 0..rng.below(3) {
     (across, width) = wedged(rng.below(2), 1 + rng.below(2), sizes.across, sizes)
     (up, depth) = wedged(rng.below(2), 1 + rng.below(2), sizes.up, sizes)
-    snug.extend([across, up, width, depth])
+    snug.extend([shifts.0 + across, shifts.1 + up, width, depth])
   }
 
   var ranges = List<(Int, Int)>()
@@ -68,7 +70,7 @@ fn close_case(seed: u64) -> Case {
 
   for _ in 0..5 { ranges[rng.below(snug.size)].1 += rng.below(3) }
 
-  Case { unit: 1, sizes, ranges }
+  Case { unit: 1, sizes, shifts, ranges }
 }
 
 // Returns the position and the size of an obstacle that just clears two panels, `apart` places
@@ -108,8 +110,8 @@ fn slow_answer(case: Case) -> Answer {
   var answer = Answer { at_stake: case.ranges.map(_ => List<Panel>()) }
   for row in 0..15 {
     for column in 0..15 {
-      x = start_of(column, sizes.across, sizes)
-      y = start_of(row, sizes.up, sizes)
+      x = case.shifts.0 + start_of(column, sizes.across, sizes)
+      y = case.shifts.1 + start_of(row, sizes.up, sizes)
       if x > case.ranges[0].1 or y > case.ranges[1].1 { continue }
 
       panel = Panel { across: case.span(x, sizes.across), up: case.span(y, sizes.up) }
@@ -173,8 +175,16 @@ fn measurement(index: Int) -> Measurement {
 fn Case.roof(self) -> Roof {
   ranges = @ranges.map(((low, high)) => Range(@meters(low), @meters(high)))
   orientation: Orientation = if @sizes.across > @sizes.up { :landscape } else { :portrait }
+  (shift_along, shift_up) = (@meters(@shifts.0), @meters(@shifts.1))
   roof_with(
-    Outline { width: ranges[0], slope: ranges[1], corner: :left, orientation },
+    Outline {
+      width: ranges[0],
+      slope: ranges[1],
+      corner: :left,
+      orientation,
+      shift_along,
+      shift_up,
+    },
     ranges[2..].chunks(4)
       .map(it => Footprint { across: it[0], up: it[1], width: it[2], depth: it[3] }),
   )

@@ -30,6 +30,17 @@ pub const rough_chimney = Footprint {
   depth: exactly(0.5),
 }
 
+// With `small_vent` this has 14 certain panels and no doubtful ones. The vent is where four panels
+// meet, so shifting the grid by 0.2 m each way gives 17.
+pub const exact_outline = Outline { width: exactly(8), slope: exactly(6.2) }
+
+pub const small_vent = Footprint {
+  across: exactly(2.6),
+  up: exactly(2),
+  width: exactly(0.1),
+  depth: exactly(0.1),
+}
+
 pub fn roof_with(outline: Outline, footprints: [Footprint]) -> Roof {
   var obstacles = List<Obstacle>()
   for i, footprint in footprints {

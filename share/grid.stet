@@ -2,7 +2,7 @@
 // depends on a measurement, which is why measuring can't move one that was certain.
 // guarantees.stet and true_roofs.stet prove what this file promises.
 import ./lengths { Length, Meters, Range }
-import ./roof { Footprint, Orientation, Outline, Roof }
+import ./roof { Footprint, Orientation, Outline, Roof, Shift }
 import ./standard { Clearance, Gap, PanelSide, Standard }
 
 // The stretch that something covers in one direction, measured from the starting corner.
@@ -41,13 +41,13 @@ pub fn candidates(outline: Outline, standard: Standard) -> List<Panel> {
   spec size = panel_size(standard, outline.orientation)
   claim every panel: Panel {
     result.has(panel)
-      == (has_place(panel.across, size.0, outline.width.high, standard)
-        and has_place(panel.up, size.1, outline.slope.high, standard))
+      == (has_place(panel.across, size.0, outline.shift_along, outline.width.high, standard)
+        and has_place(panel.up, size.1, outline.shift_up, outline.slope.high, standard))
   }
 
   (width, height) = panel_size(standard, outline.orientation)
-  columns = spans(width, outline.width.high, standard)
-  rows = spans(height, outline.slope.high, standard)
+  columns = spans(width, outline.shift_along, outline.width.high, standard)
+  rows = spans(height, outline.shift_up, outline.slope.high, standard)
   crossings(columns, rows, standard.gap)
 }
 
@@ -100,34 +100,35 @@ pub fn panel_size(standard: Standard, orientation: Orientation) -> (PanelSide, P
 }
 
 // Returns the columns or the rows that fit in `roof_length`.
-fn spans(side: PanelSide, roof_length: Length, standard: Standard) -> List<Span> {
+fn spans(side: PanelSide, shift: Shift, roof_length: Length, standard: Standard) -> List<Span> {
   claim every span: Span {
-    result.has(span) == has_place(span, side, roof_length, standard)
+    result.has(span) == has_place(span, side, shift, roof_length, standard)
   }
 
   claim are_spaced(result, standard.gap) and result.size <= max_in_line
   claim every span in result {
-    span.start >= standard.edge_clearance and span.end - span.start == side
+    span.start >= standard.edge_clearance + shift and span.end - span.start == side
   }
 
   // The last panel needs no gap after it.
-  room = roof_length - standard.edge_clearance * 2 + standard.gap
+  room = roof_length - shift - standard.edge_clearance * 2 + standard.gap
   count = max(0, room.units) / (side + standard.gap).units
-  List.filled_by(count, i => span_at(i, side, standard))
+  List.filled_by(count, i => span_at(i, side, shift, standard))
 }
 
 internal spec fn has_place(
   span: Span,
   side: PanelSide,
+  shift: Shift,
   roof_length: Length,
   standard: Standard,
 ) -> Bool {
   span.end + standard.edge_clearance <= roof_length
-    and any i in 0..max_in_line { span == span_at(i, side, standard) }
+    and any i in 0..max_in_line { span == span_at(i, side, shift, standard) }
 }
 
-internal fn span_at(index: Int, side: PanelSide, standard: Standard) -> Span {
-  start = standard.edge_clearance + (side + standard.gap) * index
+internal fn span_at(index: Int, side: PanelSide, shift: Shift, standard: Standard) -> Span {
+  start = standard.edge_clearance + shift + (side + standard.gap) * index
   Span { start, end: start + side }
 }
 
@@ -135,7 +136,8 @@ internal fn span_at(index: Int, side: PanelSide, standard: Standard) -> Span {
 // No two of these tests share a measurement, so their answers can simply be combined.
 
 pub fn fit(panel: Panel, roof: Roof, standard: Standard) -> Fit {
-  // The grid begins a clearance in from the near edges, so only the far ones are in question.
+  // The grid begins at least a clearance in from the near edges, so only the far ones are in
+  // question.
   edges = both(
     ends_before(panel.across, roof.outline.width, standard.edge_clearance),
     ends_before(panel.up, roof.outline.slope, standard.edge_clearance),

@@ -1,4 +1,6 @@
-import ./examples { plain_standard, roof_with, rough_chimney, rough_outline }
+import ./examples {
+  exact_outline, plain_standard, roof_with, rough_chimney, rough_outline, small_vent,
+}
 import ./lengths { exactly }
 
 fn counts(outline: Outline, footprints: [Footprint]) -> (Int, Int) {
@@ -45,4 +47,20 @@ test "in landscape there are four rows, and the fourth column needs 7.3 m" {
 
 test "a roof that's too small has no panels" {
   expect counts(Outline { ..rough_outline, width: Range(0, 1.999) }, [rough_chimney]) == (0, 0)
+}
+
+test "a shift moves the grid, and not the obstacles" {
+  expect counts(exact_outline, [small_vent]) == (14, 0)
+  expect counts(Outline { ..exact_outline, shift_along: 0.2, shift_up: 0.2 }, [small_vent])
+    == (17, 0)
+}
+
+test "no panel goes in the strip that a shift leaves, even if there's room" {
+  drawn = plan(
+    roof_with(Outline { ..exact_outline, shift_along: 3.5, shift_up: 2.3 }, []),
+    plain_standard,
+  )
+  expect drawn.certain.map(it => (it.across.start, it.up.start))
+    == [(4, 2.8), (5.1, 2.8), (6.2, 2.8)]
+  expect counts(Outline { ..exact_outline, width: exactly(2), shift_along: 3.5 }, []) == (0, 0)
 }

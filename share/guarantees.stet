@@ -111,7 +111,7 @@ spec fn is_within(narrow: Range, wide: Range) -> Bool {
 }
 
 pub spec fn is_narrower_outline(narrow: Outline, wide: Outline) -> Bool {
-  narrow.orientation == wide.orientation
+  narrow.layout() == wide.layout()
     and is_within(narrow.width, wide.width)
     and is_within(narrow.slope, wide.slope)
 }

@@ -66,7 +66,7 @@ pub fn Measurement.pinned_in(self, roof: Roof, reading: Length) -> Roof? {
 
   claim if result is some(after) {
     after.outline.corner == roof.outline.corner
-      and after.outline.orientation == roof.outline.orientation
+      and after.outline.layout() == roof.outline.layout()
       and after.obstacles.size == roof.obstacles.size
       and after.has_distinct_numbers() == roof.has_distinct_numbers()
       and every i, was in roof.obstacles {

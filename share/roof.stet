@@ -1,6 +1,6 @@
 // A roof as the adviser knows it. Positions are measured from the corner of the eaves where the
 // grid starts: across along the eaves, and up the slope.
-import ./lengths { Range }
+import ./lengths { Meters, Range }
 
 pub const max_obstacles = 20
 
@@ -8,11 +8,23 @@ pub const max_obstacles = 20
 pub type Corner = left | right
 pub type Orientation = portrait | landscape
 
+// How far the whole grid is moved from the starting corner, on top of the edge clearance.
+pub type Shift = Meters
+  where 0 <= it <= 3.5 and it.units % 100 == 0, "Enter a shift from 0 to 3.5 m, in steps of 0.1 m."
+
+pub data Layout { orientation: Orientation, along: Shift, up: Shift }
+
 pub data Outline {
   width: Range,
   slope: Range,
   corner: Corner = :left,
   orientation: Orientation = :portrait,
+  shift_along: Shift = 0,
+  shift_up: Shift = 0,
+}
+
+pub fn Outline.layout(self) -> Layout {
+  Layout { orientation: @orientation, along: @shift_along, up: @shift_up }
 }
 
 pub table Kind | title: Str {

@@ -3,7 +3,7 @@
 import ./grid { Panel, Span, plan }
 import ./guarantees { has_area, is_in }
 import ./lengths { Length, Meters }
-import ./roof { Footprint, Orientation, Roof }
+import ./roof { Footprint, Layout, Roof, Shift }
 import ./standard { Clearance, PanelSide, Standard }
 
 pub data TrueObstacle { across: Length, up: Length, width: Length, depth: Length }
@@ -41,28 +41,30 @@ pub spec fn fits(panel: Panel, actual: TrueRoof, standard: Standard) -> Bool {
 }
 
 // This grid goes on past the edges of any roof.
-pub spec fn is_on_grid(panel: Panel, orientation: Orientation, standard: Standard) -> Bool {
+pub spec fn is_on_grid(panel: Panel, layout: Layout, standard: Standard) -> Bool {
   (short, long) = (standard.panel_width, standard.panel_length)
-  match orientation {
-    :portrait => is_in_line(panel.across, short, standard) and is_in_line(panel.up, long, standard)
-    :landscape => is_in_line(panel.across, long, standard) and is_in_line(panel.up, short, standard)
+  match layout.orientation {
+    :portrait => is_in_line(panel.across, short, layout.along, standard)
+      and is_in_line(panel.up, long, layout.up, standard)
+    :landscape => is_in_line(panel.across, long, layout.along, standard)
+      and is_in_line(panel.up, short, layout.up, standard)
   }
 }
 
-spec fn is_in_line(span: Span, side: PanelSide, standard: Standard) -> Bool {
+spec fn is_in_line(span: Span, side: PanelSide, shift: Shift, standard: Standard) -> Bool {
   span.end == span.start + side
-    and any place: Size { span.start == start_of(place, side, standard) }
+    and any place: Size { span.start == start_of(place, side, shift, standard) }
 }
 
-spec fn start_of(place: Int, side: PanelSide, standard: Standard) -> Meters {
-  standard.edge_clearance + (side + standard.gap) * place
+spec fn start_of(place: Int, side: PanelSide, shift: Shift, standard: Standard) -> Meters {
+  standard.edge_clearance + shift + (side + standard.gap) * place
 }
 
 // ## What the drawing says
 
 pub proof fn drawn_panels_are_on_the_grid(roof: Roof, standard: Standard, panel: Panel) {
   require plan(roof, standard).certain.has(panel) or plan(roof, standard).doubtful.has(panel)
-  claim is_on_grid(panel, roof.outline.orientation, standard) and has_area(panel)
+  claim is_on_grid(panel, roof.outline.layout(), standard) and has_area(panel)
 
   candidates_are_the_grid(roof, standard, panel)
 }
@@ -101,7 +103,7 @@ pub proof fn an_undrawn_panel_fits_no_roof(
   panel: Panel,
   actual: TrueRoof,
 ) {
-  require is_on_grid(panel, roof.outline.orientation, standard) and actual.is_within(roof)
+  require is_on_grid(panel, roof.outline.layout(), standard) and actual.is_within(roof)
   claim if fits(panel, actual, standard) {
     plan(roof, standard).certain.has(panel) or plan(roof, standard).doubtful.has(panel)
   }
@@ -114,27 +116,37 @@ pub proof fn an_undrawn_panel_fits_no_roof(
 
 proof fn candidates_are_the_grid(roof: Roof, standard: Standard, panel: Panel) {
   claim grid.candidates(roof.outline, standard).has(panel)
-    == (is_on_grid(panel, roof.outline.orientation, standard)
+    == (is_on_grid(panel, roof.outline.layout(), standard)
       and panel.across.end + standard.edge_clearance <= roof.outline.width.high
       and panel.up.end + standard.edge_clearance <= roof.outline.slope.high)
 
   spec size = grid.panel_size(standard, roof.outline.orientation)
-  places_are_the_line(panel.across, size.0, roof.outline.width.high, standard)
-  places_are_the_line(panel.up, size.1, roof.outline.slope.high, standard)
+  places_are_the_line(
+    panel.across, size.0, roof.outline.shift_along, roof.outline.width.high, standard,
+  )
+  places_are_the_line(panel.up, size.1, roof.outline.shift_up, roof.outline.slope.high, standard)
 }
 
-proof fn places_are_the_line(span: Span, side: PanelSide, length: Length, standard: Standard) {
+proof fn places_are_the_line(
+  span: Span,
+  side: PanelSide,
+  shift: Shift,
+  length: Length,
+  standard: Standard,
+) {
   spec has_room = span.end + standard.edge_clearance <= length
-  claim grid.has_place(span, side, length, standard)
-    == (is_in_line(span, side, standard) and has_room)
+  claim grid.has_place(span, side, shift, length, standard)
+    == (is_in_line(span, side, shift, standard) and has_room)
 
   prove every place in 0..80 {
-    grid.span_at(place, side, standard).start == start_of(place, side, standard)
+    grid.span_at(place, side, shift, standard).start == start_of(place, side, shift, standard)
   }
 
   prove every place: Size {
-    if start_of(place, side, standard) + side <= length {
-      place < 80 and grid.span_at(place, side, standard).start == start_of(place, side, standard)
+    if start_of(place, side, shift, standard) + side <= length {
+      place < 80
+        and grid.span_at(place, side, shift, standard).start
+          == start_of(place, side, shift, standard)
     }
   }
 }

@@ -18,7 +18,7 @@ spec fn is_at_stake(
   roof: Roof,
   standard: Standard,
 ) -> Bool {
-  is_on_grid(panel, roof.outline.orientation, standard)
+  is_on_grid(panel, roof.outline.layout(), standard)
     and any good: TrueRoof, bad: TrueRoof { decide(good, bad, panel, measurement, roof, standard) }
 }
 
@@ -136,12 +136,12 @@ pub proof fn nothing_to_measure_settles_the_count(
   claim certain.all_distinct(panel => panel)
   claim every panel: Panel {
     certain.has(panel)
-      == (is_on_grid(panel, roof.outline.orientation, standard) and fits(panel, actual, standard))
+      == (is_on_grid(panel, roof.outline.layout(), standard) and fits(panel, actual, standard))
   } by {
     if certain.has(panel) {
       true_roofs.drawn_panels_are_on_the_grid(roof, standard, panel)
       true_roofs.a_certain_panel_fits_every_roof(roof, standard, panel, actual)
-    } else if is_on_grid(panel, roof.outline.orientation, standard) {
+    } else if is_on_grid(panel, roof.outline.layout(), standard) {
       true_roofs.an_undrawn_panel_fits_no_roof(roof, standard, panel, actual)
     }
   }
@@ -194,7 +194,7 @@ proof fn listed_means_at_stake(
 
   if is_listed(panel, measurement, roof, standard) {
     two_roofs_decide(panel, measurement, roof, standard)
-  } else if is_on_grid(panel, roof.outline.orientation, standard) {
+  } else if is_on_grid(panel, roof.outline.layout(), standard) {
     prove every good: TrueRoof, bad: TrueRoof {
       not decide(good, bad, panel, measurement, roof, standard)
     } by {
@@ -211,7 +211,7 @@ proof fn decided_is_listed(
   roof: Roof,
   standard: Standard,
 ) {
-  require roof.has_distinct_numbers() and is_on_grid(panel, roof.outline.orientation, standard)
+  require roof.has_distinct_numbers() and is_on_grid(panel, roof.outline.layout(), standard)
   require decide(good, bad, panel, measurement, roof, standard)
   claim is_listed(panel, measurement, roof, standard)
 

@@ -3,7 +3,7 @@ import calls { Edit, Seen }
 import test_tabs { BrowserTab, css }
 import server/scenarios { TestClient }
 import ../share/contents { Home }
-import ../share/examples { plain_standard, rough_chimney, rough_outline }
+import ../share/examples { exact_outline, plain_standard, rough_chimney, rough_outline, small_vent }
 import ../share/lengths { Range, exactly }
 import ../share/roof { Corner, Footprint, Obstacle, Outline }
 import ../share/standard { Clearance, Standard }
@@ -44,6 +44,18 @@ pub fn survey_with_chimney(adviser: TestClient, address: Str = "4 Elm Row") -> T
   id = start_survey(adviser, address)
   adviser.send(Server.measuring.add_obstacle(id, :chimney, from_left, rough_chimney))
   id
+}
+
+// With the usual outline, this has 14 certain panels, where portrait (0.2, 0.2) has 17.
+pub fn survey_with_vent(adviser: TestClient, outline: Outline = exact_outline) -> Text {
+  id = adviser.send(Server.surveys.start("4 Elm Row", outline))
+  adviser.send(Server.measuring.add_obstacle(id, :vent, Seen.of(outline.corner), small_vent))
+  id
+}
+
+pub fn set_outline(adviser: TestClient, id: Str, outline: Outline) {
+  change = Edit.of(sheet(adviser, id).contents.roof.outline, outline)
+  _ = adviser.send(Server.measuring.update_outline(id, change))
 }
 
 pub fn approved_survey(

@@ -116,6 +116,12 @@ export mutation start(
       and saved.contents.roof == Roof { outline }
   }
 
+  claim if succeeds { outline.shift_along == 0 and outline.shift_up == 0 }
+
+  if outline.shift_along != 0 or outline.shift_up != 0 {
+    fail calls.invalid("A survey starts with shifts of 0. Set them once it has started.")
+  }
+
   standard = db.current?.standard
     else fail calls.invalid("A designer has to set the panel standard before a survey can start.")
 
