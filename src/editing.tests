@@ -33,7 +33,7 @@ test "a chimney is added once, whatever the network does, and is drawn where it 
 
     expect counts(tab) == "13 certain, 4 doubtful"
     expect measurements(tab)
-      == "7–8 m, 5.8–6.2 m, bottom left, portrait, 1.8–2.1 m, 2.4–2.6 m, 0.5–0.6 m, 0.5 m"
+      == "7–8 m, 5.8–6.2 m, bottom left, portrait, 0 m, 0 m, 1.8–2.1 m, 2.4–2.6 m, 0.5–0.6 m, 0.5 m"
     expect place(tab, ".obstacle") == "1.95 2.5 0.55 0.5"
     expect place(tab, ".clearance + .maybe") == "1.8 2.4 0.9 0.7"
     expect place(tab, ".clearance") == "1.6 2.2 1.3 1.1"
@@ -64,7 +64,7 @@ test "a chimney that's measured from the left isn't saved as measured from the r
     type_range(phone, "Distance from the side", "4.3", "5.7")
     phone.click("Save")
     expect measurements(phone)
-      == "7–8 m, 5.8–6.2 m, bottom right, portrait, 4.3–5.7 m, 2.4–2.6 m, 0.5–0.6 m, 0.5 m"
+      == "7–8 m, 5.8–6.2 m, bottom right, portrait, 0 m, 0 m, 4.3–5.7 m, 2.4–2.6 m, 0.5–0.6 m, 0.5 m"
   })
 }
 

@@ -1,7 +1,8 @@
 // The drawing in a frame that zooms, with its counts, its legend and the standard that it uses.
 import extra/zoomable { Zoomable }
 import ../../share/grid
-import ../../share/roof { Roof }
+import ../../share/lengths { with_unit }
+import ../../share/roof { Outline, Roof }
 import ../../share/stakes { Stake }
 import ../../share/standard { Standard }
 import ./drawing { Counts, Drawing, Legend }
@@ -12,7 +13,14 @@ pub view DrawingCard(roof: Roof, standard: Standard, focus: Stake? = none) {
     <Zoomable label="Drawing"><Drawing roof={roof} standard={standard} focus={focus}/></Zoomable>
     <figcaption class="stack muted">
       <Legend has_focus={focus is not none}/>
+      <small class="grid-position">{grid_position(roof.outline, standard)}</small>
       <small>{standard.summary()}</small>
     </figcaption>
   </figure>
+}
+
+fn grid_position(outline: Outline, standard: Standard) -> Text {
+  from_side = with_unit(standard.edge_clearance + outline.shift_along)
+  from_eaves = with_unit(standard.edge_clearance + outline.shift_up)
+  "The grid is {from_side} from the {outline.corner.name} edge and {from_eaves} from the eaves."
 }

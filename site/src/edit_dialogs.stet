@@ -7,7 +7,7 @@ import ../../src/measuring
 import ../../src/surveys { Sheet }
 import ./drawing_card { DrawingCard }
 import ./form_fields { Field }
-import ./roof_fields { FootprintFields, OutlineFields }
+import ./roof_fields { FootprintFields, OutlineFields, ShiftFields }
 
 pub view HomeDialog(sheet: Sheet, on.close) {
   var draft = Draft.of(sheet.contents.home)
@@ -48,6 +48,7 @@ pub view OutlineDialog(sheet: Sheet, on.close) {
       }
     >
       <OutlineFields outline={edit @draft} is_corner_fixed={not @roof.obstacles.is_empty()}/>
+      <ShiftFields outline={edit @draft}/>
       <SaveButtons on.cancel={on.close()}/>
     </form>
   </RoofDialog>

@@ -2,7 +2,7 @@
 import calls
 import icons { Icon }
 import widgets/dialog
-import ../../share/lengths { Range }
+import ../../share/lengths { Range, with_unit }
 import ../../share/measurements { Dimension }
 import ../../share/roof { Obstacle }
 import ../../src/measuring
@@ -39,6 +39,8 @@ view OutlineCard(sheet: Sheet, may_change: Bool) {
       <RangeRow label="slope length" range={@outline.slope}/>
       <div><dt>"starting corner"</dt><dd>"bottom {@outline.corner.name}"</dd></div>
       <div><dt>"panels"</dt><dd>{@outline.orientation.name}</dd></div>
+      <div><dt>"shift along the eaves"</dt><dd>{with_unit(@outline.shift_along)}</dd></div>
+      <div><dt>"shift up the slope"</dt><dd>{with_unit(@outline.shift_up)}</dd></div>
     </dl>
   </article>
   if @is_editing {

@@ -2,6 +2,7 @@
 import editing { Draft }
 import ../../share/lengths { Range }
 import ../../share/roof { Corner, Footprint, Outline }
+import ./form_fields { MetersField }
 
 pub view OutlineFields(edit outline: Draft<Outline>, is_corner_fixed: Bool = false) {
   <RangeField label="Roof width" hint="along the eaves" range={edit @outline.width}/>
@@ -22,6 +23,13 @@ pub view OutlineFields(edit outline: Draft<Outline>, is_corner_fixed: Bool = fal
         <option value="landscape">"Landscape"</option>
       </select>
     </label>
+  </div>
+}
+
+pub view ShiftFields(edit outline: Draft<Outline>) {
+  <div class="pair">
+    <MetersField label="Shift along the eaves" value={edit @outline.shift_along}/>
+    <MetersField label="Shift up the slope" value={edit @outline.shift_up}/>
   </div>
 }
 
