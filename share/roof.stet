@@ -14,6 +14,10 @@ pub type Shift = Meters
 
 pub data Layout { orientation: Orientation, along: Shift, up: Shift }
 
+pub fn Layout.name(self) -> Text {
+  "{@orientation.name} ({lengths.number(@along)}, {lengths.number(@up)})"
+}
+
 pub data Outline {
   width: Range,
   slope: Range,
@@ -45,6 +49,11 @@ pub fn Obstacle.name(self) -> Text { "{@kind.title} {@number}" }
 
 pub data Roof { outline: Outline, obstacles: List<Obstacle> = [] }
   where obstacles.size <= max_obstacles
+
+pub fn Roof.with_layout(self, layout: Layout) -> Roof {
+  Layout { orientation, along, up } = layout
+  Roof { ..self, outline: Outline { ..@outline, orientation, shift_along: along, shift_up: up } }
+}
 
 pub fn Roof.index_of(self, number: Int) -> Size? {
   @obstacles.find_where(obstacle => obstacle.number == number)
