@@ -8,7 +8,7 @@ import ../share/measurements
 import ./account { joined, signed_in }
 import ./company {
   Change, ann_and_dee, approved_survey, cancel, set_standard, sheet, start_survey, submit,
-  survey_with_chimney,
+  survey_with_chimney, survey_with_vent, take_offer,
 }
 import ./main { play }
 import ./people { invited }
@@ -52,6 +52,7 @@ test "only designers can tell what someone's email address is" with scenarios {
     (admin, (bo, _)) = (signed_in("admin"), invited("bo"))
     set_standard(admin, plain_standard)
     try_to_review(bo, Seen.of(sheet(bo, measure_a_roof(bo, "9 Oak Lane"))))
+    take_offer(bo, sheet(bo, survey_with_vent(bo)))
     _ = worlds.secretly_either(
       owner: admin,
       outsiders: [bo, anonymous()],
@@ -127,6 +128,7 @@ fn pry(outsider: TestClient, guessed: Sheet) {
   expect outsider.send(Server.surveys.delete(guess)) fails e and e.kind is :not_found
   expect outsider.send(Server.surveys.cancel(guess, "Moved")) fails e and e.kind is :not_found
   expect outsider.send(Server.reviews.submit(guess)) fails e and e.kind is :not_found
+  expect take_offer(outsider, guessed) fails e and e.kind is :not_found
   try_to_review(outsider, guess)
   for change in Change.all {
     expect change.make(outsider, id) fails e and e.kind is :not_found
@@ -177,12 +179,13 @@ fn measure_a_roof(adviser: TestClient, address: Str) -> Text {
   id
 }
 
-// A review only works once, so each gets a survey of its own.
+// A review or an offer only works once, so each gets a survey of its own.
 fn review(adviser: TestClient, designer: TestClient, name: Str) {
   ids = [1, 3].map(number => measure_a_roof(adviser, "{number} {name} Street"))
   for id in ids { submit(adviser, id) }
 
   seen = ids.map(id => Seen.of(sheet(designer, id)))
+  take_offer(adviser, sheet(adviser, survey_with_vent(adviser)))
   designer.send(Server.standards.redraw(seen[0]))
   designer.send(Server.reviews.approve(seen[0]))
   designer.send(Server.reviews.send_back(seen[1], "Look for vents."))

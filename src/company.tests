@@ -5,9 +5,10 @@ import server/scenarios { TestClient }
 import ../share/contents { Home }
 import ../share/examples { exact_outline, plain_standard, rough_chimney, rough_outline, small_vent }
 import ../share/lengths { Range, exactly }
-import ../share/roof { Corner, Footprint, Obstacle, Outline }
+import ../share/roof { Corner, Footprint, Layout, Obstacle, Outline }
 import ../share/standard { Clearance, Standard }
 import ../share/status { Status }
+import ../share/tallies { Tally }
 import ./history { ShownEntry }
 import ./measuring
 import ./people { invited }
@@ -51,6 +52,12 @@ pub fn survey_with_vent(adviser: TestClient, outline: Outline = exact_outline) -
   id = adviser.send(Server.surveys.start("4 Elm Row", outline))
   adviser.send(Server.measuring.add_obstacle(id, :vent, Seen.of(outline.corner), small_vent))
   id
+}
+
+pub const offer_of_17 = Tally { layout: Layout { orientation: :portrait, along: 0.2, up: 0.2 }, certain: 17, doubtful: 0 }
+
+pub fn take_offer(client: TestClient, seen: Sheet, offer: Tally = offer_of_17) {
+  client.send(Server.measuring.take_offer(Seen.of(seen), Seen.of(offer)))
 }
 
 pub fn set_outline(adviser: TestClient, id: Str, outline: Outline) {

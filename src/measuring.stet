@@ -3,12 +3,15 @@ import calls { Edit, Seen }
 import server/backend { Tx, User }
 import ../share/contents { Contents, Home }
 import ../share/guarantees { certain_count, is_narrower_footprint, is_narrower_outline }
+import ../share/layouts
 import ../share/lengths { Length }
 import ../share/measurements { Measurement }
 import ../share/roof { Corner, Footprint, Kind, Obstacle, Outline, Roof, max_obstacles }
+import ../share/tallies { Tally }
 import ./access
 import ./saving
 import ./state { State }
+import ./surveys { Sheet }
 
 const removed = "That chimney or vent has been removed."
 
@@ -98,6 +101,16 @@ export mutation update_outline(
   roof.outline = outline
   saving.revise_roof(edit db, edit tx, opened, roof)
   outline
+}
+
+// `offer` is the one that the adviser was shown. It's only compared with the server's own.
+export mutation take_offer(user: User, edit db: State, edit tx: Tx, seen: Seen<Sheet>, offer: Seen<Tally>) {
+  opened = surveys.as_seen(:change, db, user, seen)
+  roof = opened.survey.contents.roof
+  best = layouts.compare(roof, opened.survey.contents.standard).offer
+    else fail calls.invalid("No other layout has more certain panels.")
+  offer.check_unchanged(best)
+  saving.revise_roof(edit db, edit tx, opened, roof.with_layout(best.layout))
 }
 
 // `corner` is the one that the adviser measured from.

@@ -6,6 +6,7 @@ import ../share/contents { Home }
 import ../share/lengths { Length }
 import ../share/measurements { Measurement }
 import ../share/roof { Corner, Footprint, Kind, Obstacle, Outline }
+import ../share/tallies { Tally }
 import ./access { PageNumber }
 import ./account
 import ./history
@@ -107,6 +108,7 @@ pub type Attempt =
   | add_obstacle(id: Text, kind: Kind, corner: Seen<Corner>, footprint: Footprint)
   | update_obstacle(id: Text, number: Int, change: Edit<Footprint>)
   | remove_obstacle(id: Text, seen: Seen<Obstacle>)
+  | take_offer(seen: Seen<Sheet>, offer: Seen<Tally>)
   | submit(seen: Seen<Sheet>)
   | approve(seen: Seen<Sheet>)
   | send_back(seen: Seen<Sheet>, request: Request)
@@ -137,7 +139,7 @@ fn Attempt.survey_id(self) -> Text {
   match self {
     :record_reading(id, _, _) | :update_home(id, _) | :update_outline(id, _) => id
     :add_obstacle(id, _, _, _) | :update_obstacle(id, _, _) | :remove_obstacle(id, _) => id
-    :submit(seen) | :approve(seen) | :send_back(seen, _) => seen.value.id
+    :take_offer(seen, _) | :submit(seen) | :approve(seen) | :send_back(seen, _) => seen.value.id
     :redraw(seen) | :hand_over(seen, _) | :delete(seen) | :cancel(seen, _) => seen.value.id
   }
 }
@@ -153,6 +155,7 @@ fn Attempt.make(self, user: User, edit db: State, edit tx: Tx) {
     :update_obstacle(id, number, change) =>
       _ = measuring.update_obstacle(user, edit db, edit tx, id, number, change)
     :remove_obstacle(id, seen) => measuring.remove_obstacle(user, edit db, edit tx, id, seen)
+    :take_offer(seen, offer) => measuring.take_offer(user, edit db, edit tx, seen, offer)
     :submit(seen) => reviews.submit(user, edit db, edit tx, seen)
     :approve(seen) => reviews.approve(user, edit db, edit tx, seen)
     :send_back(seen, request) => reviews.send_back(user, edit db, edit tx, seen, request)
