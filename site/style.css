@@ -35,6 +35,7 @@ h1, .note { overflow-wrap: anywhere }
 .note { white-space: pre-wrap }
 .flow > .alert { max-width: none; margin-block-end: 1.5rem }
 .old-standard :is(p, ul) { margin-block: 0.25rem }
+.offer p { margin: 0 }
 .add-obstacle { justify-content: space-between; padding: 0.75rem 1.25rem; border: 1px dashed var(--pencil); border-radius: var(--radius) }
 .history { max-width: 46.5rem }
 .cards { display: grid; grid-template-columns: repeat(auto-fill, minmax(min(100%, 19rem), 1fr)); gap: 1rem; outline: 0 }

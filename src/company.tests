@@ -137,6 +137,11 @@ pub fn entries(client: TestClient, id: Str) -> List<ShownEntry> {
 
 pub fn counts(tab: BrowserTab) -> Text { tab.texts(css(".counts > span")).join(", ") }
 
+// Gives the offer as in "portrait (0, 0) has 17 certain panels, against 14 now.", or "" if there's none.
+pub fn offered(tab: BrowserTab) -> Text {
+  tab.texts(css(".offer p")).join("").replace("Another layout fits more: ", "")
+}
+
 pub fn type_range(tab: BrowserTab, label: Str, low: Str, high: Str) {
   tab.type("{label} from", low)
   tab.type("{label} to", high)

@@ -6,7 +6,7 @@ import server/scenarios
 import ../share/examples { plain_standard }
 import ../share/standard { Standard }
 import ./company {
-  Change, ann_and_dee, approve, approved_snug_survey, counts, entries, set_edge_clearance,
+  Change, ann_and_dee, approve, approved_snug_survey, counts, entries, offered, set_edge_clearance,
   set_standard, sheet, status, submit,
 }
 import ./main { play }
@@ -88,10 +88,12 @@ test "the designer is offered the redraw, and can approve the new drawing at onc
     expect office.is_visible("It can't be approved until a designer redraws it.")
     office.click("Use the current standard")
     expect counts(office) == "10 certain, 0 doubtful" and office.is_visible("In review")
-    expect office.count(css(".alert")) == 0
+    expect office.count(css(".alert")) == 1
+    expect offered(office) == "landscape (0, 0) has 16 certain panels, against 10 now."
     expect dee.send(stale) fails e and e.code == "changed_elsewhere"
 
     office.click("Approve")
+    office.click("Approve anyway")
     office.click("Surveys")
     expect office.texts(css(".stats dd")) == ["0", "0", "1", "10"]
   })

@@ -4,8 +4,9 @@ import icons { Icon }
 import locale
 import widgets/dialog { AlertDialog }
 import widgets/toasts
-import ../../share/grid
+import ../../share/grid { Plan }
 import ../../share/status { Status }
+import ../../share/tallies { Tally }
 import ../../src/reviews
 import ../../src/surveys { ShownSurvey }
 
@@ -39,7 +40,7 @@ pub view ReviewNotice(shown: ShownSurvey) {
 
 // If the survey changes while it's on a designer's screen, their next press is stopped and they're
 // told why, so they can't approve a drawing that was swapped under their eyes.
-pub view ReviewButtons(shown: ShownSurvey) {
+pub view ReviewButtons(shown: ShownSurvey, offer: Tally?) {
   live decision = calls.deciding_on(shown.sheet)
   live plan = grid.plan(shown.sheet.contents.roof, shown.sheet.contents.standard)
   var is_sending_back = false
@@ -48,10 +49,9 @@ pub view ReviewButtons(shown: ShownSurvey) {
     skip if running
 
     certain = @plan.certain.size.with_noun("certain panel", "certain panels")
-    doubtful = @plan.doubtful.size.with_noun("doubtful panel", "doubtful panels")
-    detail = "That leaves out {doubtful}, which more measuring might show to fit."
-    if @plan.doubtful.is_empty()
-        or await dialog.confirm("Approve {certain}?", detail, accept: "Approve anyway") {
+    warnings = before_approving(@plan, offer)
+    if warnings.is_empty()
+        or await dialog.confirm("Approve {certain}?", warnings.join(" "), accept: "Approve anyway") {
       await Server.reviews.approve(@decision.seen)
     }
   }
@@ -93,4 +93,18 @@ pub view ReviewButtons(shown: ShownSurvey) {
       </form>
     </AlertDialog>
   }
+}
+
+fn before_approving(plan: Plan, offer: Tally?) -> List<Text> {
+  var warnings = List<Text>()
+  if not plan.doubtful.is_empty() {
+    doubtful = plan.doubtful.size.with_noun("doubtful panel", "doubtful panels")
+    warnings.push("That leaves out {doubtful}, which more measuring might show to fit.")
+  }
+
+  if offer is some(better) {
+    warnings.push("This layout has {plan.certain.size} certain, against {better.certain} in {better.layout.name()}.")
+  }
+
+  warnings
 }

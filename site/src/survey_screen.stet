@@ -1,11 +1,13 @@
 // One survey, where its adviser measures and a designer reviews.
 import extra/data_table/pagination { Pagination }
 import widgets/tabs
+import ../../share/layouts { Comparison }
 import ../../src/history
 import ../../src/surveys { ShownSurvey }
 import ./history_list { HistoryList }
 import ./layout { Shell }
 import ./measurement_cards { MeasurementCards }
+import ./offer { Offer }
 import ./review { ReviewButtons, ReviewNotice, StatusBadge }
 import ./survey_menu { SurveyMenu }
 import ./warnings { OldStandard, StrayObstacles }
@@ -21,6 +23,7 @@ view SurveyScreen(id: Text, edit page: Size = 1) at "/surveys/{id}" in Shell {
   live contents = @shown.sheet.contents
   live past = await Server.history.of_survey(id, max(1, @page))
   var section = Section.measurements
+  live comparison: Comparison? = if @shown.status is :canceled { none } else { layouts.compare(@contents.roof, @contents.standard) }
 
   <title>{@contents.home.address}</title>
   <header>
@@ -29,9 +32,12 @@ view SurveyScreen(id: Text, edit page: Size = 1) at "/surveys/{id}" in Shell {
       <p class="row"><StatusBadge status={@shown.status}/>"Adviser: {@shown.adviser}"</p>
     </hgroup>
     <div class="row screen-only" tabindex="-1">
-      <ReviewButtons shown={@shown}/><SurveyMenu shown={@shown}/>
+      <ReviewButtons shown={@shown} offer={@comparison?.offer}/><SurveyMenu shown={@shown}/>
     </div>
   </header>
+  if @comparison is some(found) and found.offer is some(offer) {
+    <Offer shown={@shown} saved={found.saved} offer={offer}/>
+  }
   <ReviewNotice shown={@shown}/>
   if @shown.newer_standard is some(current) { <OldStandard shown={@shown} current={current}/> }
   <StrayObstacles roof={@contents.roof} is_canceled={@shown.status is :canceled}/>
