@@ -2,6 +2,7 @@
 import ./grid
 import ./lengths { Meters }
 import ./roof { Layout, Orientation, Roof, Shift }
+import ./stakes { Stake }
 import ./standard { Gap, PanelSide, Standard }
 import ./tallies { Tally, tally }
 
@@ -29,6 +30,12 @@ pub fn compare(roof: Roof, standard: Standard) -> Comparison {
       none
     },
   }
+}
+
+// The page says "Nothing left to measure" when this is empty.
+pub fn Comparison.to_measure(self, roof: Roof, standard: Standard) -> List<Stake> {
+  target = @measured_for else return []
+  stakes.ranked(roof.with_layout(target.layout), standard)
 }
 
 fn is_surer(one: Tally, other: Tally, saved: Orientation) -> Bool {

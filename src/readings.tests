@@ -3,9 +3,11 @@ import calls { Seen }
 import test_tabs { BrowserTab, css }
 import server/scenarios
 import ../share/examples { rough_chimney, rough_outline }
-import ../share/lengths { Range }
+import ../share/lengths { Range, exactly }
 import ../share/roof { Corner, Footprint, Outline }
-import ./company { ann_and_dee, counts, from_left, start_survey, survey_with_chimney }
+import ./company {
+  ann_and_dee, counts, from_left, offered, start_survey, survey_with_chimney, survey_with_vent,
+}
 import ./drawing { place, tape }
 import ./main { play }
 import ./measuring
@@ -112,5 +114,66 @@ test "a designer sees what's at stake, but isn't asked for a reading" {
     (ann, dee) = ann_and_dee()
     tab = dee.open_tab("/surveys/{survey_with_chimney(ann)}")
     expect asked_for(tab).contains("Roof width") and not tab.is_visible("Save reading")
+  })
+}
+
+// ## Measuring for another layout
+
+test "once the saved layout is settled, the page asks for what another one needs" {
+  play(() => {
+    (ann, _) = ann_and_dee()
+    outline = Outline { width: exactly(7.5), slope: Range(5, 5.4) }
+    tab = ann.open_tab("/surveys/{ann.send(Server.surveys.start("4 Elm Row", outline))}")
+    expect counts(tab) == "12 certain, 0 doubtful" and offered(tab) == ""
+    expect asked_for(tab)
+      == "Measure next / Slope length / 4 panels at stake · now 5–5.4 m / "
+        + "For landscape (0, 0), which has 12 certain and may fit up to 16."
+    expect tab.texts(css(".asked text")) == ["Slope 5–5.4 m"] and not tab.is_visible("At stake")
+
+    (reading, certain, offer) = each(
+      ("5.3", 16, "landscape (0, 0) has 16 certain panels, against 12 now."),
+      ("5.299", 12, ""),
+    )
+    tab.type("Tape reading", reading)
+    expect tab.is_visible("That makes {certain} certain and 0 doubtful in landscape (0, 0).")
+    tab.click("Save reading")
+    expect counts(tab) == "12 certain, 0 doubtful" and tab.is_visible("portrait")
+    expect offered(tab) == offer and tab.is_visible("Nothing left to measure")
+  })
+}
+
+test "a reading for another layout can change the offer" {
+  play(() => {
+    (ann, _) = ann_and_dee()
+    id = survey_with_vent(ann, Outline { width: Range(7.5, 7.7), slope: exactly(5.8) })
+    tab = ann.open_tab("/surveys/{id}")
+    expect offered(tab) == "landscape (0, 0) has 15 certain panels, against 14 now."
+    expect asked_for(tab)
+      == "Measure next / Roof width / 3 panels at stake · now 7.5–7.7 m / "
+        + "For portrait (0.2, 0), which has 13 certain and may fit up to 16."
+
+    (reading, layout, certain) =
+      each(("7.7", "portrait (0.2, 0)", 16), ("7.699", "landscape (0, 0)", 15))
+    enter(tab, reading)
+    expect offered(tab) == "{layout} has {certain} certain panels, against 14 now."
+    expect tab.is_visible("Nothing left to measure")
+    tab.click("Take the offer")
+    expect counts(tab) == "{certain} certain, 0 doubtful"
+  })
+}
+
+test "a layout that can't win isn't measured for, until it's the saved one" {
+  play(() => {
+    (ann, _) = ann_and_dee()
+    outline = Outline { width: Range(8.8, 9), slope: exactly(5.8) }
+    tab = ann.open_tab("/surveys/{ann.send(Server.surveys.start("4 Elm Row", outline))}")
+    expect counts(tab) == "21 certain, 0 doubtful" and offered(tab) == ""
+    expect tab.is_visible("Nothing left to measure")
+
+    tab.click("Edit roof")
+    tab.type("Panels", "Landscape")
+    tab.click("Save")
+    expect asked_for(tab) == "Measure next / Roof width / 4 panels at stake · now 8.8–9 m"
+    expect offered(tab) == "portrait (0, 0) has 21 certain panels, against 16 now."
   })
 }

@@ -1,16 +1,15 @@
 // The roof to scale, as it's seen from the ground, with its obstacles and its panels.
-import ../../share/grid { Plan }
+import ../../share/grid { Panel, Plan }
 import ../../share/measurements { Measurement }
 import ../../share/roof { Obstacle, Outline, Roof }
-import ../../share/stakes { Stake }
 import ../../share/standard { Clearance, Standard }
 import ./paper { Paper, Point, Rectangle, likeliest, reach }
 
-// `focus` is a measurement to point out, along with the panels that are at stake on it.
-pub view Drawing(roof: Roof, standard: Standard, focus: Stake?) {
+// `asked` is a measurement to point out.
+pub view Drawing(roof: Roof, standard: Standard, asked: Measurement?, panels_at_stake: [Panel]) {
   live sheet = Paper(roof)
   live plan = grid.plan(roof, standard)
-  live at_stake = Set.of(focus?.panels else [])
+  live at_stake = Set.of(panels_at_stake)
 
   <svg
     class="drawing"
@@ -37,8 +36,8 @@ pub view Drawing(roof: Roof, standard: Standard, focus: Stake?) {
     for obstacle in roof.obstacles {
       <ObstacleShape sheet={@sheet} obstacle={obstacle} clearance={standard.obstacle_clearance}/>
     }
-    <RoofDimensions sheet={@sheet} outline={roof.outline} asked={focus?.measurement}/>
-    if focus?.measurement is some(:obstacle(number, dimension))
+    <RoofDimensions sheet={@sheet} outline={roof.outline} asked={asked}/>
+    if asked is some(:obstacle(number, dimension))
         and roof.index_of(number) is some(i) {
       (from, to) = @sheet.tape(roof.obstacles[i].footprint, dimension)
       <g class="halo"><DimensionLine from={from} to={to}/></g>
@@ -113,11 +112,11 @@ pub view Counts(plan: Plan) {
   </p>
 }
 
-pub view Legend(has_focus: Bool) {
+pub view Legend(has_stake: Bool) {
   <p class="legend">
     <span class="key-origin">"Starting corner"</span>
     <span class="key-maybe">"Might reach here"</span>
     <span class="key-clearance">"Clearance"</span>
-    if has_focus { <span class="key-stake">"At stake"</span> }
+    if has_stake { <span class="key-stake">"At stake"</span> }
   </p>
 }

@@ -3,38 +3,44 @@ import icons { Icon }
 import ../../share/grid
 import ../../share/lengths { Length }
 import ../../share/measurements { Measurement }
-import ../../share/roof { Corner }
+import ../../share/roof { Corner, Layout }
 import ../../share/stakes { Stake }
+import ../../share/tallies { Tally }
 import ../../src/measuring
 import ../../src/surveys { Sheet }
 import ./form_fields { MetersField }
 
-// `focus` is the first of `ranked`, unless the person has chosen another.
+// `focus` is the first of `ranked`, unless the person has chosen another. `other_layout` is the
+// one that they're ranked for, if that isn't the saved one.
 pub view MeasureNext(
   sheet: Sheet,
   ranked: [Stake],
   focus: Stake,
+  other_layout: Tally?,
   may_change: Bool,
   on.choose: Measurement,
 ) {
   live roof = sheet.contents.roof
   live is_first = ranked.first()?.measurement == focus.measurement
 
-  <div class="card stack measure-next" tabindex="-1">
+  <div class="card stack measure-next" class.screen-only={other_layout is not none} tabindex="-1">
     <hgroup aria-live="polite">
       <p class="eyebrow">
         if @is_first { "Measure next" } else { "Also worth measuring" }
       </p>
       <h2>{focus.measurement.name_in(@roof)}</h2>
       <p>"{focus.panels.size.with_noun("panel", "panels")} at stake · now {focus.range.label()}"</p>
+      if other_layout is some(other) {
+        <p>"For {other.layout.name()}, which has {other.certain} certain and may fit up to {other.total()}."</p>
+      }
     </hgroup>
     if may_change {
       <p>{directions(focus.measurement, @roof.outline.corner)}</p>
-      <ReadingForm key={focus.measurement.name_in(@roof)} sheet={sheet} stake={focus}/>
+      <ReadingForm key={focus.measurement.name_in(@roof)} sheet={sheet} stake={focus} other_layout={other_layout?.layout}/>
     }
   </div>
   if ranked.size > 1 {
-    <div class="stakes" role="group" aria-label="Panels at stake">
+    <div class="stakes" class.screen-only={other_layout is not none} role="group" aria-label="Panels at stake">
       for stake in ranked key stake.measurement.name_in(@roof) {
         <button
           class="plain"
@@ -49,7 +55,7 @@ pub view MeasureNext(
   }
 }
 
-view ReadingForm(sheet: Sheet, stake: Stake) {
+view ReadingForm(sheet: Sheet, stake: Stake, other_layout: Layout?) {
   var reading: Length? = none
 
   <form
@@ -59,8 +65,9 @@ view ReadingForm(sheet: Sheet, stake: Stake) {
     <MetersField label="Tape reading" name="reading" value={edit @reading}/>
     if @reading is some(typed)
         and stake.measurement.pinned_in(sheet.contents.roof, typed) is some(roof) {
-      plan = grid.plan(roof, sheet.contents.standard)
-      <output>"That makes {plan.certain.size} certain and {plan.doubtful.size} doubtful."</output>
+      plan = grid.plan(roof.with_layout(other_layout else roof.outline.layout()), sheet.contents.standard)
+      place = other_layout.map(it => " in {it.name()}") else ""
+      <output>"That makes {plan.certain.size} certain and {plan.doubtful.size} doubtful{place}."</output>
     }
     <button class="primary">"Save reading"</button>
   </form>

@@ -41,7 +41,7 @@ view SurveyScreen(id: Text, edit page: Size = 1) at "/surveys/{id}" in Shell {
   <ReviewNotice shown={@shown}/>
   if @shown.newer_standard is some(current) { <OldStandard shown={@shown} current={current}/> }
   <StrayObstacles roof={@contents.roof} is_canceled={@shown.status is :canceled}/>
-  <Workbench shown={@shown}/>
+  <Workbench shown={@shown} comparison={@comparison}/>
   <tabs.Tabs
     id="sections"
     aria-label="Sections"

@@ -1,5 +1,6 @@
 // The drawing, and beside it the measurement that it points out.
 import icons { Icon }
+import ../../share/layouts { Comparison }
 import ../../share/measurements { Measurement }
 import ../../share/roof { Kind, max_obstacles }
 import ../../share/stakes { Stake }
@@ -8,21 +9,17 @@ import ./drawing_card { DrawingCard }
 import ./edit_dialogs { NewObstacleDialog }
 import ./measure_next { MeasureNext, NothingToMeasure }
 
-pub view Workbench(shown: ShownSurvey) {
+// A canceled survey has no `comparison`.
+pub view Workbench(shown: ShownSurvey, comparison: Comparison?) {
   live contents = shown.sheet.contents
   var chosen: Measurement? = none
-  live is_canceled = shown.status is :canceled
-  live ranked = if @is_canceled {
-    List<Stake>()
-  } else {
-    stakes.ranked(@contents.roof, @contents.standard)
-  }
-
+  live ranked = comparison?.to_measure(@contents.roof, @contents.standard) else List<Stake>()
   live focus = @ranked.first_where(it => it.measurement == @chosen) else @ranked.first()
+  live other_layout = if comparison?.measured_for == comparison?.saved { none } else { comparison?.measured_for }
 
   <div class="with-sidebar">
     <div class="stack">
-      <DrawingCard roof={@contents.roof} standard={@contents.standard} focus={@focus}/>
+      <DrawingCard roof={@contents.roof} standard={@contents.standard} focus={@focus} marks_stake={@other_layout is none}/>
       if shown.allowed.has(:change) { <AddObstacle shown={shown}/> }
     </div>
     <aside class="stack" tabindex="-1">
@@ -31,10 +28,11 @@ pub view Workbench(shown: ShownSurvey) {
           sheet={shown.sheet}
           ranked={@ranked}
           focus={focus}
+          other_layout={@other_layout}
           may_change={shown.allowed.has(:change)}
           on.choose={@chosen = value}
         />
-      } else if not @is_canceled {
+      } else if comparison is not none {
         <NothingToMeasure/>
       }
       if not @contents.home.notes.is_blank() {
