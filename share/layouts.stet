@@ -32,6 +32,15 @@ pub fn compare(roof: Roof, standard: Standard) -> Comparison {
   }
 }
 
+// Returns the layout that's being measured for, unless it's the saved one.
+pub fn Comparison.other_measured_for(self) -> Tally? {
+  if @measured_for == @saved { none } else { @measured_for }
+}
+
+pub fn Comparison.may_preview(self, layout: Layout) -> Bool {
+  @offer?.layout == layout or @other_measured_for()?.layout == layout
+}
+
 // The page says "Nothing left to measure" when this is empty.
 pub fn Comparison.to_measure(self, roof: Roof, standard: Standard) -> List<Stake> {
   target = @measured_for else return []

@@ -35,7 +35,8 @@ h1, .note { overflow-wrap: anywhere }
 .note { white-space: pre-wrap }
 .flow > .alert { max-width: none; margin-block-end: 1.5rem }
 .old-standard :is(p, ul) { margin-block: 0.25rem }
-.offer p { margin: 0 }
+.offer p, .preview > .row p { margin: 0 }
+.preview { --gap: 0.5rem; padding: 0.75rem; border: 2px dashed var(--primary); border-radius: var(--radius); background: var(--accent) }
 .add-obstacle { justify-content: space-between; padding: 0.75rem 1.25rem; border: 1px dashed var(--pencil); border-radius: var(--radius) }
 .history { max-width: 46.5rem }
 .cards { display: grid; grid-template-columns: repeat(auto-fill, minmax(min(100%, 19rem), 1fr)); gap: 1rem; outline: 0 }
@@ -49,6 +50,11 @@ h1, .note { overflow-wrap: anywhere }
 
 @media screen and (max-width: 40rem) {
   .drawing-card { padding: 0.75rem }
+}
+
+@media screen {
+  /* With `display: none`, a drawing's pattern would stop painting in the other drawings. */
+  .print-only { position: absolute; width: 0; height: 0; overflow: hidden; visibility: hidden }
 }
 
 @media print {

@@ -54,7 +54,11 @@ pub fn survey_with_vent(adviser: TestClient, outline: Outline = exact_outline) -
   id
 }
 
-pub const offer_of_17 = Tally { layout: Layout { orientation: :portrait, along: 0.2, up: 0.2 }, certain: 17, doubtful: 0 }
+pub const offer_of_17 = Tally {
+  layout: Layout { orientation: :portrait, along: 0.2, up: 0.2 },
+  certain: 17,
+  doubtful: 0,
+}
 
 pub fn take_offer(client: TestClient, seen: Sheet, offer: Tally = offer_of_17) {
   client.send(Server.measuring.take_offer(Seen.of(seen), Seen.of(offer)))
@@ -137,7 +141,8 @@ pub fn entries(client: TestClient, id: Str) -> List<ShownEntry> {
 
 pub fn counts(tab: BrowserTab) -> Text { tab.texts(css(".counts > span")).join(", ") }
 
-// Gives the offer as in "portrait (0, 0) has 17 certain panels, against 14 now.", or "" if there's none.
+// Gives the offer as in "portrait (0, 0) has 17 certain panels, against 14 now.", or "" if there's
+// none.
 pub fn offered(tab: BrowserTab) -> Text {
   tab.texts(css(".offer p")).join("").replace("Another layout fits more: ", "")
 }

@@ -104,7 +104,13 @@ export mutation update_outline(
 }
 
 // `offer` is the one that the adviser was shown. It's only compared with the server's own.
-export mutation take_offer(user: User, edit db: State, edit tx: Tx, seen: Seen<Sheet>, offer: Seen<Tally>) {
+export mutation take_offer(
+  user: User,
+  edit db: State,
+  edit tx: Tx,
+  seen: Seen<Sheet>,
+  offer: Seen<Tally>,
+) {
   opened = surveys.as_seen(:change, db, user, seen)
   roof = opened.survey.contents.roof
   best = layouts.compare(roof, opened.survey.contents.standard).offer

@@ -3,7 +3,8 @@ text { fill: var(--foreground); text-anchor: middle; dominant-baseline: central 
 
 .roof { fill: var(--roof); stroke: var(--pencil); stroke-width: 1.5 }
 .maybe { fill: url(#hatch); stroke: var(--pencil); stroke-width: 0.75 }
-.hatch { stroke: var(--pencil); stroke-opacity: 0.55 }
+/* Every drawing is hatched with the first one's pattern, even while a preview hides that one. */
+.hatch { stroke: var(--pencil); stroke-opacity: 0.55; visibility: visible }
 .origin { fill: var(--card); stroke: var(--foreground); stroke-width: 3 }
 .caption { fill: var(--muted-foreground); font-size: 0.75em; letter-spacing: 0.2em }
 

@@ -37,8 +37,7 @@ pub view Drawing(roof: Roof, standard: Standard, asked: Measurement?, panels_at_
       <ObstacleShape sheet={@sheet} obstacle={obstacle} clearance={standard.obstacle_clearance}/>
     }
     <RoofDimensions sheet={@sheet} outline={roof.outline} asked={asked}/>
-    if asked is some(:obstacle(number, dimension))
-        and roof.index_of(number) is some(i) {
+    if asked is some(:obstacle(number, dimension)) and roof.index_of(number) is some(i) {
       (from, to) = @sheet.tape(roof.obstacles[i].footprint, dimension)
       <g class="halo"><DimensionLine from={from} to={to}/></g>
       <g class="dimension asked"><DimensionLine from={from} to={to}/></g>

@@ -8,12 +8,24 @@ import ../../share/standard { Standard }
 import ./drawing { Counts, Drawing, Legend }
 
 // `marks_stake` is false if the focus's panels belong to another layout.
-pub view DrawingCard(roof: Roof, standard: Standard, focus: Stake? = none, marks_stake: Bool = false) {
+pub view DrawingCard(
+  roof: Roof,
+  standard: Standard,
+  focus: Stake? = none,
+  marks_stake: Bool = false,
+) {
   live at_stake = if marks_stake and focus is some(stake) { stake.panels } else { List<Panel>() }
 
   <figure class="card stack drawing-card">
     <Counts plan={grid.plan(roof, standard)}/>
-    <Zoomable label="Drawing"><Drawing roof={roof} standard={standard} asked={focus?.measurement} panels_at_stake={@at_stake}/></Zoomable>
+    <Zoomable label="Drawing">
+      <Drawing
+        roof={roof}
+        standard={standard}
+        asked={focus?.measurement}
+        panels_at_stake={@at_stake}
+      />
+    </Zoomable>
     <figcaption class="stack muted">
       <Legend has_stake={not @at_stake.is_empty()}/>
       <small class="grid-position">{grid_position(roof.outline, standard)}</small>

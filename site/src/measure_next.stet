@@ -9,6 +9,7 @@ import ../../share/tallies { Tally }
 import ../../src/measuring
 import ../../src/surveys { Sheet }
 import ./form_fields { MetersField }
+import ./preview { PreviewButton }
 
 // `focus` is the first of `ranked`, unless the person has chosen another. `other_layout` is the
 // one that they're ranked for, if that isn't the saved one.
@@ -18,6 +19,7 @@ pub view MeasureNext(
   focus: Stake,
   other_layout: Tally?,
   may_change: Bool,
+  edit preview: Layout?,
   on.choose: Measurement,
 ) {
   live roof = sheet.contents.roof
@@ -31,16 +33,31 @@ pub view MeasureNext(
       <h2>{focus.measurement.name_in(@roof)}</h2>
       <p>"{focus.panels.size.with_noun("panel", "panels")} at stake · now {focus.range.label()}"</p>
       if other_layout is some(other) {
-        <p>"For {other.layout.name()}, which has {other.certain} certain and may fit up to {other.total()}."</p>
+        <p>
+          "For {other.layout.name()}, which has {other.certain} certain and may fit up to {other.total()}."
+        </p>
       }
     </hgroup>
+    if other_layout is some(other) {
+      <PreviewButton layout={other.layout} preview={edit @preview}/>
+    }
     if may_change {
       <p>{directions(focus.measurement, @roof.outline.corner)}</p>
-      <ReadingForm key={focus.measurement.name_in(@roof)} sheet={sheet} stake={focus} other_layout={other_layout?.layout}/>
+      <ReadingForm
+        key={focus.measurement.name_in(@roof)}
+        sheet={sheet}
+        stake={focus}
+        other_layout={other_layout?.layout}
+      />
     }
   </div>
   if ranked.size > 1 {
-    <div class="stakes" class.screen-only={other_layout is not none} role="group" aria-label="Panels at stake">
+    <div
+      class="stakes"
+      class.screen-only={other_layout is not none}
+      role="group"
+      aria-label="Panels at stake"
+    >
       for stake in ranked key stake.measurement.name_in(@roof) {
         <button
           class="plain"
@@ -65,9 +82,14 @@ view ReadingForm(sheet: Sheet, stake: Stake, other_layout: Layout?) {
     <MetersField label="Tape reading" name="reading" value={edit @reading}/>
     if @reading is some(typed)
         and stake.measurement.pinned_in(sheet.contents.roof, typed) is some(roof) {
-      plan = grid.plan(roof.with_layout(other_layout else roof.outline.layout()), sheet.contents.standard)
+      plan = grid.plan(
+        roof.with_layout(other_layout else roof.outline.layout()),
+        sheet.contents.standard,
+      )
       place = other_layout.map(it => " in {it.name()}") else ""
-      <output>"That makes {plan.certain.size} certain and {plan.doubtful.size} doubtful{place}."</output>
+      <output>
+        "That makes {plan.certain.size} certain and {plan.doubtful.size} doubtful{place}."
+      </output>
     }
     <button class="primary">"Save reading"</button>
   </form>

@@ -1,18 +1,22 @@
 // Offers the layout with the most certain panels, when that isn't the saved one.
 import calls
 import ../../share/lengths { with_unit }
+import ../../share/roof { Layout }
 import ../../share/tallies { Tally }
 import ../../src/measuring
 import ../../src/surveys { ShownSurvey }
+import ./preview { PreviewButton }
 
-pub view Offer(shown: ShownSurvey, saved: Tally, offer: Tally) {
+pub view Offer(shown: ShownSurvey, saved: Tally, offer: Tally, edit preview: Layout?) {
   live decision = calls.deciding_on(offer)
 
   <div class="alert primary row spread offer screen-only">
     <div role="status">
       <p>
         "Another layout fits more: "
-        <strong>"{offer.layout.name()} has {offer.certain.with_noun("certain panel", "certain panels")}"</strong>
+        <strong>
+          "{offer.layout.name()} has {offer.certain.with_noun("certain panel", "certain panels")}"
+        </strong>
         ", against {saved.certain} now."
       </p>
       <small>
@@ -21,6 +25,7 @@ pub view Offer(shown: ShownSurvey, saved: Tally, offer: Tally) {
       </small>
     </div>
     <div class="row">
+      <PreviewButton layout={offer.layout} preview={edit @preview}/>
       if shown.allowed.has(:change) {
         <button
           on.click={

@@ -40,7 +40,7 @@ pub view ReviewNotice(shown: ShownSurvey) {
 
 // If the survey changes while it's on a designer's screen, their next press is stopped and they're
 // told why, so they can't approve a drawing that was swapped under their eyes.
-pub view ReviewButtons(shown: ShownSurvey, offer: Tally?) {
+pub view ReviewButtons(shown: ShownSurvey, offer: Tally?, is_previewing: Bool) {
   live decision = calls.deciding_on(shown.sheet)
   live plan = grid.plan(shown.sheet.contents.roof, shown.sheet.contents.standard)
   var is_sending_back = false
@@ -51,7 +51,11 @@ pub view ReviewButtons(shown: ShownSurvey, offer: Tally?) {
     certain = @plan.certain.size.with_noun("certain panel", "certain panels")
     warnings = before_approving(@plan, offer)
     if warnings.is_empty()
-        or await dialog.confirm("Approve {certain}?", warnings.join(" "), accept: "Approve anyway") {
+        or await dialog.confirm(
+          "Approve {certain}?",
+          warnings.join(" "),
+          accept: "Approve anyway",
+        ) {
       await Server.reviews.approve(@decision.seen)
     }
   }
@@ -59,6 +63,7 @@ pub view ReviewButtons(shown: ShownSurvey, offer: Tally?) {
   if shown.allowed.has(:submit) {
     <button
       class.primary={@plan.doubtful.is_empty()}
+      disabled={is_previewing}
       on.click={
         // allow(unchecked-edit): The review that they're answering mustn't stop the adviser.
         await Server.reviews.submit(calls.Seen.of(shown.sheet))
@@ -72,7 +77,9 @@ pub view ReviewButtons(shown: ShownSurvey, offer: Tally?) {
     <button on.click={@is_sending_back = true}><Icon name={icons.undo_2}/>"Send back"</button>
   }
   if shown.allowed.has(:approve) {
-    <button class="primary" on.click={approve()}><Icon name={icons.check}/>"Approve"</button>
+    <button class="primary" disabled={is_previewing} on.click={approve()}>
+      <Icon name={icons.check}/>"Approve"
+    </button>
   }
   if @is_sending_back {
     <AlertDialog aria-label="Send back" on.close={@is_sending_back = false}>
@@ -103,7 +110,9 @@ fn before_approving(plan: Plan, offer: Tally?) -> List<Text> {
   }
 
   if offer is some(better) {
-    warnings.push("This layout has {plan.certain.size} certain, against {better.certain} in {better.layout.name()}.")
+    warnings.push(
+      "This layout has {plan.certain.size} certain, against {better.certain} in {better.layout.name()}."
+    )
   }
 
   warnings

@@ -2,6 +2,7 @@
 import extra/data_table/pagination { Pagination }
 import widgets/tabs
 import ../../share/layouts { Comparison }
+import ../../share/roof { Layout }
 import ../../src/history
 import ../../src/surveys { ShownSurvey }
 import ./history_list { HistoryList }
@@ -23,7 +24,19 @@ view SurveyScreen(id: Text, edit page: Size = 1) at "/surveys/{id}" in Shell {
   live contents = @shown.sheet.contents
   live past = await Server.history.of_survey(id, max(1, @page))
   var section = Section.measurements
-  live comparison: Comparison? = if @shown.status is :canceled { none } else { layouts.compare(@contents.roof, @contents.standard) }
+  live comparison: Comparison? = if @shown.status is :canceled {
+    none
+  } else {
+    layouts.compare(@contents.roof, @contents.standard)
+  }
+
+  var preview: Layout? = none
+
+  task end_outdated_preview {
+    run while @preview is some(layout) and @comparison?.may_preview(layout) != true
+
+    @preview = none
+  }
 
   <title>{@contents.home.address}</title>
   <header>
@@ -32,16 +45,21 @@ view SurveyScreen(id: Text, edit page: Size = 1) at "/surveys/{id}" in Shell {
       <p class="row"><StatusBadge status={@shown.status}/>"Adviser: {@shown.adviser}"</p>
     </hgroup>
     <div class="row screen-only" tabindex="-1">
-      <ReviewButtons shown={@shown} offer={@comparison?.offer}/><SurveyMenu shown={@shown}/>
+      <ReviewButtons
+        shown={@shown}
+        offer={@comparison?.offer}
+        is_previewing={@preview is not none}
+      />
+      <SurveyMenu shown={@shown}/>
     </div>
   </header>
   if @comparison is some(found) and found.offer is some(offer) {
-    <Offer shown={@shown} saved={found.saved} offer={offer}/>
+    <Offer shown={@shown} saved={found.saved} offer={offer} preview={edit @preview}/>
   }
   <ReviewNotice shown={@shown}/>
   if @shown.newer_standard is some(current) { <OldStandard shown={@shown} current={current}/> }
   <StrayObstacles roof={@contents.roof} is_canceled={@shown.status is :canceled}/>
-  <Workbench shown={@shown} comparison={@comparison}/>
+  <Workbench shown={@shown} comparison={@comparison} preview={edit @preview}/>
   <tabs.Tabs
     id="sections"
     aria-label="Sections"

@@ -2,24 +2,43 @@
 import icons { Icon }
 import ../../share/layouts { Comparison }
 import ../../share/measurements { Measurement }
-import ../../share/roof { Kind, max_obstacles }
+import ../../share/roof { Kind, Layout, max_obstacles }
 import ../../share/stakes { Stake }
 import ../../src/surveys { ShownSurvey }
 import ./drawing_card { DrawingCard }
 import ./edit_dialogs { NewObstacleDialog }
 import ./measure_next { MeasureNext, NothingToMeasure }
+import ./preview { PreviewFrame }
 
 // A canceled survey has no `comparison`.
-pub view Workbench(shown: ShownSurvey, comparison: Comparison?) {
+pub view Workbench(shown: ShownSurvey, comparison: Comparison?, edit preview: Layout?) {
   live contents = shown.sheet.contents
   var chosen: Measurement? = none
   live ranked = comparison?.to_measure(@contents.roof, @contents.standard) else List<Stake>()
   live focus = @ranked.first_where(it => it.measurement == @chosen) else @ranked.first()
-  live other_layout = if comparison?.measured_for == comparison?.saved { none } else { comparison?.measured_for }
+  live other_layout = comparison?.other_measured_for()
 
   <div class="with-sidebar">
-    <div class="stack">
-      <DrawingCard roof={@contents.roof} standard={@contents.standard} focus={@focus} marks_stake={@other_layout is none}/>
+    <div class="stack" tabindex="-1">
+      // This is what's printed, even during a preview.
+      <div class.print-only={@preview is not none}>
+        <DrawingCard
+          roof={@contents.roof}
+          standard={@contents.standard}
+          focus={@focus}
+          marks_stake={@other_layout is none}
+        />
+      </div>
+      if @preview is some(layout) {
+        <PreviewFrame layout={layout} on.close={@preview = none}>
+          <DrawingCard
+            roof={@contents.roof.with_layout(layout)}
+            standard={@contents.standard}
+            focus={@focus}
+            marks_stake={@other_layout?.layout == layout}
+          />
+        </PreviewFrame>
+      }
       if shown.allowed.has(:change) { <AddObstacle shown={shown}/> }
     </div>
     <aside class="stack" tabindex="-1">
@@ -30,6 +49,7 @@ pub view Workbench(shown: ShownSurvey, comparison: Comparison?) {
           focus={focus}
           other_layout={@other_layout}
           may_change={shown.allowed.has(:change)}
+          preview={edit @preview}
           on.choose={@chosen = value}
         />
       } else if comparison is not none {
