@@ -36,7 +36,7 @@ h1, .note { overflow-wrap: anywhere }
 .flow > .alert { max-width: none; margin-block-end: 1.5rem }
 .old-standard :is(p, ul) { margin-block: 0.25rem }
 .offer p, .preview > .row p { margin: 0 }
-.preview { --gap: 0.5rem; padding: 0.75rem; border: 2px dashed var(--primary); border-radius: var(--radius); background: var(--accent) }
+.preview { --gap: 0.5rem; padding: 0.75rem; border: 2px dashed var(--primary); border-radius: var(--radius); background: var(--accent); scroll-margin-block: 4.5rem }
 .add-obstacle { justify-content: space-between; padding: 0.75rem 1.25rem; border: 1px dashed var(--pencil); border-radius: var(--radius) }
 .history { max-width: 46.5rem }
 .cards { display: grid; grid-template-columns: repeat(auto-fill, minmax(min(100%, 19rem), 1fr)); gap: 1rem; outline: 0 }

@@ -1,6 +1,8 @@
 // An adviser and a designer see the offer on the page. The numbers are the owner's own cases.
-import test_tabs { css }
+import calls { Edit, Seen }
+import test_tabs { BrowserTab, css }
 import server/scenarios { wait }
+import ../share/contents { Home }
 import ../share/examples { exact_outline }
 import ../share/lengths { Range, exactly }
 import ../share/roof { Corner, Outline }
@@ -10,6 +12,8 @@ import ./company {
 }
 import ./main { play }
 import ./surveys
+import ./measuring
+import ./reviews
 
 with scenarios, test_tabs
 
@@ -127,5 +131,36 @@ test "canceling a survey ends its offer" {
     cancel(ann, id)
     wait(15s)
     expect offered(tab) == "" and counts(tab) == "14 certain, 0 doubtful"
+  })
+}
+
+fn is_on_screen(tab: BrowserTab, selector: Str) -> Bool {
+  // On a phone, the app has a bar along the top and another along the bottom.
+  (top, bottom) = (tab.bounding_box(css(".shell > header")), tab.bounding_box(css(".shell nav")))
+  box = tab.bounding_box(css(selector))
+  top.y + top.height <= box.y < box.y + box.height <= bottom.y < 800.0
+}
+
+test "a phone's first screen has the next measurement and the offer, however much else is said" {
+  play(() => {
+    (ann, dee) = ann_and_dee()
+    id = survey_with_vent(ann, Outline { width: Range(7.5, 7.7), slope: exactly(5.8) })
+    if each(false, true) {
+      longest = Edit.of(sheet(ann, id).contents.home, Home { address: "Long Lane ".repeat(12) })
+      _ = ann.send(Server.measuring.update_home(id, longest))
+      submit(ann, id)
+      approve(dee, id)
+      set_edge_clearance(dee, 0.7)
+      dee.send(Server.reviews.send_back(Seen.of(sheet(dee, id)), "Any vents?".repeat(100)))
+    }
+
+    tab = ann.open_tab("/surveys/{id}")
+    tab.resize(390, 800)
+    expect is_on_screen(tab, ".measure-next-link") and is_on_screen(tab, ".offer")
+    expect not tab.overflows_horizontally(css("html"))
+    tab.click("Measure next Roof width")
+    expect is_on_screen(tab, ".measure-next input")
+    tab.click("Preview portrait (0.2, 0)")
+    expect is_on_screen(tab, ".preview > .row") and is_on_screen(tab, ".preview .drawing")
   })
 }

@@ -25,7 +25,12 @@ pub view MeasureNext(
   live roof = sheet.contents.roof
   live is_first = ranked.first()?.measurement == focus.measurement
 
-  <div class="card stack measure-next" class.screen-only={other_layout is not none} tabindex="-1">
+  <div
+    id="measure-next"
+    class="card stack measure-next"
+    class.screen-only={other_layout is not none}
+    tabindex="-1"
+  >
     <hgroup aria-live="polite">
       <p class="eyebrow">
         if @is_first { "Measure next" } else { "Also worth measuring" }
@@ -70,6 +75,15 @@ pub view MeasureNext(
       }
     </div>
   }
+}
+
+// On a narrow screen `MeasureNext` is below the drawing, so this names it at the top.
+pub view MeasureNextLink(name: Str) {
+  <button class="measure-next-link" on.click={Window.focus("measure-next")}>
+    <span class="eyebrow">"Measure next "</span>
+    <strong>{name}</strong>
+    <Icon name={icons.arrow_down}/>
+  </button>
 }
 
 view ReadingForm(sheet: Sheet, stake: Stake, other_layout: Layout?) {

@@ -23,7 +23,7 @@ pub view PreviewFrame(layout: Layout, children: view(), on.close) {
         <strong>"Preview of {layout.name()}."</strong>
         " It isn't saved, so it can't be sent for review or approved."
       </p>
-      <button class="small" on.click={on.close()}>"Back to the saved layout"</button>
+      <button class="primary small" on.click={on.close()}>"Back to the saved layout"</button>
     </div>
     children()
   </div>

@@ -3,10 +3,12 @@ import extra/data_table/pagination { Pagination }
 import widgets/tabs
 import ../../share/layouts { Comparison }
 import ../../share/roof { Layout }
+import ../../share/stakes { Stake }
 import ../../src/history
 import ../../src/surveys { ShownSurvey }
 import ./history_list { HistoryList }
 import ./layout { Shell }
+import ./measure_next { MeasureNextLink }
 import ./measurement_cards { MeasurementCards }
 import ./offer { Offer }
 import ./review { ReviewButtons, ReviewNotice, StatusBadge }
@@ -30,6 +32,7 @@ view SurveyScreen(id: Text, edit page: Size = 1) at "/surveys/{id}" in Shell {
     layouts.compare(@contents.roof, @contents.standard)
   }
 
+  live ranked = @comparison?.to_measure(@contents.roof, @contents.standard) else List<Stake>()
   var preview: Layout? = none
 
   task end_outdated_preview {
@@ -53,13 +56,18 @@ view SurveyScreen(id: Text, edit page: Size = 1) at "/surveys/{id}" in Shell {
       <SurveyMenu shown={@shown}/>
     </div>
   </header>
+
+  // These two come before any notice, so that they're on a phone's first screen.
+  if @ranked.first() is some(next) {
+    <MeasureNextLink name={next.measurement.name_in(@contents.roof)}/>
+  }
   if @comparison is some(found) and found.offer is some(offer) {
     <Offer shown={@shown} saved={found.saved} offer={offer} preview={edit @preview}/>
   }
   <ReviewNotice shown={@shown}/>
   if @shown.newer_standard is some(current) { <OldStandard shown={@shown} current={current}/> }
   <StrayObstacles roof={@contents.roof} is_canceled={@shown.status is :canceled}/>
-  <Workbench shown={@shown} comparison={@comparison} preview={edit @preview}/>
+  <Workbench shown={@shown} comparison={@comparison} ranked={@ranked} preview={edit @preview}/>
   <tabs.Tabs
     id="sections"
     aria-label="Sections"

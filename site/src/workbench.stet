@@ -11,11 +11,15 @@ import ./measure_next { MeasureNext, NothingToMeasure }
 import ./preview { PreviewFrame }
 
 // A canceled survey has no `comparison`.
-pub view Workbench(shown: ShownSurvey, comparison: Comparison?, edit preview: Layout?) {
+pub view Workbench(
+  shown: ShownSurvey,
+  comparison: Comparison?,
+  ranked: [Stake],
+  edit preview: Layout?,
+) {
   live contents = shown.sheet.contents
   var chosen: Measurement? = none
-  live ranked = comparison?.to_measure(@contents.roof, @contents.standard) else List<Stake>()
-  live focus = @ranked.first_where(it => it.measurement == @chosen) else @ranked.first()
+  live focus = ranked.first_where(it => it.measurement == @chosen) else ranked.first()
   live other_layout = comparison?.other_measured_for()
 
   <div class="with-sidebar">
@@ -45,7 +49,7 @@ pub view Workbench(shown: ShownSurvey, comparison: Comparison?, edit preview: La
       if @focus is some(focus) {
         <MeasureNext
           sheet={shown.sheet}
-          ranked={@ranked}
+          ranked={ranked}
           focus={focus}
           other_layout={@other_layout}
           may_change={shown.allowed.has(:change)}
