@@ -100,7 +100,7 @@ pub fn panel_size(standard: Standard, orientation: Orientation) -> (PanelSide, P
 }
 
 // Returns the columns or the rows that fit in `roof_length`.
-fn spans(side: PanelSide, shift: Shift, roof_length: Length, standard: Standard) -> List<Span> {
+pub fn spans(side: PanelSide, shift: Shift, roof_length: Length, standard: Standard) -> List<Span> {
   claim every span: Span {
     result.has(span) == has_place(span, side, shift, roof_length, standard)
   }
