@@ -79,6 +79,26 @@ def decide(export, survey, **arguments):
     timed(export, seen=call("surveys/get", id=survey)["sheet"], **arguments)
 
 
+def refusal(send, export, *rest, **arguments):
+    try:
+        send(export, *rest, **arguments)
+    except SystemExit as why:
+        return str(why)
+    raise SystemExit(f"{export} wasn't refused.")
+
+
+def check_offer(largest):
+    was = call("surveys/get", id=largest)["sheet"]["contents"]["roof"]["outline"]
+    now = {**was, "shift_along": 3.5, "shift_up": 3.5}
+    timed("measuring/update_outline", id=largest, change={"was": was, "now": now})
+
+    # The server compares every layout, and only accepts the offer that it would make itself.
+    layout = {"orientation": "portrait", "along": 0, "up": 0}
+    began = time.monotonic()
+    decide("measuring/take_offer", largest, offer={"layout": layout, "certain": 79 * 80 - 20, "doubtful": 80})
+    assert time.monotonic() - began < 2
+
+
 def check_largest_roof():
     set_standard()
     with ThreadPoolExecutor(8) as pool:
@@ -96,6 +116,7 @@ def check_largest_roof():
     assert counts.pop(largest) == (79 * 80 - 20, 80)
     assert list(counts.values()) == [(180, 60)] * 1000
 
+    check_offer(largest)
     decide("reviews/submit", largest)
     invite("dee@example.com", "designer")
     sign_in("dee@example.com")

@@ -11,16 +11,12 @@ import sys
 import tarfile
 
 sys.dont_write_bytecode = True
-from largest import EMAIL, call, decide, sign_in, with_server
+from largest import EMAIL, call, decide, refusal, sign_in, with_server
 
 
 def expect_refused(export, survey, why, **arguments):
-    try:
-        decide(export, survey, **arguments)
-    except SystemExit as refusal:
-        assert why in str(refusal), refusal
-    else:
-        raise SystemExit(f"{export} wasn't refused.")
+    said = refusal(decide, export, survey, **arguments)
+    assert why in said, said
 
 
 def check_old_surveys():
