@@ -22,6 +22,7 @@ pub data Plan { certain: List<Panel>, doubtful: List<Panel> }
 
 pub fn plan(roof: Roof, standard: Standard) -> Plan {
   claim never panics
+  claim terminates
   claim every panel in result.doubtful { panel.is_on_largest_roof() }
 
   panels = candidates(roof.outline, standard)
@@ -60,6 +61,7 @@ fn crossings(columns: [Span], rows: [Span], gap: Gap) -> List<Panel> {
   }
 
   claim are_apart(result, gap)
+  claim result == row_by_row(columns, rows)
 
   var panels = List<Panel>()
   for row, up in rows {
@@ -69,11 +71,17 @@ fn crossings(columns: [Span], rows: [Span], gap: Gap) -> List<Panel> {
     }
 
     invariant are_apart(panels, gap) and panels.size <= row * max_in_line
+    invariant panels == row_by_row(columns, rows[..row])
 
     panels.append(columns.map(across => Panel { across, up }))
   }
 
   panels
+}
+
+internal spec fn row_by_row(columns: [Span], rows: [Span]) -> [Panel] {
+  up = rows.last() else return []
+  row_by_row(columns, rows[..rows.size - 1]) + columns.map(across => Panel { across, up })
 }
 
 spec fn are_spaced(line: [Span], gap: Gap) -> Bool {

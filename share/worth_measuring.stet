@@ -2,11 +2,13 @@
 // obstacle by number, so this needs those to be distinct, as they are in every saved survey.
 import ./grid { Panel, plan }
 import ./guarantees { has_area }
+import ./layouts { compare, is_compared }
 import ./lengths { Length, Meters, Range }
 import ./measurements { Dimension, Measurement }
-import ./roof { Footprint, Roof }
+import ./roof { Footprint, Layout, Roof }
 import ./stakes { Stake, ranked, stake_in }
 import ./standard { Clearance, Standard }
+import ./tallies
 import ./true_roofs { TrueObstacle, TrueRoof, clears, fits, is_on_grid }
 
 // ## What's at stake
@@ -149,7 +151,70 @@ pub proof fn nothing_to_measure_settles_the_count(
   it_asks_just_while_panels_are_doubtful(roof, standard)
 }
 
+// The page says it only once the saved layout's own list is empty, so the proof above applies. And
+// it never names a layout without a measurement to take.
+pub proof fn it_asks_just_while_a_layout_is_measured_for(roof: Roof, standard: Standard) {
+  require roof.has_distinct_numbers()
+
+  spec found = compare(roof, standard)
+  claim found.to_measure(roof, standard).is_empty() == (found.measured_for is none)
+  claim if found.measured_for is none { ranked(roof, standard).is_empty() }
+
+  it_asks_just_while_panels_are_doubtful(roof, standard)
+  prove identical(roof.with_layout(roof.outline.layout()), roof)
+  if found.measured_for is some(target) {
+    it_asks_just_while_panels_are_doubtful(roof.with_layout(target.layout), standard)
+  }
+}
+
+// An adviser who drives away leaves no panel behind. Wherever in the ranges the true lengths lie,
+// no compared layout fits more than they were told were certain.
+pub proof fn nothing_to_measure_means_no_layout_fits_more(
+  roof: Roof,
+  standard: Standard,
+  actual: TrueRoof,
+  layout: Layout,
+  panels: [Panel],
+) {
+  require roof.has_distinct_numbers()
+    and compare(roof, standard).to_measure(roof, standard).is_empty()
+  require actual.is_within(roof) and is_compared(layout, roof, standard)
+  require panels.all_distinct(panel => panel)
+  require every panel in panels {
+    is_on_grid(panel, layout, standard) and fits(panel, actual, standard)
+  }
+
+  claim panels.size <= compare(roof, standard).most_certain()
+
+  it_asks_just_while_a_layout_is_measured_for(roof, standard)
+  tallies.plan_returns(roof.with_layout(layout), standard)
+  no_more_fit_than_are_drawn(roof.with_layout(layout), standard, actual, panels)
+  prove panels.size
+    <= tallies.certain_in(roof, standard, layout) + tallies.doubtful_in(roof, standard, layout)
+}
+
 // ## Lemmas
+
+proof fn no_more_fit_than_are_drawn(
+  roof: Roof,
+  standard: Standard,
+  actual: TrueRoof,
+  panels: [Panel],
+) {
+  require actual.is_within(roof) and panels.all_distinct(panel => panel)
+  require every panel in panels {
+    is_on_grid(panel, roof.outline.layout(), standard) and fits(panel, actual, standard)
+  }
+
+  spec drawn = plan(roof, standard)
+  claim panels.size <= drawn.certain.size + drawn.doubtful.size
+
+  prove every panel in panels { (drawn.certain + drawn.doubtful).has(panel) } by {
+    true_roofs.an_undrawn_panel_fits_no_roof(roof, standard, panel, actual)
+  }
+
+  pigeonhole(panels, panel => panel, drawn.certain + drawn.doubtful)
+}
 
 spec fn is_listed(panel: Panel, measurement: Measurement, roof: Roof, standard: Standard) -> Bool {
   stake_in(roof, standard, measurement) is some(stake) and stake.panels.has(panel)

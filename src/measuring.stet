@@ -6,8 +6,8 @@ import ../share/guarantees { certain_count, is_narrower_footprint, is_narrower_o
 import ../share/layouts
 import ../share/lengths { Length }
 import ../share/measurements { Measurement }
-import ../share/roof { Corner, Footprint, Kind, Obstacle, Outline, Roof, max_obstacles }
-import ../share/tallies { Tally }
+import ../share/roof { Corner, Footprint, Kind, Layout, Obstacle, Outline, Roof, max_obstacles }
+import ../share/tallies { Tally, certain_in }
 import ./access
 import ./saving
 import ./state { State }
@@ -111,6 +111,24 @@ export mutation take_offer(
   seen: Seen<Sheet>,
   offer: Seen<Tally>,
 ) {
+  // It saves the survey that the adviser saw, with only its layout changed. That has exactly the
+  // count that they were shown, and no compared layout has more.
+  spec was = seen.value.contents
+  claim if succeeds {
+    saved(old db, seen.value.id) == was
+      and saved(db, seen.value.id) is some(now)
+      and now == Contents { ..was, roof: was.roof.with_layout(offer.value.layout) }
+      and certain_count(now) == offer.value.certain
+  }
+
+  claim if succeeds {
+    saved(old db, seen.value.id) is some(before) and every layout: Layout {
+      if layouts.is_compared(layout, before.roof, before.standard) {
+        certain_in(before.roof, before.standard, layout) <= offer.value.certain
+      }
+    }
+  }
+
   opened = surveys.as_seen(:change, db, user, seen)
   roof = opened.survey.contents.roof
   best = layouts.compare(roof, opened.survey.contents.standard).offer
