@@ -71,7 +71,6 @@ fn crossings(columns: [Span], rows: [Span], gap: Gap) -> List<Panel> {
     }
 
     invariant are_apart(panels, gap) and panels.size <= row * max_in_line
-    invariant panels == row_by_row(columns, rows[..row])
 
     panels.append(columns.map(across => Panel { across, up }))
   }

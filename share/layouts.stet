@@ -66,6 +66,7 @@ pub fn compare(roof: Roof, standard: Standard) -> Comparison {
   var surest = saved, fullest = saved
   others = alternatives(standard)
   for at, layout in others {
+    // So far, `surest` has the most certain panels, and `fullest` the most of both kinds.
     invariant is_compared(surest.layout, roof, standard) and surest.is_as_drawn(roof, standard)
     invariant is_compared(fullest.layout, roof, standard) and fullest.is_as_drawn(roof, standard)
     invariant surest.certain >= saved.certain and fullest.total() >= saved.total()

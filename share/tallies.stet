@@ -117,11 +117,6 @@ fn crossing_fit(column: Line, row: Line) -> Fit {
 
 spec fn has_bit(bits: u32, at: Int) -> Bool { 0 <= at < 32 and ((bits >> at) & 1) == 1 }
 
-proof fn shared_bits(first: u32, second: u32) {
-  claim ((first & second) != 0)
-    == any at in 0..32 { has_bit(first, at) and has_bit(second, at) } by bits
-}
-
 spec fn has_room(span: Span, length: Range, standard: Standard) -> Bool {
   0 <= span.start < span.end and span.end + standard.edge_clearance <= length.high
 }
@@ -159,9 +154,7 @@ spec fn Line.has_only(self, obstacles: Int) -> Bool {
   every at in obstacles..32 { not has_bit(@may_reach, at) and not has_bit(@must_reach, at) }
 }
 
-internal proof fn plan_returns(roof: Roof, standard: Standard) {
-  claim grid.plan(roof, standard) returns _
-}
+proof fn plan_returns(roof: Roof, standard: Standard) { claim grid.plan(roof, standard) returns _ }
 
 // A proof can only count with a test that's known not to overflow.
 fn fit_on_roof(panel: Panel, roof: Roof, standard: Standard) -> Fit {
@@ -209,16 +202,13 @@ proof fn lines_judge_a_panel(
   require is_column(column, panel.across, roof, standard) and is_row(row, panel.up, roof, standard)
   claim has_fit(wanted, panel, roof, standard) == (crossing_fit(column, row) == wanted)
 
-  prove panel.is_on_largest_roof()
-
-  shared_bits(column.may_reach, row.may_reach)
-  shared_bits(column.must_reach, row.must_reach)
   prove every at, it in roof.obstacles {
     fit = grid.obstacle_fit(panel, it.footprint, standard.obstacle_clearance)
     (has_bit(column.may_reach, at) and has_bit(row.may_reach, at)) == (fit is not :certain)
       and (has_bit(column.must_reach, at) and has_bit(row.must_reach, at)) == (fit is :impossible)
   }
 
+  // So one `&` tries every obstacle at once.
   prove ((column.may_reach & row.may_reach) == 0) == every it in roof.obstacles {
     grid.obstacle_fit(panel, it.footprint, standard.obstacle_clearance) is :certain
   }
@@ -226,8 +216,6 @@ proof fn lines_judge_a_panel(
   prove ((column.must_reach & row.must_reach) == 0) == every it in roof.obstacles {
     grid.obstacle_fit(panel, it.footprint, standard.obstacle_clearance) is not :impossible
   }
-
-  prove crossing_fit(column, row) == fit_on_roof(panel, roof, standard)
 }
 
 proof fn a_row_agrees(

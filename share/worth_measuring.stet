@@ -8,7 +8,6 @@ import ./measurements { Dimension, Measurement }
 import ./roof { Footprint, Layout, Roof }
 import ./stakes { Stake, ranked, stake_in }
 import ./standard { Clearance, Standard }
-import ./tallies
 import ./true_roofs { TrueObstacle, TrueRoof, clears, fits, is_on_grid }
 
 // ## What's at stake
@@ -161,10 +160,6 @@ pub proof fn it_asks_just_while_a_layout_is_measured_for(roof: Roof, standard: S
   claim if found.measured_for is none { ranked(roof, standard).is_empty() }
 
   it_asks_just_while_panels_are_doubtful(roof, standard)
-  prove identical(roof.with_layout(roof.outline.layout()), roof)
-  if found.measured_for is some(target) {
-    it_asks_just_while_panels_are_doubtful(roof.with_layout(target.layout), standard)
-  }
 }
 
 // An adviser who drives away leaves no panel behind. Wherever in the ranges the true lengths lie,
@@ -187,10 +182,7 @@ pub proof fn nothing_to_measure_means_no_layout_fits_more(
   claim panels.size <= compare(roof, standard).most_certain()
 
   it_asks_just_while_a_layout_is_measured_for(roof, standard)
-  tallies.plan_returns(roof.with_layout(layout), standard)
   no_more_fit_than_are_drawn(roof.with_layout(layout), standard, actual, panels)
-  prove panels.size
-    <= tallies.certain_in(roof, standard, layout) + tallies.doubtful_in(roof, standard, layout)
 }
 
 // ## Lemmas
