@@ -157,6 +157,7 @@ test "a reading for another layout can change the offer" {
     enter(tab, reading)
     expect offered(tab) == "{layout} has {certain} certain panels, against 14 now."
     expect tab.is_visible("Nothing left to measure")
+    expect tab.is_visible("But see the offer above: {layout} fits {certain}.")
     tab.click("Take the offer")
     expect counts(tab) == "{certain} certain, 0 doubtful"
   })

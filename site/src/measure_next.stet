@@ -120,12 +120,18 @@ fn directions(measurement: Measurement, corner: Corner) -> Text {
   }
 }
 
-pub view NothingToMeasure() {
+// The last reading can bring an offer, and on a phone that's out of sight from here.
+pub view NothingToMeasure(offer: Tally?) {
   <div class="card stack settled">
     <Icon name={icons.circle_check}/>
     <hgroup>
       <h2>"Nothing left to measure"</h2>
       <p>"The count is the same wherever in these ranges the true lengths lie."</p>
     </hgroup>
+    if offer is some(better) {
+      <strong class="screen-only">
+        "But see the offer above: {better.layout.name()} fits {better.certain}."
+      </strong>
+    }
   </div>
 }

@@ -57,7 +57,7 @@ pub view Workbench(
           on.choose={@chosen = value}
         />
       } else if comparison is not none {
-        <NothingToMeasure/>
+        <NothingToMeasure offer={comparison?.offer}/>
       }
       if not @contents.home.notes.is_blank() {
         <div class="card stack">
