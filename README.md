@@ -4,8 +4,9 @@ A solar roof survey that starts from rough dimensions, and asks for a precise me
 
 1. A **designer** sets the standard: the panel size, the gap and the clearances.
 2. An **adviser** enters a roof and its chimneys and vents, with each length as a range. The app draws each panel as certain or doubtful, and points to the measurement with the most panels at stake.
-3. A designer approves the drawing, on the current standard, or sends it back. Any later change withdraws the approval, and the survey's history says what changed.
-4. A survey that has ever been approved is kept for good. Its adviser can cancel it, but can't delete it.
+3. The app also tries the grid turned and shifted. It offers the layout with the most certain panels, and asks for any measurement that could let another fit more. Either can be previewed.
+4. A designer approves the drawing, on the current standard, or sends it back. Any later change withdraws the approval, and the survey's history says what changed.
+5. A survey that has ever been approved is kept for good. Its adviser can cancel it, but can't delete it.
 
 ## Starting it
 It's written in Stet, and needs Node 22.15 or later.
@@ -18,33 +19,42 @@ People get in only by invitation. Designers can invite and disable advisers. Adm
 
 There's no quota, but saving a standard has a limit: all the surveys that it redraws have to fit in one save of 64 MiB. Otherwise it's refused with 413, and nothing changes. That happened with 15,000 unapproved surveys that had the longest notes, and didn't with 90,000 that had no notes or obstacles.
 
-To check it, run `stet prove --thorough` and `stet test --thorough --scripts`. Two scripts need Python 3, as does slow/long_history.py, which you run by hand after `stet build`.
+To check it, run `stet prove --thorough` and `stet test --thorough --scripts`. Three scripts need Python 3, as does slow/long_history.py, which you run by hand after `stet build`.
 
 ## What's proved
 ### The drawing
-For every roof and standard (share/guarantees.stet and share/true_roofs.stet):
+For every roof, standard and layout (share/guarantees.stet and share/true_roofs.stet):
 - A certain panel clears the edges and every obstacle, for all values within the ranges.
 - A doubtful panel clears them for some values, and not for others.
 - A panel of the grid that isn't drawn clears them for none.
+- Every panel that's drawn is on the layout's grid, so none is in the strip that a shift leaves.
 - Certain panels are full size, and at least the gap apart. No panel is counted twice.
 - Narrowing ranges, or entering a tape reading, never lowers the count of certain panels.
 
 ### What to measure
-A panel is at stake on a measurement if it fits on just one of two roofs that are within the ranges and differ in that measurement alone. For every standard, and every roof whose obstacles have distinct numbers, as a saved one's do (share/worth_measuring.stet, and `ranked` in share/stakes.stet):
+A panel is at stake on a measurement if it fits on just one of two roofs that are within the ranges and differ in that measurement alone. For every standard and layout, and every roof whose obstacles have distinct numbers, as a saved one's do (share/worth_measuring.stet, and `ranked` in share/stakes.stet):
 - A measurement is listed exactly when it has a panel at stake, and it's listed with just those panels.
 - The first has the most at stake. Of two that tie, the one with the wider range comes first.
 - The list is empty exactly when no panel is doubtful. The certain panels are then just those that fit, for all values within the ranges, so "Nothing left to measure" means that the count is settled.
 
-These proofs and those about the drawing take each value in whole millimeters. They stop at the lists that the page draws from.
+### The best layout
+The compared layouts are the saved one, and each whose shifts are less than a panel's side plus the gap. For the same roofs and standards (`compare` in share/layouts.stet, share/tallies.stet and share/worth_measuring.stet):
+- The counts that are given for a layout are those of its drawing.
+- There's an offer exactly when a compared layout has more certain panels than the saved one, and none has more than the offer.
+- The saved layout is measured for while it has doubtful panels. After that it's one with the most certain and doubtful panels together, exactly when that total exceeds every compared layout's certain count.
+- Some measurement is listed exactly when a layout is being measured for.
+- When none is, no compared layout fits more panels than the offer's certain count, or the saved layout's if there's no offer, for any values within the ranges.
+
+All the proofs so far take each value in whole millimeters. They stop at the lists that the page draws from.
 
 ### Saved surveys
-For every change that the server can make (`State.rules` and `State.invariants` in src/state.stet):
+For every change that the server can make (`State.rules` and `State.invariants` in src/state.stet), where a survey's measurements include its layout:
 - Only a survey's adviser changes its address, notes or measurements, sends it for review, deletes it or cancels it.
 - Only a designer or an admin approves a survey or sends it back, and never one whose adviser they are, or that hasn't been sent for review. That doesn't bar a designer who used to be its adviser.
 - Once a survey's address, notes, measurements or standard change, it isn't approved.
 - Only a designer or an admin sets the standard, or moves a survey to it. A survey starts on the current one.
 - An approval is only ever given on the standard that's current at that moment.
-- A change that narrows a survey's ranges leaves its standard alone, and so never lowers its count of certain panels, unless it also turns them.
+- A change that narrows a survey's ranges leaves its standard alone, and so never lowers its count of certain panels, unless it also changes the layout.
 - No two obstacles on a roof share a number, and a removed one's number is never used again.
 - The starting corner never changes under a chimney or a vent.
 - Every change to a survey adds to its history, and no entry is edited or removed while the survey exists.
@@ -55,8 +65,9 @@ The server checks these on every change too. Of rows that another release saved,
 
 For particular calls (each has its claims at its top, in src/):
 - Approve saves an approval only for the address, notes, measurements and standard that the designer's page sent with it. A new way to approve would need that claim too.
-- A new survey has the address and the roof that were sent.
+- A new survey has the address and the roof that were sent, and shifts of 0.
 - A tape reading, an edit of the roof or an obstacle, and adding or removing an obstacle each change just the measurements that were sent. A reading, or a narrower range by itself, never lowers the saved survey's count.
+- Taking an offer changes only the layout, and only of a survey whose address, notes, measurements and standard are as the adviser's page sent them. It then has exactly the certain count that was sent, and no layout that was compared has more.
 - An obstacle is added only if the roof still starts at the corner that the adviser's page sent with it.
 - An adviser's reading of their own roof is accepted if it's within its range, unless the survey is canceled.
 - A standard is saved as it was sent, and every survey that isn't approved or canceled at that moment is then drawn with it. Those that are stay exactly as they were.
@@ -69,7 +80,7 @@ Of an adviser who isn't also a designer or an admin (src/privacy.stet):
 
 An adviser is proved to rank below a designer (src/roles.stet). These proofs call the real queries and mutations, but only those that the file lists. They trust sign-in to say who is calling, and say nothing of how long a reply takes. Any query, even a new one, can only look inside a survey or its history through src/access.stet. The one exception is an index that says whether a survey has ever been approved, which the proofs above cover for today's queries.
 
-Laying out a roof never panics. That isn't proved of the server's calls or of the page.
+Laying out a roof never panics, and nor does comparing its layouts. That isn't proved of the server's calls or of the page.
 
 ## What's only tested
 - That valid calls are accepted, apart from a tape reading.
@@ -77,10 +88,14 @@ Laying out a roof never panics. That isn't proved of the server's calls or of th
 - Invitations, signing in and giving out roles. That only a designer sets someone else's name is also checked on every change.
 - That an edited address or note is saved as it was sent.
 - That nothing is added to a canceled survey's history.
-- That surveys which were approved under the last release are kept too. test/upgrade.py starts on data that it wrote.
+- That surveys from earlier releases are kept too, and open with shifts of 0. test/upgrade.py and test/upgrade_to_layouts.py start on data that those wrote.
+- Which of two layouts wins a tie. share/every_layout.tests checks that against a slow model that draws every layout.
+- That the measurements which are listed for another layout are that layout's own.
+- That a redraw leaves the layout alone.
+- Speed. test/largest.py has the server compare the largest roof's layouts within two seconds. The page compares them too, which was only timed by hand: in Chromium on a desktop, that roof opens in under a second.
 - The names, values and counts in the warning about an older standard. It's proved only that some size is listed whenever the standards differ.
 - That no measurement is listed twice.
-- Everything on the page, including that it draws each shape in the right place, asks for the first measurement in the list, and has Approve send what was on the screen.
+- Everything on the page, including that it draws each shape in the right place, asks for the first measurement in the list, has Approve and taking an offer send what was on the screen, disables Approve during a preview, and prints the saved layout.
 - That a history's pages hold every entry once, in order.
 - The counts and the order in the list of surveys, and that a survey is handed to the person who was chosen.
 - What each entry in the history says, including who made it and its count.
@@ -89,7 +104,7 @@ Laying out a roof never panics. That isn't proved of the server's calls or of th
 As a check on the proofs' own definitions, share/every_roof.tests compares the drawing and the stakes with a slow model that tries every roof. It covers portrait and landscape, with wide ranges in quarter meters, and narrow ones where a millimeter decides.
 
 ## Finding your way
-- share/ has the geometry, which the page and the server both use. Start at grid.stet and stakes.stet.
+- share/ has the geometry, which the page and the server both use. Start at grid.stet, stakes.stet and layouts.stet.
 - src/ is the server. state.stet has the data and its rules, and access.stet says who may do what.
 - site/ is the page, which starts in src/app.stet.
 - NOTES.md has any open questions, and the rules that the brief left to us.
@@ -106,4 +121,4 @@ For a hosting service, run `stet release --verify --target x86_64-linux-gnu` and
 - ADMIN_EMAIL and ADMIN_PASSWORD add an admin. Use an address that's yours, since its mail can reset the password. If no admin can sign in, a new address adds another.
 - SMTP is the mail relay's HOST:PORT, and SMTP_LOGIN is user:password@HOST if it needs a login. MAIL_FROM is the sender's address, and SITE_URL is where a mail's links lead.
 
-Once a survey has been canceled, a release from before canceling won't start on that data.
+Once a survey has been canceled, a release from before canceling won't start on that data. Nor will a release from before layouts read the surveys that this one saves, so take a backup before you deploy it.
