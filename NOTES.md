@@ -1,7 +1,7 @@
 # Notes
 
 ## Open questions
-There are none.
+- Should an obstacle be put back after the starting corner has changed? Removing a roof's last obstacle frees the corner, and the same ranges would then draw it on the wrong side of the roof. The ticket for putting back doesn't mention that, so it's refused for now, by the rule that an obstacle is only drawn from the corner that it was measured from.
 
 ## Rules that always hold
 Who may see and do what:
@@ -22,6 +22,9 @@ The drawing:
 - Readings, redraws and previews never change the saved layout.
 - An obstacle is only ever drawn from the corner that it was measured from.
 - No two obstacles on a roof share a number, and a removed one's number is never used again.
+- An obstacle that's put back has exactly the kind and the ranges that it had when it was removed.
+- One removal is put back once at most.
+- While it's only on the list of removed ones, an obstacle has no effect on the drawing, the offer or what to measure.
 
 Approvals:
 - An approval covers only the measurements and the layout that the designer saw.
@@ -43,12 +46,15 @@ Approvals:
 - The app measures for the saved layout while that has doubtful panels. Then it measures for the compared layout with the most certain and doubtful panels together, even if two can't both fit, so long as that total exceeds every compared layout's certain count. Ties go to more certain panels, and then as for the offer.
 - Whoever can read a survey can preview the offered layout and the one being measured for. Panels at stake are marked only on the one being measured for. A preview ends when its layout is no longer either. Nobody can send for review or approve while viewing one.
 - On a phone, the next measurement's name and any offer come straight after the survey's heading, above any notice.
-- The printed sheet and the list of surveys always give the saved layout. The sheet leaves out the offer, and any measurement that's for another layout.
+- The printed sheet and the list of surveys always give the saved layout. The sheet leaves out the offer and the list of removed obstacles. It neither names nor highlights a measurement that's for another layout, so an obstacle gets no tape line for one.
 - A panel is doubtful if it fits for some values within the ranges but not for all. One that fits for none isn't drawn. A panel that's exactly the clearance away fits.
 - The clearance round an obstacle's corner is square.
 - A panel is at stake on a measurement if that measurement could decide whether it fits. One panel can be at stake on several.
 - The app asks for a measurement that only decides which of two panels fits, since neither is certain until it's taken.
 - The starting corner can't change while the roof has a chimney or a vent, since those are measured from it. If it changes while the first is being entered, that save is stopped once, and the adviser is told to measure from the new corner.
+- Under Measurements, whoever can read a survey sees the last five obstacles that were removed and not put back, newest first, with their names and ranges. A sixth pushes the oldest off for good. The list is hidden when it's empty, and has none that were removed before it existed.
+- The adviser puts one back with one press, even if the survey has changed since or that withdraws an approval. It gets the next number, and the history gives its old name, its new name and its ranges.
+- Putting back is refused if it's no longer on the list, if the roof already has 20, or while the roof starts at another corner than it was measured from. The list then says which corner that was. A refusal changes nothing.
 - An obstacle that's wholly beyond the roof's edge is accepted, since it may be a neighbor's, and the survey shows a warning.
 - Of two measurements with as many panels at stake, the one with the wider range is asked for first.
 - A tape reading has to be within its range. Editing a range can widen or move it, which may lower the count.
