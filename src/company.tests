@@ -69,6 +69,18 @@ pub fn set_outline(adviser: TestClient, id: Str, outline: Outline) {
   _ = adviser.send(Server.measuring.update_outline(id, change))
 }
 
+pub fn remove(adviser: TestClient, id: Str, number: Int) {
+  obstacle = sheet(adviser, id).contents.roof.obstacles.first_where(it => it.number == number)
+    else panic("it isn't on the roof")
+  adviser.send(Server.measuring.remove_obstacle(id, Seen.of(obstacle)))
+}
+
+pub fn add_vents(adviser: TestClient, id: Str, count: Int) {
+  for _ in 0..count {
+    adviser.send(Server.measuring.add_obstacle(id, :vent, from_left, small_vent))
+  }
+}
+
 pub fn approved_survey(
   adviser: TestClient,
   designer: TestClient,

@@ -11,6 +11,7 @@ import ../share/tallies { Tally, certain_in }
 import ./access
 import ./saving
 import ./state { State }
+import ./survey { Removal, max_removals }
 import ./surveys { Sheet }
 
 const removed = "That chimney or vent has been removed."
@@ -225,11 +226,13 @@ export mutation remove_obstacle(
       }
   }
 
-  opened = access.survey_to(:change, db, user, id)
+  var opened = access.survey_to(:change, db, user, id)
   var roof = copy opened.survey.contents.roof
   index = roof.index_of(seen.value.number) else return
   seen.check_unchanged(roof.obstacles[index])
-  _ = roof.obstacles.remove(index)
+  removal = Removal { obstacle: roof.obstacles.remove(index), corner: roof.outline.corner }
+  opened.survey.removals.truncate(max_removals - 1)
+  opened.survey.removals.insert(0, removal)
   prove if opened.survey.contents.roof.has_distinct_numbers() { roof.has_distinct_numbers() }
   saving.revise_roof(edit db, edit tx, opened, roof)
 }

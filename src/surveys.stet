@@ -12,7 +12,7 @@ import ./account
 import ./changes
 import ./saving
 import ./state { State }
-import ./survey { Survey }
+import ./survey { Removal, Survey }
 
 pub data Summary {
   key id: Text,
@@ -80,6 +80,7 @@ pub data ShownSurvey {
   adviser: Text,
   allowed: List<Action>,
   next_obstacle: Int,
+  removals: List<Removal>,
   newer_standard: Standard?,  // the current one, if the survey is drawn with another
 }
 
@@ -97,6 +98,7 @@ export query get(user: User, db: State, id: Text) -> ShownSurvey {
     adviser: account.name_of(db, opened.adviser_id),
     allowed: access.allowed(db, user, opened),
     next_obstacle: opened.survey.obstacles_added + 1,
+    removals: opened.survey.removals,
     newer_standard: if current != opened.survey.contents.standard { current } else { none },
   }
 }
