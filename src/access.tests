@@ -7,8 +7,8 @@ import ../share/examples { plain_standard, rough_outline }
 import ../share/measurements
 import ./account { joined, signed_in }
 import ./company {
-  Change, ann_and_dee, approved_survey, cancel, set_standard, sheet, start_survey, submit,
-  survey_with_chimney, survey_with_vent, take_offer,
+  Change, ann_and_dee, approved_survey, cancel, put_back, remove, set_standard, sheet, start_survey,
+  submit, survey_with_chimney, survey_with_vent, take_offer,
 }
 import ./main { play }
 import ./people { invited }
@@ -108,6 +108,7 @@ test "a former adviser or designer can't tell what has become of a survey" with 
     outsiders = [bo, signed_in("eve")]
     _ = worlds.secretly(owner: ann, outsiders: outsiders, () => {
       for change in [Change.reading, :obstacle, :new_obstacle] { change.make(ann, id) }
+      remove(ann, id, 1)
       home = remembered.contents.home
       _ = ann.send(Server.measuring.update_home(id, Edit.of(home, Home {
         ..home,
@@ -129,6 +130,7 @@ fn pry(outsider: TestClient, guessed: Sheet) {
   expect outsider.send(Server.surveys.cancel(guess, "Moved")) fails e and e.kind is :not_found
   expect outsider.send(Server.reviews.submit(guess)) fails e and e.kind is :not_found
   expect take_offer(outsider, guessed) fails e and e.kind is :not_found
+  expect put_back(outsider, id, 1) fails e and e.kind is :not_found
   try_to_review(outsider, guess)
   for change in Change.all {
     expect change.make(outsider, id) fails e and e.kind is :not_found
@@ -176,6 +178,8 @@ fn measure_a_roof(adviser: TestClient, address: Str) -> Text {
     adviser.send(Server.measuring.record_reading(id, measurement, range.low))
   }
 
+  remove(adviser, id, 1)
+  put_back(adviser, id, 1)
   id
 }
 

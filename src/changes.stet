@@ -17,6 +17,8 @@ pub fn at_start(contents: Contents) -> List<Text> {
   ["Roof width: {outline.width.label()}", "Slope length: {outline.slope.label()}"]
 }
 
+pub fn put_back(was: Obstacle, now: Obstacle) -> Text { "Put back {was.name()} as {described(now)}" }
+
 fn between_roofs(before: Roof, after: Roof) -> List<Text> {
   var lines = List<Text>()
   compare(edit lines, "Starting corner", before.outline.corner.name, after.outline.corner.name)

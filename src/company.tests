@@ -75,6 +75,10 @@ pub fn remove(adviser: TestClient, id: Str, number: Int) {
   adviser.send(Server.measuring.remove_obstacle(id, Seen.of(obstacle)))
 }
 
+pub fn put_back(client: TestClient, id: Str, number: Int) {
+  client.send(Server.measuring.put_back(id, number))
+}
+
 pub fn add_vents(adviser: TestClient, id: Str, count: Int) {
   for _ in 0..count {
     adviser.send(Server.measuring.add_obstacle(id, :vent, from_left, small_vent))

@@ -9,12 +9,14 @@ import ../share/measurements { Measurement }
 import ../share/roof { Corner, Footprint, Kind, Layout, Obstacle, Outline, Roof, max_obstacles }
 import ../share/tallies { Tally, certain_in }
 import ./access
+import ./changes
 import ./saving
 import ./state { State }
 import ./survey { Removal, max_removals }
 import ./surveys { Sheet }
 
 const removed = "That chimney or vent has been removed."
+const unlisted = "That chimney or vent is no longer on the list. It has been put back, or later removals pushed it off."
 
 spec fn saved(db: State, id: Text) -> Contents? { state.inside(db.surveys.row(id))?.contents }
 
@@ -164,13 +166,20 @@ export mutation add_obstacle(
   var opened = access.survey_to(:change, db, user, id)
   var roof = copy opened.survey.contents.roof
   corner.check_unchanged(roof.outline.corner)
+  _ = add_next(edit roof, edit opened.survey.obstacles_added, kind, footprint)
+  saving.revise_roof(edit db, edit tx, opened, roof)
+}
+
+// Adds an obstacle with the next number, and returns it.
+fn add_next(edit roof: Roof, edit last_number: Int, kind: Kind, footprint: Footprint) -> Obstacle {
   if roof.obstacles.size >= max_obstacles {
     fail calls.invalid("A roof can have up to {max_obstacles} chimneys and vents.")
   }
 
-  opened.survey.obstacles_added += 1
-  roof.obstacles.push(Obstacle { number: opened.survey.obstacles_added, kind, footprint })
-  saving.revise_roof(edit db, edit tx, opened, roof)
+  last_number += 1
+  added = Obstacle { number: last_number, kind, footprint }
+  roof.obstacles.push(added)
+  added
 }
 
 export mutation update_obstacle(
@@ -235,4 +244,24 @@ export mutation remove_obstacle(
   opened.survey.removals.insert(0, removal)
   prove if opened.survey.contents.roof.has_distinct_numbers() { roof.has_distinct_numbers() }
   saving.revise_roof(edit db, edit tx, opened, roof)
+}
+
+// `number` is the one that the obstacle had. It's never used again, so it names just one removal.
+export mutation put_back(user: User, edit db: State, edit tx: Tx, id: Text, number: Int) {
+  var opened = access.survey_to(:change, db, user, id)
+  var roof = copy opened.survey.contents.roof
+  index = opened.survey.removals.find_where(it => it.obstacle.number == number)
+    else fail calls.invalid(unlisted)
+  Removal { obstacle, corner } = opened.survey.removals.remove(index)
+
+  // It would land on the other side of the roof, and panels would be drawn on the real one.
+  if corner != roof.outline.corner {
+    fail calls.invalid(
+      "{obstacle.name()} can't be put back, since it was measured from the {corner.name} edge and the starting corner has changed."
+    )
+  }
+
+  added = add_next(edit roof, edit opened.survey.obstacles_added, obstacle.kind, obstacle.footprint)
+  contents = Contents { ..opened.survey.contents, roof }
+  saving.revise_as(edit db, edit tx, opened, contents, [changes.put_back(obstacle, added)])
 }

@@ -108,6 +108,7 @@ pub type Attempt =
   | add_obstacle(id: Text, kind: Kind, corner: Seen<Corner>, footprint: Footprint)
   | update_obstacle(id: Text, number: Int, change: Edit<Footprint>)
   | remove_obstacle(id: Text, seen: Seen<Obstacle>)
+  | put_back(id: Text, number: Int)
   | take_offer(seen: Seen<Sheet>, offer: Seen<Tally>)
   | submit(seen: Seen<Sheet>)
   | approve(seen: Seen<Sheet>)
@@ -139,6 +140,7 @@ fn Attempt.survey_id(self) -> Text {
   match self {
     :record_reading(id, _, _) | :update_home(id, _) | :update_outline(id, _) => id
     :add_obstacle(id, _, _, _) | :update_obstacle(id, _, _) | :remove_obstacle(id, _) => id
+    :put_back(id, _) => id
     :take_offer(seen, _) | :submit(seen) | :approve(seen) | :send_back(seen, _) => seen.value.id
     :redraw(seen) | :hand_over(seen, _) | :delete(seen) | :cancel(seen, _) => seen.value.id
   }
@@ -155,6 +157,7 @@ fn Attempt.make(self, user: User, edit db: State, edit tx: Tx) {
     :update_obstacle(id, number, change) =>
       _ = measuring.update_obstacle(user, edit db, edit tx, id, number, change)
     :remove_obstacle(id, seen) => measuring.remove_obstacle(user, edit db, edit tx, id, seen)
+    :put_back(id, number) => measuring.put_back(user, edit db, edit tx, id, number)
     :take_offer(seen, offer) => measuring.take_offer(user, edit db, edit tx, seen, offer)
     :submit(seen) => reviews.submit(user, edit db, edit tx, seen)
     :approve(seen) => reviews.approve(user, edit db, edit tx, seen)

@@ -11,10 +11,14 @@ import ./survey { Entry, Event, Survey }
 
 // Replaces the survey's contents, which withdraws its approval. Saving a form as it was isn't a
 // change.
-pub fn revise(edit db: State, edit tx: Tx, take opened: Opened, contents: Contents) {
+pub fn revise(edit db: State, edit tx: Tx, opened: Opened, contents: Contents) {
   if contents == opened.survey.contents { return }
 
-  details = changes.between(opened.survey.contents, contents)
+  revise_as(edit db, edit tx, opened, contents, changes.between(opened.survey.contents, contents))
+}
+
+// `details` is what the history says of the change.
+pub fn revise_as(edit db: State, edit tx: Tx, take opened: Opened, contents: Contents, details: List<Text>) {
   was_approved = opened.survey.status is :approved
   opened.survey.contents = contents
   opened.survey.revision += 1
