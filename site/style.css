@@ -41,6 +41,8 @@ h1, .note { overflow-wrap: anywhere }
 .history { max-width: 46.5rem }
 .cards { display: grid; grid-template-columns: repeat(auto-fill, minmax(min(100%, 19rem), 1fr)); gap: 1rem; outline: 0 }
 .cards > .card { --gap: 0.4rem }
+.removals { margin-block-start: 1.5rem; outline: 0 }
+.removals .card { border-style: dashed; border-color: var(--pencil); background: none; box-shadow: none }
 .measurements { display: block; margin: 0; font-variant-numeric: tabular-nums }
 .measurements > div { display: flex; align-items: baseline; justify-content: space-between; gap: 1rem; padding-block: 0.4rem; border-top: 1px solid var(--border) }
 .measurements dt { color: var(--muted-foreground); font-weight: normal }

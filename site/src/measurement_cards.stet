@@ -1,11 +1,12 @@
-// A card of measurements for the roof, and one for each obstacle.
+// A card of measurements for the roof, one for each obstacle, and one for each that was removed.
 import calls
 import icons { Icon }
 import widgets/dialog
 import ../../share/lengths { Range, with_unit }
 import ../../share/measurements { Dimension }
-import ../../share/roof { Obstacle }
+import ../../share/roof { Footprint, Obstacle }
 import ../../src/measuring
+import ../../src/survey { Removal }
 import ../../src/surveys { Sheet, ShownSurvey }
 import ./edit_dialogs { ObstacleDialog, OutlineDialog }
 
@@ -19,6 +20,16 @@ pub view MeasurementCards(shown: ShownSurvey) {
       <ObstacleCard sheet={shown.sheet} obstacle={obstacle} may_change={@may_change}/>
     }
   </div>
+  if not shown.removals.is_empty() {
+    <section class="stack removals screen-only" aria-label="Removed" tabindex="-1">
+      <h2>"Removed"</h2>
+      <div class="cards">
+        for removal in shown.removals key removal.obstacle.number {
+          <RemovalCard sheet={shown.sheet} removal={removal} may_change={@may_change}/>
+        }
+      </div>
+    </section>
+  }
 }
 
 view OutlineCard(sheet: Sheet, may_change: Bool) {
@@ -73,11 +84,7 @@ view ObstacleCard(sheet: Sheet, obstacle: Obstacle, may_change: Bool) {
         </button>
       }
     </div>
-    <dl class="measurements">
-      for dimension in Dimension.all {
-        <RangeRow label={dimension.title} range={dimension.range_in(obstacle.footprint)}/>
-      }
-    </dl>
+    <FootprintRows footprint={obstacle.footprint}/>
   </article>
   if @is_editing {
     <ObstacleDialog
@@ -87,6 +94,39 @@ view ObstacleCard(sheet: Sheet, obstacle: Obstacle, may_change: Bool) {
       on.close={@is_editing = false}
     />
   }
+}
+
+view RemovalCard(sheet: Sheet, removal: Removal, may_change: Bool) {
+  live name = removal.obstacle.name()
+
+  <article class="card stack">
+    <div class="row">
+      <h3>{@name}</h3>
+      if may_change {
+        <button
+          class="small end"
+          aria-label="Put back {@name}"
+          on.click={await Server.measuring.put_back(sheet.id, removal.obstacle.number)}
+        >
+          <Icon name={icons.undo_2}/>"Put back"
+        </button>
+      }
+    </div>
+    <FootprintRows footprint={removal.obstacle.footprint}/>
+    if removal.corner != sheet.contents.roof.outline.corner {
+      <small class="warning">
+        "Measured from the {removal.corner.name} edge, before the starting corner changed."
+      </small>
+    }
+  </article>
+}
+
+view FootprintRows(footprint: Footprint) {
+  <dl class="measurements">
+    for dimension in Dimension.all {
+      <RangeRow label={dimension.title} range={dimension.range_in(footprint)}/>
+    }
+  </dl>
 }
 
 view RangeRow(label: Str, range: Range) {
