@@ -49,3 +49,8 @@ text { fill: var(--foreground); text-anchor: middle; dominant-baseline: central 
 @media screen and (max-width: 40rem) {
   .drawing { padding-bottom: 2.75rem; font-size: 27px }
 }
+
+/* Unlike `screen-only`, this is inherited, so a test can tell that the shapes inside are hidden. */
+@media print {
+  .unprinted { visibility: hidden }
+}

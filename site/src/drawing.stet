@@ -5,8 +5,15 @@ import ../../share/roof { Obstacle, Outline, Roof }
 import ../../share/standard { Clearance, Standard }
 import ./paper { Paper, Point, Rectangle, likeliest, reach }
 
-// `asked` is a measurement to point out.
-pub view Drawing(roof: Roof, standard: Standard, asked: Measurement?, panels_at_stake: [Panel]) {
+// `asked` is a measurement to point out. One for another layout is only pointed out on the screen,
+// since the printed sheet wouldn't say why.
+pub view Drawing(
+  roof: Roof,
+  standard: Standard,
+  asked: Measurement?,
+  is_for_other_layout: Bool,
+  panels_at_stake: [Panel],
+) {
   live sheet = Paper(roof)
   live plan = grid.plan(roof, standard)
   live at_stake = Set.of(panels_at_stake)
@@ -36,11 +43,16 @@ pub view Drawing(roof: Roof, standard: Standard, asked: Measurement?, panels_at_
     for obstacle in roof.obstacles {
       <ObstacleShape sheet={@sheet} obstacle={obstacle} clearance={standard.obstacle_clearance}/>
     }
-    <RoofDimensions sheet={@sheet} outline={roof.outline} asked={asked}/>
-    if asked is some(:obstacle(number, dimension)) and roof.index_of(number) is some(i) {
-      (from, to) = @sheet.tape(roof.obstacles[i].footprint, dimension)
-      <g class="halo"><DimensionLine from={from} to={to}/></g>
-      <g class="dimension asked"><DimensionLine from={from} to={to}/></g>
+    <g class.unprinted={is_for_other_layout}>
+      <RoofDimensions sheet={@sheet} outline={roof.outline} asked={asked}/>
+      if asked is some(:obstacle(number, dimension)) and roof.index_of(number) is some(i) {
+        (from, to) = @sheet.tape(roof.obstacles[i].footprint, dimension)
+        <g class="halo"><DimensionLine from={from} to={to}/></g>
+        <g class="dimension asked"><DimensionLine from={from} to={to}/></g>
+      }
+    </g>
+    if is_for_other_layout {
+      <g class="print-only"><RoofDimensions sheet={@sheet} outline={roof.outline} asked={none}/></g>
     }
   </svg>
 }
