@@ -17,7 +17,9 @@ pub fn at_start(contents: Contents) -> List<Text> {
   ["Roof width: {outline.width.label()}", "Slope length: {outline.slope.label()}"]
 }
 
-pub fn put_back(was: Obstacle, now: Obstacle) -> Text { "Put back {was.name()} as {described(now)}" }
+pub fn put_back(was: Obstacle, now: Obstacle) -> Text {
+  "Put back {was.name()} as {described(now)}"
+}
 
 fn between_roofs(before: Roof, after: Roof) -> List<Text> {
   var lines = List<Text>()

@@ -18,7 +18,13 @@ pub fn revise(edit db: State, edit tx: Tx, opened: Opened, contents: Contents) {
 }
 
 // `details` is what the history says of the change.
-pub fn revise_as(edit db: State, edit tx: Tx, take opened: Opened, contents: Contents, details: List<Text>) {
+pub fn revise_as(
+  edit db: State,
+  edit tx: Tx,
+  take opened: Opened,
+  contents: Contents,
+  details: List<Text>,
+) {
   was_approved = opened.survey.status is :approved
   opened.survey.contents = contents
   opened.survey.revision += 1

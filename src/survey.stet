@@ -22,8 +22,7 @@ pub data Survey {
 
   // The latest that haven't been put back, newest first. Nothing is drawn from these.
   removals: List<Removal> = [],
-}
-  where removals.size <= max_removals
+} where removals.size <= max_removals
 
 // `withdrawn` is a change to a survey that was approved.
 pub type Event =
