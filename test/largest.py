@@ -99,6 +99,17 @@ def check_offer(largest):
     assert time.monotonic() - began < 2
 
 
+def check_putting_back(largest):
+    vents = call("surveys/get", id=largest)["sheet"]["contents"]["roof"]["obstacles"]
+    for vent in vents[:5]:
+        timed("measuring/remove_obstacle", id=largest, seen=vent)
+    assert len(timed("surveys/get", id=largest)["removals"]) == 5
+    for vent in vents[:5]:
+        timed("measuring/put_back", id=largest, number=vent["number"])
+    renumbered = [{**vent, "number": vent["number"] + 20} for vent in vents[:5]]
+    assert call("surveys/get", id=largest)["sheet"]["contents"]["roof"]["obstacles"] == vents[5:] + renumbered
+
+
 def check_largest_roof():
     set_standard()
     with ThreadPoolExecutor(8) as pool:
@@ -116,6 +127,7 @@ def check_largest_roof():
     assert counts.pop(largest) == (79 * 80 - 20, 80)
     assert list(counts.values()) == [(180, 60)] * 1000
 
+    check_putting_back(largest)
     check_offer(largest)
     decide("reviews/submit", largest)
     invite("dee@example.com", "designer")
