@@ -12,13 +12,15 @@ import ./access
 import ./changes
 import ./saving
 import ./state { State }
-import ./survey { Removal, max_removals }
+import ./survey { Removal, Survey, max_removals }
 import ./surveys { Sheet }
 
 const removed = "That chimney or vent has been removed."
 const unlisted = "That chimney or vent is no longer on the list. It has been put back, or later removals pushed it off."
 
 spec fn saved(db: State, id: Text) -> Contents? { state.inside(db.surveys.row(id))?.contents }
+
+spec fn saved_survey(db: State, id: Text) -> Survey? { state.inside(db.surveys.row(id)) }
 
 spec fn differ_only_in_obstacles(was: Contents, now: Contents) -> Bool {
   now == Contents { ..was, roof: Roof { ..was.roof, obstacles: now.roof.obstacles } }
@@ -235,24 +237,62 @@ export mutation remove_obstacle(
       }
   }
 
+  // That goes first on the list, just as it was, and is followed by the newest four of the rest.
+  claim if succeeds {
+    saved_survey(old db, id) is some(was)
+      and saved_survey(db, id) is some(now)
+      and now.removals
+        == if was.contents.roof.index_of(seen.value.number) is none {
+          was.removals
+        } else {
+          [Removal { obstacle: seen.value, corner: was.contents.roof.outline.corner }]
+            + was.removals[..min(4, was.removals.size)]
+        }
+  }
+
   var opened = access.survey_to(:change, db, user, id)
   var roof = copy opened.survey.contents.roof
   index = roof.index_of(seen.value.number) else return
   seen.check_unchanged(roof.obstacles[index])
   removal = Removal { obstacle: roof.obstacles.remove(index), corner: roof.outline.corner }
+  spec listed = opened.survey.removals
   opened.survey.removals.truncate(max_removals - 1)
   opened.survey.removals.insert(0, removal)
-  prove if opened.survey.contents.roof.has_distinct_numbers() { roof.has_distinct_numbers() }
+  prove if opened.survey.contents.roof.has_distinct_numbers() {
+    roof.has_distinct_numbers() and roof.index_of(removal.obstacle.number) is none
+  }
+
+  prove opened.survey.contents.roof.obstacles.has(removal.obstacle)
+  prove opened.survey.removals.all(it => it == removal or listed.has(it))
   saving.revise_roof(edit db, edit tx, opened, roof)
 }
 
 // `number` is the one that the obstacle had. It's never used again, so it names just one removal.
 export mutation put_back(user: User, edit db: State, edit tx: Tx, id: Text, number: Int) {
+  // Until the survey is canceled, its adviser can put back any that's listed, if the roof has room
+  // and starts at the same corner. So it's never drawn on the other side from where it was.
+  claim succeeds
+    == ((old db).surveys.row(id)?.owner == user.id
+      and saved_survey(old db, id) is some(was)
+      and was.status is not :canceled
+      and was.removal(number)?.corner == was.contents.roof.outline.corner
+      and was.contents.roof.obstacles.size < 20)
+
+  // It comes back as it's listed, with the next number, and leaves the list. The rest stay.
+  claim if succeeds {
+    saved_survey(old db, id) is some(was)
+      and saved_survey(db, id) is some(now)
+      and was.removal(number) is some(listed)
+      and now.contents.roof.obstacles
+        == was.contents.roof.obstacles
+          + [Obstacle { ..listed.obstacle, number: was.obstacles_added + 1 }]
+      and differ_only_in_obstacles(was.contents, now.contents)
+      and now.removals == was.removals.filter(it => it.obstacle.number != number)
+  }
+
   var opened = access.survey_to(:change, db, user, id)
   var roof = copy opened.survey.contents.roof
-  index = opened.survey.removals.find_where(it => it.obstacle.number == number)
-    else fail calls.invalid(unlisted)
-  Removal { obstacle, corner } = opened.survey.removals.remove(index)
+  Removal { obstacle, corner } = opened.survey.removal(number) else fail calls.invalid(unlisted)
 
   // It would land on the other side of the roof, and panels would be drawn on the real one.
   if corner != roof.outline.corner {
@@ -262,6 +302,7 @@ export mutation put_back(user: User, edit db: State, edit tx: Tx, id: Text, numb
   }
 
   added = add_next(edit roof, edit opened.survey.obstacles_added, obstacle.kind, obstacle.footprint)
+  opened.survey.removals.retain(it => it.obstacle.number != number)
   contents = Contents { ..opened.survey.contents, roof }
   saving.revise_as(edit db, edit tx, opened, contents, [changes.put_back(obstacle, added)])
 }

@@ -4,10 +4,11 @@
 import server/saved_state { Tx }
 import ../share/contents { Contents }
 import ../share/guarantees { certain_count, is_narrowing }
+import ../share/roof { Roof }
 import ../share/status { Status }
 import ./roles { Role }
 import ./state { State, inside, is_approval }
-import ./survey { Survey }
+import ./survey { Removal, Survey }
 
 fn is_by_designer(tx: Tx) -> Bool { tx.role >= Role.designer.rank() }
 
@@ -79,6 +80,25 @@ pub fn reuses_no_number(before: State, after: State) -> Bool {
       it.number > earlier.obstacles_added or earlier.contents.roof.index_of(it.number) is not none
     })
   })
+}
+
+// So what's listed is as it was on the roof. Its number never returns to the roof, by
+// `reuses_no_number`, so once it has left the list it can't be listed or put back again.
+pub fn lists_only_removed(before: State, after: State) -> Bool {
+  after.surveys.all_changes(before.surveys, (_, was, now) => {
+    later = inside(now) else return true
+    earlier = inside(was) else return later.removals.is_empty()
+    later.removals.all(it => {
+      earlier.removals.has(it) or is_taken_off(it, earlier.contents.roof, later.contents.roof)
+    })
+  })
+}
+
+// A proof starts from any rows, though by `keeps_numbers_distinct` no saved roof repeats a number.
+fn is_taken_off(removal: Removal, earlier: Roof, later: Roof) -> Bool {
+  earlier.obstacles.has(removal.obstacle)
+    and earlier.outline.corner == removal.corner
+    and (later.index_of(removal.obstacle.number) is none or not earlier.has_distinct_numbers())
 }
 
 // Obstacles are measured from the starting corner, so another would move them across the roof.

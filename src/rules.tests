@@ -2,12 +2,12 @@
 // would notice if a rule were weakened or removed.
 import server/private_rows { Private }
 import ../share/contents { Contents, Home }
-import ../share/examples { plain_standard, roof_with, rough_chimney, rough_outline }
+import ../share/examples { plain_standard, roof_with, rough_chimney, rough_outline, small_vent }
 import ../share/lengths { Meters }
 import ../share/roof { Obstacle, Roof }
 import ../share/status { Status }
 import ./state { SavedStandard }
-import ./survey { Entry, Event, Review, Survey }
+import ./survey { Entry, Event, Removal, Review, Survey }
 
 fn unapproved() -> Survey {
   home = Home { address: "4 Elm Row" }
@@ -105,10 +105,10 @@ test "only a designer hands over a survey, and not their own" {
   expect not may_replace("dee", Private("dee", unapproved()), bos)
 }
 
-fn with_vents(numbers: [Int], added: Int) -> Private<Survey> {
+fn with_vents(numbers: [Int], added: Int, removals: List<Removal> = []) -> Private<Survey> {
   obstacles = numbers.map(number => Obstacle { number, kind: :vent, footprint: rough_chimney })
   contents = Contents { ..unapproved().contents, roof: Roof { outline: rough_outline, obstacles } }
-  anns(Survey { ..unapproved(), contents, obstacles_added: added })
+  anns(Survey { ..unapproved(), contents, obstacles_added: added, removals })
 }
 
 test "no two obstacles share a number, and none has one that's still to be given out" {
@@ -123,6 +123,28 @@ test "an obstacle's number is never reused" {
   expect may_replace("ann", second_removed, with_vents([1, 3], added: 3))
   expect not may_replace("ann", second_removed, with_vents([1, 2], added: each(2, 3)))
   expect not may_replace("ann", second_removed, with_vents([1], added: 1))
+}
+
+test "an obstacle is only listed as it's removed, and just as it was" {
+  vent = Obstacle { number: 1, kind: :vent, footprint: rough_chimney }
+  removal = Removal { obstacle: vent, corner: :left }
+  (on_roof, listed) = (with_vents([1], added: 1), with_vents([], added: 1, removals: [removal]))
+  put_back = with_vents([2], added: 2)
+  expect may_replace("ann", on_roof, listed) and may_replace("ann", listed, put_back)
+  expect not may_replace("ann", none, listed)
+  expect not may_replace("ann", on_roof, with_vents([1], added: 1, removals: [removal]))
+  expect not may_replace("ann", put_back, with_vents([2], added: 2, removals: [removal]))
+
+  altered = each(
+    Removal { ..removal, corner: :right },
+    Removal { ..removal, obstacle: Obstacle { ..vent, kind: :chimney } },
+    Removal { ..removal, obstacle: Obstacle { ..vent, footprint: small_vent } },
+  )
+  expect not may_replace(
+    "ann",
+    each(on_roof, listed),
+    with_vents([], added: 1, removals: [altered]),
+  )
 }
 
 test "the starting corner only changes on a roof with no obstacles" {

@@ -92,7 +92,7 @@ spec fn keeps_if_finished(before: State, after: State, id: Text) -> Bool {
 }
 
 // A survey is either untouched, or else has `standard`, more history, and the same adviser,
-// measurements and review. Its status is the same too, except that an approval is withdrawn.
+// measurements, removals and review. It keeps its status, except that an approval is withdrawn.
 spec fn is_only_redrawn(standard: Standard, before: State, after: State, id: Text) -> Bool {
   (was, now) = (before.surveys.row(id), after.surveys.row(id))
   new_entries = after.history.count_in(:under(id)) - before.history.count_in(:under(id))
@@ -103,6 +103,7 @@ spec fn is_only_redrawn(standard: Standard, before: State, after: State, id: Tex
       and was?.owner == now?.owner
       and identical(earlier.contents.home, later.contents.home)
       and identical(earlier.contents.roof, later.contents.roof)
+      and identical(earlier.removals, later.removals)
       and earlier.obstacles_added == later.obstacles_added
       and later.status == (if earlier.status is :approved { :withdrawn } else { earlier.status })
       and identical(earlier.review, later.review)

@@ -101,6 +101,12 @@ pub State is saved_state.Stored {
       tx.keeps_rule("an obstacle's number is never reused", rules.reuses_no_number(before, after))
     proved require kept_numbers
 
+    kept_removals = tx.keeps_rule(
+      "an obstacle is only listed as it's removed, and just as it was",
+      rules.lists_only_removed(before, after),
+    )
+    proved require kept_removals
+
     kept_corner = tx.keeps_rule(
       "an obstacle stays measured from the same corner",
       rules.keeps_obstacles_corner(before, after),

@@ -24,6 +24,15 @@ pub data Survey {
   removals: List<Removal> = [],
 } where removals.size <= max_removals
 
+pub fn Survey.removal(self, number: Int) -> Removal? {
+  claim match result {
+    some(found) => found.obstacle.number == number and @removals.has(found)
+    none => @removals.all(it => it.obstacle.number != number)
+  }
+
+  @removals.first_where(it => it.obstacle.number == number)
+}
+
 // `withdrawn` is a change to a survey that was approved.
 pub type Event =
   | started

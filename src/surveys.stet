@@ -85,6 +85,13 @@ pub data ShownSurvey {
 }
 
 export query get(user: User, db: State, id: Text) -> ShownSurvey {
+  // The page draws from the saved roof, which is sent apart from the list of removed obstacles.
+  claim if succeeds {
+    state.inside(db.surveys.row(id)) is some(saved)
+      and result.sheet.contents == saved.contents
+      and result.removals == saved.removals
+  }
+
   opened = access.survey(db, user, id)
   current = db.current?.standard
   ShownSurvey {
