@@ -3,7 +3,7 @@
 A solar roof survey that starts from rough dimensions, and asks for a precise measurement only when it could change the panel count.
 
 1. A **designer** sets the standard: the panel size, the gap and the clearances.
-2. An **adviser** enters a roof and its chimneys and vents, with each length as a range. The app draws each panel as certain or doubtful, and points to the measurement with the most panels at stake.
+2. An **adviser** enters a roof and its chimneys and vents, with each length as a range. The app draws each panel as certain or doubtful, and points to the measurement with the most panels at stake. The last five chimneys and vents that were removed can be put back.
 3. The app also tries the grid turned and shifted. It offers the layout with the most certain panels, and asks for any measurement that could let another fit more. Either can be previewed.
 4. A designer approves the drawing, on the current standard, or sends it back. Any later change withdraws the approval, and the survey's history says what changed.
 5. A survey that has ever been approved is kept for good. Its adviser can cancel it, but can't delete it.
@@ -19,7 +19,7 @@ People get in only by invitation. Designers can invite and disable advisers. Adm
 
 There's no quota, but saving a standard has a limit: all the surveys that it redraws have to fit in one save of 64 MiB. Otherwise it's refused with 413, and nothing changes. That happened with 15,000 unapproved surveys that had the longest notes, and didn't with 90,000 that had no notes or obstacles.
 
-To check it, run `stet prove --thorough` and `stet test --thorough --scripts`. Three scripts need Python 3, as does slow/long_history.py, which you run by hand after `stet build`.
+To check it, run `stet prove --thorough` and `stet test --thorough --scripts`. Four scripts need Python 3, as does slow/long_history.py, which you run by hand after `stet build`.
 
 ## What's proved
 ### The drawing
@@ -56,6 +56,7 @@ For every change that the server can make (`State.rules` and `State.invariants` 
 - An approval is only ever given on the standard that's current at that moment.
 - A change that narrows a survey's ranges leaves its standard alone, and so never lowers its count of certain panels, unless it also changes the layout.
 - No two obstacles on a roof share a number, and a removed one's number is never used again.
+- An obstacle only joins the list of removed ones as it leaves the roof, with the kind, the ranges and the starting corner that it had then. Nothing alters it there, and once it's off the list it never returns.
 - The starting corner never changes under a chimney or a vent.
 - Every change to a survey adds to its history, and no entry is edited or removed while the survey exists.
 - A survey that's given an approval has one in its history. Such a survey is never deleted, and nor is any of its history.
@@ -69,6 +70,10 @@ For particular calls (each has its claims at its top, in src/):
 - A tape reading, an edit of the roof or an obstacle, and adding or removing an obstacle each change just the measurements that were sent. A reading, or a narrower range by itself, never lowers the saved survey's count.
 - Taking an offer changes only the layout, and only of a survey whose address, notes, measurements and standard are as the adviser's page sent them. It then has exactly the certain count that was sent, and no layout that was compared has more.
 - An obstacle is added only if the roof still starts at the corner that the adviser's page sent with it.
+- A removed obstacle goes first on the list, followed by the newest four that were there.
+- Putting one back adds an obstacle with exactly the listed kind and ranges and the next number, changes no other measurement, and takes just that one off the list. So one removal is put back once at most.
+- Putting back is accepted exactly when its adviser asks, the survey isn't canceled, the obstacle is listed, and the roof has fewer than 20 and starts at the corner that it was measured from.
+- The roof that a survey's page is sent is the saved one, whatever is on the list.
 - An adviser's reading of their own roof is accepted if it's within its range, unless the survey is canceled.
 - A standard is saved as it was sent, and every survey that isn't approved or canceled at that moment is then drawn with it. Those that are stay exactly as they were.
 - A history is sent at most 50 entries at a time.
@@ -83,19 +88,21 @@ An adviser is proved to rank below a designer (src/roles.stet). These proofs cal
 Laying out a roof never panics, and nor does comparing its layouts. That isn't proved of the server's calls or of the page.
 
 ## What's only tested
-- That valid calls are accepted, apart from a tape reading.
+- That valid calls are accepted, apart from a tape reading and putting back.
 - That nothing else gives away another's survey, such as the reply to a change of one's own. src/access.tests plays scenes with and without the secret, and compares every reply to another adviser, a former one, a demoted designer and a visitor.
 - Invitations, signing in and giving out roles. That only a designer sets someone else's name is also checked on every change.
 - That an edited address or note is saved as it was sent.
 - That nothing is added to a canceled survey's history.
-- That surveys from earlier releases are kept too, and open with shifts of 0. test/upgrade.py and test/upgrade_to_layouts.py start on data that those wrote.
+- That surveys from earlier releases are kept too, and open with shifts of 0 and no list of removed obstacles. The three upgrade scripts in test/ start on data that those wrote.
+- That the page draws, offers and asks for measurements from the roof alone, and never from that list.
+- That other changes, such as a handover, drop nothing from that list.
 - Which of two layouts wins a tie. share/every_layout.tests checks that against a slow model that draws every layout.
 - That the measurements which are listed for another layout are that layout's own.
 - That a redraw leaves the layout alone.
 - Speed. test/largest.py has the server compare the largest roof's layouts within two seconds. The page compares them too, which was only timed by hand: in Chromium on a desktop, that roof opens in under a second.
 - The names, values and counts in the warning about an older standard. It's proved only that some size is listed whenever the standards differ.
 - That no measurement is listed twice.
-- Everything on the page, including that it draws each shape in the right place, asks for the first measurement in the list, has Approve and taking an offer send what was on the screen, disables Approve during a preview, and prints the saved layout.
+- Everything on the page, including that it draws each shape in the right place, asks for the first measurement in the list, has Approve and taking an offer send what was on the screen, disables Approve during a preview, and prints the saved layout, with no list of removed obstacles and no highlight for another layout.
 - That a history's pages hold every entry once, in order.
 - The counts and the order in the list of surveys, and that a survey is handed to the person who was chosen.
 - What each entry in the history says, including who made it and its count.
@@ -109,7 +116,7 @@ As a check on the proofs' own definitions, share/every_roof.tests compares the d
 - site/ is the page, which starts in src/app.stet.
 - NOTES.md has any open questions, and the rules that the brief left to us.
 
-The page uses Stet's look, data_table, pagination, zoomable, dialog, menus, tabs, toasts, icons, avatar and relative_time. It leaves out range_slider, since a thumb can't pick a millimeter out of 40 m, and combobox, since a plain select does for a short list of colleagues. It has no tooltips, since advisers work on phones. Each obstacle's four lengths, the sizes in a warning, the history and the people are lists and not tables, so they don't use data_table.
+The page uses Stet's look, data_table, pagination, zoomable, dialog, menus, tabs, toasts, icons, avatar and relative_time. It leaves out range_slider, since a thumb can't pick a millimeter out of 40 m, and combobox, since a plain select does for a short list of colleagues. It has no tooltips, since advisers work on phones. Each obstacle's four lengths, whether it's on the roof or removed, the sizes in a warning, the history and the people are lists and not tables, so they don't use data_table.
 
 ## Putting it online
 Stet's pages are experimental, and `stet doc KNOWN.pages` lists their known bugs.
@@ -121,4 +128,4 @@ For a hosting service, run `stet release --verify --target x86_64-linux-gnu` and
 - ADMIN_EMAIL and ADMIN_PASSWORD add an admin. Use an address that's yours, since its mail can reset the password. If no admin can sign in, a new address adds another.
 - SMTP is the mail relay's HOST:PORT, and SMTP_LOGIN is user:password@HOST if it needs a login. MAIL_FROM is the sender's address, and SITE_URL is where a mail's links lead.
 
-Once a survey has been canceled, a release from before canceling won't start on that data. Nor will a release from before layouts read the surveys that this one saves, so take a backup before you deploy it.
+Once a survey has been canceled, a release from before canceling won't start on that data. Nor will a release from before putting back read the surveys that this one saves, so take a backup before you deploy it.
