@@ -22,8 +22,10 @@ There's no quota, but saving a standard has a limit: all the surveys that it red
 To check it, run `stet prove --thorough` and `stet test --thorough --scripts`. Four scripts need Python 3, as does slow/long_history.py, which you run by hand after `stet build`.
 
 ## What's proved
+The proofs take lengths in whole millimeters. They cover the geometry and the server, and everything on the page is only tested. Laying out a roof and comparing its layouts never crash. That isn't proved of the rest, so a rule about a call holds for a call that finishes.
+
 ### The drawing
-For every roof, standard and layout (share/guarantees.stet and share/true_roofs.stet):
+A layout is an orientation and two shifts of the grid. The clearance round an obstacle is square at its corners. For every roof, standard and layout (share/guarantees.stet and share/true_roofs.stet):
 - A certain panel clears the edges and every obstacle, for all values within the ranges.
 - A doubtful panel clears them for some values, and not for others.
 - A panel of the grid that isn't drawn clears them for none.
@@ -32,26 +34,26 @@ For every roof, standard and layout (share/guarantees.stet and share/true_roofs.
 - Narrowing ranges, or entering a tape reading, never lowers the count of certain panels.
 
 ### What to measure
-A panel is at stake on a measurement if it fits on just one of two roofs that are within the ranges and differ in that measurement alone. For every standard and layout, and every roof whose obstacles have distinct numbers, as a saved one's do (share/worth_measuring.stet, and `ranked` in share/stakes.stet):
+A panel is at stake on a measurement if it fits on just one of two roofs that are within the ranges and differ in that measurement alone. Each layout has its own list of measurements. For every saved roof, standard and layout (share/worth_measuring.stet, and `ranked` in share/stakes.stet):
 - A measurement is listed exactly when it has a panel at stake, and it's listed with just those panels.
 - The first has the most at stake. Of two that tie, the one with the wider range comes first.
-- The list is empty exactly when no panel is doubtful. The certain panels are then just those that fit, for all values within the ranges, so "Nothing left to measure" means that the count is settled.
+- The list is empty exactly when no panel is doubtful. The same panels then fit for all values within the ranges, so "Nothing left to measure" means that the count is settled.
+
+A listed measurement can decide a panel without changing the total, as when just one of two panels will fit. So a reading may gain nothing, and a layout may never fit its certain and doubtful panels all together.
 
 ### The best layout
-The compared layouts are the saved one, and each whose shifts are less than a panel's side plus the gap. For the same roofs and standards (`compare` in share/layouts.stet, share/tallies.stet and share/worth_measuring.stet):
+The app compares the saved layout with portrait and landscape grids from the same corner, shifted in steps of 0.1 m by less than a panel's side plus the gap. Some other arrangement may fit more. For every saved roof and standard (`compare` in share/layouts.stet, share/tallies.stet and share/worth_measuring.stet):
 - The counts that are given for a layout are those of its drawing.
 - There's an offer exactly when a compared layout has more certain panels than the saved one, and none has more than the offer.
-- The saved layout is measured for while it has doubtful panels. After that it's one with the most certain and doubtful panels together, exactly when that total exceeds every compared layout's certain count.
-- Some measurement is listed exactly when a layout is being measured for.
-- When none is, no compared layout fits more panels than the offer's certain count, or the saved layout's if there's no offer, for any values within the ranges.
-
-All the proofs so far take each value in whole millimeters. They stop at the lists that the page draws from.
+- The app measures for the saved layout while that has doubtful panels. Then it measures for the layout with the most certain and doubtful panels together, so long as that total beats every compared layout's certain count.
+- It asks for a measurement exactly when it's measuring for a layout.
+- Once it asks for none, no compared layout fits more than the offer's certain count, or the saved layout's if there's no offer. That holds for all values within the ranges.
 
 ### Saved surveys
 For every change that the server can make (`State.rules` and `State.invariants` in src/state.stet), where a survey's measurements include its layout:
 - Only a survey's adviser changes its address, notes or measurements, sends it for review, deletes it or cancels it.
-- Only a designer or an admin approves a survey or sends it back, and never one whose adviser they are, or that hasn't been sent for review. That doesn't bar a designer who used to be its adviser.
-- Once a survey's address, notes, measurements or standard change, it isn't approved.
+- Only a designer or an admin approves a survey or sends it back. It has to have been sent for review, and they can't be its adviser.
+- Any change to a survey's address, notes, measurements or standard ends its approval.
 - Only a designer or an admin sets the standard, or moves a survey to it. A survey starts on the current one.
 - An approval is only ever given on the standard that's current at that moment.
 - A change that narrows a survey's ranges leaves its standard alone, and so never lowers its count of certain panels, unless it also changes the layout.
@@ -62,30 +64,32 @@ For every change that the server can make (`State.rules` and `State.invariants` 
 - A survey that's given an approval has one in its history. Such a survey is never deleted, and nor is any of its history.
 - Only a survey with an approval in its history is canceled, and that leaves its address, notes, measurements and standard as they were. Nothing changes the survey after that.
 
-The server checks these on every change too. Of rows that another release saved, it checks only the obstacles' numbers, as it starts.
+These rules go by who the adviser is now. So a designer can hand a survey to themselves and then change it, or delete it if it was never approved. And they can approve one that they measured, once a colleague has handed it on.
+
+The server also checks these rules on every change. In data that another release saved, it checks only the obstacles' numbers, as it starts.
 
 For particular calls (each has its claims at its top, in src/):
-- Approve saves an approval only for the address, notes, measurements and standard that the designer's page sent with it. A new way to approve would need that claim too.
+- Approve works only if the survey's address, notes, measurements and standard are still as the designer's page sent them. A new way to approve would need its own proof.
 - A new survey has the address and the roof that were sent, and shifts of 0.
 - A tape reading, an edit of the roof or an obstacle, and adding or removing an obstacle each change just the measurements that were sent. A reading, or a narrower range by itself, never lowers the saved survey's count.
-- Taking an offer changes only the layout, and only of a survey whose address, notes, measurements and standard are as the adviser's page sent them. It then has exactly the certain count that was sent, and no layout that was compared has more.
+- Taking an offer works only if the address, notes, measurements and standard are still as the adviser's page sent them, and changes only the layout. The survey then has exactly the certain count that was offered, and no compared layout has more.
 - An obstacle is added only if the roof still starts at the corner that the adviser's page sent with it.
 - A removed obstacle goes first on the list, followed by the newest four that were there.
 - Putting one back adds an obstacle with exactly the listed kind and ranges and the next number, changes no other measurement, and takes just that one off the list. So one removal is put back once at most.
 - Putting back is accepted exactly when its adviser asks, the survey isn't canceled, the obstacle is listed, and the roof has fewer than 20 and starts at the corner that it was measured from.
 - The roof that a survey's page is sent is the saved one, whatever is on the list.
 - An adviser's reading of their own roof is accepted if it's within its range, unless the survey is canceled.
-- A standard is saved as it was sent, and every survey that isn't approved or canceled at that moment is then drawn with it. Those that are stay exactly as they were.
+- A standard is saved as it was sent, and every survey is then drawn with it, except that approved and canceled ones stay exactly as they were.
 - A history is sent at most 50 entries at a time.
 
 ### Privacy
-Of an adviser who isn't also a designer or an admin (src/privacy.stet):
-- Their list of surveys, any survey or history that they ask for, the standard and their own account give the same reply or refusal, whatever other people's surveys and histories hold, and whether or not those exist.
+For an adviser, who is proved to rank below a designer (src/privacy.stet and src/roles.stet):
+- Asking for their list, any survey or history, the standard or their own account tells them nothing of other people's surveys, not even whether those exist.
 - Any change that they try on someone else's survey is refused just as if there were no such survey.
 
-An adviser is proved to rank below a designer (src/roles.stet). These proofs call the real queries and mutations, but only those that the file lists. They trust sign-in to say who is calling, and say nothing of how long a reply takes. Any query, even a new one, can only look inside a survey or its history through src/access.stet. The one exception is an index that says whether a survey has ever been approved, which the proofs above cover for today's queries.
+These proofs cover only the calls that src/privacy.stet lists. They trust sign-in to say who is calling, and say nothing of how long a reply takes.
 
-Laying out a roof never panics, and nor does comparing its layouts. That isn't proved of the server's calls or of the page.
+A new query can only look inside a survey or its history through src/access.stet. But until it's added to src/privacy.stet, no proof stops it from telling which surveys exist, whose they are, how long their histories are, or whether they've ever been approved.
 
 ## What's only tested
 - That valid calls are accepted, apart from a tape reading and putting back.
