@@ -33,3 +33,41 @@ All of it ran on the built server, and the page ran in Chromium. Nothing else we
 - Inviting an address twice or above one's rank, and disabling or demoting someone who is signed in.
 - Odd addresses and numbers, a roof of 0 × 0 m, one with 6,400 doubtful panels, and a list of 15,000 surveys, which opened in under two seconds.
 - Printing to PDF, also from a preview and in dark mode, and a screen 360 pixels wide.
+
+## 2027-01-08, a second review, of 1ad6954
+There are three more bugs, all small and all on the page. The code hasn't changed since the review above, so its two are still open. The examples use its standard and its vent.
+
+### Bugs
+**1. The history shows a change backwards when both values are in Hebrew or Arabic.**
+- Input: Dee hands a survey from an adviser named דנה to one named יוסי, and opens History. Changing an address from one such word to another does the same.
+- Right answer: the arrow points from the old value to the new, as it does in every other entry.
+- What it did: the new name was drawn on the left and the old one on the right, with "→" between them. So it says that the survey went from its new adviser to its old one. The saved text is in the right order.
+
+**2. On a phone, "Measure next" can name one measurement and lead to the form for another.**
+- Input: on a screen 390 pixels wide, Ann opens a roof of 7–8 × 5.5–8 m. Its slope length has 12 panels at stake, and its width has 4. She taps "Roof width" in that list, scrolls to the top, and taps "Measure next: Slope length".
+- Right answer: it takes her to the slope length, since that's what it names.
+- What it did: it took her to "Tape reading" for the roof width, under the heading "Also worth measuring: Roof width". A reading of 7.9 m is within both ranges, and was saved as the width.
+
+**3. An offer that has changed elsewhere is taken without a stop, if there was no offer in between.**
+- Input: Ann has a roof of exactly 8 × 6.2 m with the vent on two screens, which offer portrait (0.2, 0.2) with 17. On one she removes the vent, and adds one like it 0.5 m across. On the other she presses "Take the offer".
+- Right answer: that press is stopped once. NOTES.md says so of an offer that changes on her screen because of a change made elsewhere, and it is stopped if she moves the vent by editing it.
+- What it did: it saved portrait (0.3, 0), with 18, at the first press. That was the offer on the screen by then.
+
+### For the owner to decide
+- **A redraw can use a standard that the designer wasn't shown, and it costs the approval.** A roof of exactly 8 × 6.2 m is approved with 18, and the obstacle clearance then goes to 0.3 m. Dee reads "18 here, 18 on the current standard", and presses "Use the current standard". While she's asked to confirm, a colleague sets the edge clearance to 1 m. "Redraw" isn't stopped, and leaves 10 panels and no approval.
+- **What's printed depends on what was last pressed.** From the History tab, the sheet has the history in place of the obstacles' measurements. After bug 2's tap, it names only the roof width, and not the measurement with the most at stake. With "Edit roof" open, the browser prints just that form and its unsaved drawing, though NOTES.md says that the sheet always gives the saved layout.
+- **Signing in again skips the stop before approving.** If a survey changes while the designer's session has ended, her first approval afterwards goes through. The new drawing is on her screen, but nothing says that it changed. A warning that was already open is still stopped.
+- **In a German browser, the form's own way of writing a length is refused.** "Edit roof" shows 8.5 m as 8.500, and changing that to 8.200 gets "could be two numbers". So the trouble that the last review found isn't only with millimeters.
+- **Nobody's name can be corrected once they've joined,** and every admin that ADMIN_EMAIL adds is called "Admin". Approvals and histories give only the name, so they can't tell two such people apart.
+
+### What was tried
+It ran on the built server and in Chromium, apart from one scene for an expired invitation. Nothing else went wrong.
+- Three earlier releases (62a7600, f77868e and 88aefd2), each built and given ten surveys at various stages. Lists and histories were the same after upgrading, and putting back worked. Their open pages couldn't approve or overwrite a shift unseen. Going back was refused, and lost nothing.
+- Data files that were cut short, damaged, missing or reached through a link, and two servers on one folder. Where surveys were missing, the server either didn't start or said so in its log.
+- Invitations with the mail relay down, a kill before it came up, and a refused address among good ones. Links that were withdrawn, disabled, replaced or expired. ADMIN_EMAIL set to a disabled admin, an adviser and someone who is invited.
+- Whether an adviser's live updates or reply headers give away another's changes. Back, other tabs and the browser's storage after signing out.
+- Back and Forward with a warning open or a reading typed. A reading saved offline, a server that hangs, and a dialog whose obstacle is removed or whose survey is handed over.
+- 21 ways of writing a number in each of six locales, markup and white space in addresses and notes, searching and filtering the list, and printing 20 obstacles.
+- 100,000 surveys, whose list the server sent in 0.7 s. Saves took under 20 ms with that list open in four tabs.
+
+Not tried: any other browser, a clock that goes back, and `stet deploy docker` and its backups, whose tool wasn't installed.
