@@ -22,6 +22,9 @@ pub const rough_outline = Outline {
   orientation: :portrait,
 }
 
+// This has 10 certain panels and 14 doubtful. The slope length has 12 at stake, and the width 4.
+pub const vague_outline = Outline { width: Range(7, 8), slope: Range(5.5, 8) }
+
 // This takes the second panel of the middle row. It takes the third too if it ends past 2.5 m.
 pub const rough_chimney = Footprint {
   across: Range(1.8, 2.1),

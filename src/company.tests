@@ -167,3 +167,10 @@ pub fn type_range(tab: BrowserTab, label: Str, low: Str, high: Str) {
   tab.type("{label} from", low)
   tab.type("{label} to", high)
 }
+
+pub fn is_on_screen(tab: BrowserTab, selector: Str) -> Bool {
+  // On a phone, the app has a bar along the top and another along the bottom.
+  (top, bottom) = (tab.bounding_box(css(".shell > header")), tab.bounding_box(css(".shell nav")))
+  box = tab.bounding_box(css(selector))
+  top.y + top.height <= box.y < box.y + box.height <= bottom.y < 800.0
+}

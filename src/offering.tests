@@ -7,7 +7,7 @@ import ../share/examples { exact_outline }
 import ../share/lengths { Range, exactly }
 import ../share/roof { Corner, Outline }
 import ./company {
-  ann_and_dee, approve, cancel, counts, entries, offered, set_edge_clearance, set_outline, sheet,
+  is_on_screen, ann_and_dee, approve, cancel, counts, entries, offered, set_edge_clearance, set_outline, sheet,
   status, submit, survey_with_vent, take_offer, type_range,
 }
 import ./main { play }
@@ -132,13 +132,6 @@ test "canceling a survey ends its offer" {
     wait(15s)
     expect offered(tab) == "" and counts(tab) == "14 certain, 0 doubtful"
   })
-}
-
-fn is_on_screen(tab: BrowserTab, selector: Str) -> Bool {
-  // On a phone, the app has a bar along the top and another along the bottom.
-  (top, bottom) = (tab.bounding_box(css(".shell > header")), tab.bounding_box(css(".shell nav")))
-  box = tab.bounding_box(css(selector))
-  top.y + top.height <= box.y < box.y + box.height <= bottom.y < 800.0
 }
 
 test "a phone's first screen has the next measurement and the offer, however much else is said" {
