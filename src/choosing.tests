@@ -1,11 +1,13 @@
 // An adviser on a phone moves between measurements, and each reading goes to the one it was for.
 import test_tabs { BrowserTab, css }
-import server/scenarios
-import ../share/examples { vague_outline }
-import ../share/lengths { exactly }
-import ../share/roof { Outline }
-import ./company { ann_and_dee, counts, is_on_screen, sheet }
+import server/scenarios { wait }
+import ../share/examples { rough_chimney, vague_outline }
+import ../share/lengths { Length, exactly }
+import ../share/measurements { Measurement }
+import ../share/roof { Outline, Roof }
+import ./company { ann_and_dee, counts, from_left, is_on_screen, sheet }
 import ./main { play }
+import ./measuring
 import ./surveys
 
 with scenarios, test_tabs
@@ -32,4 +34,75 @@ test "the link at the top leads to the measurement that it names, after another 
     expect counts(tab) == "20 certain, 4 doubtful"
     expect sheet(ann, id).contents.roof.outline == Outline { ..vague_outline, slope: exactly(7.9) }
   })
+}
+
+type Step =
+  | follow_link
+  | tap_second
+  | tap_last
+  | enter
+  | save
+  | reload
+  | go_and_return
+  | read_elsewhere
+
+type Steps = List<Step> where it.size <= 8
+
+// Whatever came before, a button leads to the form that it names, that form holds only what was
+// typed for its own measurement, and saving it changes only that one.
+test "a reading only ever goes to the measurement that was named" (steps: Steps) {
+  set_time_limit(120s)
+  play(() => {
+    (ann, _) = ann_and_dee()
+    id = ann.send(Server.surveys.start("4 Elm Row", vague_outline))
+    ann.send(Server.measuring.add_obstacle(id, :chimney, from_left, rough_chimney))
+    tab = ann.open_tab("/surveys/{id}")
+    tab.resize(390, 800)
+
+    for step in steps + [:enter, :follow_link, :enter, :save] {
+      if tab.is_visible("Nothing left to measure") { return }
+      roof = sheet(ann, id).contents.roof
+      open = named(roof, form_for(tab))
+      match step {
+        :follow_link => follow(tab, ".measure-next-link", "strong")
+        :tap_second | :tap_last => if tab.is_visible(css(".stakes")) {
+          place = if step is :tap_second { "nth-child(2)" } else { "last-child" }
+          follow(tab, ".stakes button:{place}", "span:first-child")
+        }
+        :enter => tab.type("Tape reading", "{reading_of(open, roof)}")
+        :save => if tab.value("Tape reading") != "" {
+          tab.click("Save reading")
+          expect sheet(ann, id).contents.roof == open.pinned_in(roof, reading_of(open, roof))
+        }
+        :reload => tab.reload()
+        :go_and_return => {
+          tab.click("Surveys")
+          tab.back()
+        }
+        :read_elsewhere =>
+          ann.send(Server.measuring.record_reading(id, open, reading_of(open, roof)))
+      }
+
+      wait(2s)
+      if tab.is_visible("Tape reading") and tab.value("Tape reading") != "" {
+        expect tab.value("Tape reading") == "{reading_of(named(roof, form_for(tab)), roof)}"
+      }
+    }
+  })
+}
+
+fn follow(tab: BrowserTab, button: Str, label: Str) {
+  name = tab.texts(css("{button} {label}")).join("")
+  tab.click(css(button))
+  expect form_for(tab) == name
+}
+
+fn named(roof: Roof, name: Str) -> Measurement {
+  measurements.all_of(roof).first_where(it => it.name_in(roof) == name)
+    else panic("no measurement is called {name}")
+}
+
+// No two of this roof's rough measurements have the same reading.
+fn reading_of(measurement: Measurement, roof: Roof) -> Length {
+  measurement.range_in(roof)?.low else panic("it isn't on the roof")
 }
