@@ -45,7 +45,8 @@ Approvals:
 - The adviser takes an offer with one press, even if that withdraws an approval. It's refused if the survey has changed since their screen showed it. If the offer changes on their screen because of a change made elsewhere, their next press is stopped once.
 - The app measures for the saved layout while that has doubtful panels. Then it measures for the compared layout with the most certain and doubtful panels together, even if two can't both fit, so long as that total exceeds every compared layout's certain count. Ties go to more certain panels, and then as for the offer.
 - Whoever can read a survey can preview the offered layout and the one being measured for. Panels at stake are marked only on the one being measured for. A preview ends when its layout is no longer either. Nobody can send for review or approve while viewing one.
-- On a phone, the next measurement's name and any offer come straight after the survey's heading, above any notice.
+- On a phone, the next measurement's name and any offer come straight after the survey's heading, above any notice. Tapping the name leads to that measurement's form, whichever was chosen before.
+- What's typed for one measurement never appears in another's form. It's dropped when another is chosen.
 - The printed sheet and the list of surveys always give the saved layout. The sheet leaves out the offer and the list of removed obstacles. It neither names nor highlights a measurement that's for another layout, so an obstacle gets no tape line for one.
 - A panel is doubtful if it fits for some values within the ranges but not for all. One that fits for none isn't drawn. A panel that's exactly the clearance away fits.
 - The clearance round an obstacle's corner is square.

@@ -45,6 +45,7 @@ type Step =
   | reload
   | go_and_return
   | read_elsewhere
+  | read_while_away
 
 type Steps = List<Step> where it.size <= 8
 
@@ -63,6 +64,7 @@ test "a reading only ever goes to the measurement that was named" (steps: Steps)
       if tab.is_visible("Nothing left to measure") { return }
       roof = sheet(ann, id).contents.roof
       open = named(roof, form_for(tab))
+      reading = Server.measuring.record_reading(id, open, reading_of(open, roof))
       match step {
         :follow_link => follow(tab, ".measure-next-link", "strong")
         :tap_second | :tap_last => if tab.is_visible(css(".stakes")) {
@@ -75,15 +77,17 @@ test "a reading only ever goes to the measurement that was named" (steps: Steps)
           expect sheet(ann, id).contents.roof == open.pinned_in(roof, reading_of(open, roof))
         }
         :reload => tab.reload()
-        :go_and_return => {
+        :go_and_return | :read_while_away => {
           tab.click("Surveys")
+          if step is :read_while_away { ann.send(reading) }
           tab.back()
         }
-        :read_elsewhere =>
-          ann.send(Server.measuring.record_reading(id, open, reading_of(open, roof)))
+        :read_elsewhere => {
+          ann.send(reading)
+          wait(1s)
+        }
       }
 
-      wait(2s)
       if tab.is_visible("Tape reading") and tab.value("Tape reading") != "" {
         expect tab.value("Tape reading") == "{reading_of(named(roof, form_for(tab)), roof)}"
       }

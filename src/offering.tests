@@ -7,8 +7,8 @@ import ../share/examples { exact_outline }
 import ../share/lengths { Range, exactly }
 import ../share/roof { Corner, Outline }
 import ./company {
-  is_on_screen, ann_and_dee, approve, cancel, counts, entries, offered, set_edge_clearance, set_outline, sheet,
-  status, submit, survey_with_vent, take_offer, type_range,
+  is_on_screen, ann_and_dee, approve, cancel, counts, entries, offered, set_edge_clearance,
+  set_outline, sheet, status, submit, survey_with_vent, take_offer, type_range,
 }
 import ./main { play }
 import ./surveys

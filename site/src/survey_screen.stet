@@ -2,6 +2,7 @@
 import extra/data_table/pagination { Pagination }
 import widgets/tabs
 import ../../share/layouts { Comparison }
+import ../../share/measurements { Measurement }
 import ../../share/roof { Layout }
 import ../../share/stakes { Stake }
 import ../../src/history
@@ -33,6 +34,7 @@ view SurveyScreen(id: Text, edit page: Size = 1) at "/surveys/{id}" in Shell {
   }
 
   live ranked = @comparison?.to_measure(@contents.roof, @contents.standard) else List<Stake>()
+  var chosen: Measurement? = none  // Otherwise the form is for the first of `ranked`.
   var preview: Layout? = none
 
   task end_outdated_preview {
@@ -59,7 +61,7 @@ view SurveyScreen(id: Text, edit page: Size = 1) at "/surveys/{id}" in Shell {
 
   // These two come before any notice, so that they're on a phone's first screen.
   if @ranked.first() is some(next) {
-    <MeasureNextLink name={next.measurement.name_in(@contents.roof)}/>
+    <MeasureNextLink name={next.measurement.name_in(@contents.roof)} on.follow={@chosen = none}/>
   }
   if @comparison is some(found) and found.offer is some(offer) {
     <Offer shown={@shown} saved={found.saved} offer={offer} preview={edit @preview}/>
@@ -67,7 +69,7 @@ view SurveyScreen(id: Text, edit page: Size = 1) at "/surveys/{id}" in Shell {
   <ReviewNotice shown={@shown}/>
   if @shown.newer_standard is some(current) { <OldStandard shown={@shown} current={current}/> }
   <StrayObstacles roof={@contents.roof} is_canceled={@shown.status is :canceled}/>
-  <Workbench shown={@shown} comparison={@comparison} ranked={@ranked} preview={edit @preview}/>
+  <Workbench shown={@shown} comparison={@comparison} ranked={@ranked} chosen={edit @chosen} preview={edit @preview}/>
   <tabs.Tabs
     id="sections"
     aria-label="Sections"

@@ -15,10 +15,10 @@ pub view Workbench(
   shown: ShownSurvey,
   comparison: Comparison?,
   ranked: [Stake],
+  edit chosen: Measurement?,
   edit preview: Layout?,
 ) {
   live contents = shown.sheet.contents
-  var chosen: Measurement? = none
   live focus = ranked.first_where(it => it.measurement == @chosen) else ranked.first()
   live other_layout = comparison?.other_measured_for()
 
