@@ -1,5 +1,5 @@
 import test_tabs { open_tab }
-import server/scenarios { TestClient, anonymous, checkpoint }
+import server/scenarios { TestClient, anonymous, checkpoint, wait }
 import ./account { mailed_code, signed_in }
 import ./main { play }
 import ./people
@@ -12,6 +12,15 @@ pub fn invited(name: Str, role: Role = :adviser) -> (TestClient, Text) {
   admin.send(Server.people.invite(name, "{name}@example.com", role))
   anonymous().send(Server.reset.set_password(mailed_code(name, since), "a-password"))
   (signed_in(name), id_of(admin, name))
+}
+
+// Their open pages then ask them to sign in again, and their old TestClient no longer works.
+pub fn end_session(name: Str) {
+  admin = signed_in("admin")
+  for is_disabled in [true, false] {
+    admin.send(Server.people.set_disabled(id_of(admin, name), is_disabled))
+    wait(2s)
+  }
 }
 
 fn id_of(staff: TestClient, name: Str) -> Text {

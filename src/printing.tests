@@ -1,0 +1,98 @@
+// A survey's printed sheet is the one that it has when it's freshly opened.
+import test_tabs { BrowserTab, css }
+import server/scenarios
+import ../share/examples { vague_outline }
+import ./company { ann_and_dee, counts, survey_with_vent, type_range }
+import ./main { play }
+import ./people { end_session }
+import ./surveys
+
+with scenarios, test_tabs
+
+// Unlike `count`, this leaves out what's hidden.
+fn shown(tab: BrowserTab, selector: Str) -> Int { tab.texts(css(selector)).size }
+
+fn expect_whole_sheet(tab: BrowserTab) {
+  tab.set_printing(true)
+  expect counts(tab) == "14 certain, 0 doubtful" and shown(tab, ".panel") == 14
+  expect shown(tab, ".roof, .origin, .dimension") == 4
+  frame = tab.bounding_box(css(".drawing-card"))
+  for part in tab.bounding_boxes(css(".roof, .origin, .dimension, .panel")) {
+    expect frame.x <= part.x and part.x + part.width <= frame.x + frame.width
+    expect frame.y <= part.y and part.y + part.height <= frame.y + frame.height
+  }
+
+  expect tab.texts(css(".measurements dd")).join(", ")
+    == "8 m, 6.2 m, bottom left, portrait, 0 m, 0 m, 2.6 m, 2 m, 0.1 m, 0.1 m"
+  expect shown(tab, ".history, dialog, form") == 0
+  tab.set_printing(false)
+}
+
+fn open_roof_with_vent() -> BrowserTab {
+  (ann, _) = ann_and_dee()
+  ann.open_tab("/surveys/{survey_with_vent(ann)}")
+}
+
+test "the sheet has the whole roof after zooming in, and the screen stays zoomed" {
+  play(() => {
+    tab = open_roof_with_vent()
+    whole = tab.bounding_box(css(".roof")).width
+    for _ in 0..2 { tab.click("Zoom in") }
+    is_previewing = each(false, true)
+    if is_previewing { tab.click("Preview portrait (0.2, 0.2)") }
+    scenarios.wait(1s)
+    expect_whole_sheet(tab)
+
+    if is_previewing { tab.click("Back to the saved layout") }
+    scenarios.wait(1s)
+    expect (tab.bounding_box(css(".roof")).width / whole).to_fixed(2) == "4.00"
+  })
+}
+
+test "the sheet has the measurements while History is open, and that stays open" {
+  play(() => {
+    tab = open_roof_with_vent()
+    tab.click("History")
+    expect_whole_sheet(tab)
+    expect tab.is_visible(css(".history")) and shown(tab, ".measurements") == 0
+  })
+}
+
+test "the sheet has the saved roof while it's being edited, and the typing stays" {
+  play(() => {
+    tab = open_roof_with_vent()
+    tab.click("Edit roof")
+    type_range(tab, "Roof width", "12", "12")
+    expect_whole_sheet(tab)
+    expect tab.value("Roof width from") == "12" and tab.value("Roof width to") == "12"
+    expect shown(tab, "dialog .panel") == 26
+  })
+}
+
+test "the sheet names the measurement with the most at stake, whichever was tapped" {
+  play(() => {
+    (ann, _) = ann_and_dee()
+    tab = ann.open_tab("/surveys/{ann.send(Server.surveys.start("4 Elm Row", vague_outline))}")
+    tab.click("Roof width 4 panels")
+    tab.type("Tape reading", "7.5")
+    tab.set_printing(true)
+    expect tab.texts(css(".measure-next hgroup > *"))
+      == ["Measure next", "Slope length", "12 panels at stake · now 5.5–8 m"]
+    expect tab.texts(css(".asked text")) == ["Slope 5.5–8 m"] and shown(tab, ".at-stake") == 12
+
+    tab.set_printing(false)
+    expect tab.texts(css(".measure-next h2")) == ["Roof width"] and shown(tab, ".at-stake") == 4
+    expect tab.value("Tape reading") == "7.5"
+  })
+}
+
+test "a page that's asking to sign in again prints nothing of the survey" {
+  play(() => {
+    tab = open_roof_with_vent()
+    if each(false, true) { tab.click("Edit roof") }
+    end_session("ann")
+    tab.set_printing(true)
+    expect tab.is_visible("Your session has ended.")
+    expect shown(tab, ".shell :is(h1, h2, .counts, .drawing, .panel, .measurements, form)") == 0
+  })
+}
