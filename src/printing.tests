@@ -1,8 +1,12 @@
 // A survey's printed sheet is the one that it has when it's freshly opened.
+import random
 import test_tabs { BrowserTab, css }
 import server/scenarios
 import ../share/examples { vague_outline }
-import ./company { ann_and_dee, counts, survey_with_vent, type_range }
+import ./company {
+  add_vents, ann_and_dee, approve, counts, remove, set_edge_clearance, submit, survey_with_vent,
+  type_range,
+}
 import ./main { play }
 import ./people { end_session }
 import ./surveys
@@ -95,4 +99,65 @@ test "a page that's asking to sign in again prints nothing of the survey" {
     expect tab.is_visible("Your session has ended.")
     expect shown(tab, ".shell :is(h1, h2, .counts, .drawing, .panel, .measurements, form)") == 0
   })
+}
+
+// This finds the controls on the screen, so it also tries any that are added later.
+test "whatever is pressed or typed, the sheet is that of the freshly opened survey" {
+  set_time_limit(120s)
+  play(() => {
+    (ann, dee) = ann_and_dee()
+    id = survey_with_vent(ann, vague_outline)
+    add_vents(ann, id, 1)
+    remove(ann, id, 2)
+    submit(ann, id)
+    approve(dee, id)
+    set_edge_clearance(dee, 0.6)
+
+    (person, address) = (if each(true, false) { ann } else { dee }, "/surveys/{id}")
+    (tab, untouched) = (person.open_tab(address), person.open_tab(address, browser: "other"))
+    untouched.set_printing(true)
+    var rng = random.new(each(1, 2, 3))
+    for _ in 0..25 {
+      buttons = labels(tab, '[', ']').filter(it => not leads_away.has(it))
+      tab.click(buttons[rng.below(buttons.size)])
+      for field in labels(tab, '<', '>').filter(it => not choices.has(it)) {
+        if rng.below(3) == 0 { tab.type(field, "{5 + rng.below(5)}") }
+      }
+
+      scenarios.wait(1s)
+      tab.set_printing(true)
+      expect as_printed(tab) == as_printed(untouched)
+      tab.set_printing(false)
+    }
+  })
+}
+
+const leads_away: List<Text> = [
+  "Measure Only What Matters",
+  "Surveys",
+  "Standard",
+  "People",
+  "Your account",
+  "Sign out",
+  "Print",
+]
+
+const choices: List<Text> = ["Starting corner", "Panels", "New adviser"]
+
+// Reads the enabled controls from `screen`, where one is written as in `[History, on]`.
+fn labels(tab: BrowserTab, opening: u8, closing: u8) -> List<Text> {
+  controls = tab.screen().split(opening).list()[1..].map(it => Text(it.cut(closing).0))
+  controls.filter(it => not it.ends_with("disabled")).map(it => it.cut(':').0.replace(", on", ""))
+}
+
+// Gives the sheet's words, and where its parts are, from the heading.
+fn as_printed(tab: BrowserTab) -> (Text, List<Text>) {
+  heading = tab.bounding_box(css("h1"))
+  places = tab.bounding_boxes(css(".card, .roof, .panel, .dimension")).map(box => {
+    [box.x - heading.x, box.y - heading.y, box.width, box.height]
+      .map(it => it.to_fixed(0))
+      .join(" ")
+  })
+
+  (tab.screen(), places + tab.texts(css(".asked, .at-stake")))
 }
