@@ -20,6 +20,7 @@ The drawing:
 - "Nothing left to measure" means that the count is the same for all values within the ranges, and that for none of them does a compared layout fit more panels than the offer's certain count, or the saved layout's if there's no offer.
 - Taking an offer gives exactly the certain count that it showed, and no compared layout has more.
 - Readings, redraws and previews never change the saved layout.
+- A survey's printed sheet depends only on what's saved, and never on what was done on the screen.
 - An obstacle is only ever drawn from the corner that it was measured from.
 - No two obstacles on a roof share a number, and a removed one's number is never used again.
 - An obstacle that's put back has exactly the kind and the ranges that it had when it was removed.
@@ -47,7 +48,8 @@ Approvals:
 - Whoever can read a survey can preview the offered layout and the one being measured for. Panels at stake are marked only on the one being measured for. A preview ends when its layout is no longer either. Nobody can send for review or approve while viewing one.
 - On a phone, the next measurement's name and any offer come straight after the survey's heading, above any notice. Tapping the name leads to that measurement's form, whichever was chosen before.
 - What's typed for one measurement never appears in another's form. It's dropped when another is chosen.
-- The printed sheet and the list of surveys always give the saved layout. The sheet leaves out the offer and the list of removed obstacles. It neither names nor highlights a measurement that's for another layout, so an obstacle gets no tape line for one.
+- The printed sheet and the list of surveys always give the saved layout. The sheet has the whole drawing, the measurements and the one with the most at stake. It leaves out the offer, the list of removed obstacles, the history, and any dialog or message that's open. It neither names nor highlights a measurement that's for another layout, so an obstacle gets no tape line for one.
+- Printing leaves the screen and any typing as they were. A page that's asking to sign in again prints nothing of the survey.
 - A panel is doubtful if it fits for some values within the ranges but not for all. One that fits for none isn't drawn. A panel that's exactly the clearance away fits.
 - The clearance round an obstacle's corner is square.
 - A panel is at stake on a measurement if that measurement could decide whether it fits. One panel can be at stake on several.

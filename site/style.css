@@ -55,13 +55,17 @@ h1, .note { overflow-wrap: anywhere }
 }
 
 @media screen {
-  /* With `display: none`, a drawing's pattern would stop painting in the other drawings. */
-  .print-only { position: absolute; width: 0; height: 0; overflow: hidden; visibility: hidden }
+  .printed-sheet { display: none }
 }
 
 @media print {
   :root { color-scheme: light }
   .screen-only, button { display: none !important }
+  .printed-sheet > .cards { margin-block-start: 1.5rem }
+
+  /* The look would print an open dialog in place of the sheet. */
+  :root:has(.printed-sheet) dialog:not(.sign-in-again) { display: none !important }
+  :root:has(.printed-sheet) :focus { outline: 0 }
 }
 
 /* Signing in */

@@ -6,6 +6,9 @@ import ./main { play }
 
 with scenarios, test_tabs
 
+// A survey's printed sheet has a drawing of its own, which is hidden on the screen.
+pub fn on_screen(selector: Str) -> Text { css("{selector}:not(.printed-sheet *)") }
+
 // Gives a rectangle's left, bottom, width and height.
 pub fn place(tab: BrowserTab, selector: Str) -> Text {
   (width, height) = (number(tab, selector, "width"), number(tab, selector, "height"))
@@ -33,14 +36,15 @@ fn in_meters(tab: BrowserTab, lengths: [F64]) -> Text {
 }
 
 fn number(tab: BrowserTab, selector: Str, name: Str) -> F64 {
-  tab.attribute(css(selector), name)?.to_float() else panic("{selector} has no {name}")
+  tab.attribute(on_screen(selector), name)?.to_float() else panic("{selector} has no {name}")
 }
 
 test "the panels are drawn to scale, from the starting corner" {
   play(() => {
     (ann, _) = ann_and_dee()
     tab = ann.open_tab("/surveys/{start_survey(ann)}")
-    expect tab.count(css(".panel.certain")) == 15 and tab.count(css(".panel.doubtful")) == 3
+    expect tab.count(on_screen(".panel.certain")) == 15
+      and tab.count(on_screen(".panel.doubtful")) == 3
     expect place(tab, "rect:nth-child(1 of .certain)") == "0.5 0.5 1 1.5"
     expect place(tab, "rect:nth-child(3 of .doubtful)") == "6 3.7 1 1.5"
     expect tab.texts(css(".dimension text")) == ["Width 7–8 m", "Slope 5.8–6.2 m"]

@@ -90,6 +90,23 @@ test "the sheet names the measurement with the most at stake, whichever was tapp
   })
 }
 
+test "the sheet has no refusal or question that's on the screen" {
+  play(() => {
+    tab = open_roof_with_vent()
+    tab.set_printing(true)
+    fresh = as_printed(tab)
+    tab.set_printing(false)
+
+    tab.set_network(:offline)
+    tab.click("Take the offer")
+    scenarios.wait(5s)
+    if each(false, true) { tab.click("Remove Vent 1") }
+    expect tab.is_visible(css("#notices"))
+    tab.set_printing(true)
+    expect as_printed(tab) == fresh
+  })
+}
+
 test "a page that's asking to sign in again prints nothing of the survey" {
   play(() => {
     tab = open_roof_with_vent()
@@ -118,8 +135,15 @@ test "whatever is pressed or typed, the sheet is that of the freshly opened surv
     untouched.set_printing(true)
     var rng = random.new(each(1, 2, 3))
     for _ in 0..25 {
-      buttons = labels(tab, '[', ']').filter(it => not leads_away.has(it))
-      tab.click(buttons[rng.below(buttons.size)])
+      menu = tab.texts(css("[role=menuitem]"))
+      in_reach = if menu.is_empty() { labels(tab, '[', ']') } else { menu }
+      buttons = in_reach.filter(it => not never_pressed.has(it))
+      if buttons.is_empty() {
+        tab.click(css(".floating-backdrop"))
+      } else {
+        tab.press_in(buttons[rng.below(buttons.size)], "enter")
+      }
+
       for field in labels(tab, '<', '>').filter(it => not choices.has(it)) {
         if rng.below(3) == 0 { tab.type(field, "{5 + rng.below(5)}") }
       }
@@ -132,7 +156,9 @@ test "whatever is pressed or typed, the sheet is that of the freshly opened surv
   })
 }
 
-const leads_away: List<Text> = [
+// These leave the survey, print it, or clear a message that should be tried on the sheet.
+const never_pressed: List<Text> = [
+  "Dismiss",
   "Measure Only What Matters",
   "Surveys",
   "Standard",
@@ -159,5 +185,6 @@ fn as_printed(tab: BrowserTab) -> (Text, List<Text>) {
       .join(" ")
   })
 
-  (tab.screen(), places + tab.texts(css(".asked, .at-stake")))
+  // `screen` calls a link that's behind a dialog disabled, which paper doesn't show.
+  (tab.screen().replace(", disabled]", "]"), places + tab.texts(css(".asked, .at-stake")))
 }

@@ -8,7 +8,7 @@ import ../share/roof { Corner, Footprint, Outline }
 import ./company {
   ann_and_dee, counts, from_left, offered, start_survey, survey_with_chimney, survey_with_vent,
 }
-import ./drawing { place, tape }
+import ./drawing { on_screen, place, tape }
 import ./main { play }
 import ./measuring
 import ./surveys
@@ -27,7 +27,8 @@ test "two readings settle a roof that has five rough measurements" {
     (ann, _) = ann_and_dee()
     tab = ann.open_tab("/surveys/{survey_with_chimney(ann)}")
     expect asked_for(tab) == "Measure next / Roof width / 3 panels at stake · now 7–8 m"
-    expect tab.count(css(".at-stake")) == 3 and tab.texts(css(".asked text")) == ["Width 7–8 m"]
+    expect tab.count(on_screen(".at-stake")) == 3
+      and tab.texts(css(".asked text")) == ["Width 7–8 m"]
 
     tab.type("Tape reading", "7.62")
     expect tab.is_visible("That makes 16 certain and 1 doubtful.")

@@ -3,8 +3,8 @@ text { fill: var(--foreground); text-anchor: middle; dominant-baseline: central 
 
 .roof { fill: var(--roof); stroke: var(--pencil); stroke-width: 1.5 }
 .maybe { fill: url(#hatch); stroke: var(--pencil); stroke-width: 0.75 }
-/* Every drawing is hatched with the first one's pattern, even while a preview hides that one. */
-.hatch { stroke: var(--pencil); stroke-opacity: 0.55; visibility: visible }
+.patterns { position: absolute; width: 0; height: 0 }
+.hatch { stroke: var(--pencil); stroke-opacity: 0.55 }
 .origin { fill: var(--card); stroke: var(--foreground); stroke-width: 3 }
 .caption { fill: var(--muted-foreground); font-size: 0.75em; letter-spacing: 0.2em }
 
@@ -48,9 +48,4 @@ text { fill: var(--foreground); text-anchor: middle; dominant-baseline: central 
 /* The drawing shrinks to fit a phone, so its words have to grow. */
 @media screen and (max-width: 40rem) {
   .drawing { padding-bottom: 2.75rem; font-size: 27px }
-}
-
-/* Unlike `screen-only`, this is inherited, so a test can tell that the shapes inside are hidden. */
-@media print {
-  .unprinted { visibility: hidden }
 }

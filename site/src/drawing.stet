@@ -5,15 +5,8 @@ import ../../share/roof { Obstacle, Outline, Roof }
 import ../../share/standard { Clearance, Standard }
 import ./paper { Paper, Point, Rectangle, likeliest, reach }
 
-// `asked` is a measurement to point out. One for another layout is only pointed out on the screen,
-// since the printed sheet wouldn't say why.
-pub view Drawing(
-  roof: Roof,
-  standard: Standard,
-  asked: Measurement?,
-  is_for_other_layout: Bool,
-  panels_at_stake: [Panel],
-) {
+// `asked` is a measurement to point out.
+pub view Drawing(roof: Roof, standard: Standard, asked: Measurement?, panels_at_stake: [Panel]) {
   live sheet = Paper(roof)
   live plan = grid.plan(roof, standard)
   live at_stake = Set.of(panels_at_stake)
@@ -43,32 +36,33 @@ pub view Drawing(
     for obstacle in roof.obstacles {
       <ObstacleShape sheet={@sheet} obstacle={obstacle} clearance={standard.obstacle_clearance}/>
     }
-    <g class.unprinted={is_for_other_layout}>
-      <RoofDimensions sheet={@sheet} outline={roof.outline} asked={asked}/>
-      if asked is some(:obstacle(number, dimension)) and roof.index_of(number) is some(i) {
-        (from, to) = @sheet.tape(roof.obstacles[i].footprint, dimension)
-        <g class="halo"><DimensionLine from={from} to={to}/></g>
-        <g class="dimension asked"><DimensionLine from={from} to={to}/></g>
-      }
-    </g>
-    if is_for_other_layout {
-      <g class="print-only"><RoofDimensions sheet={@sheet} outline={roof.outline} asked={none}/></g>
+    <RoofDimensions sheet={@sheet} outline={roof.outline} asked={asked}/>
+    if asked is some(:obstacle(number, dimension)) and roof.index_of(number) is some(i) {
+      (from, to) = @sheet.tape(roof.obstacles[i].footprint, dimension)
+      <g class="halo"><DimensionLine from={from} to={to}/></g>
+      <g class="dimension asked"><DimensionLine from={from} to={to}/></g>
     }
+  </svg>
+}
+
+// Every drawing uses this pattern. It's apart from them, since it wouldn't paint from a hidden one.
+pub view Hatching() {
+  <svg class="patterns" aria-hidden="true">
+    <pattern
+      id="hatch"
+      width="7"
+      height="7"
+      patternUnits="userSpaceOnUse"
+      patternTransform="rotate(45)"
+    >
+      <line class="hatch" x1="1" y1="0" x2="1" y2="7"/>
+    </pattern>
   </svg>
 }
 
 view Surface(sheet: Paper, outline: Outline) {
   largest = sheet.from_corner(outline.width.high, outline.slope.high)
 
-  <pattern
-    id="hatch"
-    width="7"
-    height="7"
-    patternUnits="userSpaceOnUse"
-    patternTransform="rotate(45)"
-  >
-    <line class="hatch" x1="1" y1="0" x2="1" y2="7"/>
-  </pattern>
   <Shape class="maybe" at={largest}/>
   <Shape class="roof" at={sheet.from_corner(outline.width.low, outline.slope.low)}/>
   <text class="caption" x={largest.center().x} y={largest.y - 16.0}>"RIDGE"</text>

@@ -23,7 +23,6 @@ pub view DrawingCard(
         roof={roof}
         standard={standard}
         asked={focus?.measurement}
-        is_for_other_layout={focus is not none and not marks_stake}
         panels_at_stake={@at_stake}
       />
     </Zoomable>

@@ -6,6 +6,7 @@ import widgets/dialog
 import widgets/menus
 import widgets/toasts
 import ../../src/account { Me }
+import ./drawing { Hatching }
 import ./sign_in { SignInAgain }
 
 const app_name = "Measure Only What Matters"
@@ -29,6 +30,7 @@ pub view Shell(children: view()) in Layout {
 
   task live { await Server.follow_changes() }
 
+  <Hatching/>
   <div class="shell">
     <header>
       <a class="brand" href="/"><Icon name={icons.ruler}/>{app_name}</a>

@@ -3,7 +3,7 @@ import icons { Icon }
 import ../../share/grid
 import ../../share/lengths { Length }
 import ../../share/measurements { Measurement }
-import ../../share/roof { Corner, Layout }
+import ../../share/roof { Corner, Layout, Roof }
 import ../../share/stakes { Stake }
 import ../../share/tallies { Tally }
 import ../../src/measuring
@@ -25,18 +25,9 @@ pub view MeasureNext(
   live roof = sheet.contents.roof
   live is_first = ranked.first()?.measurement == focus.measurement
 
-  <div
-    id="measure-next"
-    class="card stack measure-next"
-    class.screen-only={other_layout is not none}
-    tabindex="-1"
-  >
+  <div id="measure-next" class="card stack measure-next" tabindex="-1">
     <hgroup aria-live="polite">
-      <p class="eyebrow">
-        if @is_first { "Measure next" } else { "Also worth measuring" }
-      </p>
-      <h2>{focus.measurement.name_in(@roof)}</h2>
-      <p>"{focus.panels.size.with_noun("panel", "panels")} at stake · now {focus.range.label()}"</p>
+      <StakeHeading roof={@roof} stake={focus} is_first={@is_first}/>
       if other_layout is some(other) {
         <p>
           "For {other.layout.name()}, which has {other.certain} certain and may fit up to {other.total()}."
@@ -57,12 +48,7 @@ pub view MeasureNext(
     }
   </div>
   if ranked.size > 1 {
-    <div
-      class="stakes"
-      class.screen-only={other_layout is not none}
-      role="group"
-      aria-label="Panels at stake"
-    >
+    <div class="stakes" role="group" aria-label="Panels at stake">
       for stake in ranked key stake.measurement.name_in(@roof) {
         <button
           class="plain"
@@ -75,6 +61,21 @@ pub view MeasureNext(
       }
     </div>
   }
+}
+
+pub view PrintedMeasureNext(roof: Roof, next: Stake, may_change: Bool) {
+  <div class="card stack measure-next">
+    <hgroup><StakeHeading roof={roof} stake={next} is_first/></hgroup>
+    if may_change { <p>{directions(next.measurement, roof.outline.corner)}</p> }
+  </div>
+}
+
+view StakeHeading(roof: Roof, stake: Stake, is_first: Bool) {
+  <p class="eyebrow">
+    if is_first { "Measure next" } else { "Also worth measuring" }
+  </p>
+  <h2>{stake.measurement.name_in(roof)}</h2>
+  <p>"{stake.panels.size.with_noun("panel", "panels")} at stake · now {stake.range.label()}"</p>
 }
 
 // On a narrow screen `MeasureNext` is below the drawing, so this names it at the top. `on.follow`
@@ -90,10 +91,7 @@ pub view MeasureNextLink(name: Str, on.follow) {
 view ReadingForm(sheet: Sheet, stake: Stake, other_layout: Layout?) {
   var reading: Length? = none
 
-  <form
-    class="screen-only"
-    on.submit={await Server.measuring.record_reading(sheet.id, stake.measurement, form)}
-  >
+  <form on.submit={await Server.measuring.record_reading(sheet.id, stake.measurement, form)}>
     <MetersField label="Tape reading" name="reading" value={edit @reading}/>
     if @reading is some(typed)
         and stake.measurement.pinned_in(sheet.contents.roof, typed) is some(roof) {
@@ -130,9 +128,7 @@ pub view NothingToMeasure(offer: Tally?) {
       <p>"The count is the same wherever in these ranges the true lengths lie."</p>
     </hgroup>
     if offer is some(better) {
-      <strong class="screen-only">
-        "But see the offer above: {better.layout.name()} fits {better.certain}."
-      </strong>
+      <strong>"But see the offer above: {better.layout.name()} fits {better.certain}."</strong>
     }
   </div>
 }

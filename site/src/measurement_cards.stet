@@ -11,17 +11,11 @@ import ../../src/surveys { Sheet, ShownSurvey }
 import ./edit_dialogs { ObstacleDialog, OutlineDialog }
 
 pub view MeasurementCards(shown: ShownSurvey) {
-  live obstacles = shown.sheet.contents.roof.obstacles
   live may_change = shown.allowed.has(:change)
 
-  <div class="cards" tabindex="-1">
-    <OutlineCard sheet={shown.sheet} may_change={@may_change}/>
-    for obstacle in @obstacles {
-      <ObstacleCard sheet={shown.sheet} obstacle={obstacle} may_change={@may_change}/>
-    }
-  </div>
+  <RoofCards sheet={shown.sheet} may_change={@may_change}/>
   if not shown.removals.is_empty() {
-    <section class="stack removals screen-only" aria-label="Removed" tabindex="-1">
+    <section class="stack removals" aria-label="Removed" tabindex="-1">
       <h2>"Removed"</h2>
       <div class="cards">
         for removal in shown.removals key removal.obstacle.number {
@@ -30,6 +24,15 @@ pub view MeasurementCards(shown: ShownSurvey) {
       </div>
     </section>
   }
+}
+
+pub view RoofCards(sheet: Sheet, may_change: Bool) {
+  <div class="cards" tabindex="-1">
+    <OutlineCard sheet={sheet} may_change={may_change}/>
+    for obstacle in sheet.contents.roof.obstacles {
+      <ObstacleCard sheet={sheet} obstacle={obstacle} may_change={may_change}/>
+    }
+  </div>
 }
 
 view OutlineCard(sheet: Sheet, may_change: Bool) {

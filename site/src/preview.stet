@@ -17,7 +17,7 @@ pub view PreviewButton(layout: Layout, edit preview: Layout?) {
 
 // Goes round the drawing of a preview, so that it can't be taken for the saved one.
 pub view PreviewFrame(layout: Layout, children: view(), on.close) {
-  <div id="preview" class="stack preview screen-only">
+  <div id="preview" class="stack preview">
     <div class="row spread">
       <p role="status">
         <strong>"Preview of {layout.name()}."</strong>

@@ -12,6 +12,7 @@ import ./layout { Shell }
 import ./measure_next { MeasureNextLink }
 import ./measurement_cards { MeasurementCards }
 import ./offer { Offer }
+import ./printed_sheet { PrintedSheet }
 import ./review { ReviewButtons, ReviewNotice, StatusBadge }
 import ./survey_menu { SurveyMenu }
 import ./warnings { OldStandard, StrayObstacles }
@@ -72,6 +73,7 @@ view SurveyScreen(id: Text, edit page: Size = 1) at "/surveys/{id}" in Shell {
   <Workbench shown={@shown} comparison={@comparison} ranked={@ranked} chosen={edit @chosen} preview={edit @preview}/>
   <tabs.Tabs
     id="sections"
+    class="screen-only"
     aria-label="Sections"
     items={Section.all}
     selected={@section}
@@ -79,7 +81,7 @@ view SurveyScreen(id: Text, edit page: Size = 1) at "/surveys/{id}" in Shell {
   >
     view label(item) { {item.title} }
   </tabs.Tabs>
-  <tabs.Panel id="sections">
+  <tabs.Panel id="sections" class="screen-only">
     match @section {
       :measurements => <MeasurementCards shown={@shown}/>
       :history => {
@@ -90,4 +92,5 @@ view SurveyScreen(id: Text, edit page: Size = 1) at "/surveys/{id}" in Shell {
       }
     }
   </tabs.Panel>
+  <PrintedSheet shown={@shown} comparison={@comparison} ranked={@ranked}/>
 }

@@ -22,10 +22,10 @@ pub view Workbench(
   live focus = ranked.first_where(it => it.measurement == @chosen) else ranked.first()
   live other_layout = comparison?.other_measured_for()
 
-  <div class="with-sidebar">
+  <div class="with-sidebar screen-only">
     <div class="stack" tabindex="-1">
-      // This is what's printed, even during a preview.
-      <div class.print-only={@preview is not none}>
+      // This keeps its zoom during a preview.
+      <div hidden={@preview is not none}>
         <DrawingCard
           roof={@contents.roof}
           standard={@contents.standard}
@@ -59,20 +59,22 @@ pub view Workbench(
       } else if comparison is not none {
         <NothingToMeasure offer={comparison?.offer}/>
       }
-      if not @contents.home.notes.is_blank() {
-        <div class="card stack">
-          <h2>"Adviser's notes"</h2><p class="note">{@contents.home.notes}</p>
-        </div>
-      }
+      <Notes notes={@contents.home.notes}/>
     </aside>
   </div>
+}
+
+pub view Notes(notes: Str) {
+  if not notes.is_blank() {
+    <div class="card stack"><h2>"Adviser's notes"</h2><p class="note">{notes}</p></div>
+  }
 }
 
 view AddObstacle(shown: ShownSurvey) {
   live obstacles = shown.sheet.contents.roof.obstacles
   var adding: Kind? = none
 
-  <div class="row add-obstacle screen-only">
+  <div class="row add-obstacle">
     <p>
       if @obstacles.is_empty() {
         "Add any chimneys and vents before you measure."
