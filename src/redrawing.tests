@@ -1,0 +1,72 @@
+// A redraw uses the standard that its designer was shown, or is refused.
+import test_tabs { BrowserTab, css }
+import server/scenarios { TestClient, wait }
+import ../share/examples { exact_outline, plain_standard }
+import ../share/standard { Standard }
+import ./company { ann_and_dee, approve, counts, entries, set_standard, status, submit }
+import ./main { play }
+import ./people { invited }
+import ./surveys
+
+with scenarios, test_tabs
+
+// The roof has 18 certain panels on the first of these, and 10 on the second.
+const harmless = Standard { ..plain_standard, obstacle_clearance: 0.3 }
+const costly = Standard { ..harmless, edge_clearance: 1 }
+
+const refusal =
+  "The standard has changed, so nothing was redrawn. Check the new sizes and counts first."
+
+// Returns Dee, Eve, and the id of Ann's survey, which is approved with 18.
+fn approved_roof() -> (TestClient, TestClient, Text) {
+  ((ann, dee), (eve, _)) = (ann_and_dee(), invited("eve", :designer))
+  id = ann.send(Server.surveys.start("4 Elm Row", exact_outline))
+  submit(ann, id)
+  approve(dee, id)
+  (dee, eve, id)
+}
+
+fn redraw_on(tab: BrowserTab) {
+  tab.click("Use the current standard")
+  tab.click("Redraw")
+}
+
+test "a redraw is refused if the standard changes while it's being confirmed, or is on its way" {
+  play(() => {
+    (dee, eve, id) = approved_roof()
+    set_standard(dee, harmless)
+    (tab, past) = (dee.open_tab("/surveys/{id}"), entries(dee, id))
+    expect tab.is_visible("Certain panels: 18 here, 18 on the current standard")
+    tab.click("Use the current standard")
+    is_late = each(false, true)
+    if is_late {
+      tab.set_network(:late_request(5s))
+      tab.click("Redraw")
+    }
+
+    set_standard(eve, costly)
+    wait(15s)
+    if not is_late { tab.click("Redraw") }
+    expect status(dee, id) is :approved and entries(dee, id) == past
+    expect tab.has_text(css("body"), refusal) and counts(tab) == "18 certain, 0 doubtful"
+    expect tab.is_visible("Certain panels: 18 here, 10 on the current standard")
+
+    tab.set_network(:ok)
+    redraw_on(tab)
+    expect status(dee, id) is :withdrawn and counts(tab) == "10 certain, 0 doubtful"
+  })
+}
+
+test "a redraw goes through if the standard is saved meanwhile with no size changed" {
+  play(() => {
+    (dee, eve, id) = approved_roof()
+    set_standard(dee, harmless)
+    tab = dee.open_tab("/surveys/{id}")
+    tab.set_network(:late_request(5s))
+    redraw_on(tab)
+    set_standard(eve, harmless)
+    wait(15s)
+    expect status(dee, id) is :withdrawn and counts(tab) == "18 certain, 0 doubtful"
+    expect not tab.is_visible(css(".old-standard"))
+  })
+}
