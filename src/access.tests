@@ -15,7 +15,6 @@ import ./people { invited }
 import ./surveys { Sheet }
 import ./measuring
 import ./reviews
-import ./standards
 
 // This fails if a user can see or change what's another's, or use what's only for staff. It finds
 // each export by itself.
@@ -190,7 +189,7 @@ fn review(adviser: TestClient, designer: TestClient, name: Str) {
 
   seen = ids.map(id => Seen.of(sheet(designer, id)))
   take_offer(adviser, sheet(adviser, survey_with_vent(adviser)))
-  designer.send(Server.standards.redraw(seen[0]))
+  company.redraw(designer, seen[0])
   designer.send(Server.reviews.approve(seen[0]))
   designer.send(Server.reviews.send_back(seen[1], "Look for vents."))
 }
@@ -198,7 +197,7 @@ fn review(adviser: TestClient, designer: TestClient, name: Str) {
 fn try_to_review(adviser: TestClient, seen: Seen<Sheet>) {
   expect adviser.send(Server.reviews.approve(seen)) fails _
   expect adviser.send(Server.reviews.send_back(seen, "Look for vents.")) fails _
-  expect adviser.send(Server.standards.redraw(seen)) fails _
+  expect company.redraw(adviser, seen) fails _
   expect adviser.send(Server.surveys.cancel(seen, "Moved")) fails _
   expect adviser.send(Server.surveys.hand_over(seen, seen.value.adviser_id)) fails _
 }

@@ -113,6 +113,11 @@ pub fn approve(client: TestClient, id: Str) {
   client.send(Server.reviews.approve(Seen.of(sheet(client, id))))
 }
 
+pub fn redraw(client: TestClient, seen: Seen<Sheet>) {
+  current = client.send(Server.standards.current()).standard
+  client.send(Server.standards.redraw(seen, Seen.of(some(current))))
+}
+
 pub fn cancel(client: TestClient, id: Str) {
   client.send(Server.surveys.cancel(Seen.of(sheet(client, id)), "Customer moved house"))
 }

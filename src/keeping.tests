@@ -102,13 +102,13 @@ test "nothing changes a canceled survey, not even a new standard or a restart" {
     expect submit(ann, id) fails e and e.message == why
     expect approve(dee, id) fails e and e.message == why
     expect dee.send(Server.reviews.send_back(seen, "No.")) fails e and e.message == why
-    expect dee.send(Server.standards.redraw(seen)) fails e and e.message == why
+    expect company.redraw(dee, seen) fails e and e.message == why
     expect dee.send(Server.surveys.hand_over(seen, bo_id)) fails e and e.message == why
     expect ann.send(Server.surveys.delete(seen)) fails e and e.message == why
     expect cancel(ann, id) fails e and e.message == why
 
     set_edge_clearance(dee, 0.6)
-    expect dee.send(Server.standards.redraw(seen)) fails e and e.message == why
+    expect company.redraw(dee, seen) fails e and e.message == why
     if each(false, true) {
       kill()
       scenarios.start([])

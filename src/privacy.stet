@@ -7,6 +7,7 @@ import ../share/lengths { Length }
 import ../share/measurements { Measurement }
 import ../share/roof { Corner, Footprint, Kind, Obstacle, Outline }
 import ../share/tallies { Tally }
+import ../share/standard { Standard }
 import ./access { PageNumber }
 import ./account
 import ./history
@@ -113,7 +114,7 @@ pub type Attempt =
   | submit(seen: Seen<Sheet>)
   | approve(seen: Seen<Sheet>)
   | send_back(seen: Seen<Sheet>, request: Request)
-  | redraw(seen: Seen<Sheet>)
+  | redraw(seen: Seen<Sheet>, shown: Seen<Standard?>)
   | hand_over(seen: Seen<Sheet>, adviser_id: Text)
   | delete(seen: Seen<Sheet>)
   | cancel(seen: Seen<Sheet>, reason: Reason)
@@ -142,7 +143,7 @@ fn Attempt.survey_id(self) -> Text {
     :add_obstacle(id, _, _, _) | :update_obstacle(id, _, _) | :remove_obstacle(id, _) => id
     :put_back(id, _) => id
     :take_offer(seen, _) | :submit(seen) | :approve(seen) | :send_back(seen, _) => seen.value.id
-    :redraw(seen) | :hand_over(seen, _) | :delete(seen) | :cancel(seen, _) => seen.value.id
+    :redraw(seen, _) | :hand_over(seen, _) | :delete(seen) | :cancel(seen, _) => seen.value.id
   }
 }
 
@@ -162,7 +163,7 @@ fn Attempt.make(self, user: User, edit db: State, edit tx: Tx) {
     :submit(seen) => reviews.submit(user, edit db, edit tx, seen)
     :approve(seen) => reviews.approve(user, edit db, edit tx, seen)
     :send_back(seen, request) => reviews.send_back(user, edit db, edit tx, seen, request)
-    :redraw(seen) => standards.redraw(user, edit db, edit tx, seen)
+    :redraw(seen, shown) => standards.redraw(user, edit db, edit tx, seen, shown)
     :hand_over(seen, adviser_id) => surveys.hand_over(user, edit db, edit tx, seen, adviser_id)
     :delete(seen) => surveys.delete(user, edit db, seen)
     :cancel(seen, reason) => surveys.cancel(user, edit db, edit tx, seen, reason)

@@ -3,7 +3,7 @@ import test_tabs { BrowserTab, css }
 import server/scenarios { TestClient, wait }
 import ../share/examples { exact_outline, plain_standard }
 import ../share/standard { Standard }
-import ./company { ann_and_dee, approve, counts, entries, set_standard, status, submit }
+import ./company { ann_and_dee, approve, counts, entries, set_standard, sheet, status, submit }
 import ./main { play }
 import ./people { invited }
 import ./surveys
@@ -68,5 +68,53 @@ test "a redraw goes through if the standard is saved meanwhile with no size chan
     wait(15s)
     expect status(dee, id) is :withdrawn and counts(tab) == "18 certain, 0 doubtful"
     expect not tab.is_visible(css(".old-standard"))
+  })
+}
+
+table Sizes | standard: Standard {
+  original  | plain_standard
+  looser    | harmless
+  stricter  | costly
+}
+
+type Step = save(Sizes) | ask | confirm | confirm_as_saved(Sizes)
+type Steps = List<Step> where it.size <= 6
+
+test "a redraw goes through exactly if no size has changed since the page opened or last refused" (
+  first: Sizes,
+  steps: Steps,
+) {
+  play(() => {
+    (dee, eve, id) = approved_roof()
+    set_standard(eve, first.standard)
+    (tab, past) = (dee.open_tab("/surveys/{id}"), entries(dee, id))
+    var current = first, has_changed = false
+    for step in steps + [:save(:stricter), :confirm, :confirm] {
+      can_ask = tab.is_visible("Use the current standard") and not tab.is_visible("Redraw")
+      if step is not :save(_) and can_ask { tab.click("Use the current standard") }
+      confirms = step is :confirm | :confirm_as_saved(_) and tab.is_visible("Redraw")
+      if confirms {
+        if step is :confirm_as_saved(_) { tab.set_network(:late_request(5s)) }
+        tab.click("Redraw")
+      }
+
+      if step is :save(sizes) | :confirm_as_saved(sizes) {
+        set_standard(eve, sizes.standard)
+        if sizes != current { has_changed = true }
+        current = sizes
+      }
+
+      wait(10s)
+      if confirms and not has_changed {
+        expect sheet(dee, id).contents.standard == current.standard
+        return
+      }
+
+      expect status(dee, id) is :approved and entries(dee, id) == past
+      if confirms {
+        expect tab.has_text(css("body"), refusal)
+        has_changed = false
+      }
+    }
   })
 }

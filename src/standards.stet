@@ -44,8 +44,23 @@ export mutation set(user: User, edit db: State, edit tx: Tx, change: Edit<Standa
   standard
 }
 
-// Moves one survey to the current standard, which withdraws any approval.
-export mutation redraw(user: User, edit db: State, edit tx: Tx, seen: Seen<Sheet>) {
+// Moves one survey to the current standard, which withdraws any approval. `shown` is the current
+// standard as the designer saw it, or none if it changed under their eyes.
+export mutation redraw(
+  user: User,
+  edit db: State,
+  edit tx: Tx,
+  seen: Seen<Sheet>,
+  shown: Seen<Standard?>,
+) {
+  // What's saved is the survey that the designer saw, with the standard that they were shown.
+  claim if succeeds {
+    shown.value is some(standard)
+      and (old db).current?.standard == standard
+      and state.inside(db.surveys.row(seen.value.id))?.contents
+        == Contents { ..seen.value.contents, standard }
+  }
+
   opened = surveys.as_seen(:redraw, db, user, seen)
   newest = db.current else panic("no survey starts without a standard")
   draw_with(newest.standard, edit db, edit tx, opened)

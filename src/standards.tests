@@ -82,7 +82,7 @@ test "an approved survey keeps its standard until a designer redraws it" with sc
     expect counts(van) == "13 certain, 4 doubtful" and van.is_visible("Approved")
     expect van.is_visible("This is drawn with an older panel standard.")
     expect not van.is_visible("Use the current standard")
-    expect ann.send(Server.standards.redraw(Seen.of(sheet(ann, id)))) fails e
+    expect company.redraw(ann, Seen.of(sheet(ann, id))) fails e
       and e.message == "Only a designer can do that."
 
     office = dee.open_tab("/surveys/{id}")

@@ -81,7 +81,13 @@ view StakeHeading(roof: Roof, stake: Stake, is_first: Bool) {
 // On a narrow screen `MeasureNext` is below the drawing, so this names it at the top. `on.follow`
 // has to turn that to the measurement that's named.
 pub view MeasureNextLink(name: Str, on.follow) {
-  <button class="measure-next-link" on.click={on.follow(); Window.focus("measure-next")}>
+  <button
+    class="measure-next-link"
+    on.click={
+      on.follow()
+      Window.focus("measure-next")
+    }
+  >
     <span class="eyebrow">"Measure next "</span>
     <strong>{name}</strong>
     <Icon name={icons.arrow_down}/>

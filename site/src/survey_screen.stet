@@ -70,7 +70,13 @@ view SurveyScreen(id: Text, edit page: Size = 1) at "/surveys/{id}" in Shell {
   <ReviewNotice shown={@shown}/>
   if @shown.newer_standard is some(current) { <OldStandard shown={@shown} current={current}/> }
   <StrayObstacles roof={@contents.roof} is_canceled={@shown.status is :canceled}/>
-  <Workbench shown={@shown} comparison={@comparison} ranked={@ranked} chosen={edit @chosen} preview={edit @preview}/>
+  <Workbench
+    shown={@shown}
+    comparison={@comparison}
+    ranked={@ranked}
+    chosen={edit @chosen}
+    preview={edit @preview}
+  />
   <tabs.Tabs
     id="sections"
     class="screen-only"

@@ -30,7 +30,7 @@ pub view OldStandard(shown: ShownSurvey, current: Standard) {
     detail = "Its approval is withdrawn, and {shown.adviser} has to send it for review again."
     if shown.status is not :approved
         or await dialog.confirm("Redraw this survey?", detail, accept: "Redraw") {
-      await Server.standards.redraw(@decision.seen)
+      await Server.standards.redraw(@decision.seen, calls.Seen.of(some(current)))
     }
   }
 
