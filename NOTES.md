@@ -31,6 +31,7 @@ Approvals:
 - An approval covers only the measurements and the layout that the designer saw.
 - Any later change by the adviser withdraws it.
 - No approval is ever given, by any route, on a standard other than the one that's current at that moment.
+- A redraw only ever uses the standard that its designer was shown.
 - Every change to a survey is in its history, and nobody can rewrite that.
 - A survey that has ever been approved is never lost, and nor is any of its history.
 - Nothing changes a canceled survey, and saving a standard never changes an approved one.
@@ -66,6 +67,7 @@ Approvals:
 - A designer may approve a survey that they once measured, after another designer has handed it to someone else.
 - A new standard leaves existing approvals alone. An approved survey keeps its standard until a designer redraws it, even if its adviser changes it meanwhile.
 - A survey is on an older standard if any size differs from the current one's, whether it's stricter or looser. It can still be measured, sent for review and sent back, but a designer is offered the redraw in place of approving it. None of those steps redraws it, and nor does approving.
+- A redraw is refused, saying why and changing nothing, unless the current standard has the sizes that the designer was shown. If any size changes while the survey is on their screen, their next redraw is stopped once, even if that change brought the warning or has been undone.
 - A survey that's redrawn while it's in review stays in review.
 - Saving a standard redraws every survey that isn't approved or canceled at the time, even if no size has changed.
 - A change to the address, the notes or the layout withdraws an approval too, and undoing a change doesn't restore one. The adviser then sends the survey for review again. Saving a form as it was isn't a change.

@@ -1,11 +1,19 @@
 // A redraw uses the standard that its designer was shown, or is refused.
+import calls { Edit, Seen }
+import tasks
 import test_tabs { BrowserTab, css }
 import server/scenarios { TestClient, wait }
 import ../share/examples { exact_outline, plain_standard }
+import ../share/lengths { exactly }
+import ../share/roof { Outline }
 import ../share/standard { Standard }
-import ./company { ann_and_dee, approve, counts, entries, set_standard, sheet, status, submit }
+import ./account { signed_in }
+import ./company {
+  ann_and_dee, approve, counts, entries, set_outline, set_standard, sheet, status, submit,
+}
 import ./main { play }
 import ./people { invited }
+import ./standards
 import ./surveys
 
 with scenarios, test_tabs
@@ -25,6 +33,8 @@ fn approved_roof() -> (TestClient, TestClient, Text) {
   approve(dee, id)
   (dee, eve, id)
 }
+
+fn is_asking(tab: BrowserTab) -> Bool { tab.is_visible(css("dialog.confirm")) }
 
 fn redraw_on(tab: BrowserTab) {
   tab.click("Use the current standard")
@@ -71,6 +81,54 @@ test "a redraw goes through if the standard is saved meanwhile with no size chan
   })
 }
 
+test "a redraw is stopped just once if both the roof and the standard have changed" {
+  play(() => {
+    (dee, eve, id) = approved_roof()
+    set_standard(dee, harmless)
+    tab = dee.open_tab("/surveys/{id}")
+    set_standard(eve, costly)
+    set_outline(signed_in("ann"), id, Outline { ..exact_outline, width: exactly(9) })
+    wait(15s)
+    tab.click("Use the current standard")
+    expect tab.has_text(css("body"), "has changed") and counts(tab) == "21 certain, 0 doubtful"
+    wait(1s)
+    tab.click("Use the current standard")
+    expect counts(tab) == "12 certain, 0 doubtful"
+  })
+}
+
+test "a designer's own new standard doesn't stop her when she goes back to the survey" {
+  play(() => {
+    (dee, _, id) = approved_roof()
+    tab = dee.open_tab("/surveys/{id}")
+    tab.click("Standard")
+    tab.type("Clearance from edges", "1")
+    tab.click("Save standard")
+    tab.back()
+    redraw_on(tab)
+    expect counts(tab) == "10 certain, 0 doubtful"
+  })
+}
+
+test "a redraw that races a new standard is made before it, or not at all" {
+  play(() => {
+    (dee, eve, id) = approved_roof()
+    set_standard(dee, harmless)
+    redraw = Server.standards.redraw(Seen.of(sheet(dee, id)), Seen.of(some(harmless)))
+    simulate(only: [], () => {
+      _ = tasks.map_index(2, i => if i == 0 {
+        _ = dee.post_call(redraw)
+      } else {
+        _ = eve.send(Server.standards.set(Edit.of(harmless, costly)))
+      })
+
+      // Once the approval is withdrawn, saving the standard redraws the survey again.
+      withdrawal = entries(dee, id).first_where(it => it.event is :withdrawn)
+      expect (status(dee, id), withdrawal?.certain) is (:approved, none) | (:withdrawn, some(18))
+    })
+  })
+}
+
 table Sizes | standard: Standard {
   original  | plain_standard
   looser    | harmless
@@ -90,9 +148,9 @@ test "a redraw goes through exactly if no size has changed since the page opened
     (tab, past) = (dee.open_tab("/surveys/{id}"), entries(dee, id))
     var current = first, has_changed = false
     for step in steps + [:save(:stricter), :confirm, :confirm] {
-      can_ask = tab.is_visible("Use the current standard") and not tab.is_visible("Redraw")
+      can_ask = tab.is_visible("Use the current standard") and not is_asking(tab)
       if step is not :save(_) and can_ask { tab.click("Use the current standard") }
-      confirms = step is :confirm | :confirm_as_saved(_) and tab.is_visible("Redraw")
+      confirms = step is :confirm | :confirm_as_saved(_) and is_asking(tab)
       if confirms {
         if step is :confirm_as_saved(_) { tab.set_network(:late_request(5s)) }
         tab.click("Redraw")

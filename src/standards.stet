@@ -62,6 +62,11 @@ export mutation redraw(
   }
 
   opened = surveys.as_seen(:redraw, db, user, seen)
+  shown.check_unchanged(
+    db.current?.standard,
+    message: "The standard has changed, so nothing was redrawn. Check the new sizes and counts first.",
+  )
+
   newest = db.current else panic("no survey starts without a standard")
   draw_with(newest.standard, edit db, edit tx, opened)
 }

@@ -68,7 +68,7 @@ view SurveyScreen(id: Text, edit page: Size = 1) at "/surveys/{id}" in Shell {
     <Offer shown={@shown} saved={found.saved} offer={offer} preview={edit @preview}/>
   }
   <ReviewNotice shown={@shown}/>
-  if @shown.newer_standard is some(current) { <OldStandard shown={@shown} current={current}/> }
+  <OldStandard shown={@shown}/>
   <StrayObstacles roof={@contents.roof} is_canceled={@shown.status is :canceled}/>
   <Workbench
     shown={@shown}

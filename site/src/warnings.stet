@@ -18,11 +18,30 @@ pub view StrayObstacles(roof: Roof, is_canceled: Bool) {
   }
 }
 
-pub view OldStandard(shown: ShownSurvey, current: Standard) {
+// This is there even with nothing to say, since it has to notice the change that brings the warning.
+pub view OldStandard(shown: ShownSurvey) {
   live contents = shown.sheet.contents
+  live current = shown.newer_standard else @contents.standard
   live certain_here = grid.plan(@contents.roof, @contents.standard).certain.size
-  live certain_if_redrawn = grid.plan(@contents.roof, current).certain.size
+  live certain_if_redrawn = grid.plan(@contents.roof, @current).certain.size
   live decision = calls.deciding_on(shown.sheet)
+
+  // This is none from when the standard changes until a redraw has been refused for that.
+  var seen_standard: Standard? = @current
+  var refusals = 0
+
+  task notice_new_standard {
+    restart on @current
+
+    if @seen_standard != @current { @seen_standard = none }
+  }
+
+  // `redraw` can't do this itself, since an action keeps the `shown` that it began with.
+  task start_afresh {
+    restart on @refusals
+
+    @seen_standard = @current
+  }
 
   action redraw() {
     skip if running
@@ -30,15 +49,21 @@ pub view OldStandard(shown: ShownSurvey, current: Standard) {
     detail = "Its approval is withdrawn, and {shown.adviser} has to send it for review again."
     if shown.status is not :approved
         or await dialog.confirm("Redraw this survey?", detail, accept: "Redraw") {
-      await Server.standards.redraw(@decision.seen, calls.Seen.of(some(current)))
+      // allow(unchecked-edit): `deciding_on` wouldn't count the change that brought the button.
+      await Server.standards.redraw(@decision.seen, calls.Seen.of(@seen_standard)) catch error {
+        if error.code == "changed_elsewhere" { @refusals += 1 }
+        fail error
+      }
     }
   }
+
+  if shown.newer_standard is none { return }
 
   <div class="alert warning row spread old-standard">
     <div>
       <p><strong>"This is drawn with an older panel standard."</strong></p>
       <ul>
-        for size in differences(@contents.standard, current) {
+        for size in differences(@contents.standard, @current) {
           <li>
             "{size.name}: {with_unit(size.older)} here, {with_unit(size.current)} on the current standard"
           </li>
