@@ -1,12 +1,17 @@
 // What changes while a page is asking to sign in again stops a decision, as any other change does.
-import test_tabs { BrowserTab, css }
+import calls { Edit }
+import test_tabs { BrowserTab, css, role }
 import server/scenarios { wait }
 import ../share/examples { exact_outline }
-import ../share/lengths { exactly }
-import ../share/roof { Outline }
-import ./account { sign_in_by_form }
-import ./company { ann_and_dee, counts, entries, set_outline, status, submit }
+import ../share/lengths { Length, exactly }
+import ../share/roof { Footprint, Outline }
+import ./account { sign_in_by_form, signed_in }
+import ./company {
+  ann_and_dee, approve, counts, entries, remove, set_edge_clearance, set_outline, sheet, status,
+  submit, survey_with_vent, type_range,
+}
 import ./main { play }
+import ./measuring
 import ./people { end_session }
 import ./surveys
 
@@ -45,4 +50,108 @@ test "an approval is stopped once if the roof changed while its designer was sig
     expect status(ann, id) is :approved
     expect entries(ann, id)[0].certain == if is_changed { 21 } else { 18 }
   })
+}
+
+// Each button that decides on what the screen shows, with its `last` press, which sends it.
+table Decision | person: Str | last: Str {
+  approve      | "dee"       | "Approve anyway"
+  send_back    | "dee"       | "Send"
+  hand_over    | "dee"       | "Hand it over"
+  redraw       | "dee"       | "Use the current standard"
+  delete       | "ann"       | "Delete"
+  cancel       | "ann"       | "Cancel survey"
+  take_offer   | "ann"       | "Take the offer"
+  remove       | "ann"       | "Remove"
+  add          | "ann"       | "Save"
+}
+
+// When what's being decided on is changed from another screen.
+type Timing = never_changed | before | meanwhile | both
+
+test "any decision is stopped once if what it's about has changed, and otherwise goes through" {
+  play(() => {
+    decision = Decision.all[each(0..Decision.all.size)]
+    timing = each(Timing.meanwhile, :never_changed, :before, :both)
+    id = decision.set_up()
+    tab = signed_in(decision.person).open_tab("/surveys/{id}")
+    is_under_way = each(false, true) or decision is :hand_over | :add
+    if is_under_way { decision.lead_up(tab) }
+    if timing is :before | :both { decision.change_elsewhere(id, 1.5) }
+    end_session(decision.person)
+    if timing is :meanwhile | :both { decision.change_elsewhere(id, 0.5) }
+    sign_in_again(tab, decision.person)
+
+    admin = signed_in("admin")
+    saved = admin.post_call(Server.surveys.get(id)).body
+    if timing is not :never_changed {
+      decision.press(tab)
+      expect is_told(tab) and admin.post_call(Server.surveys.get(id)).body == saved
+    }
+
+    decision.press(tab)
+    expect admin.post_call(Server.surveys.get(id)).body != saved
+  })
+}
+
+// Returns the id of a survey on which this can be decided.
+fn Decision.set_up(self) -> Text {
+  (ann, dee) = ann_and_dee()
+  id = survey_with_vent(ann)
+  if self is :add { remove(ann, id, 1) }
+  submit(ann, id)
+  if self is :redraw | :cancel { approve(dee, id) }
+  if self is :redraw {
+    set_edge_clearance(dee, 0.6)
+    set_outline(ann, id, Outline { ..exact_outline, width: exactly(9) })
+  }
+
+  id
+}
+
+// Moves the vent, which changes the offer too, or else turns the roof round.
+fn Decision.change_elsewhere(self, id: Str, across: Length) {
+  ann = signed_in("ann")
+  roof = sheet(ann, id).contents.roof
+  if roof.obstacles.first() is some(vent) {
+    moved = Footprint { ..vent.footprint, across: exactly(across) }
+    _ = ann.send(Server.measuring.update_obstacle(id, 1, Edit.of(vent.footprint, moved)))
+  } else {
+    set_outline(ann, id, Outline { ..roof.outline, corner: :right })
+  }
+
+  wait(2s)
+}
+
+fn Decision.press(self, tab: BrowserTab) {
+  if not tab.is_visible(css("dialog")) { @lead_up(tab) }
+  tab.click(role(:button, @last))
+  wait(1s)
+}
+
+fn Decision.lead_up(self, tab: BrowserTab) {
+  if self is :hand_over | :delete | :cancel { tab.click("More") }
+  match self {
+    :approve => tab.click("Approve")
+    :send_back => {
+      tab.click("Send back")
+      tab.type("What's needed?", "Any more vents?")
+    }
+    :hand_over => {
+      tab.click("Hand over")
+      tab.type("New adviser", "Admin (admin@example.com)")
+    }
+    :delete => tab.click("Delete survey")
+    :cancel => {
+      tab.click("Cancel survey")
+      tab.type("Reason", "Customer moved house")
+    }
+    :remove => tab.click("Remove Vent 1")
+    :add => {
+      tab.click("Add vent")
+      for label in ["Distance from the side", "Distance from the eaves", "Width", "Depth"] {
+        type_range(tab, label, "1", "1")
+      }
+    }
+    :redraw | :take_offer => {}
+  }
 }
