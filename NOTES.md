@@ -63,6 +63,7 @@ Approvals:
 - Of two measurements with as many panels at stake, the one with the wider range is asked for first.
 - A tape reading has to be within its range. Editing a range can widen or move it, which may lower the count.
 - A designer can only approve a survey that its adviser has sent for review. It stays in review if it changes meanwhile, and the designer has to look again.
+- A change that's made while a page is asking to sign in again stops the next press once, as it would have if they'd stayed signed in. That goes for approving, sending back, handing over, redrawing, deleting, canceling, taking an offer, and adding or removing an obstacle.
 - A designer may approve a drawing that has doubtful panels, or an offer, after one warning that gives the counts. The approval is for the saved layout's certain panels alone.
 - A designer may approve a survey that they once measured, after another designer has handed it to someone else.
 - A new standard leaves existing approvals alone. An approved survey keeps its standard until a designer redraws it, even if its adviser changes it meanwhile.

@@ -52,6 +52,83 @@ test "an approval is stopped once if the roof changed while its designer was sig
   })
 }
 
+type Mishap = wrong_password | other_tab | slow_reply | lost_query | ends_again | offline_press
+
+test "the stop comes once, however the sign-in goes" {
+  play(() => {
+    (ann, dee) = ann_and_dee()
+    id = ann.send(Server.surveys.start("4 Elm Row", exact_outline))
+    submit(ann, id)
+    tab = dee.open_tab("/surveys/{id}")
+    end_session("dee")
+    set_outline(ann, id, Outline { ..exact_outline, width: exactly(9) })
+
+    mishap = Mishap.all[each(0..Mishap.all.size)]
+    match mishap {
+      :wrong_password => sign_in_by_form(tab, "dee", "a-wrong-one")
+      :slow_reply => tab.set_network(:late_reply(5s), only: "surveys/get")
+      :lost_query => tab.set_network(:lost_reply(3), only: "surveys/get")
+      :ends_again => {
+        sign_in_again(tab, "dee")
+        end_session("dee")
+      }
+      :other_tab | :offline_press => {}
+    }
+
+    if mishap is :other_tab {
+      sign_in_by_form(test_tabs.open_tab("/", browser: "dee"), "dee", "a-password")
+    } else {
+      sign_in_again(tab, "dee")
+    }
+
+    wait(45s)
+    if mishap is :offline_press {
+      tab.set_network(:offline)
+      tab.click("Approve")
+      wait(45s)
+      tab.set_network(:ok)
+      wait(15s)
+    }
+
+    expect counts(tab) == "21 certain, 0 doubtful"
+    tab.click("Approve")
+    expect status(ann, id) is :in_review and is_told(tab)
+    wait(1s)
+    tab.click("Approve")
+    expect status(ann, id) is :approved
+  })
+}
+
+test "an adviser's own change after signing in again doesn't stop her" {
+  play(() => {
+    (ann, _) = ann_and_dee()
+    tab = ann.open_tab("/surveys/{survey_with_vent(ann)}")
+    tab.click("Edit roof")
+    type_range(tab, "Roof width", "7.5", "7.5")
+    end_session("ann")
+    sign_in_again(tab, "ann")
+    tab.click("Save")
+    tab.click("Take the offer")
+    expect counts(tab) == "16 certain, 0 doubtful"
+  })
+}
+
+test "an edit doesn't overwrite, unseen, one that was made while its adviser was signed out" {
+  play(() => {
+    (ann, _) = ann_and_dee()
+    id = survey_with_vent(ann)
+    tab = ann.open_tab("/surveys/{id}")
+    tab.click("Edit roof")
+    type_range(tab, "Roof width", "7.5", "7.5")
+    end_session("ann")
+    elsewhere = signed_in("ann")
+    set_outline(elsewhere, id, Outline { ..exact_outline, width: exactly(9) })
+    sign_in_again(tab, "ann")
+    tab.click("Save")
+    expect sheet(elsewhere, id).contents.roof.outline.width == exactly(9)
+  })
+}
+
 // Each button that decides on what the screen shows, with its `last` press, which sends it.
 table Decision | person: Str | last: Str {
   approve      | "dee"       | "Approve anyway"
@@ -76,7 +153,7 @@ test "any decision is stopped once if what it's about has changed, and otherwise
     tab = signed_in(decision.person).open_tab("/surveys/{id}")
     is_under_way = each(false, true) or decision is :hand_over | :add
     if is_under_way { decision.lead_up(tab) }
-    if timing is :before | :both { decision.change_elsewhere(id, 1.5) }
+    if timing is :before | :both { decision.change_elsewhere(id, 0.6) }
     end_session(decision.person)
     if timing is :meanwhile | :both { decision.change_elsewhere(id, 0.5) }
     sign_in_again(tab, decision.person)

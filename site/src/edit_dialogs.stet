@@ -1,10 +1,10 @@
 // The dialogs in which an adviser changes a survey. Those for the roof draw it as it's typed.
-import calls
 import editing { Draft }
 import widgets/dialog { AlertDialog }
 import ../../share/roof { Footprint, Kind, Obstacle, Roof, max_obstacles }
 import ../../src/measuring
 import ../../src/surveys { Sheet }
+import ./decisions
 import ./drawing_card { DrawingCard }
 import ./form_fields { Field }
 import ./roof_fields { FootprintFields, OutlineFields, ShiftFields }
@@ -58,7 +58,7 @@ pub view NewObstacleDialog(sheet: Sheet, kind: Kind, number: Int, on.close) {
   var draft = Draft<Footprint>.blank()
   var first_corner = sheet.contents.roof.outline.corner
   live corner = sheet.contents.roof.outline.corner
-  live decision = calls.deciding_on(@corner)
+  live decision = decisions.deciding_on(@corner)
   live preview = with_typed(sheet.contents.roof, number, kind, @draft.value())
 
   <RoofDialog label="New {kind.name}" sheet={sheet} preview={@preview} on.close={on.close()}>
@@ -66,7 +66,7 @@ pub view NewObstacleDialog(sheet: Sheet, kind: Kind, number: Int, on.close) {
       edits={edit @draft}
       key={sheet.id}
       on.submit={
-        await Server.measuring.add_obstacle(sheet.id, kind, @decision.seen, form)
+        await Server.measuring.add_obstacle(sheet.id, kind, @decision.seen(), form)
         on.close()
       }
     >

@@ -1,19 +1,19 @@
 // Where a designer gives a survey to someone else, as when its adviser is away or has left.
-import calls
 import widgets/dialog { Dialog }
 import ../../src/people
 import ../../src/surveys { ShownSurvey }
+import ./decisions
 
 pub view HandOverDialog(shown: ShownSurvey, on.close) {
   live everyone = Server.people.list()
   live active =
     (@everyone else []).filter(person => not person.is_disabled and not person.is_invited)
-  live decision = calls.deciding_on(shown.sheet)
+  live decision = decisions.deciding_on(shown.sheet)
 
   <Dialog aria-label="Hand over" on.close={on.close()}>
     <form
       on.submit={
-        await Server.surveys.hand_over(@decision.seen, form)
+        await Server.surveys.hand_over(@decision.seen(), form)
         on.close()
       }
     >

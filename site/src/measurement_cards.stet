@@ -1,5 +1,4 @@
 // A card of measurements for the roof, one for each obstacle, and one for each that was removed.
-import calls
 import icons { Icon }
 import widgets/dialog
 import ../../share/lengths { Range, with_unit }
@@ -8,6 +7,7 @@ import ../../share/roof { Footprint, Obstacle }
 import ../../src/measuring
 import ../../src/survey { Removal }
 import ../../src/surveys { Sheet, ShownSurvey }
+import ./decisions
 import ./edit_dialogs { ObstacleDialog, OutlineDialog }
 
 pub view MeasurementCards(shown: ShownSurvey) {
@@ -63,7 +63,7 @@ view OutlineCard(sheet: Sheet, may_change: Bool) {
 }
 
 view ObstacleCard(sheet: Sheet, obstacle: Obstacle, may_change: Bool) {
-  live decision = calls.deciding_on(obstacle)
+  live decision = decisions.deciding_on(obstacle)
   live name = obstacle.name()
   var is_editing = false
 
@@ -79,7 +79,7 @@ view ObstacleCard(sheet: Sheet, obstacle: Obstacle, may_change: Bool) {
           aria-label="Remove {@name}"
           on.click={
             if await dialog.confirm("Remove {@name}?", accept: "Remove", is_destructive: true) {
-              await Server.measuring.remove_obstacle(sheet.id, @decision.seen)
+              await Server.measuring.remove_obstacle(sheet.id, @decision.seen())
             }
           }
         >

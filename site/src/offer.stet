@@ -5,10 +5,11 @@ import ../../share/roof { Layout }
 import ../../share/tallies { Tally }
 import ../../src/measuring
 import ../../src/surveys { ShownSurvey }
+import ./decisions
 import ./preview { PreviewButton }
 
 pub view Offer(shown: ShownSurvey, saved: Tally, offer: Tally, edit preview: Layout?) {
-  live decision = calls.deciding_on(offer)
+  live decision = decisions.deciding_on(offer)
 
   <div class="alert primary row spread offer screen-only">
     <div role="status">
@@ -30,7 +31,7 @@ pub view Offer(shown: ShownSurvey, saved: Tally, offer: Tally, edit preview: Lay
         <button
           on.click={
             // allow(unchecked-edit): Only a new offer should stop the adviser, and not a review.
-            await Server.measuring.take_offer(calls.Seen.of(shown.sheet), @decision.seen)
+            await Server.measuring.take_offer(calls.Seen.of(shown.sheet), @decision.seen())
           }
         >
           "Take the offer"

@@ -9,6 +9,7 @@ import ../../share/status { Status }
 import ../../share/tallies { Tally }
 import ../../src/reviews
 import ../../src/surveys { ShownSurvey }
+import ./decisions
 
 table tone(status: Status) -> Literal {
   :surveying => "neutral"
@@ -41,7 +42,7 @@ pub view ReviewNotice(shown: ShownSurvey) {
 // If the survey changes while it's on a designer's screen, their next press is stopped and they're
 // told why, so they can't approve a drawing that was swapped under their eyes.
 pub view ReviewButtons(shown: ShownSurvey, offer: Tally?, is_previewing: Bool) {
-  live decision = calls.deciding_on(shown.sheet)
+  live decision = decisions.deciding_on(shown.sheet)
   live plan = grid.plan(shown.sheet.contents.roof, shown.sheet.contents.standard)
   var is_sending_back = false
 
@@ -56,7 +57,7 @@ pub view ReviewButtons(shown: ShownSurvey, offer: Tally?, is_previewing: Bool) {
           warnings.join(" "),
           accept: "Approve anyway",
         ) {
-      await Server.reviews.approve(@decision.seen)
+      await Server.reviews.approve(@decision.seen())
     }
   }
 
@@ -85,7 +86,7 @@ pub view ReviewButtons(shown: ShownSurvey, offer: Tally?, is_previewing: Bool) {
     <AlertDialog aria-label="Send back" on.close={@is_sending_back = false}>
       <form
         on.submit={
-          await Server.reviews.send_back(@decision.seen, form)
+          await Server.reviews.send_back(@decision.seen(), form)
           @is_sending_back = false
         }
       >

@@ -4,6 +4,15 @@ import ../../share/joining { anyone_may_join }
 import ../../src/account
 import ./form_fields { Field }
 
+// This is true until the screen has caught up with what changed while the session had ended.
+pub live is_signing_in: Bool = sign_in.running
+
+action sign_in(email: Text, password: Text) {
+  skip if running
+
+  await Server.account.sign_in(email, password)
+}
+
 pub view SignInForm() {
   var is_joining = false
 
@@ -12,7 +21,7 @@ pub view SignInForm() {
     if @is_joining {
       <JoinForm/>
     } else {
-      <form on.submit={await Server.account.sign_in(form)}>
+      <form on.submit={sign_in(form)}>
         <Field label="Email" name="email" type="email" required autocomplete="username"/>
         <Field
           label="Password"

@@ -1,16 +1,16 @@
 // The things that are done to a survey less often.
-import calls
 import icons { Icon }
 import router
 import widgets/dialog
 import widgets/menus { Menu, MenuItem }
 import ../../src/surveys { ShownSurvey }
 import ./cancel_dialog { CancelDialog }
+import ./decisions
 import ./edit_dialogs { HomeDialog }
 import ./hand_over_dialog { HandOverDialog }
 
 pub view SurveyMenu(shown: ShownSurvey) {
-  live decision = calls.deciding_on(shown.sheet)
+  live decision = decisions.deciding_on(shown.sheet)
   var is_editing = false
   var is_handing_over = false
   var is_canceling = false
@@ -20,7 +20,7 @@ pub view SurveyMenu(shown: ShownSurvey) {
 
     detail = "Its measurements and its history go too, and can't be brought back."
     if await dialog.confirm("Delete this survey?", detail, accept: "Delete", is_destructive: true) {
-      await Server.surveys.delete(@decision.seen)
+      await Server.surveys.delete(@decision.seen())
       router.push("/")
     }
   }
@@ -42,7 +42,7 @@ pub view SurveyMenu(shown: ShownSurvey) {
   if @is_canceling {
     <CancelDialog
       on.confirm={
-        await Server.surveys.cancel(@decision.seen, value.reason)
+        await Server.surveys.cancel(@decision.seen(), value.reason)
         @is_canceling = false
       }
       on.close={@is_canceling = false}

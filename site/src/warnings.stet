@@ -7,6 +7,7 @@ import ../../share/roof { Roof }
 import ../../share/standard { Standard, differences }
 import ../../src/standards
 import ../../src/surveys { ShownSurvey }
+import ./decisions
 
 // This isn't refused, since a neighbor's chimney can be close enough to matter.
 pub view StrayObstacles(roof: Roof, is_canceled: Bool) {
@@ -24,7 +25,7 @@ pub view OldStandard(shown: ShownSurvey) {
   live current = shown.newer_standard else @contents.standard
   live certain_here = grid.plan(@contents.roof, @contents.standard).certain.size
   live certain_if_redrawn = grid.plan(@contents.roof, @current).certain.size
-  live decision = calls.deciding_on(shown.sheet)
+  live decision = decisions.deciding_on(shown.sheet)
 
   // This is none from when the standard changes until a redraw has been refused for that.
   var seen_standard: Standard? = @current
@@ -49,8 +50,8 @@ pub view OldStandard(shown: ShownSurvey) {
     detail = "Its approval is withdrawn, and {shown.adviser} has to send it for review again."
     if shown.status is not :approved
         or await dialog.confirm("Redraw this survey?", detail, accept: "Redraw") {
-      // allow(unchecked-edit): `deciding_on` wouldn't count the change that brought the button.
-      await Server.standards.redraw(@decision.seen, calls.Seen.of(@seen_standard)) catch error {
+      // allow(unchecked-edit): A decision wouldn't count the change that brought the button.
+      await Server.standards.redraw(@decision.seen(), calls.Seen.of(@seen_standard)) catch error {
         if error.code == "changed_elsewhere" { @refusals += 1 }
         fail error
       }
