@@ -21,7 +21,7 @@ The drawing:
 - Taking an offer gives exactly the certain count that it showed, and no compared layout has more.
 - Readings, redraws and previews never change the saved layout.
 - A survey's printed sheet depends only on what's saved, and never on what was done on the screen.
-- An obstacle is only ever drawn from the corner that it was measured from.
+- An obstacle is only ever drawn from the corner that it was measured from, in dialogs too.
 - No two obstacles on a roof share a number, and a removed one's number is never used again.
 - An obstacle that's put back has exactly the kind and the ranges that it had when it was removed.
 - One removal is put back once at most.
@@ -55,7 +55,8 @@ Approvals:
 - The clearance round an obstacle's corner is square.
 - A panel is at stake on a measurement if that measurement could decide whether it fits. One panel can be at stake on several.
 - The app asks for a measurement that only decides which of two panels fits, since neither is certain until it's taken.
-- The starting corner can't change while the roof has a chimney or a vent, since those are measured from it. If it changes while the first is being entered, that save is stopped once, and the adviser is told to measure from the new corner.
+- The starting corner can't change while the roof has a chimney or a vent, since those are measured from it. If it changes while the first is being entered, that save is stopped once, and the adviser is told to measure from the new corner. The dialog doesn't draw it until its distance from the side is typed again.
+- If the roof gets an obstacle while "Edit roof" has another corner chosen, the dialog goes back to the saved corner and says so. The other edits stay, and can be saved.
 - Under Measurements, whoever can read a survey sees the last five obstacles that were removed and not put back, newest first, with their names and ranges. A sixth pushes the oldest off for good. The list is hidden when it's empty, and has none that were removed before it existed.
 - The adviser puts one back with one press, even if the survey has changed since or that withdraws an approval. It gets the next number, and the history gives its old name, its new name and its ranges.
 - Putting back is refused if it's no longer on the list, if the roof already has 20, or while the roof starts at another corner than it was measured from. The list then says which corner that was. A refusal changes nothing.

@@ -48,6 +48,25 @@ test "the roof's dialog goes back to the saved corner when a vent arrives, and c
   })
 }
 
+test "a save that's refused for a vent that the dialog hadn't heard of can be sent again" {
+  play(() => {
+    (ann, _) = ann_and_dee()
+    id = ann.send(Server.surveys.start("4 Elm Row", exact_outline))
+    tab = ann.open_tab("/surveys/{id}")
+    tab.click("Edit roof")
+    tab.type("Starting corner", "Bottom right")
+    type_range(tab, "Roof width", "7.9", "7.9")
+    tab.set_network(:late_request(5s))
+    tab.click("Save")
+    add_vent(ann, id)
+    wait(15s)
+    expect drawn_from_left(tab) == "2.6" and tab.is_visible(notice)
+
+    tab.click("Save")
+    expect sheet(ann, id).contents.roof.outline == Outline { ..exact_outline, width: exactly(7.9) }
+  })
+}
+
 // Where something 0.1 m wide and 2.6 m from this corner really is, on a roof that's 8 m wide.
 table true_place(measured_from: Corner) -> Str {
   :left  => "2.6"
@@ -62,7 +81,12 @@ fn turn_round(adviser: TestClient, id: Str) {
   })
 }
 
-type Step = choose(Corner) | turn_elsewhere | add_or_remove_elsewhere
+fn add_vent(adviser: TestClient, id: Str) {
+  corner = sheet(adviser, id).contents.roof.outline.corner
+  adviser.send(Server.measuring.add_obstacle(id, :vent, Seen.of(corner), small_vent))
+}
+
+type Step = choose(Corner) | turn_elsewhere | add_or_remove_elsewhere | turn_and_add_unseen
 type Steps = List<Step> where it.size <= 6
 
 test "whatever happens under the roof's dialog, it draws a vent where it is, and can be saved" (
@@ -79,10 +103,14 @@ test "whatever happens under the roof's dialog, it draws a vent where it is, and
       match (step, copy roof.obstacles.first()) {
         (:choose(corner), none) => tab.type("Starting corner", "Bottom {corner.name}")
         (:turn_elsewhere, none) => turn_round(ann, id)
-        (:add_or_remove_elsewhere, none) => ann.send(
-          Server.measuring.add_obstacle(id, :vent, Seen.of(roof.outline.corner), small_vent)
-        )
+        (:add_or_remove_elsewhere, none) => add_vent(ann, id)
         (:add_or_remove_elsewhere, some(vent)) => remove(ann, id, vent.number)
+        (:turn_and_add_unseen, none) => {
+          tab.hide()
+          turn_round(ann, id)
+          add_vent(ann, id)
+          tab.show()
+        }
         else => {}
       }
 
@@ -97,7 +125,8 @@ test "whatever happens under the roof's dialog, it draws a vent where it is, and
     // A corner that was saved elsewhere stops the first press, and may bring a question.
     tab.click("Save")
     wait(1s)
-    if steps.has(:turn_elsewhere) and tab.is_visible(css("dialog")) {
+    if steps.any(it => it is :turn_elsewhere | :turn_and_add_unseen)
+        and tab.is_visible(css("dialog")) {
       if tab.is_visible("Keep mine") { tab.click("Keep mine") }
       tab.click("Save")
     }

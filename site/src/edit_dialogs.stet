@@ -32,6 +32,20 @@ pub view HomeDialog(sheet: Sheet, on.close) {
 pub view OutlineDialog(sheet: Sheet, on.close) {
   live roof = sheet.contents.roof
   var draft = Draft.of(sheet.contents.roof.outline)
+  live is_corner_fixed = not @roof.obstacles.is_empty()
+  var has_gone_back = false
+
+  // An obstacle can arrive from another screen, and locking the field doesn't undo what was chosen.
+  task keep_saved_corner {
+    restart on @is_corner_fixed, @draft.corner.value(), @roof.outline.corner
+
+    if not @is_corner_fixed {
+      @has_gone_back = false
+    } else if @draft.corner.value() != @roof.outline.corner {
+      @draft.corner.set(@roof.outline.corner)
+      @has_gone_back = true
+    }
+  }
 
   <RoofDialog
     label="Roof"
@@ -47,7 +61,12 @@ pub view OutlineDialog(sheet: Sheet, on.close) {
         on.close()
       }
     >
-      <OutlineFields outline={edit @draft} is_corner_fixed={not @roof.obstacles.is_empty()}/>
+      <OutlineFields outline={edit @draft} is_corner_fixed={@is_corner_fixed}/>
+      if @has_gone_back {
+        <p class="alert warning" role="alert">
+          "The roof now has an obstacle, so the starting corner has gone back to bottom {@roof.outline.corner.name}."
+        </p>
+      }
       <ShiftFields outline={edit @draft}/>
       <SaveButtons on.cancel={on.close()}/>
     </form>
@@ -59,7 +78,17 @@ pub view NewObstacleDialog(sheet: Sheet, kind: Kind, number: Int, on.close) {
   var first_corner = sheet.contents.roof.outline.corner
   live corner = sheet.contents.roof.outline.corner
   live decision = decisions.deciding_on(@corner)
-  live preview = with_typed(sheet.contents.roof, number, kind, @draft.value())
+
+  // A distance that was typed for the other corner would draw it on the wrong side of the roof.
+  var measured_from = @corner
+  live typed = if @measured_from == @corner { @draft.value() } else { none }
+  live preview = with_typed(sheet.contents.roof, number, kind, @typed)
+
+  task note_corner {
+    restart on @draft.across
+
+    @measured_from = @corner
+  }
 
   <RoofDialog label="New {kind.name}" sheet={sheet} preview={@preview} on.close={on.close()}>
     <form
@@ -71,7 +100,7 @@ pub view NewObstacleDialog(sheet: Sheet, kind: Kind, number: Int, on.close) {
       }
     >
       <FootprintFields footprint={edit @draft} corner={@corner}/>
-      if @corner != @first_corner {
+      if @corner != @first_corner or @corner != @measured_from {
         <p class="alert warning" role="alert">
           "The starting corner has changed, so measure from the {@corner.name} edge."
         </p>
