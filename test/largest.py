@@ -110,6 +110,28 @@ def check_putting_back(largest):
     assert call("surveys/get", id=largest)["sheet"]["contents"]["roof"]["obstacles"] == vents[5:] + renumbered
 
 
+def review(largest):
+    decide("reviews/submit", largest)
+    sign_in("dee@example.com")
+    decide("reviews/approve", largest)
+    sign_in(EMAIL)
+
+
+def check_redraw(largest):
+    earlier = call("standards/current")["standard"]
+    set_standard(edge_clearance=0.5)
+    assert "The standard has changed" in refusal(decide, "standards/redraw", largest, shown=earlier)
+
+    # A page from an earlier release doesn't say which standard it showed.
+    refusal(decide, "standards/redraw", largest)
+    assert call("surveys/get", id=largest)["status"] == "approved"
+
+    current = call("standards/current")["standard"]
+    decide("standards/redraw", largest, shown=current)
+    assert call("surveys/get", id=largest)["sheet"]["contents"]["standard"] == current
+    set_standard(**earlier)
+
+
 def check_largest_roof():
     set_standard()
     with ThreadPoolExecutor(8) as pool:
@@ -129,11 +151,10 @@ def check_largest_roof():
 
     check_putting_back(largest)
     check_offer(largest)
-    decide("reviews/submit", largest)
     invite("dee@example.com", "designer")
-    sign_in("dee@example.com")
-    decide("reviews/approve", largest)
-    sign_in(EMAIL)
+    review(largest)
+    check_redraw(largest)
+    review(largest)
     decide("surveys/cancel", largest, reason="🏠" * 1000)
     set_standard(edge_clearance=0.5)
     assert timed("surveys/get", id=largest)["allowed"] == []
