@@ -1,7 +1,7 @@
 # Notes
 
 ## Open questions
-- Should an obstacle be put back after the starting corner has changed? Removing a roof's last obstacle frees the corner, and the same ranges would then draw it on the wrong side of the roof. The ticket for putting back doesn't mention that, so it's refused for now, by the rule that an obstacle is only drawn from the corner that it was measured from.
+There are none.
 
 ## Rules that always hold
 Who may see and do what:
@@ -44,7 +44,7 @@ Approvals:
 - A shift is from 0 to 3.5 m, in steps of 0.1 m. A survey can only start with shifts of 0, and its adviser then sets them by editing the roof.
 - The compared layouts are the saved one, whatever its shifts, and every layout whose shifts are each less than the panel's side in that direction plus the gap. They're drawn with the survey's own standard.
 - If any has more certain panels than the saved one, the one with the most is offered. Ties go to more doubtful panels, then the saved orientation, the smaller shift up, and the smaller shift along.
-- The adviser takes an offer with one press, even if that withdraws an approval. It's refused if the survey has changed since their screen showed it. If the offer changes on their screen because of a change made elsewhere, their next press is stopped once.
+- The adviser takes an offer with one press, even if that withdraws an approval. It's refused if the survey has changed since their screen showed it. If the offer changes on their screen because of a change made elsewhere, their next press is stopped once, unless there was no offer in between.
 - The app measures for the saved layout while that has doubtful panels. Then it measures for the compared layout with the most certain and doubtful panels together, even if two can't both fit, so long as that total exceeds every compared layout's certain count. Ties go to more certain panels, and then as for the offer.
 - Whoever can read a survey can preview the offered layout and the one being measured for. Panels at stake are marked only on the one being measured for. A preview ends when its layout is no longer either. Nobody can send for review or approve while viewing one.
 - On a phone, the next measurement's name and any offer come straight after the survey's heading, above any notice. Tapping the name leads to that measurement's form, whichever was chosen before.
@@ -54,7 +54,7 @@ Approvals:
 - A panel is doubtful if it fits for some values within the ranges but not for all. One that fits for none isn't drawn. A panel that's exactly the clearance away fits.
 - The clearance round an obstacle's corner is square.
 - A panel is at stake on a measurement if that measurement could decide whether it fits. One panel can be at stake on several.
-- The app asks for a measurement that only decides which of two panels fits, since neither is certain until it's taken.
+- The app asks for a measurement that only decides which of two panels fits, since neither is certain until it's taken. So a reading may gain nothing.
 - The starting corner can't change while the roof has a chimney or a vent, since those are measured from it. If it changes while the first is being entered, that save is stopped once, and the adviser is told to measure from the new corner. The dialog doesn't draw it until its distance from the side is typed again.
 - If the roof gets an obstacle while "Edit roof" has another corner chosen, the dialog goes back to the saved corner and says so. The other edits stay, and can be saved.
 - Under Measurements, whoever can read a survey sees the last five obstacles that were removed and not put back, newest first, with their names and ranges. A sixth pushes the oldest off for good. The list is hidden when it's empty, and has none that were removed before it existed.
@@ -66,7 +66,7 @@ Approvals:
 - A designer can only approve a survey that its adviser has sent for review. It stays in review if it changes meanwhile, and the designer has to look again.
 - A change that's made while a page is asking to sign in again stops the next press once, as it would have if they'd stayed signed in. That goes for approving, sending back, handing over, redrawing, deleting, canceling, taking an offer, and adding or removing an obstacle.
 - A designer may approve a drawing that has doubtful panels, or an offer, after one warning that gives the counts. The approval is for the saved layout's certain panels alone.
-- A designer may approve a survey that they once measured, after another designer has handed it to someone else.
+- A designer may hand a survey to themselves. They may approve one that they once measured, after another designer has handed it to someone else.
 - A new standard leaves existing approvals alone. An approved survey keeps its standard until a designer redraws it, even if its adviser changes it meanwhile.
 - A survey is on an older standard if any size differs from the current one's, whether it's stricter or looser. It can still be measured, sent for review and sent back, but a designer is offered the redraw in place of approving it. None of those steps redraws it, and nor does approving.
 - A redraw is refused, saying why and changing nothing, unless the current standard has the sizes that the designer was shown. If any size changes while the survey is on their screen, their next redraw is stopped once, even if that change brought the warning or has been undone.
@@ -83,4 +83,5 @@ Approvals:
 - A survey has only its latest drawing. Once an approved one is changed or redrawn, its history gives the count that was approved, and what has changed since.
 - A history is shown newest first, 50 entries to a page.
 - A designer can hand someone else's survey to anyone who can sign in. It keeps its approval, and from then on counts as the new adviser's own, and not the old one's.
+- Nobody's name can be corrected once they've joined.
 - There's no quota on anyone's surveys or changes, since everyone is an invited colleague.

@@ -80,6 +80,7 @@ For particular calls (each has its claims at its top, in src/):
 - The roof that a survey's page is sent is the saved one, whatever is on the list.
 - An adviser's reading of their own roof is accepted if it's within its range, unless the survey is canceled.
 - A standard is saved as it was sent, and every survey is then drawn with it, except that approved and canceled ones stay exactly as they were.
+- A redraw works only if the current standard is the one that the designer's page sent. The survey then has that standard, with the address, notes and measurements that the page sent. That the page sends what it showed is only tested.
 - A history is sent at most 50 entries at a time.
 
 ### Privacy
@@ -102,17 +103,27 @@ A new query can only look inside a survey or its history through src/access.stet
 - That other changes, such as a handover, drop nothing from that list.
 - Which of two layouts wins a tie. share/every_layout.tests checks that against a slow model that draws every layout.
 - That the measurements which are listed for another layout are that layout's own.
-- That a redraw leaves the layout alone.
+- That saving a standard leaves each survey's layout alone.
 - Speed. test/largest.py has the server compare the largest roof's layouts within two seconds. The page compares them too, which was only timed by hand: in Chromium on a desktop, that roof opens in under a second.
 - The names, values and counts in the warning about an older standard. It's proved only that some size is listed whenever the standards differ.
 - That no measurement is listed twice.
-- Everything on the page, including that it draws each shape in the right place, asks for the first measurement in the list, has Approve and taking an offer send what was on the screen, disables Approve during a preview, and prints the saved layout, with no list of removed obstacles and no highlight for another layout.
+- Everything on the page, including that it draws each shape in the right place, asks for the first measurement in the list, has Approve, a redraw and taking an offer send what was on the screen, and disables Approve during a preview. These have tests that try many orders of steps:
+  - A reading goes to the measurement that was named, and what's typed for one never appears in another's form (src/choosing.tests).
+  - The printed sheet is that of the freshly opened survey, whatever was pressed or typed (src/printing.tests). It has the saved layout, with no list of removed obstacles and no highlight for another layout. Printing was only tried in Chromium.
+  - A redraw is stopped once after the standard changes (src/redrawing.tests).
+  - A change stops a decision once, even across signing in again (src/signing_in_again.tests).
+  - A dialog only draws an obstacle from the corner that it was measured from (src/corners.tests).
 - That a history's pages hold every entry once, in order.
 - The counts and the order in the list of surveys, and that a survey is handed to the person who was chosen.
 - What each entry in the history says, including who made it and its count.
 - What happens with stale screens, races, lost replies and crashes.
 
 As a check on the proofs' own definitions, share/every_roof.tests compares the drawing and the stakes with a slow model that tries every roof. It covers portrait and landscape, with wide ranges in quarter meters, and narrow ones where a millimeter decides.
+
+## Known limits
+- The history draws a change backwards if both values are in Hebrew or Arabic, as in a handover between two such names. The saved text is right.
+- An offer that returns after a spell with none is taken without a stop, even if it's a different one. It's still the one on the screen.
+- Browsers in some languages, such as German, Dutch and Spanish, refuse a length with three decimals, like 7,525, since it could be two numbers. Add a zero, as in 7,5250.
 
 ## Finding your way
 - share/ has the geometry, which the page and the server both use. Start at grid.stet, stakes.stet and layouts.stet.

@@ -19,7 +19,7 @@ pub view StrayObstacles(roof: Roof, is_canceled: Bool) {
   }
 }
 
-// This is there even with nothing to say, since it has to notice the change that brings the warning.
+// This stays when it has nothing to say, so that it notices the change that brings the warning.
 pub view OldStandard(shown: ShownSurvey) {
   live contents = shown.sheet.contents
   live current = shown.newer_standard else @contents.standard
