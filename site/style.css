@@ -63,9 +63,9 @@ h1, .note { overflow-wrap: anywhere }
   .screen-only, button { display: none !important }
   .printed-sheet > .cards { margin-block-start: 1.5rem }
 
-  /* The look would print an open dialog in place of the sheet. */
-  :root:has(.printed-sheet) dialog:not(.sign-in-again) { display: none !important }
-  :root:has(.printed-sheet) :focus { outline: 0 }
+  /* The look would print an open dialog in place of a survey's sheet. */
+  dialog:not(.sign-in-again) { display: none !important }
+  :focus { outline: 0 }
 }
 
 /* Signing in */
