@@ -124,6 +124,7 @@ As a check on the proofs' own definitions, share/every_roof.tests compares the d
 - The history draws a change backwards if both values are in Hebrew or Arabic, as in a handover between two such names. The saved text is right.
 - An offer that returns after a spell with none is taken without a stop, even if it's a different one. It's still the one on the screen.
 - Browsers in some languages, such as German, Dutch and Spanish, refuse a length with three decimals, like 7,525, since it could be two numbers. Add a zero, as in 7,5250.
+- Nobody's name can be corrected once they've joined.
 
 ## Finding your way
 - share/ has the geometry, which the page and the server both use. Start at grid.stet, stakes.stet and layouts.stet.
