@@ -5,11 +5,12 @@ import ../share/examples { rough_chimney }
 import ../share/lengths { exactly }
 import ../share/roof { Footprint }
 import ./company {
-  Change, ann_and_dee, approved_snug_survey, approved_survey, cancel, counts, entries, from_left,
+  Change, ann_and_dee, approved_snug_survey, approved_survey, cancel, entries, from_left,
   set_edge_clearance, start_survey, status,
 }
 import ./main { play }
 import ./measuring
+import ./page { counts, let_pages_catch_up, let_retries_finish }
 
 with scenarios, test_tabs
 
@@ -27,7 +28,7 @@ test "an adviser is warned, gives a reason, and keeps the drawing and its histor
     van.type("Reason", "Customer moved house")
     van.set_network(each(:ok, :lost_reply(1)))
     van.click("Cancel survey")
-    wait(45s)
+    let_retries_finish()
 
     for tab in [van, dee.open_tab(address)] {
       expect tab.is_visible("Canceled") and tab.texts(css(".alert")) == [notice]
@@ -74,7 +75,7 @@ test "an adviser whose survey changes as they give their reason is stopped once"
     tab.click("Cancel survey")
     tab.type("Reason", "Moved")
     Change.reading.make(ann, id)
-    wait(15s)
+    let_pages_catch_up()
     tab.click("Cancel survey")
     expect tab.has_text(css("dialog"), "has changed since") and status(ann, id) is :withdrawn
     tab.click("Cancel survey")

@@ -5,9 +5,10 @@ import ../share/examples { rough_chimney, vague_outline }
 import ../share/lengths { Length, exactly }
 import ../share/measurements { Measurement }
 import ../share/roof { Outline, Roof }
-import ./company { ann_and_dee, counts, from_left, is_on_screen, sheet }
+import ./company { ann_and_dee, from_left, sheet }
 import ./main { play }
 import ./measuring
+import ./page { counts, is_in_phone_view }
 import ./surveys
 
 with scenarios, test_tabs
@@ -27,7 +28,8 @@ test "the link at the top leads to the measurement that it names, after another 
     tab.type("Tape reading", "7.5")
     tab.click("Measure next Slope length")
     expect form_for(tab) == "Slope length" and tab.value("Tape reading") == ""
-    expect is_on_screen(tab, ".measure-next h2") and is_on_screen(tab, ".measure-next input")
+    expect is_in_phone_view(tab, ".measure-next h2")
+      and is_in_phone_view(tab, ".measure-next input")
 
     tab.type("Tape reading", "7.9")
     tab.click("Save reading")

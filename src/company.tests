@@ -1,6 +1,6 @@
-// What the scenes share. share/examples.tests works out the example roof by hand.
+// The people, surveys and calls that the scenes share. page.tests has the helpers for a page, and
+// share/examples.tests works out the example roof by hand.
 import calls { Edit, Seen }
-import test_tabs { BrowserTab, css }
 import server/scenarios { TestClient }
 import ../share/contents { Home }
 import ../share/examples { exact_outline, plain_standard, rough_chimney, rough_outline, small_vent }
@@ -158,24 +158,4 @@ pub fn status(client: TestClient, id: Str) -> Status { client.send(Server.survey
 // The newest is first.
 pub fn entries(client: TestClient, id: Str) -> List<ShownEntry> {
   client.send(Server.history.of_survey(id, 1)).entries
-}
-
-pub fn counts(tab: BrowserTab) -> Text { tab.texts(css(".counts > span")).join(", ") }
-
-// Gives the offer as in "portrait (0, 0) has 17 certain panels, against 14 now.", or "" if there's
-// none.
-pub fn offered(tab: BrowserTab) -> Text {
-  tab.texts(css(".offer p")).join("").replace("Another layout fits more: ", "")
-}
-
-pub fn type_range(tab: BrowserTab, label: Str, low: Str, high: Str) {
-  tab.type("{label} from", low)
-  tab.type("{label} to", high)
-}
-
-pub fn is_on_screen(tab: BrowserTab, selector: Str) -> Bool {
-  // On a phone, the app has a bar along the top and another along the bottom.
-  (top, bottom) = (tab.bounding_box(css(".shell > header")), tab.bounding_box(css(".shell nav")))
-  box = tab.bounding_box(css(selector))
-  top.y + top.height <= box.y < box.y + box.height <= bottom.y < 800.0
 }

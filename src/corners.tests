@@ -5,12 +5,10 @@ import server/scenarios { TestClient, wait }
 import ../share/examples { exact_outline, small_vent }
 import ../share/lengths { exactly }
 import ../share/roof { Corner, Outline }
-import ./company {
-  add_vents, ann_and_dee, counts, put_back, remove, set_outline, sheet, survey_with_vent,
-  type_range,
-}
+import ./company { add_vents, ann_and_dee, put_back, remove, set_outline, sheet, survey_with_vent }
 import ./main { play }
 import ./measuring
+import ./page { counts, let_pages_catch_up, shape_number, type_range }
 import ./surveys
 
 with scenarios, test_tabs
@@ -19,12 +17,10 @@ const notice = "The roof now has an obstacle, so the starting corner has gone ba
 
 // Gives how far the dialog draws its one obstacle from the roof's left edge, in meters.
 fn drawn_from_left(tab: BrowserTab) -> Text {
-  scale = number(tab, ".roof", "height") / 6.2
-  ((number(tab, ".obstacle", "x") - number(tab, ".roof", "x")) / scale).to_fixed(1)
-}
-
-fn number(tab: BrowserTab, selector: Str, name: Str) -> F64 {
-  tab.attribute(css("dialog {selector}"), name)?.to_float() else panic("{selector} has no {name}")
+  scale = shape_number(tab, "dialog .roof", "height") / 6.2
+  (
+    (shape_number(tab, "dialog .obstacle", "x") - shape_number(tab, "dialog .roof", "x")) / scale
+  ).to_fixed(1)
 }
 
 test "the roof's dialog goes back to the saved corner when a vent arrives, and can be saved" {
@@ -59,7 +55,7 @@ test "a save that's refused for a vent that the dialog hadn't heard of can be se
     tab.set_network(:late_request(5s))
     tab.click("Save")
     add_vent(ann, id)
-    wait(15s)
+    let_pages_catch_up()
     expect drawn_from_left(tab) == "2.6" and tab.is_visible(notice)
 
     tab.click("Save")

@@ -4,14 +4,13 @@ import test_tabs { BrowserTab, css }
 import server/scenarios { wait }
 import ../share/examples { rough_outline }
 import ../share/roof { Outline }
-import ./company { ann_and_dee, counts, sheet, start_survey, survey_with_chimney, type_range }
+import ./company { ann_and_dee, sheet, start_survey, survey_with_chimney }
 import ./drawing { place }
 import ./main { play }
 import ./measuring
+import ./page { card_values, counts, let_pages_catch_up, let_retries_finish, type_range }
 
 with scenarios, test_tabs
-
-fn measurements(tab: BrowserTab) -> Text { tab.texts(css(".measurements dd")).join(", ") }
 
 fn type_chimney(tab: BrowserTab) {
   tab.click("Add chimney")
@@ -29,10 +28,10 @@ test "a chimney is added once, whatever the network does, and is drawn where it 
     expect tab.texts(css("dialog .counts strong")) == ["13", "4"]
     tab.set_network(each(:ok, :lost_request(1), :lost_reply(1), :repeat(5s)))
     tab.click("Save")
-    wait(45s)
+    let_retries_finish()
 
     expect counts(tab) == "13 certain, 4 doubtful"
-    expect measurements(tab)
+    expect card_values(tab)
       == "7–8 m, 5.8–6.2 m, bottom left, portrait, 0 m, 0 m, 1.8–2.1 m, 2.4–2.6 m, 0.5–0.6 m, 0.5 m"
     expect place(tab, ".obstacle") == "1.95 2.5 0.55 0.5"
     expect place(tab, ".clearance + .maybe") == "1.8 2.4 0.9 0.7"
@@ -54,7 +53,7 @@ test "a chimney that's measured from the left isn't saved as measured from the r
 
     flip = Edit.of(rough_outline, Outline { ..rough_outline, corner: :right })
     _ = ann.send(Server.measuring.update_outline(id, flip))
-    wait(15s)
+    let_pages_catch_up()
     if not is_late { phone.click("Save") }
     expect sheet(ann, id).contents.roof.obstacles.is_empty()
 
@@ -63,7 +62,7 @@ test "a chimney that's measured from the left isn't saved as measured from the r
     expect phone.is_visible("The starting corner has changed, so measure from the right edge.")
     type_range(phone, "Distance from the side", "4.3", "5.7")
     phone.click("Save")
-    expect measurements(phone)
+    expect card_values(phone)
       == "7–8 m, 5.8–6.2 m, bottom right, portrait, 0 m, 0 m, 4.3–5.7 m, 2.4–2.6 m, 0.5–0.6 m, 0.5 m"
   })
 }

@@ -7,10 +7,13 @@ import ../share/examples { exact_outline }
 import ../share/lengths { Range, exactly }
 import ../share/roof { Corner, Outline }
 import ./company {
-  is_on_screen, ann_and_dee, approve, cancel, counts, entries, offered, set_edge_clearance,
-  set_outline, sheet, status, submit, survey_with_vent, take_offer, type_range,
+  ann_and_dee, approve, cancel, entries, set_edge_clearance, set_outline, sheet, status, submit,
+  survey_with_vent, take_offer,
 }
 import ./main { play }
+import ./page {
+  counts, is_in_phone_view, let_pages_catch_up, let_retries_finish, offered, type_range,
+}
 import ./surveys
 import ./measuring
 import ./reviews
@@ -30,7 +33,7 @@ test "the offer is taken with one press, from either corner, even if the reply i
 
     tab.set_network(each(:ok, :lost_reply(1)))
     tab.click("Take the offer")
-    wait(45s)
+    let_retries_finish()
     expect counts(tab) == "17 certain, 0 doubtful" and offered(tab) == ""
     expect tab.is_visible("The grid is 0.7 m from the {corner.name} edge and 0.7 m from the eaves.")
     expect entries(ann, id).map(it => it.certain) == [17, 14, 18]
@@ -50,7 +53,7 @@ test "a designer can't take the offer, and is warned of it before approving" {
     office.visit("/")
     expect office.texts(css(".stats dd")) == ["0", "0", "1", "14"]
 
-    wait(15s)
+    let_pages_catch_up()
     expect van.has_text(css(".offer"), "Taking it withdraws the approval.")
     van.click("Take the offer")
     expect status(ann, id) is :withdrawn and counts(van) == "17 certain, 0 doubtful"
@@ -82,7 +85,7 @@ test "an offer that has changed on another screen isn't taken" {
     }
 
     set_outline(ann, id, Outline { ..exact_outline, width: exactly(7.5) })
-    wait(15s)
+    let_pages_catch_up()
     if not is_late { tab.click("Take the offer") }
     expect tab.has_text(css("body"), "has changed since")
     expect offered(tab) == "portrait (0, 0.2) has 16 certain panels, against 14 now."
@@ -129,7 +132,7 @@ test "canceling a survey ends its offer" {
     tab = ann.open_tab("/surveys/{id}")
     expect offered(tab) == first_offer
     cancel(ann, id)
-    wait(15s)
+    let_pages_catch_up()
     expect offered(tab) == "" and counts(tab) == "14 certain, 0 doubtful"
   })
 }
@@ -149,11 +152,11 @@ test "a phone's first screen has the next measurement and the offer, however muc
 
     tab = ann.open_tab("/surveys/{id}")
     tab.resize(390, 800)
-    expect is_on_screen(tab, ".measure-next-link") and is_on_screen(tab, ".offer")
+    expect is_in_phone_view(tab, ".measure-next-link") and is_in_phone_view(tab, ".offer")
     expect not tab.overflows_horizontally(css("html"))
     tab.click("Measure next Roof width")
-    expect is_on_screen(tab, ".measure-next input")
+    expect is_in_phone_view(tab, ".measure-next input")
     tab.click("Preview portrait (0.2, 0)")
-    expect is_on_screen(tab, ".preview > .row") and is_on_screen(tab, ".preview .drawing")
+    expect is_in_phone_view(tab, ".preview > .row") and is_in_phone_view(tab, ".preview .drawing")
   })
 }

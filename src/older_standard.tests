@@ -6,11 +6,12 @@ import server/scenarios
 import ../share/examples { plain_standard }
 import ../share/standard { Standard }
 import ./company {
-  Change, ann_and_dee, approve, approved_snug_survey, counts, entries, offered, set_edge_clearance,
-  set_standard, sheet, status, submit,
+  Change, ann_and_dee, approve, approved_snug_survey, entries, set_edge_clearance, set_standard,
+  sheet, status, submit,
 }
 import ./main { play }
 import ./measuring
+import ./page { counts, offered }
 import ./reviews
 import ./standards
 

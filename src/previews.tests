@@ -6,19 +6,17 @@ import ../share/examples { exact_outline, small_vent }
 import ../share/lengths { Range, exactly }
 import ../share/roof { Footprint, Outline }
 import ./company {
-  ann_and_dee, approve, cancel, counts, entries, set_outline, status, submit, survey_with_chimney,
+  ann_and_dee, approve, cancel, entries, set_outline, status, submit, survey_with_chimney,
   survey_with_vent,
 }
 import ./main { play }
 import ./measuring
+import ./page { count_visible, counts, let_pages_catch_up }
 
 with scenarios, test_tabs
 
 // With the vent, this offers landscape (0, 0), and is measured for portrait (0.2, 0).
 const narrow_outline = Outline { width: Range(7.5, 7.7), slope: exactly(5.8) }
-
-// Unlike `count`, this leaves out what's hidden.
-fn shown(tab: BrowserTab, selector: Str) -> Int { tab.texts(css(selector)).size }
 
 fn is_previewing(tab: BrowserTab) -> Bool { tab.is_visible("Back to the saved layout") }
 
@@ -29,7 +27,7 @@ test "a preview is marked, saves nothing, and can't be sent for review" {
     (tab, past) = (ann.open_tab("/surveys/{id}"), entries(ann, id))
     tab.click("Preview portrait (0.2, 0.2)")
     expect tab.is_visible("Preview of portrait (0.2, 0.2).") and tab.is_disabled("Send for review")
-    expect counts(tab) == "17 certain, 0 doubtful" and shown(tab, ".panel") == 17
+    expect counts(tab) == "17 certain, 0 doubtful" and count_visible(tab, ".panel") == 17
     expect tab.is_visible("The grid is 0.7 m from the left edge and 0.7 m from the eaves.")
     expect ann.open_tab("/").texts(css("tbody td"))[3..] == ["14", "0"]
     expect entries(ann, id) == past
@@ -92,12 +90,12 @@ test "taking the offer or canceling the survey ends a preview for good" {
     tab.click("Take the offer")
     expect not is_previewing(tab) and tab.is_enabled("Send for review")
     set_outline(ann, id, exact_outline)
-    wait(15s)
+    let_pages_catch_up()
     expect not is_previewing(tab)
 
     tab.click("Preview portrait (0.2, 0.2)")
     cancel(ann, id)
-    wait(15s)
+    let_pages_catch_up()
     expect not is_previewing(tab) and not tab.is_visible("Preview portrait (0.2, 0.2)")
   })
 }
@@ -108,12 +106,12 @@ test "printing gives the saved layout alone, even during a preview" {
     tab = ann.open_tab("/surveys/{survey_with_vent(ann, narrow_outline)}")
     tab.click("Preview portrait (0.2, 0)")
     tab.set_printing(true)
-    expect counts(tab) == "14 certain, 0 doubtful" and shown(tab, ".panel") == 14
+    expect counts(tab) == "14 certain, 0 doubtful" and count_visible(tab, ".panel") == 14
     expect tab.texts(css(".grid-position"))
       == ["The grid is 0.5 m from the left edge and 0.5 m from the eaves."]
-    expect shown(tab, ".offer, .preview, .measure-next") == 0
+    expect count_visible(tab, ".offer, .preview, .measure-next") == 0
     tab.set_printing(false)
-    expect shown(tab, ".offer, .preview, .measure-next") == 3
+    expect count_visible(tab, ".offer, .preview, .measure-next") == 3
   })
 }
 
@@ -140,9 +138,9 @@ test "an obstacle's tape line isn't printed if it's only wanted for another layo
     tab = ann.open_tab("/surveys/{id}")
     expect counts(tab) == "14 certain, 0 doubtful"
       and tab.has_text(css(".measure-next h2"), "Vent 1")
-    expect shown(tab, ".asked, .halo") == 2
+    expect count_visible(tab, ".asked, .halo") == 2
     tab.set_printing(true)
-    expect shown(tab, ".asked, .halo") == 0 and shown(tab, ".dimension") == 2
+    expect count_visible(tab, ".asked, .halo") == 0 and count_visible(tab, ".dimension") == 2
   })
 }
 
@@ -153,6 +151,7 @@ test "a measurement that's wanted for the saved layout is highlighted in print t
     ann.send(Server.measuring.record_reading(id, :obstacle(1, :across), 1.9))
     tab = ann.open_tab("/surveys/{id}")
     tab.set_printing(true)
-    expect tab.texts(css(".asked text")) == ["Width 7–8 m"] and shown(tab, ".dimension") == 2
+    expect tab.texts(css(".asked text")) == ["Width 7–8 m"]
+      and count_visible(tab, ".dimension") == 2
   })
 }

@@ -4,31 +4,27 @@ import test_tabs { BrowserTab, css }
 import server/scenarios
 import ../share/examples { vague_outline }
 import ./company {
-  add_vents, ann_and_dee, approve, counts, remove, set_edge_clearance, submit, survey_with_vent,
-  type_range,
+  add_vents, ann_and_dee, approve, remove, set_edge_clearance, submit, survey_with_vent,
 }
 import ./main { play }
+import ./page { card_values, count_visible, counts, type_range }
 import ./people { end_session }
 import ./surveys
 
 with scenarios, test_tabs
 
-// Unlike `count`, this leaves out what's hidden.
-fn shown(tab: BrowserTab, selector: Str) -> Int { tab.texts(css(selector)).size }
-
 fn expect_whole_sheet(tab: BrowserTab) {
   tab.set_printing(true)
-  expect counts(tab) == "14 certain, 0 doubtful" and shown(tab, ".panel") == 14
-  expect shown(tab, ".roof, .origin, .dimension") == 4
+  expect counts(tab) == "14 certain, 0 doubtful" and count_visible(tab, ".panel") == 14
+  expect count_visible(tab, ".roof, .origin, .dimension") == 4
   frame = tab.bounding_box(css(".drawing-card"))
   for part in tab.bounding_boxes(css(".roof, .origin, .dimension, .panel")) {
     expect frame.x <= part.x and part.x + part.width <= frame.x + frame.width
     expect frame.y <= part.y and part.y + part.height <= frame.y + frame.height
   }
 
-  expect tab.texts(css(".measurements dd")).join(", ")
-    == "8 m, 6.2 m, bottom left, portrait, 0 m, 0 m, 2.6 m, 2 m, 0.1 m, 0.1 m"
-  expect shown(tab, ".history, dialog, form") == 0
+  expect card_values(tab) == "8 m, 6.2 m, bottom left, portrait, 0 m, 0 m, 2.6 m, 2 m, 0.1 m, 0.1 m"
+  expect count_visible(tab, ".history, dialog, form") == 0
   tab.set_printing(false)
 }
 
@@ -58,7 +54,7 @@ test "the sheet has the measurements while History is open, and that stays open"
     tab = open_roof_with_vent()
     tab.click("History")
     expect_whole_sheet(tab)
-    expect tab.is_visible(css(".history")) and shown(tab, ".measurements") == 0
+    expect tab.is_visible(css(".history")) and count_visible(tab, ".measurements") == 0
   })
 }
 
@@ -69,7 +65,7 @@ test "the sheet has the saved roof while it's being edited, and the typing stays
     type_range(tab, "Roof width", "12", "12")
     expect_whole_sheet(tab)
     expect tab.value("Roof width from") == "12" and tab.value("Roof width to") == "12"
-    expect shown(tab, "dialog .panel") == 26
+    expect count_visible(tab, "dialog .panel") == 26
   })
 }
 
@@ -82,10 +78,12 @@ test "the sheet names the measurement with the most at stake, whichever was tapp
     tab.set_printing(true)
     expect tab.texts(css(".measure-next hgroup > *"))
       == ["Measure next", "Slope length", "12 panels at stake · now 5.5–8 m"]
-    expect tab.texts(css(".asked text")) == ["Slope 5.5–8 m"] and shown(tab, ".at-stake") == 12
+    expect tab.texts(css(".asked text")) == ["Slope 5.5–8 m"]
+      and count_visible(tab, ".at-stake") == 12
 
     tab.set_printing(false)
-    expect tab.texts(css(".measure-next h2")) == ["Roof width"] and shown(tab, ".at-stake") == 4
+    expect tab.texts(css(".measure-next h2")) == ["Roof width"]
+      and count_visible(tab, ".at-stake") == 4
     expect tab.value("Tape reading") == "7.5"
   })
 }
@@ -114,7 +112,8 @@ test "a page that's asking to sign in again prints nothing of the survey" {
     end_session("ann")
     tab.set_printing(true)
     expect tab.is_visible("Your session has ended.")
-    expect shown(tab, ".shell :is(h1, h2, .counts, .drawing, .panel, .measurements, form)") == 0
+    expect count_visible(tab, ".shell :is(h1, h2, .counts, .drawing, .panel, .measurements, form)")
+      == 0
   })
 }
 

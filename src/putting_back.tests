@@ -4,11 +4,12 @@ import server/scenarios { kill, start, wait }
 import ../share/examples { exact_outline }
 import ../share/roof { Outline }
 import ./company {
-  add_vents, ann_and_dee, approve, cancel, counts, entries, offered, put_back, remove, set_outline,
-  start_survey, submit, survey_with_chimney, survey_with_vent,
+  add_vents, ann_and_dee, approve, cancel, entries, put_back, remove, set_outline, start_survey,
+  submit, survey_with_chimney, survey_with_vent,
 }
 import ./main { play }
 import ./measuring
+import ./page { counts, let_pages_catch_up, let_retries_finish, offered }
 
 with scenarios, test_tabs
 
@@ -92,7 +93,7 @@ test "a designer sees the list with no button, and so does the adviser of a canc
 
     if each(false, true) {
       cancel(ann, id)
-      wait(15s)
+      let_pages_catch_up()
       expect listed(van) == ["Vent 1"] and van.count(css(".removals button")) == 0
     } else {
       van.click("Put back Vent 1")
@@ -129,7 +130,7 @@ test "trying again after a lost reply puts back one vent" {
     tab = ann.open_tab("/surveys/{id}")
     tab.set_network(:lost_reply(1))
     tab.click("Put back Vent 1")
-    wait(45s)
+    let_retries_finish()
     expect on_roof(tab) == ["Vent 2"] and not tab.has_text(css("body"), "no longer on the list")
     expect put_back(ann, id, 1) fails e and e.message.contains("no longer on the list")
     expect entries(ann, id).map(it => it.certain) == [14, 18, 14, 18]
@@ -148,7 +149,7 @@ test "the list has the last five, and says why none goes back on a full roof" {
     expect on_roof(tab).last() == "Vent 21"
 
     add_vents(ann, id, 5)
-    wait(15s)
+    let_pages_catch_up()
     tab.click("Put back Vent 6")
     expect tab.has_text(css("[role=alert]"), "A roof can have up to 20 chimneys and vents.")
     expect listed(tab) == ["Vent 6", "Vent 5", "Vent 3", "Vent 2"] and on_roof(tab).size == 20
@@ -165,7 +166,7 @@ test "the list says when a vent was measured from the other corner" {
     expect not tab.is_visible(warning)
 
     set_outline(ann, id, Outline { ..exact_outline, corner: :right })
-    wait(15s)
+    let_pages_catch_up()
     expect tab.is_visible(warning)
     tab.click("Put back Vent 1")
     expect tab.has_text(css("[role=alert]"), "Vent 1 can't be put back") and on_roof(tab) == []

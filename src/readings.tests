@@ -5,12 +5,11 @@ import server/scenarios
 import ../share/examples { rough_chimney, rough_outline }
 import ../share/lengths { Range, exactly }
 import ../share/roof { Corner, Footprint, Outline }
-import ./company {
-  ann_and_dee, counts, from_left, offered, start_survey, survey_with_chimney, survey_with_vent,
-}
-import ./drawing { on_screen, place, tape }
+import ./company { ann_and_dee, from_left, start_survey, survey_with_chimney, survey_with_vent }
+import ./drawing { place, tape }
 import ./main { play }
 import ./measuring
+import ./page { counts, offered, outside_printout }
 import ./surveys
 
 with scenarios, test_tabs
@@ -27,7 +26,7 @@ test "two readings settle a roof that has five rough measurements" {
     (ann, _) = ann_and_dee()
     tab = ann.open_tab("/surveys/{survey_with_chimney(ann)}")
     expect asked_for(tab) == "Measure next / Roof width / 3 panels at stake · now 7–8 m"
-    expect tab.count(on_screen(".at-stake")) == 3
+    expect tab.count(outside_printout(".at-stake")) == 3
       and tab.texts(css(".asked text")) == ["Width 7–8 m"]
 
     tab.type("Tape reading", "7.62")

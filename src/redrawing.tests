@@ -8,10 +8,9 @@ import ../share/lengths { exactly }
 import ../share/roof { Outline }
 import ../share/standard { Standard }
 import ./account { signed_in }
-import ./company {
-  ann_and_dee, approve, counts, entries, set_outline, set_standard, sheet, status, submit,
-}
+import ./company { ann_and_dee, approve, entries, set_outline, set_standard, sheet, status, submit }
 import ./main { play }
+import ./page { counts, let_pages_catch_up }
 import ./people { invited }
 import ./standards
 import ./surveys
@@ -55,7 +54,7 @@ test "a redraw is refused if the standard changes while it's being confirmed, or
     }
 
     set_standard(eve, costly)
-    wait(15s)
+    let_pages_catch_up()
     if not is_late { tab.click("Redraw") }
     expect status(dee, id) is :approved and entries(dee, id) == past
     expect tab.has_text(css("body"), refusal) and counts(tab) == "18 certain, 0 doubtful"
@@ -75,7 +74,7 @@ test "a redraw goes through if the standard is saved meanwhile with no size chan
     tab.set_network(:late_request(5s))
     redraw_on(tab)
     set_standard(eve, harmless)
-    wait(15s)
+    let_pages_catch_up()
     expect status(dee, id) is :withdrawn and counts(tab) == "18 certain, 0 doubtful"
     expect not tab.is_visible(css(".old-standard"))
   })
@@ -88,7 +87,7 @@ test "a redraw is stopped just once if both the roof and the standard have chang
     tab = dee.open_tab("/surveys/{id}")
     set_standard(eve, costly)
     set_outline(signed_in("ann"), id, Outline { ..exact_outline, width: exactly(9) })
-    wait(15s)
+    let_pages_catch_up()
     tab.click("Use the current standard")
     expect tab.has_text(css("body"), "has changed") and counts(tab) == "21 certain, 0 doubtful"
     wait(1s)

@@ -2,14 +2,15 @@
 import test_tabs { BrowserTab, css }
 import server/scenarios { becomes_true, wait }
 import ./company {
-  Change, ann_and_dee, approved_survey, counts, start_survey, status, submit, survey_with_chimney,
+  Change, ann_and_dee, approved_survey, start_survey, status, submit, survey_with_chimney,
 }
 import ./main { play }
+import ./page { catch_up_time, counts, let_pages_catch_up, let_retries_finish }
 
 with scenarios, test_tabs
 
 fn soon_shows(tab: BrowserTab, text: Str) -> Bool {
-  becomes_true(15s, () => tab.has_text(css("body"), text))
+  becomes_true(catch_up_time, () => tab.has_text(css("body"), text))
 }
 
 test "a survey is sent back, approved, and then loses its approval" {
@@ -53,7 +54,7 @@ test "a designer whose screen changes under them is stopped once" {
     is_confirming = each(true, false)
     if is_confirming { office.click("Approve") }
     Change.reading.make(ann, id)
-    wait(15s)
+    let_pages_catch_up()
     office.click(if is_confirming { "Approve anyway" } else { "Approve" })
     expect soon_shows(office, "has changed since") and status(dee, id) is :in_review
 
@@ -74,7 +75,7 @@ test "an approval that's late, or is sent again, doesn't cover a change that was
     office.set_network(if is_late { :late_request(5s) } else { :lost_reply(1) })
     office.click("Approve anyway")
     Change.reading.make(ann, id)
-    wait(45s)
+    let_retries_finish()
     expect office.is_visible(if is_late { "In review" } else { "Approval withdrawn" })
   })
 }

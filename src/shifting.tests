@@ -4,12 +4,13 @@ import server/scenarios
 import ../share/examples { exact_outline, rough_outline }
 import ../share/roof { Corner, Outline }
 import ./company {
-  ann_and_dee, approve, counts, entries, set_edge_clearance, set_outline, sheet, start_survey,
-  status, submit, survey_with_vent,
+  ann_and_dee, approve, entries, set_edge_clearance, set_outline, sheet, start_survey, status,
+  submit, survey_with_vent,
 }
 import ./drawing { place }
 import ./main { play }
 import ./measuring
+import ./page { counts }
 import ./surveys
 
 with scenarios, test_tabs

@@ -7,11 +7,12 @@ import ../share/lengths { Length, exactly }
 import ../share/roof { Footprint, Outline }
 import ./account { sign_in_by_form, signed_in }
 import ./company {
-  ann_and_dee, approve, counts, entries, remove, set_edge_clearance, set_outline, sheet, status,
-  submit, survey_with_vent, type_range,
+  ann_and_dee, approve, entries, remove, set_edge_clearance, set_outline, sheet, status, submit,
+  survey_with_vent,
 }
 import ./main { play }
 import ./measuring
+import ./page { counts, let_pages_catch_up, let_retries_finish, type_range }
 import ./people { end_session }
 import ./surveys
 
@@ -81,13 +82,13 @@ test "the stop comes once, however the sign-in goes" {
       sign_in_again(tab, "dee")
     }
 
-    wait(45s)
+    let_retries_finish()
     if mishap is :offline_press {
       tab.set_network(:offline)
       tab.click("Approve")
-      wait(45s)
+      let_retries_finish()
       tab.set_network(:ok)
-      wait(15s)
+      let_pages_catch_up()
     }
 
     expect counts(tab) == "21 certain, 0 doubtful"

@@ -2,9 +2,10 @@ import test_tabs
 import server/scenarios { anonymous, becomes_true }
 import ../share/examples { plain_standard }
 import ./company {
-  Change, ann_and_dee, approved_survey, counts, set_standard, sheet, start_survey, status, submit,
+  Change, ann_and_dee, approved_survey, set_standard, sheet, start_survey, status, submit,
 }
 import ./main { play }
+import ./page { catch_up_time, counts }
 import ./people { invited }
 import ./reviews
 
@@ -51,7 +52,7 @@ test "an adviser can read the standard, but has no way to save it" with scenario
     expect tab.is_visible("A designer hasn't set the standard yet.")
 
     _ = dee.send(Server.standards.set(Edit.of(suggested, Standard { ..suggested, gap: 0.025 })))
-    expect becomes_true(15s, () => tab.is_visible("Gap between panels"))
+    expect becomes_true(catch_up_time, () => tab.is_visible("Gap between panels"))
     expect tab.value("Gap between panels") == "0.025"
     expect tab.is_disabled("Gap between panels") and not tab.is_visible("Save standard")
   })

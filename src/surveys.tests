@@ -1,8 +1,9 @@
 import test_tabs { css }
 import server/scenarios { anonymous, kill, wait }
 import ../share/examples { rough_outline }
-import ./company { Change, ann_and_dee, approved_survey, counts, sheet, start_survey, type_range }
+import ./company { Change, ann_and_dee, approved_survey, sheet, start_survey }
 import ./main { play }
+import ./page { counts, let_retries_finish, type_range }
 import ./people { invited }
 
 with scenarios
@@ -23,7 +24,7 @@ test "an adviser starts a survey, and each mistake is explained" with test_tabs 
     tab.type("Slope length to", "6.2")
     tab.set_network(each(:ok, :lost_reply(1)))
     tab.click("Start survey")
-    wait(45s)
+    let_retries_finish()
     expect counts(tab) == "15 certain, 3 doubtful"
 
     tab.click("Surveys")
