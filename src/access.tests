@@ -7,8 +7,8 @@ import ../share/examples { plain_standard, rough_outline }
 import ../share/measurements
 import ./account { joined, signed_in }
 import ./company {
-  Change, ann_and_dee, approved_survey, cancel, put_back, remove, set_standard, sheet, start_survey,
-  submit, survey_with_chimney, survey_with_vent, take_offer,
+  Change, ann_and_dee, approved_survey, cancel, hand_over, put_back, remove, send_back,
+  set_standard, sheet, start_survey, submit, survey_with_chimney, survey_with_vent, take_offer,
 }
 import ./main { play }
 import ./people { invited }
@@ -101,7 +101,7 @@ test "a former adviser or designer can't tell what has become of a survey" with 
       (invited("ann"), invited("bo"), invited("eve", :designer))
     set_standard(eve, plain_standard)
     id = survey_with_chimney(bo)
-    eve.send(Server.surveys.hand_over(Seen.of(sheet(eve, id)), ann_id))
+    hand_over(eve, sheet(eve, id), ann_id)
     (remembered, admin) = (sheet(eve, id), signed_in("admin"))
     admin.send(Server.people.set_role(eve_id, :adviser))
     outsiders = [bo, signed_in("eve")]
@@ -150,8 +150,7 @@ fn set_up_users(name: Str) -> Customer {
   ((clerk, _), (leaver, leaver_id)) =
     (invited("clerk-{name}", :designer), invited("left-{name}", :designer))
   set_standard(admin, plain_standard)
-  handed = Seen.of(sheet(admin, start_survey(user, "2 {name} Street")))
-  admin.send(Server.surveys.hand_over(handed, leaver_id))
+  hand_over(admin, sheet(admin, start_survey(user, "2 {name} Street")), leaver_id)
   review(user, admin, name)
   Customer {
     people: [user],
@@ -191,13 +190,13 @@ fn review(adviser: TestClient, designer: TestClient, name: Str) {
   take_offer(adviser, sheet(adviser, survey_with_vent(adviser)))
   company.redraw(designer, seen[0])
   designer.send(Server.reviews.approve(seen[0]))
-  designer.send(Server.reviews.send_back(seen[1], "Look for vents."))
+  send_back(designer, seen[1].value)
 }
 
 fn try_to_review(adviser: TestClient, seen: Seen<Sheet>) {
   expect adviser.send(Server.reviews.approve(seen)) fails _
-  expect adviser.send(Server.reviews.send_back(seen, "Look for vents.")) fails _
+  expect send_back(adviser, seen.value) fails _
   expect company.redraw(adviser, seen) fails _
   expect adviser.send(Server.surveys.cancel(seen, "Moved")) fails _
-  expect adviser.send(Server.surveys.hand_over(seen, seen.value.adviser_id)) fails _
+  expect hand_over(adviser, seen.value, seen.value.adviser_id) fails _
 }

@@ -5,11 +5,10 @@ import ../share/examples { rough_chimney, vague_outline }
 import ../share/lengths { Length, exactly }
 import ../share/measurements { Measurement }
 import ../share/roof { Outline, Roof }
-import ./company { ann_and_dee, from_left, sheet }
+import ./company { ann_and_dee, from_left, sheet, start_roof }
 import ./main { play }
 import ./measuring
 import ./page { counts, is_in_phone_view }
-import ./surveys
 
 with scenarios, test_tabs
 
@@ -18,7 +17,7 @@ fn form_for(tab: BrowserTab) -> Text { tab.texts(css(".measure-next h2")).join("
 test "the link at the top leads to the measurement that it names, after another was tapped" {
   play(() => {
     (ann, _) = ann_and_dee()
-    id = ann.send(Server.surveys.start("4 Elm Row", vague_outline))
+    id = start_roof(ann, vague_outline)
     tab = ann.open_tab("/surveys/{id}")
     tab.resize(390, 800)
     expect counts(tab) == "10 certain, 14 doubtful"
@@ -57,7 +56,7 @@ test "a reading only ever goes to the measurement that was named" (steps: Steps)
   set_time_limit(120s)
   play(() => {
     (ann, _) = ann_and_dee()
-    id = ann.send(Server.surveys.start("4 Elm Row", vague_outline))
+    id = start_roof(ann, vague_outline)
     ann.send(Server.measuring.add_obstacle(id, :chimney, from_left, rough_chimney))
     tab = ann.open_tab("/surveys/{id}")
     tab.resize(390, 800)

@@ -1,6 +1,7 @@
 // The people, surveys and calls that the scenes share. page.tests has the helpers for a page, and
 // share/examples.tests works out the example roof by hand.
-import calls { Edit, Seen }
+import calls { Edit, ExportCall, Seen }
+import tasks
 import server/scenarios { TestClient }
 import ../share/contents { Home }
 import ../share/examples { exact_outline, plain_standard, rough_chimney, rough_outline, small_vent }
@@ -37,6 +38,10 @@ pub fn start_survey(adviser: TestClient, address: Str = "4 Elm Row") -> Text {
   adviser.send(Server.surveys.start(address, rough_outline))
 }
 
+pub fn start_roof(adviser: TestClient, outline: Outline) -> Text {
+  adviser.send(Server.surveys.start("4 Elm Row", outline))
+}
+
 // The example roof's starting corner.
 pub const from_left = Seen.of(Corner.left)
 
@@ -49,7 +54,7 @@ pub fn survey_with_chimney(adviser: TestClient, address: Str = "4 Elm Row") -> T
 
 // With the usual outline, this has 14 certain panels, where portrait (0.2, 0.2) has 17.
 pub fn survey_with_vent(adviser: TestClient, outline: Outline = exact_outline) -> Text {
-  id = adviser.send(Server.surveys.start("4 Elm Row", outline))
+  id = start_roof(adviser, outline)
   adviser.send(Server.measuring.add_obstacle(id, :vent, Seen.of(outline.corner), small_vent))
   id
 }
@@ -79,9 +84,11 @@ pub fn put_back(client: TestClient, id: Str, number: Int) {
   client.send(Server.measuring.put_back(id, number))
 }
 
+// They're measured from whichever corner the roof starts at.
 pub fn add_vents(adviser: TestClient, id: Str, count: Int) {
+  corner = Seen.of(sheet(adviser, id).contents.roof.outline.corner)
   for _ in 0..count {
-    adviser.send(Server.measuring.add_obstacle(id, :vent, from_left, small_vent))
+    adviser.send(Server.measuring.add_obstacle(id, :vent, corner, small_vent))
   }
 }
 
@@ -98,8 +105,7 @@ pub fn approved_survey(
 
 // This roof has just enough room for 6 × 3 certain panels, and has no doubtful ones.
 pub fn approved_snug_survey(adviser: TestClient, designer: TestClient) -> Text {
-  outline = Outline { width: Range(7.5, 7.55), slope: exactly(5.8) }
-  id = adviser.send(Server.surveys.start("4 Elm Row", outline))
+  id = start_roof(adviser, Outline { width: Range(7.5, 7.55), slope: exactly(5.8) })
   submit(adviser, id)
   approve(designer, id)
   id
@@ -111,6 +117,14 @@ pub fn submit(client: TestClient, id: Str) {
 
 pub fn approve(client: TestClient, id: Str) {
   client.send(Server.reviews.approve(Seen.of(sheet(client, id))))
+}
+
+pub fn send_back(client: TestClient, seen: Sheet, request: Str = "Any vents?") {
+  client.send(Server.reviews.send_back(Seen.of(seen), request))
+}
+
+pub fn hand_over(client: TestClient, seen: Sheet, adviser_id: Str) {
+  client.send(Server.surveys.hand_over(Seen.of(seen), adviser_id))
 }
 
 pub fn redraw(client: TestClient, seen: Seen<Sheet>) {
@@ -158,4 +172,24 @@ pub fn status(client: TestClient, id: Str) -> Status { client.send(Server.survey
 // The newest is first.
 pub fn entries(client: TestClient, id: Str) -> List<ShownEntry> {
   client.send(Server.history.of_survey(id, 1)).entries
+}
+
+pub fn restart_server() {
+  scenarios.kill()
+  scenarios.start([])
+}
+
+// Sends two people's calls at once, in many orders. After each, `check` gets the replies' statuses.
+pub fn race<A: Owned, B: Owned>(
+  first: (TestClient, ExportCall<A>),
+  second: (TestClient, ExportCall<B>),
+  check: fn([Int]),
+) {
+  simulate(only: [], () => {
+    replies = tasks.map_index(2, i => {
+      if i == 0 { first.0.post_call(first.1) } else { second.0.post_call(second.1) }
+    })
+
+    check(replies.map(it => it.status()))
+  })
 }

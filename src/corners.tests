@@ -1,15 +1,14 @@
 // An obstacle is only drawn from the corner that it was measured from, in dialogs too.
-import calls { Seen }
 import test_tabs { BrowserTab, css }
 import server/scenarios { TestClient, wait }
 import ../share/examples { exact_outline, small_vent }
 import ../share/lengths { exactly }
 import ../share/roof { Corner, Outline }
-import ./company { add_vents, ann_and_dee, put_back, remove, set_outline, sheet, survey_with_vent }
+import ./company {
+  add_vents, ann_and_dee, put_back, remove, set_outline, sheet, start_roof, survey_with_vent,
+}
 import ./main { play }
-import ./measuring
 import ./page { counts, let_pages_catch_up, shape_number, type_range }
-import ./surveys
 
 with scenarios, test_tabs
 
@@ -47,14 +46,14 @@ test "the roof's dialog goes back to the saved corner when a vent arrives, and c
 test "a save that's refused for a vent that the dialog hadn't heard of can be sent again" {
   play(() => {
     (ann, _) = ann_and_dee()
-    id = ann.send(Server.surveys.start("4 Elm Row", exact_outline))
+    id = start_roof(ann, exact_outline)
     tab = ann.open_tab("/surveys/{id}")
     tab.click("Edit roof")
     tab.type("Starting corner", "Bottom right")
     type_range(tab, "Roof width", "7.9", "7.9")
     tab.set_network(:late_request(5s))
     tab.click("Save")
-    add_vent(ann, id)
+    add_vents(ann, id, 1)
     let_pages_catch_up()
     expect drawn_from_left(tab) == "2.6" and tab.is_visible(notice)
 
@@ -77,11 +76,6 @@ fn turn_round(adviser: TestClient, id: Str) {
   })
 }
 
-fn add_vent(adviser: TestClient, id: Str) {
-  corner = sheet(adviser, id).contents.roof.outline.corner
-  adviser.send(Server.measuring.add_obstacle(id, :vent, Seen.of(corner), small_vent))
-}
-
 type Step = choose(Corner) | turn_elsewhere | add_or_remove_elsewhere | turn_and_add_unseen
 type Steps = List<Step> where it.size <= 6
 
@@ -90,7 +84,7 @@ test "whatever happens under the roof's dialog, it draws a vent where it is, and
 ) {
   play(() => {
     (ann, _) = ann_and_dee()
-    id = ann.send(Server.surveys.start("4 Elm Row", exact_outline))
+    id = start_roof(ann, exact_outline)
     tab = ann.open_tab("/surveys/{id}")
     tab.click("Edit roof")
     tab.type("Shift up the slope", "0.1")
@@ -99,12 +93,12 @@ test "whatever happens under the roof's dialog, it draws a vent where it is, and
       match (step, copy roof.obstacles.first()) {
         (:choose(corner), none) => tab.type("Starting corner", "Bottom {corner.name}")
         (:turn_elsewhere, none) => turn_round(ann, id)
-        (:add_or_remove_elsewhere, none) => add_vent(ann, id)
+        (:add_or_remove_elsewhere, none) => add_vents(ann, id, 1)
         (:add_or_remove_elsewhere, some(vent)) => remove(ann, id, vent.number)
         (:turn_and_add_unseen, none) => {
           tab.hide()
           turn_round(ann, id)
-          add_vent(ann, id)
+          add_vents(ann, id, 1)
           tab.show()
         }
         else => {}
@@ -134,7 +128,7 @@ test "whatever happens under the roof's dialog, it draws a vent where it is, and
 test "a vent that's being entered is drawn from the corner that it was typed for, or not at all" {
   play(() => {
     (ann, _) = ann_and_dee()
-    id = ann.send(Server.surveys.start("4 Elm Row", exact_outline))
+    id = start_roof(ann, exact_outline)
     tab = ann.open_tab("/surveys/{id}")
     tab.click("Add vent")
     for label in ["Distance from the eaves", "Width", "Depth"] {

@@ -4,11 +4,10 @@ import server/scenarios
 import ../share/contents { Home }
 import ../share/examples { rough_outline }
 import ../share/roof { Outline }
-import ./company { Change, ann_and_dee, approved_survey, sheet, start_survey }
+import ./company { Change, ann_and_dee, approved_survey, send_back, sheet, start_survey }
 import ./main { play }
 import ./measuring
 import ./people { invited }
-import ./reviews
 
 with scenarios
 
@@ -53,7 +52,7 @@ test "changes that aren't lengths are recorded too, and so is a designer's reque
     moved = Edit.of(Home { address: "4 Elm Row" }, Home { address: "6 Elm Row", notes: "Slate" })
     _ = ann.send(Server.measuring.update_home(id, moved))
     company.submit(ann, id)
-    dee.send(Server.reviews.send_back(Seen.of(sheet(dee, id)), "Any vents?"))
+    send_back(dee, sheet(dee, id))
 
     expect ann.send(Server.history.of_survey(id, 1)).entries[..4].flat_map(it => it.details) == [
       "“Any vents?”",

@@ -5,7 +5,8 @@ import server/scenarios { TestClient, kill }
 import ../share/contents { Home }
 import ./company {
   Change, ann_and_dee, approve, approved_snug_survey, approved_survey, cancel, entries,
-  every_change, set_edge_clearance, sheet, start_survey, status, submit,
+  every_change, hand_over, race, restart_server, send_back, set_edge_clearance, sheet, start_survey,
+  status, submit,
 }
 import ./main { play }
 import ./measuring
@@ -34,9 +35,9 @@ test "a survey that has been approved can't be deleted, whatever has become of i
     expect_kept(ann, id)
     submit(ann, id)
     expect_kept(ann, id)
-    dee.send(Server.reviews.send_back(Seen.of(sheet(dee, id)), "Any vents?"))
+    send_back(dee, sheet(dee, id))
     expect_kept(ann, id)
-    dee.send(Server.surveys.hand_over(Seen.of(sheet(dee, id)), bo_id))
+    hand_over(dee, sheet(dee, id), bo_id)
     expect_kept(bo, id)
     cancel(bo, id)
     expect status(bo, id) is :canceled
@@ -48,7 +49,7 @@ test "a survey that was never approved can be deleted, but not canceled" {
     (ann, dee) = ann_and_dee()
     (kept, id) = (approved_snug_survey(ann, dee), start_survey(ann))
     submit(ann, id)
-    dee.send(Server.reviews.send_back(Seen.of(sheet(dee, id)), "Any vents?"))
+    send_back(dee, sheet(dee, id))
     expect cancel(ann, id) fails e
       and e.message == "A survey that was never approved can't be canceled. Delete it instead."
 
@@ -101,18 +102,15 @@ test "nothing changes a canceled survey, not even a new standard or a restart" {
 
     expect submit(ann, id) fails e and e.message == why
     expect approve(dee, id) fails e and e.message == why
-    expect dee.send(Server.reviews.send_back(seen, "No.")) fails e and e.message == why
+    expect send_back(dee, seen.value) fails e and e.message == why
     expect company.redraw(dee, seen) fails e and e.message == why
-    expect dee.send(Server.surveys.hand_over(seen, bo_id)) fails e and e.message == why
+    expect hand_over(dee, seen.value, bo_id) fails e and e.message == why
     expect ann.send(Server.surveys.delete(seen)) fails e and e.message == why
     expect cancel(ann, id) fails e and e.message == why
 
     set_edge_clearance(dee, 0.6)
     expect company.redraw(dee, seen) fails e and e.message == why
-    if each(false, true) {
-      kill()
-      scenarios.start([])
-    }
+    if each(false, true) { restart_server() }
 
     expect dee.send(Server.standards.current()).standard.edge_clearance == 0.6
     expect sheet(ann, id) == seen.value and entries(ann, id) == past
@@ -126,15 +124,9 @@ test "of an approval and a deletion that race, just one succeeds" {
     id = start_survey(ann)
     submit(ann, id)
     seen = Seen.of(sheet(ann, id))
-    simulate(only: [], () => {
-      replies = tasks.map_index(2, i => if i == 0 {
-        dee.post_call(Server.reviews.approve(seen)).status()
-      } else {
-        ann.post_call(Server.surveys.delete(seen)).status()
-      })
-
+    race((dee, Server.reviews.approve(seen)), (ann, Server.surveys.delete(seen)), statuses => {
       is_kept = not dee.send(Server.surveys.list()).is_empty()
-      expect replies == if is_kept { [200, 403] } else { [404, 200] }
+      expect statuses == if is_kept { [200, 403] } else { [404, 200] }
     })
   })
 }

@@ -7,16 +7,14 @@ import ../share/examples { exact_outline }
 import ../share/lengths { Range, exactly }
 import ../share/roof { Corner, Outline }
 import ./company {
-  ann_and_dee, approve, cancel, entries, set_edge_clearance, set_outline, sheet, status, submit,
-  survey_with_vent, take_offer,
+  ann_and_dee, approve, cancel, entries, send_back, set_edge_clearance, set_outline, sheet,
+  start_roof, status, submit, survey_with_vent, take_offer,
 }
 import ./main { play }
+import ./measuring
 import ./page {
   counts, is_in_phone_view, let_pages_catch_up, let_retries_finish, offered, type_range,
 }
-import ./surveys
-import ./measuring
-import ./reviews
 
 with scenarios, test_tabs
 
@@ -64,7 +62,7 @@ test "one warning covers both doubtful panels and an offer" {
   play(() => {
     (ann, dee) = ann_and_dee()
     outline = Outline { width: Range(8.8, 9), slope: exactly(5.8), orientation: :landscape }
-    id = ann.send(Server.surveys.start("4 Elm Row", outline))
+    id = start_roof(ann, outline)
     submit(ann, id)
     tab = dee.open_tab("/surveys/{id}")
     tab.click("Approve")
@@ -147,7 +145,7 @@ test "a phone's first screen has the next measurement and the offer, however muc
       submit(ann, id)
       approve(dee, id)
       set_edge_clearance(dee, 0.7)
-      dee.send(Server.reviews.send_back(Seen.of(sheet(dee, id)), "Any vents?".repeat(100)))
+      send_back(dee, sheet(dee, id), request: "Any vents?".repeat(100))
     }
 
     tab = ann.open_tab("/surveys/{id}")

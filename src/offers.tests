@@ -7,7 +7,7 @@ import ../share/lengths { exactly }
 import ../share/roof { Layout, Outline }
 import ../share/tallies { Tally }
 import ./company {
-  ann_and_dee, approve, cancel, entries, offer_of_17, set_edge_clearance, set_outline, sheet,
+  ann_and_dee, approve, cancel, entries, offer_of_17, race, set_edge_clearance, set_outline, sheet,
   status, submit, survey_with_vent, take_offer,
 }
 import ./main { play }
@@ -105,13 +105,8 @@ test "of an approval and an offer that's taken at the same time, just one is sav
     id = survey_with_vent(ann)
     submit(ann, id)
     seen = Seen.of(sheet(ann, id))
-    simulate(only: [], () => {
-      _ = tasks.map_index(2, i => if i == 0 {
-        dee.post_call(Server.reviews.approve(seen))
-      } else {
-        ann.post_call(Server.measuring.take_offer(seen, Seen.of(offer_of_17)))
-      })
-
+    taking = Server.measuring.take_offer(seen, Seen.of(offer_of_17))
+    race((dee, Server.reviews.approve(seen)), (ann, taking), _ => {
       expect (status(ann, id), entries(ann, id)[0].certain) is (:approved, 14) | (:in_review, 17)
     })
   })

@@ -6,8 +6,8 @@ import server/scenarios
 import ../share/examples { plain_standard }
 import ../share/standard { Standard }
 import ./company {
-  Change, ann_and_dee, approve, approved_snug_survey, entries, set_edge_clearance, set_standard,
-  sheet, status, submit,
+  Change, ann_and_dee, approve, approved_snug_survey, entries, race, send_back, set_edge_clearance,
+  set_standard, sheet, status, submit,
 }
 import ./main { play }
 import ./measuring
@@ -109,7 +109,7 @@ test "a looser standard stops an approval too, but not sending back" {
     submit(ann, id)
     expect approve(dee, id) fails e and e.message == refusal
 
-    dee.send(Server.reviews.send_back(Seen.of(sheet(dee, id)), "Any vents?"))
+    send_back(dee, sheet(dee, id))
     expect status(ann, id) is :sent_back and sheet(ann, id).contents.standard == plain_standard
   })
 }
@@ -138,13 +138,8 @@ test "an approval that races a new standard is given before it, or not at all" {
     submit(ann, id)
     approval = Server.reviews.approve(Seen.of(sheet(dee, id)))
     stricter = Edit.of(plain_standard, Standard { ..plain_standard, edge_clearance: 0.6 })
-    simulate(only: [], () => {
-      _ = tasks.map_index(2, i => if i == 0 {
-        _ = dee.post_call(approval)
-      } else {
-        _ = dee.send(Server.standards.set(stricter))
-      })
-
+    race((dee, approval), (dee, Server.standards.set(stricter)), statuses => {
+      expect statuses[1] == 200
       newest = copy entries(dee, id)[0]
       expect (status(dee, id), newest.certain) is (:approved, 18) | (:in_review, 10)
       expect dee.send(Server.standards.current()).set_by is some(set_by) and newest.at <= set_by.at

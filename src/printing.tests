@@ -4,12 +4,11 @@ import test_tabs { BrowserTab, css }
 import server/scenarios
 import ../share/examples { vague_outline }
 import ./company {
-  add_vents, ann_and_dee, approve, remove, set_edge_clearance, submit, survey_with_vent,
+  add_vents, ann_and_dee, approve, remove, set_edge_clearance, start_roof, submit, survey_with_vent,
 }
 import ./main { play }
 import ./page { card_values, count_visible, counts, type_range }
 import ./people { end_session }
-import ./surveys
 
 with scenarios, test_tabs
 
@@ -72,7 +71,7 @@ test "the sheet has the saved roof while it's being edited, and the typing stays
 test "the sheet names the measurement with the most at stake, whichever was tapped" {
   play(() => {
     (ann, _) = ann_and_dee()
-    tab = ann.open_tab("/surveys/{ann.send(Server.surveys.start("4 Elm Row", vague_outline))}")
+    tab = ann.open_tab("/surveys/{start_roof(ann, vague_outline)}")
     tab.click("Roof width 4 panels")
     tab.type("Tape reading", "7.5")
     tab.set_printing(true)

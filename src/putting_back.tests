@@ -4,8 +4,8 @@ import server/scenarios { kill, start, wait }
 import ../share/examples { exact_outline }
 import ../share/roof { Outline }
 import ./company {
-  add_vents, ann_and_dee, approve, cancel, entries, put_back, remove, set_outline, start_survey,
-  submit, survey_with_chimney, survey_with_vent,
+  add_vents, ann_and_dee, approve, cancel, entries, put_back, remove, restart_server, set_outline,
+  start_survey, submit, survey_with_chimney, survey_with_vent,
 }
 import ./main { play }
 import ./measuring
@@ -31,8 +31,7 @@ test "a removed vent is listed, counts for nothing, and is put back with one pre
     expect not tab.is_visible("Removed")
 
     click_remove(tab, "Vent 1")
-    kill()
-    start([])
+    restart_server()
     tab.reload()
     expect counts(tab) == "18 certain, 0 doubtful" and offered(tab) == ""
     expect tab.count(css(".obstacle")) == 0 and tab.is_visible("Removed")

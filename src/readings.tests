@@ -5,12 +5,13 @@ import server/scenarios
 import ../share/examples { rough_chimney, rough_outline }
 import ../share/lengths { Range, exactly }
 import ../share/roof { Corner, Footprint, Outline }
-import ./company { ann_and_dee, from_left, start_survey, survey_with_chimney, survey_with_vent }
+import ./company {
+  ann_and_dee, from_left, start_roof, start_survey, survey_with_chimney, survey_with_vent,
+}
 import ./drawing { place, tape }
 import ./main { play }
 import ./measuring
 import ./page { counts, offered, outside_printout }
-import ./surveys
 
 with scenarios, test_tabs
 
@@ -78,7 +79,7 @@ test "the drawing shows where to measure up the slope too" {
 test "a survey that starts on the right is measured from the right" {
   play(() => {
     (ann, _) = ann_and_dee()
-    id = ann.send(Server.surveys.start("4 Elm Row", Outline { ..rough_outline, corner: :right }))
+    id = start_roof(ann, Outline { ..rough_outline, corner: :right })
     ann.send(Server.measuring.add_obstacle(id, :chimney, Seen.of(Corner.right), rough_chimney))
     tab = ann.open_tab("/surveys/{id}")
     tab.click("Chimney 1 distance from the side 1 panel")
@@ -123,7 +124,7 @@ test "once the saved layout is settled, the page asks for what another one needs
   play(() => {
     (ann, _) = ann_and_dee()
     outline = Outline { width: exactly(7.5), slope: Range(5, 5.4) }
-    tab = ann.open_tab("/surveys/{ann.send(Server.surveys.start("4 Elm Row", outline))}")
+    tab = ann.open_tab("/surveys/{start_roof(ann, outline)}")
     expect counts(tab) == "12 certain, 0 doubtful" and offered(tab) == ""
     expect asked_for(tab)
       == "Measure next / Slope length / 4 panels at stake · now 5–5.4 m / "
@@ -167,7 +168,7 @@ test "a layout that can't win isn't measured for, until it's the saved one" {
   play(() => {
     (ann, _) = ann_and_dee()
     outline = Outline { width: Range(8.8, 9), slope: exactly(5.8) }
-    tab = ann.open_tab("/surveys/{ann.send(Server.surveys.start("4 Elm Row", outline))}")
+    tab = ann.open_tab("/surveys/{start_roof(ann, outline)}")
     expect counts(tab) == "21 certain, 0 doubtful" and offered(tab) == ""
     expect tab.is_visible("Nothing left to measure")
 

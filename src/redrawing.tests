@@ -8,12 +8,13 @@ import ../share/lengths { exactly }
 import ../share/roof { Outline }
 import ../share/standard { Standard }
 import ./account { signed_in }
-import ./company { ann_and_dee, approve, entries, set_outline, set_standard, sheet, status, submit }
+import ./company {
+  ann_and_dee, approve, entries, race, set_outline, set_standard, sheet, start_roof, status, submit,
+}
 import ./main { play }
 import ./page { counts, let_pages_catch_up }
 import ./people { invited }
 import ./standards
-import ./surveys
 
 with scenarios, test_tabs
 
@@ -27,7 +28,7 @@ const refusal =
 // Returns Dee, Eve, and the id of Ann's survey, which is approved with 18.
 fn approved_roof() -> (TestClient, TestClient, Text) {
   ((ann, dee), (eve, _)) = (ann_and_dee(), invited("eve", :designer))
-  id = ann.send(Server.surveys.start("4 Elm Row", exact_outline))
+  id = start_roof(ann, exact_outline)
   submit(ann, id)
   approve(dee, id)
   (dee, eve, id)
@@ -114,12 +115,8 @@ test "a redraw that races a new standard is made before it, or not at all" {
     (dee, eve, id) = approved_roof()
     set_standard(dee, harmless)
     redraw = Server.standards.redraw(Seen.of(sheet(dee, id)), Seen.of(some(harmless)))
-    simulate(only: [], () => {
-      _ = tasks.map_index(2, i => if i == 0 {
-        _ = dee.post_call(redraw)
-      } else {
-        _ = eve.send(Server.standards.set(Edit.of(harmless, costly)))
-      })
+    race((dee, redraw), (eve, Server.standards.set(Edit.of(harmless, costly))), statuses => {
+      expect statuses[1] == 200
 
       // Once the approval is withdrawn, saving the standard redraws the survey again.
       withdrawal = entries(dee, id).first_where(it => it.event is :withdrawn)

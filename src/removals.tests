@@ -6,8 +6,9 @@ import ../share/examples { exact_outline, rough_chimney, small_vent }
 import ../share/lengths { exactly }
 import ../share/roof { Footprint, Obstacle, Outline }
 import ./company {
-  add_vents, ann_and_dee, approve, cancel, entries, put_back, remove, set_edge_clearance,
-  set_outline, sheet, start_survey, status, submit, survey_with_chimney, survey_with_vent,
+  add_vents, ann_and_dee, approve, cancel, entries, hand_over, put_back, race, remove,
+  restart_server, set_edge_clearance, set_outline, sheet, start_survey, status, submit,
+  survey_with_chimney, survey_with_vent,
 }
 import ./main { play }
 import ./measuring
@@ -34,9 +35,8 @@ test "a removal is listed once, and outlasts a redraw, a handover and a restart"
     }
 
     set_edge_clearance(dee, 0.7)
-    dee.send(Server.surveys.hand_over(Seen.of(sheet(dee, id)), bo_id))
-    kill()
-    start([])
+    hand_over(dee, sheet(dee, id), bo_id)
+    restart_server()
     expect bo.send(Server.surveys.get(id)).removals
       == [Removal { obstacle: first_vent, corner: :left }]
   })
@@ -181,13 +181,7 @@ test "an approval that races with putting back never covers the roof with the ve
     remove(ann, id, 1)
     submit(ann, id)
     seen = Seen.of(sheet(dee, id))
-    simulate(only: [], () => {
-      _ = tasks.map_index(2, i => if i == 0 {
-        dee.post_call(Server.reviews.approve(seen))
-      } else {
-        ann.post_call(Server.measuring.put_back(id, 1))
-      })
-
+    race((dee, Server.reviews.approve(seen)), (ann, Server.measuring.put_back(id, 1)), _ => {
       expect on_roof(ann, id) == [2] and status(ann, id) is :withdrawn | :in_review
     })
   })

@@ -5,7 +5,7 @@ import ../share/examples { rough_outline }
 import ../share/lengths { Range }
 import ../share/roof { Outline }
 import ./company {
-  Change, ann_and_dee, approve, approved_survey, every_change, sheet, status, submit,
+  ann_and_dee, approve, approved_survey, every_change, race, send_back, sheet, status, submit,
   survey_with_chimney,
 }
 import ./main { play }
@@ -46,7 +46,7 @@ test "a survey that has changed since the designer saw it isn't approved or sent
     seen = Seen.of(sheet(dee, id))
     every_change().make(ann, id)
     expect dee.send(Server.reviews.approve(seen)) fails e and e.code == "changed_elsewhere"
-    expect dee.send(Server.reviews.send_back(seen, "No.")) fails e and e.code == "changed_elsewhere"
+    expect send_back(dee, seen.value) fails e and e.code == "changed_elsewhere"
     expect status(ann, id) is :in_review
   })
 }
@@ -70,7 +70,7 @@ test "a late approval doesn't override another designer's sending back" {
     id = survey_with_chimney(ann)
     submit(ann, id)
     seen = Seen.of(sheet(dee, id))
-    eve.send(Server.reviews.send_back(seen, "There's a vent in the photo."))
+    send_back(eve, seen.value)
     submit(ann, id)
     expect dee.send(Server.reviews.approve(seen)) fails e and e.code == "changed_elsewhere"
   })
@@ -82,14 +82,12 @@ test "each step is refused for the wrong person, and at the wrong time" {
     id = survey_with_chimney(ann)
     expect approve(dee, id) fails e
       and e.message == "This survey is with its adviser, and not in review."
-    expect dee.send(Server.reviews.send_back(Seen.of(sheet(dee, id)), "No.")) fails e
-      and e.kind is :forbidden
+    expect send_back(dee, sheet(dee, id)) fails e and e.kind is :forbidden
     expect submit(dee, id) fails e and e.message == "Only this survey's adviser can do that."
     submit(ann, id)
     expect submit(ann, id) fails e and e.message == "This survey is already in review."
     expect approve(ann, id) fails e and e.message == "Only a designer can do that."
-    expect ann.send(Server.reviews.send_back(Seen.of(sheet(ann, id)), "No.")) fails e
-      and e.kind is :forbidden
+    expect send_back(ann, sheet(ann, id)) fails e and e.kind is :forbidden
     approve(dee, id)
     expect approve(dee, id) fails e and e.message == "This survey is already approved."
     expect submit(ann, id) fails e and e.message == "This survey is already approved."
@@ -98,7 +96,7 @@ test "each step is refused for the wrong person, and at the wrong time" {
     submit(dee, own)
     expect approve(dee, own) fails e
       and e.message == "Another designer has to review your own survey."
-    expect dee.send(Server.reviews.send_back(Seen.of(sheet(dee, own)), "No.")) fails e
+    expect send_back(dee, sheet(dee, own)) fails e
       and e.message == "Another designer has to review your own survey."
   })
 }
@@ -109,14 +107,9 @@ test "whichever of an approval and a change arrives first, the changed roof isn'
     id = survey_with_chimney(ann)
     submit(ann, id)
     approval = Server.reviews.approve(Seen.of(sheet(dee, id)))
-    simulate(only: [], () => {
-      _ = tasks.map_index(2, i => if i == 0 {
-        _ = dee.post_call(approval)
-      } else {
-        Change.reading.make(ann, id)
-      })
-
-      expect status(ann, id) is :in_review | :withdrawn
+    reading = Server.measuring.record_reading(id, :roof_width, 7.6)
+    race((dee, approval), (ann, reading), statuses => {
+      expect statuses[1] == 200 and status(ann, id) is :in_review | :withdrawn
     })
   })
 }

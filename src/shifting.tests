@@ -4,14 +4,13 @@ import server/scenarios
 import ../share/examples { exact_outline, rough_outline }
 import ../share/roof { Corner, Outline }
 import ./company {
-  ann_and_dee, approve, entries, set_edge_clearance, set_outline, sheet, start_survey, status,
-  submit, survey_with_vent,
+  ann_and_dee, approve, entries, set_edge_clearance, set_outline, sheet, start_roof, start_survey,
+  status, submit, survey_with_vent,
 }
 import ./drawing { place }
 import ./main { play }
 import ./measuring
 import ./page { counts }
-import ./surveys
 
 with scenarios, test_tabs
 
@@ -47,8 +46,7 @@ test "a survey can't start with a shift" {
       Outline { ..exact_outline, shift_along: 0.1 },
       Outline { ..exact_outline, shift_up: 0.1 },
     )
-    expect ann.send(Server.surveys.start("4 Elm Row", shifted)) fails e
-      and e.message.contains("starts with shifts of 0")
+    expect start_roof(ann, shifted) fails e and e.message.contains("starts with shifts of 0")
   })
 }
 
@@ -56,7 +54,7 @@ test "a shift is drawn as it's typed, and the drawing says where the grid is" {
   play(() => {
     (ann, _) = ann_and_dee()
     (corner, first_panel) = each((Corner.left, "0.8 0.6 1 1.5"), (Corner.right, "5.2 0.6 1 1.5"))
-    id = ann.send(Server.surveys.start("4 Elm Row", Outline { ..rough_outline, corner }))
+    id = start_roof(ann, Outline { ..rough_outline, corner })
     tab = ann.open_tab("/surveys/{id}")
     tab.click("Edit roof")
     tab.type("Shift along the eaves", "0.3")

@@ -7,8 +7,8 @@ import ../share/lengths { Length, exactly }
 import ../share/roof { Footprint, Outline }
 import ./account { sign_in_by_form, signed_in }
 import ./company {
-  ann_and_dee, approve, entries, remove, set_edge_clearance, set_outline, sheet, status, submit,
-  survey_with_vent,
+  ann_and_dee, approve, entries, remove, set_edge_clearance, set_outline, sheet, start_roof, status,
+  submit, survey_with_vent,
 }
 import ./main { play }
 import ./measuring
@@ -29,7 +29,7 @@ fn is_told(tab: BrowserTab) -> Bool { tab.has_text(css("body"), "has changed sin
 test "an approval is stopped once if the roof changed while its designer was signed out" {
   play(() => {
     (ann, dee) = ann_and_dee()
-    id = ann.send(Server.surveys.start("4 Elm Row", exact_outline))
+    id = start_roof(ann, exact_outline)
     submit(ann, id)
     tab = dee.open_tab("/surveys/{id}")
     expect counts(tab) == "18 certain, 0 doubtful"
@@ -58,7 +58,7 @@ type Mishap = wrong_password | other_tab | slow_reply | lost_query | ends_again 
 test "the stop comes once, however the sign-in goes" {
   play(() => {
     (ann, dee) = ann_and_dee()
-    id = ann.send(Server.surveys.start("4 Elm Row", exact_outline))
+    id = start_roof(ann, exact_outline)
     submit(ann, id)
     tab = dee.open_tab("/surveys/{id}")
     end_session("dee")

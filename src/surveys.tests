@@ -1,7 +1,9 @@
 import test_tabs { css }
 import server/scenarios { anonymous, kill, wait }
 import ../share/examples { rough_outline }
-import ./company { Change, ann_and_dee, approved_survey, sheet, start_survey }
+import ./company {
+  Change, ann_and_dee, approved_survey, hand_over, restart_server, sheet, start_survey,
+}
 import ./main { play }
 import ./page { counts, let_retries_finish, type_range }
 import ./people { invited }
@@ -51,8 +53,7 @@ test "an adviser sees their own surveys, and a designer sees all, even after a r
       orientation: :landscape,
     }))
 
-    kill()
-    scenarios.start([])
+    restart_server()
 
     expect bo.open_tab("/").texts(css(".row-link")) == ["9 Oak Lane"]
     expect bo.open_tab("/surveys/{id}").is_visible("That survey has been deleted, or isn't yours.")
@@ -94,16 +95,16 @@ test "a designer hands an approved survey to another adviser" with test_tabs {
 test "a survey isn't handed over by its own adviser, or to someone who can't sign in" {
   play(() => {
     ((ann, dee), (_, bo_id)) = (ann_and_dee(), invited("bo"))
-    (anns, dees) = (Seen.of(sheet(ann, start_survey(ann))), Seen.of(sheet(dee, start_survey(dee))))
-    expect ann.send(Server.surveys.hand_over(anns, bo_id)) fails e and e.kind is :forbidden
-    expect dee.send(Server.surveys.hand_over(dees, bo_id)) fails e and e.kind is :forbidden
+    (anns, dees) = (sheet(ann, start_survey(ann)), sheet(dee, start_survey(dee)))
+    expect hand_over(ann, anns, bo_id) fails e and e.kind is :forbidden
+    expect hand_over(dee, dees, bo_id) fails e and e.kind is :forbidden
 
     dee.send(Server.people.set_disabled(bo_id, true))
     dee.send(Server.people.invite("cy", "cy@example.com", :adviser))
     invitee =
       dee.send(Server.people.list()).first_where(it => it.is_invited) else panic("Cy is listed")
     for adviser_id in [bo_id, invitee.id, "nobody"] {
-      expect dee.send(Server.surveys.hand_over(anns, adviser_id)) fails e
+      expect hand_over(dee, anns, adviser_id) fails e
         and e.message == "That person can't sign in, so choose another."
     }
   })
