@@ -1,6 +1,6 @@
 // An adviser cancels a survey on the page, and it's then only there to be read.
 import test_tabs { css }
-import server/scenarios { wait }
+import server/scenarios
 import ../share/examples { rough_chimney }
 import ../share/lengths { exactly }
 import ../share/roof { Footprint }

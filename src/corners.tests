@@ -1,7 +1,7 @@
 // An obstacle is only drawn from the corner that it was measured from, in dialogs too.
 import test_tabs { BrowserTab, css }
 import server/scenarios { TestClient, wait }
-import ../share/examples { exact_outline, small_vent }
+import ../share/examples { exact_outline }
 import ../share/lengths { exactly }
 import ../share/roof { Corner, Outline }
 import ./company {

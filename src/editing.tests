@@ -1,7 +1,7 @@
 // An adviser changes their survey through the page.
 import calls { Edit }
 import test_tabs { BrowserTab, css }
-import server/scenarios { wait }
+import server/scenarios
 import ../share/examples { rough_outline }
 import ../share/roof { Outline }
 import ./company { ann_and_dee, sheet, start_survey, survey_with_chimney }

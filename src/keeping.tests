@@ -1,7 +1,7 @@
 // A survey that has ever been approved is kept, and any other can be deleted.
 import calls { Edit, Seen }
 import tasks
-import server/scenarios { TestClient, kill }
+import server/scenarios { TestClient }
 import ../share/contents { Home }
 import ./company {
   Change, ann_and_dee, approve, approved_snug_survey, approved_survey, cancel, entries,

@@ -1,7 +1,7 @@
 // Looking at another layout, which saves nothing.
 import calls { Edit }
 import test_tabs { BrowserTab, css }
-import server/scenarios { wait }
+import server/scenarios
 import ../share/examples { exact_outline, small_vent }
 import ../share/lengths { Range, exactly }
 import ../share/roof { Footprint, Outline }

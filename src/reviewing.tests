@@ -1,6 +1,6 @@
 // An adviser and a designer take a survey through its review, each on their own screen.
 import test_tabs { BrowserTab, css }
-import server/scenarios { becomes_true, wait }
+import server/scenarios { becomes_true }
 import ./company {
   Change, ann_and_dee, approved_survey, start_survey, status, submit, survey_with_chimney,
 }

@@ -1,5 +1,5 @@
 import test_tabs { css }
-import server/scenarios { anonymous, kill, wait }
+import server/scenarios { anonymous, wait }
 import ../share/examples { rough_outline }
 import ./company {
   Change, ann_and_dee, approved_survey, hand_over, restart_server, sheet, start_survey,
