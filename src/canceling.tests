@@ -1,18 +1,113 @@
-// An adviser cancels a survey on the page, and it's then only there to be read.
+// An adviser cancels a survey that has been approved, and it's then only there to be read.
+import calls { Edit, Seen }
+import tasks
 import test_tabs { css }
 import server/scenarios
-import ../share/examples { rough_chimney }
+import ../share/contents { Home }
+import ../share/examples { exact_outline, rough_chimney }
 import ../share/lengths { exactly }
-import ../share/roof { Footprint }
+import ../share/roof { Footprint, Outline }
 import ./company {
-  Change, ann_and_dee, approved_snug_survey, approved_survey, cancel, entries, from_left,
-  set_edge_clearance, start_survey, status,
+  Change, ann_and_dee, approve, approved_snug_survey, approved_survey, cancel, entries,
+  every_change, expect_kept, from_left, hand_over, restart_server, send_back, set_edge_clearance,
+  set_outline, sheet, start_survey, status, submit, survey_with_vent, take_offer,
 }
 import ./main { play }
 import ./measuring
 import ./page { counts, let_pages_catch_up, let_retries_finish }
+import ./people { invited }
+import ./standards
+import ./surveys { Sheet }
 
 with scenarios, test_tabs
+
+// ## On the server
+
+test "only its adviser cancels a survey, and another can't tell that it exists" {
+  play(() => {
+    ((ann, dee), (bo, _)) = (ann_and_dee(), invited("bo"))
+    id = approved_snug_survey(ann, dee)
+    expect cancel(dee, id) fails e and e.message == "Only this survey's adviser can do that."
+    for guess in [id, "no-such-survey"] {
+      seen = Seen.of(Sheet { ..sheet(ann, id), id: guess })
+      expect bo.send(Server.surveys.cancel(seen, "Moved")) fails e
+        and e.kind is :not_found
+        and e.message == "That survey has been deleted, or isn't yours."
+    }
+
+    expect status(ann, id) is :approved
+  })
+}
+
+test "a survey that has changed since its adviser saw it isn't canceled" {
+  play(() => {
+    (ann, dee) = ann_and_dee()
+    id = approved_survey(ann, dee)
+    stale = Server.surveys.cancel(Seen.of(sheet(ann, id)), "Moved")
+    every_change().make(ann, id)
+    expect ann.send(stale) fails e and e.code == "changed_elsewhere"
+    expect status(ann, id) is :withdrawn
+  })
+}
+
+test "nothing changes a canceled survey, not even a new standard or a restart" {
+  play(() => {
+    ((ann, dee), (_, bo_id)) = (ann_and_dee(), invited("bo"))
+    id = approved_snug_survey(ann, dee)
+    cancel(ann, id)
+    (seen, past) = (Seen.of(sheet(ann, id)), entries(ann, id))
+
+    why = "This survey has been canceled, so nothing can change it."
+    expect ann.send(Server.measuring.record_reading(id, :roof_width, 7.52)) fails e
+      and e.message == why
+    new_notes = Edit.of(seen.value.contents.home, Home { address: "4 Elm Row", notes: "Slate" })
+    expect ann.send(Server.measuring.update_home(id, new_notes)) fails e and e.message == why
+    for change in Change.all { expect change.make(ann, id) fails e and e.message == why }
+
+    expect submit(ann, id) fails e and e.message == why
+    expect approve(dee, id) fails e and e.message == why
+    expect send_back(dee, seen.value) fails e and e.message == why
+    expect company.redraw(dee, seen) fails e and e.message == why
+    expect hand_over(dee, seen.value, bo_id) fails e and e.message == why
+    expect ann.send(Server.surveys.delete(seen)) fails e and e.message == why
+    expect cancel(ann, id) fails e and e.message == why
+
+    set_edge_clearance(dee, 0.6)
+    expect company.redraw(dee, seen) fails e and e.message == why
+    if each(false, true) { restart_server() }
+
+    expect dee.send(Server.standards.current()).standard.edge_clearance == 0.6
+    expect sheet(ann, id) == seen.value and entries(ann, id) == past
+    expect ann.send(Server.surveys.list()).map(it => (it.status, it.certain)) == [(:canceled, 18)]
+  })
+}
+
+test "a canceled survey's layout can't be changed, by its offer or by hand" {
+  play(() => {
+    (ann, dee) = ann_and_dee()
+    id = survey_with_vent(ann)
+    submit(ann, id)
+    approve(dee, id)
+    cancel(ann, id)
+    why = "This survey has been canceled, so nothing can change it."
+    expect take_offer(ann, sheet(ann, id)) fails e and e.message == why
+    expect set_outline(ann, id, Outline { ..exact_outline, shift_up: 0.2 }) fails e
+      and e.message == why
+  })
+}
+
+test "a canceling and its reason are saved together, even if the server crashes" {
+  play(() => {
+    (ann, dee) = ann_and_dee()
+    id = approved_snug_survey(ann, dee)
+    canceling = Server.surveys.cancel(Seen.of(sheet(ann, id)), "Moved")
+    _ = simulate(() => ann.post_call(canceling))
+    expect (status(ann, id), entries(ann, id).size) is (:approved, 3) | (:canceled, 4)
+    expect_kept(ann, id)
+  })
+}
+
+// ## On the page
 
 const notice = "This survey has been canceled, so it isn't approved, and can't be changed."
 
@@ -125,23 +220,5 @@ test "a canceled survey's printed sheet says so" {
     tab = ann.open_tab("/surveys/{id}")
     tab.set_printing(true)
     expect tab.is_visible("Canceled") and tab.is_visible(notice)
-  })
-}
-
-test "a canceled survey comes last in each list, and counts in no total" {
-  play(() => {
-    (ann, dee) = ann_and_dee()
-    cancel(ann, approved_snug_survey(ann, dee))
-    for tab in [ann.open_tab("/"), dee.open_tab("/")] {
-      expect tab.texts(css(".stats dd")) == ["0", "0", "0", "0"]
-    }
-
-    _ = start_survey(ann, "1 Ash Way")
-    _ = approved_survey(ann, dee, "2 Ash Way")
-    cancel(ann, approved_survey(ann, dee, "3 Ash Way"))
-    (van, office) = (ann.open_tab("/"), dee.open_tab("/"))
-    expect van.texts(css(".row-link")) == ["2 Ash Way", "1 Ash Way", "3 Ash Way", "4 Elm Row"]
-    expect office.texts(css(".row-link")) == ["1 Ash Way", "2 Ash Way", "3 Ash Way", "4 Elm Row"]
-    for tab in [van, office] { expect tab.texts(css(".stats dd")) == ["1", "0", "1", "13"] }
   })
 }

@@ -136,6 +136,13 @@ pub fn cancel(client: TestClient, id: Str) {
   client.send(Server.surveys.cancel(Seen.of(sheet(client, id)), "Customer moved house"))
 }
 
+pub fn expect_kept(adviser: TestClient, id: Str) {
+  before = entries(adviser, id)
+  expect adviser.send(Server.surveys.delete(Seen.of(sheet(adviser, id)))) fails e
+    and e.kind is :forbidden
+  expect entries(adviser, id) == before
+}
+
 // Each kind of change that an adviser can make to `survey_with_chimney`.
 pub type Change = reading | address | outline | new_obstacle | obstacle | removal
 

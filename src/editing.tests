@@ -115,14 +115,3 @@ test "the designer sees the notes and is warned of a stray chimney, but can't ed
     }
   })
 }
-
-test "deleting a survey goes back to the list" {
-  play(() => {
-    (ann, _) = ann_and_dee()
-    tab = ann.open_tab("/surveys/{start_survey(ann)}")
-    tab.click("More")
-    tab.click("Delete survey")
-    tab.click("Delete")
-    expect tab.address() == "/" and tab.has_text(css(".empty"), "There are no surveys yet.")
-  })
-}

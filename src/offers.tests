@@ -89,20 +89,6 @@ test "a survey stays in review when its offer is taken, and its old layout can't
   })
 }
 
-test "a canceled survey's layout can't be changed, by its offer or by hand" {
-  play(() => {
-    (ann, dee) = ann_and_dee()
-    id = survey_with_vent(ann)
-    submit(ann, id)
-    approve(dee, id)
-    cancel(ann, id)
-    why = "This survey has been canceled, so nothing can change it."
-    expect take_offer(ann, sheet(ann, id)) fails e and e.message == why
-    expect set_outline(ann, id, Outline { ..exact_outline, shift_up: 0.2 }) fails e
-      and e.message == why
-  })
-}
-
 test "of an approval and an offer that's taken at the same time, just one is saved" {
   play(() => {
     (ann, dee) = ann_and_dee()

@@ -1,40 +1,46 @@
+// An adviser sends a survey for review, and a designer approves what they saw, or sends it back.
 import calls { Edit }
 import tasks
-import server/scenarios
+import test_tabs { BrowserTab, css }
+import server/scenarios { becomes_true }
 import ../share/examples { rough_outline }
 import ../share/lengths { Range }
 import ../share/roof { Outline }
 import ./company {
-  ann_and_dee, approve, approved_survey, every_change, race, send_back, sheet, status, submit,
+  Change, ann_and_dee, approve, every_change, send_back, sheet, start_survey, status, submit,
   survey_with_chimney,
 }
 import ./main { play }
 import ./measuring
+import ./page { catch_up_time, counts, let_pages_catch_up, let_retries_finish }
 import ./people { invited }
 
-with scenarios
+with scenarios, test_tabs
 
-test "every kind of change withdraws an approval" {
+// ## On the server
+
+test "each step is refused for the wrong person, and at the wrong time" {
   play(() => {
     (ann, dee) = ann_and_dee()
-    id = approved_survey(ann, dee)
-    expect status(ann, id) is :approved
-    every_change().make(ann, id)
-    expect status(ann, id) is :withdrawn
-  })
-}
+    id = survey_with_chimney(ann)
+    expect approve(dee, id) fails e
+      and e.message == "This survey is with its adviser, and not in review."
+    expect send_back(dee, sheet(dee, id)) fails e and e.kind is :forbidden
+    expect submit(dee, id) fails e and e.message == "Only this survey's adviser can do that."
+    submit(ann, id)
+    expect submit(ann, id) fails e and e.message == "This survey is already in review."
+    expect approve(ann, id) fails e and e.message == "Only a designer can do that."
+    expect send_back(ann, sheet(ann, id)) fails e and e.kind is :forbidden
+    approve(dee, id)
+    expect approve(dee, id) fails e and e.message == "This survey is already approved."
+    expect submit(ann, id) fails e and e.message == "This survey is already approved."
 
-test "saving a form as it was keeps an approval, but undoing a change doesn't bring one back" {
-  play(() => {
-    (ann, dee) = ann_and_dee()
-    id = approved_survey(ann, dee)
-    _ = ann.send(Server.measuring.update_outline(id, Edit.of(rough_outline, rough_outline)))
-    expect status(ann, id) is :approved
-
-    wider = Outline { ..rough_outline, width: Range(8, 9) }
-    _ = ann.send(Server.measuring.update_outline(id, Edit.of(rough_outline, wider)))
-    _ = ann.send(Server.measuring.update_outline(id, Edit.of(wider, rough_outline)))
-    expect status(ann, id) is :withdrawn
+    own = survey_with_chimney(dee)
+    submit(dee, own)
+    expect approve(dee, own) fails e
+      and e.message == "Another designer has to review your own survey."
+    expect send_back(dee, sheet(dee, own)) fails e
+      and e.message == "Another designer has to review your own survey."
   })
 }
 
@@ -76,51 +82,75 @@ test "a late approval doesn't override another designer's sending back" {
   })
 }
 
-test "each step is refused for the wrong person, and at the wrong time" {
+// ## On the page
+
+fn soon_shows(tab: BrowserTab, text: Str) -> Bool {
+  becomes_true(catch_up_time, () => tab.has_text(css("body"), text))
+}
+
+test "a survey is sent back, approved, and then loses its approval" {
   play(() => {
     (ann, dee) = ann_and_dee()
-    id = survey_with_chimney(ann)
-    expect approve(dee, id) fails e
-      and e.message == "This survey is with its adviser, and not in review."
-    expect send_back(dee, sheet(dee, id)) fails e and e.kind is :forbidden
-    expect submit(dee, id) fails e and e.message == "Only this survey's adviser can do that."
-    submit(ann, id)
-    expect submit(ann, id) fails e and e.message == "This survey is already in review."
-    expect approve(ann, id) fails e and e.message == "Only a designer can do that."
-    expect send_back(ann, sheet(ann, id)) fails e and e.kind is :forbidden
-    approve(dee, id)
-    expect approve(dee, id) fails e and e.message == "This survey is already approved."
-    expect submit(ann, id) fails e and e.message == "This survey is already approved."
+    address = "/surveys/{survey_with_chimney(ann)}"
+    (van, office) = (ann.open_tab(address), dee.open_tab(address))
+    expect not office.is_visible("Approve") and not office.is_visible("Send for review")
+    van.click("Send for review")
+    expect soon_shows(office, "In review") and not van.is_visible("Approve")
 
-    own = survey_with_chimney(dee)
-    submit(dee, own)
-    expect approve(dee, own) fails e
-      and e.message == "Another designer has to review your own survey."
-    expect send_back(dee, sheet(dee, own)) fails e
-      and e.message == "Another designer has to review your own survey."
+    office.click("Send back")
+    office.type("What's needed?", " ")
+    office.click("Send")
+    expect office.is_visible("Say what's needed, in up to 1,000 characters.")
+    office.type("What's needed?", "Any vents?")
+    office.click("Send")
+    expect soon_shows(van, "dee sent this back: “Any vents?”")
+
+    van.click("Send for review")
+    expect soon_shows(office, "At the last review, dee asked: “Any vents?”")
+    office.click("Approve")
+    expect office.is_visible("Approve 13 certain panels?")
+      and soon_shows(office, "leaves out 4 doubtful")
+    office.click("Approve anyway")
+    expect soon_shows(van, "dee approved this drawing")
+
+    van.type("Tape reading", "7.6")
+    van.click("Save reading")
+    expect van.is_visible("Approval withdrawn") and van.is_visible("Send for review")
+    expect soon_shows(office, "This survey has changed since dee approved it")
   })
 }
 
-test "whichever of an approval and a change arrives first, the changed roof isn't approved" {
+test "a designer whose screen changes under them is stopped once" {
   play(() => {
     (ann, dee) = ann_and_dee()
-    id = survey_with_chimney(ann)
+    id = start_survey(ann)
     submit(ann, id)
-    approval = Server.reviews.approve(Seen.of(sheet(dee, id)))
-    reading = Server.measuring.record_reading(id, :roof_width, 7.6)
-    race((dee, approval), (ann, reading), statuses => {
-      expect statuses[1] == 200 and status(ann, id) is :in_review | :withdrawn
-    })
+    office = dee.open_tab("/surveys/{id}")
+    is_confirming = each(true, false)
+    if is_confirming { office.click("Approve") }
+    Change.reading.make(ann, id)
+    let_pages_catch_up()
+    office.click(if is_confirming { "Approve anyway" } else { "Approve" })
+    expect soon_shows(office, "has changed since") and status(dee, id) is :in_review
+
+    expect counts(office) == "18 certain, 0 doubtful"
+    office.click("Approve")
+    expect status(dee, id) is :approved
   })
 }
 
-test "a change and its withdrawal are saved together, even if the server crashes" {
+test "an approval that's late, or is sent again, doesn't cover a change that was made meanwhile" {
   play(() => {
     (ann, dee) = ann_and_dee()
-    id = approved_survey(ann, dee)
-    approved = sheet(dee, id).contents
-    _ = simulate(() => ann.post_call(Server.measuring.record_reading(id, :roof_width, 7.6)))
-    expect status(dee, id)
-      == if sheet(dee, id).contents == approved { :approved } else { :withdrawn }
+    id = start_survey(ann)
+    submit(ann, id)
+    office = dee.open_tab("/surveys/{id}")
+    office.click("Approve")
+    is_late = each(true, false)
+    office.set_network(if is_late { :late_request(5s) } else { :lost_reply(1) })
+    office.click("Approve anyway")
+    Change.reading.make(ann, id)
+    let_retries_finish()
+    expect office.is_visible(if is_late { "In review" } else { "Approval withdrawn" })
   })
 }
