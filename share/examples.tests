@@ -44,6 +44,9 @@ pub const small_vent = Footprint {
   depth: exactly(0.1),
 }
 
+// With `small_vent` this offers landscape (0, 0), and is measured for portrait (0.2, 0).
+pub const narrow_outline = Outline { width: Range(7.5, 7.7), slope: exactly(5.8) }
+
 pub fn roof_with(outline: Outline, footprints: [Footprint]) -> Roof {
   var obstacles = List<Obstacle>()
   for i, footprint in footprints {

@@ -211,14 +211,3 @@ test "a canceled survey asks for no measurement, and offers no change" {
     }
   })
 }
-
-test "a canceled survey's printed sheet says so" {
-  play(() => {
-    (ann, dee) = ann_and_dee()
-    id = approved_snug_survey(ann, dee)
-    cancel(ann, id)
-    tab = ann.open_tab("/surveys/{id}")
-    tab.set_printing(true)
-    expect tab.is_visible("Canceled") and tab.is_visible(notice)
-  })
-}

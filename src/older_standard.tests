@@ -1,4 +1,4 @@
-// What becomes of a survey that was approved before the standard changed.
+// A survey that's on an older standard says so, keeps its count, and can't be approved.
 import calls { Edit, Seen }
 import tasks
 import test_tabs { css }
@@ -6,16 +6,17 @@ import server/scenarios
 import ../share/examples { plain_standard }
 import ../share/standard { Standard }
 import ./company {
-  Change, ann_and_dee, approve, approved_snug_survey, entries, race, send_back, set_edge_clearance,
-  set_standard, sheet, status, submit,
+  Change, ann_and_dee, approve, approved_snug_survey, approved_survey, entries, race, send_back,
+  set_edge_clearance, set_standard, sheet, status, submit,
 }
 import ./main { play }
 import ./measuring
-import ./page { counts, offered }
+import ./page { counts }
 import ./reviews
 import ./standards
+import ./surveys
 
-with scenarios
+with scenarios, test_tabs
 
 const refusal = "This survey is drawn with an older standard. Redraw it before you approve it."
 
@@ -35,7 +36,7 @@ test "a survey isn't approved again with panels inside today's clearance" {
   })
 }
 
-test "the adviser and the designer are both told what differs, and both counts" with test_tabs {
+test "the adviser and the designer are both told what differs, and both counts" {
   play(() => {
     (ann, dee) = ann_and_dee()
     id = approved_snug_survey(ann, dee)
@@ -50,7 +51,7 @@ test "the adviser and the designer are both told what differs, and both counts" 
   })
 }
 
-test "the warning names every size that differs, and counts no doubtful panel" with test_tabs {
+test "the warning names every size that differs, and counts no doubtful panel" {
   play(() => {
     (ann, dee) = ann_and_dee()
     id = approved_snug_survey(ann, dee)
@@ -75,31 +76,6 @@ test "the warning names every size that differs, and counts no doubtful panel" w
   })
 }
 
-test "the designer is offered the redraw, and can approve the new drawing at once" with test_tabs {
-  play(() => {
-    (ann, dee) = ann_and_dee()
-    id = approved_snug_survey(ann, dee)
-    set_edge_clearance(dee, 0.6)
-    ann.send(Server.measuring.record_reading(id, :roof_width, 7.52))
-    submit(ann, id)
-    stale = Server.reviews.approve(Seen.of(sheet(dee, id)))
-
-    office = dee.open_tab("/surveys/{id}")
-    expect counts(office) == "18 certain, 0 doubtful" and not office.is_visible("Approve")
-    expect office.is_visible("It can't be approved until a designer redraws it.")
-    office.click("Use the current standard")
-    expect counts(office) == "10 certain, 0 doubtful" and office.is_visible("In review")
-    expect office.count(css(".alert")) == 1
-    expect offered(office) == "landscape (0, 0) has 16 certain panels, against 10 now."
-    expect dee.send(stale) fails e and e.code == "changed_elsewhere"
-
-    office.click("Approve")
-    office.click("Approve anyway")
-    office.click("Surveys")
-    expect office.texts(css(".stats dd")) == ["0", "0", "1", "10"]
-  })
-}
-
 test "a looser standard stops an approval too, but not sending back" {
   play(() => {
     (ann, dee) = ann_and_dee()
@@ -114,7 +90,7 @@ test "a looser standard stops an approval too, but not sending back" {
   })
 }
 
-test "a standard that's changed and changed back needs no redraw" with test_tabs {
+test "a standard that's changed and changed back needs no redraw" {
   play(() => {
     (ann, dee) = ann_and_dee()
     id = approved_snug_survey(ann, dee)
@@ -144,5 +120,15 @@ test "an approval that races a new standard is given before it, or not at all" {
       expect (status(dee, id), newest.certain) is (:approved, 18) | (:in_review, 10)
       expect dee.send(Server.standards.current()).set_by is some(set_by) and newest.at <= set_by.at
     })
+  })
+}
+
+test "a reading doesn't lower the count, even if the standard has become stricter" {
+  play(() => {
+    (ann, dee) = ann_and_dee()
+    id = approved_survey(ann, dee)
+    set_standard(dee, Standard { ..plain_standard, edge_clearance: 2 })
+    Change.reading.make(ann, id)
+    expect ann.send(Server.surveys.list())[0].certain == 16
   })
 }

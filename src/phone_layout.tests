@@ -3,8 +3,7 @@ import calls { Edit }
 import test_tabs { css }
 import server/scenarios
 import ../share/contents { Home }
-import ../share/lengths { Range, exactly }
-import ../share/roof { Outline }
+import ../share/examples { narrow_outline }
 import ./company {
   ann_and_dee, approve, send_back, set_edge_clearance, sheet, submit, survey_with_vent,
 }
@@ -17,7 +16,7 @@ with scenarios, test_tabs
 test "a phone's first screen has the next measurement and the offer, however much else is said" {
   play(() => {
     (ann, dee) = ann_and_dee()
-    id = survey_with_vent(ann, Outline { width: Range(7.5, 7.7), slope: exactly(5.8) })
+    id = survey_with_vent(ann, narrow_outline)
     if each(false, true) {
       longest = Edit.of(sheet(ann, id).contents.home, Home { address: "Long Lane ".repeat(12) })
       _ = ann.send(Server.measuring.update_home(id, longest))

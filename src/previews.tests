@@ -1,22 +1,14 @@
 // Looking at another layout, which saves nothing.
-import calls { Edit }
 import test_tabs { BrowserTab, css }
 import server/scenarios
-import ../share/examples { exact_outline, small_vent }
-import ../share/lengths { Range, exactly }
-import ../share/roof { Footprint, Outline }
+import ../share/examples { exact_outline, narrow_outline }
 import ./company {
-  ann_and_dee, approve, cancel, entries, set_outline, status, submit, survey_with_chimney,
-  survey_with_vent,
+  ann_and_dee, approve, cancel, entries, set_outline, status, submit, survey_with_vent,
 }
 import ./main { play }
-import ./measuring
 import ./page { count_visible, counts, let_pages_catch_up }
 
 with scenarios, test_tabs
-
-// With the vent, this offers landscape (0, 0), and is measured for portrait (0.2, 0).
-const narrow_outline = Outline { width: Range(7.5, 7.7), slope: exactly(5.8) }
 
 fn is_previewing(tab: BrowserTab) -> Bool { tab.is_visible("Back to the saved layout") }
 
@@ -97,61 +89,5 @@ test "taking the offer or canceling the survey ends a preview for good" {
     cancel(ann, id)
     let_pages_catch_up()
     expect not is_previewing(tab) and not tab.is_visible("Preview portrait (0.2, 0.2)")
-  })
-}
-
-test "printing gives the saved layout alone, even during a preview" {
-  play(() => {
-    (ann, _) = ann_and_dee()
-    tab = ann.open_tab("/surveys/{survey_with_vent(ann, narrow_outline)}")
-    tab.click("Preview portrait (0.2, 0)")
-    tab.set_printing(true)
-    expect counts(tab) == "14 certain, 0 doubtful" and count_visible(tab, ".panel") == 14
-    expect tab.texts(css(".grid-position"))
-      == ["The grid is 0.5 m from the left edge and 0.5 m from the eaves."]
-    expect count_visible(tab, ".offer, .preview, .measure-next") == 0
-    tab.set_printing(false)
-    expect count_visible(tab, ".offer, .preview, .measure-next") == 3
-  })
-}
-
-test "a length that's only wanted for another layout is highlighted on screen, and printed plain" {
-  play(() => {
-    (ann, _) = ann_and_dee()
-    tab = ann.open_tab("/surveys/{survey_with_vent(ann, narrow_outline)}")
-    if each(false, true) { tab.click("Preview portrait (0.2, 0)") }
-    for is_printing in [true, false] {
-      tab.set_printing(is_printing)
-      expect tab.texts(css(".dimension text")) == ["Width 7.5–7.7 m", "Slope 5.8 m"]
-      expect tab.texts(css(".asked text")).join("")
-        == if is_printing { "" } else { "Width 7.5–7.7 m" }
-    }
-  })
-}
-
-test "an obstacle's tape line isn't printed if it's only wanted for another layout" {
-  play(() => {
-    (ann, _) = ann_and_dee()
-    id = survey_with_vent(ann, Outline { ..narrow_outline, width: exactly(7.7) })
-    rough = Footprint { ..small_vent, across: Range(2.6, 2.65) }
-    _ = ann.send(Server.measuring.update_obstacle(id, 1, Edit.of(small_vent, rough)))
-    tab = ann.open_tab("/surveys/{id}")
-    expect counts(tab) == "14 certain, 0 doubtful"
-      and tab.has_text(css(".measure-next h2"), "Vent 1")
-    expect count_visible(tab, ".asked, .halo") == 2
-    tab.set_printing(true)
-    expect count_visible(tab, ".asked, .halo") == 0 and count_visible(tab, ".dimension") == 2
-  })
-}
-
-test "a measurement that's wanted for the saved layout is highlighted in print too" {
-  play(() => {
-    (ann, _) = ann_and_dee()
-    id = survey_with_chimney(ann)
-    ann.send(Server.measuring.record_reading(id, :obstacle(1, :across), 1.9))
-    tab = ann.open_tab("/surveys/{id}")
-    tab.set_printing(true)
-    expect tab.texts(css(".asked text")) == ["Width 7–8 m"]
-      and count_visible(tab, ".dimension") == 2
   })
 }

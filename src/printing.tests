@@ -1,12 +1,18 @@
-// A survey's printed sheet is the one that it has when it's freshly opened.
+// What a survey's printout has, and that nothing on the screen can change it.
+import calls { Edit }
 import random
+import tasks
 import test_tabs { BrowserTab, css }
 import server/scenarios
-import ../share/examples { vague_outline }
+import ../share/examples { narrow_outline, small_vent, vague_outline }
+import ../share/lengths { Range, exactly }
+import ../share/roof { Footprint, Outline }
 import ./company {
-  add_vents, ann_and_dee, approve, remove, set_edge_clearance, start_roof, submit, survey_with_vent,
+  add_vents, ann_and_dee, approve, approved_snug_survey, cancel, remove, set_edge_clearance,
+  start_roof, submit, survey_with_chimney, survey_with_vent,
 }
 import ./main { play }
+import ./measuring
 import ./page { card_values, count_visible, counts, type_range }
 import ./people { end_session }
 
@@ -30,6 +36,90 @@ fn expect_whole_sheet(tab: BrowserTab) {
 fn open_roof_with_vent() -> BrowserTab {
   (ann, _) = ann_and_dee()
   ann.open_tab("/surveys/{survey_with_vent(ann)}")
+}
+
+// ## What's printed
+
+test "a measurement that's wanted for the saved layout is highlighted in print too" {
+  play(() => {
+    (ann, _) = ann_and_dee()
+    id = survey_with_chimney(ann)
+    ann.send(Server.measuring.record_reading(id, :obstacle(1, :across), 1.9))
+    tab = ann.open_tab("/surveys/{id}")
+    tab.set_printing(true)
+    expect tab.texts(css(".asked text")) == ["Width 7–8 m"]
+      and count_visible(tab, ".dimension") == 2
+  })
+}
+
+test "a length that's only wanted for another layout is highlighted on screen, and printed plain" {
+  play(() => {
+    (ann, _) = ann_and_dee()
+    tab = ann.open_tab("/surveys/{survey_with_vent(ann, narrow_outline)}")
+    if each(false, true) { tab.click("Preview portrait (0.2, 0)") }
+    for is_printing in [true, false] {
+      tab.set_printing(is_printing)
+      expect tab.texts(css(".dimension text")) == ["Width 7.5–7.7 m", "Slope 5.8 m"]
+      expect tab.texts(css(".asked text")).join("")
+        == if is_printing { "" } else { "Width 7.5–7.7 m" }
+    }
+  })
+}
+
+test "an obstacle's tape line isn't printed if it's only wanted for another layout" {
+  play(() => {
+    (ann, _) = ann_and_dee()
+    id = survey_with_vent(ann, Outline { ..narrow_outline, width: exactly(7.7) })
+    rough = Footprint { ..small_vent, across: Range(2.6, 2.65) }
+    _ = ann.send(Server.measuring.update_obstacle(id, 1, Edit.of(small_vent, rough)))
+    tab = ann.open_tab("/surveys/{id}")
+    expect counts(tab) == "14 certain, 0 doubtful"
+      and tab.has_text(css(".measure-next h2"), "Vent 1")
+    expect count_visible(tab, ".asked, .halo") == 2
+    tab.set_printing(true)
+    expect count_visible(tab, ".asked, .halo") == 0 and count_visible(tab, ".dimension") == 2
+  })
+}
+
+test "a canceled survey's printed sheet says so" {
+  play(() => {
+    (ann, dee) = ann_and_dee()
+    id = approved_snug_survey(ann, dee)
+    cancel(ann, id)
+    tab = ann.open_tab("/surveys/{id}")
+    tab.set_printing(true)
+    notice = "This survey has been canceled, so it isn't approved, and can't be changed."
+    expect tab.is_visible("Canceled") and tab.is_visible(notice)
+  })
+}
+
+test "a page that's asking to sign in again prints nothing of the survey" {
+  play(() => {
+    tab = open_roof_with_vent()
+    if each(false, true) { tab.click("Edit roof") }
+    end_session("ann")
+    tab.set_printing(true)
+    expect tab.is_visible("Your session has ended.")
+    expect count_visible(tab, ".shell :is(h1, h2, .counts, .drawing, .panel, .measurements, form)")
+      == 0
+  })
+}
+
+// ## Whatever is on the screen
+
+test "printing gives the saved layout alone, even during a preview" {
+  play(() => {
+    (ann, _) = ann_and_dee()
+    tab = ann.open_tab("/surveys/{survey_with_vent(ann, narrow_outline)}")
+    tab.click("Preview portrait (0.2, 0)")
+    tab.set_printing(true)
+    expect counts(tab) == "14 certain, 0 doubtful" and count_visible(tab, ".panel") == 14
+    expect tab.texts(css(".grid-position"))
+      == ["The grid is 0.5 m from the left edge and 0.5 m from the eaves."]
+    expect count_visible(tab, ".offer, .preview, .measure-next") == 0
+    tab.set_printing(false)
+    expect count_visible(tab, ".offer, .preview, .measure-next") == 3
+  })
 }
 
 test "the sheet has the whole roof after zooming in, and the screen stays zoomed" {
@@ -101,18 +191,6 @@ test "the sheet has no refusal or question that's on the screen" {
     expect tab.is_visible(css("#notices"))
     tab.set_printing(true)
     expect as_printed(tab) == fresh
-  })
-}
-
-test "a page that's asking to sign in again prints nothing of the survey" {
-  play(() => {
-    tab = open_roof_with_vent()
-    if each(false, true) { tab.click("Edit roof") }
-    end_session("ann")
-    tab.set_printing(true)
-    expect tab.is_visible("Your session has ended.")
-    expect count_visible(tab, ".shell :is(h1, h2, .counts, .drawing, .panel, .measurements, form)")
-      == 0
   })
 }
 

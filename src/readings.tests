@@ -2,7 +2,7 @@
 import calls { Seen }
 import test_tabs { BrowserTab, css }
 import server/scenarios
-import ../share/examples { rough_chimney, rough_outline }
+import ../share/examples { narrow_outline, rough_chimney, rough_outline }
 import ../share/lengths { Range, exactly }
 import ../share/roof { Corner, Footprint, Outline }
 import ./company {
@@ -146,7 +146,7 @@ test "once the saved layout is settled, the page asks for what another one needs
 test "a reading for another layout can change the offer" {
   play(() => {
     (ann, _) = ann_and_dee()
-    id = survey_with_vent(ann, Outline { width: Range(7.5, 7.7), slope: exactly(5.8) })
+    id = survey_with_vent(ann, narrow_outline)
     tab = ann.open_tab("/surveys/{id}")
     expect offered(tab) == "landscape (0, 0) has 15 certain panels, against 14 now."
     expect asked_for(tab)

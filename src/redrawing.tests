@@ -1,4 +1,4 @@
-// A redraw uses the standard that its designer was shown, or is refused.
+// A survey moves to the current standard when that's saved, or when a designer redraws it.
 import calls { Edit, Seen }
 import tasks
 import test_tabs { BrowserTab, css }
@@ -9,14 +9,100 @@ import ../share/roof { Outline }
 import ../share/standard { Standard }
 import ./account { signed_in }
 import ./company {
-  ann_and_dee, approve, entries, race, set_outline, set_standard, sheet, start_roof, status, submit,
+  Change, ann_and_dee, approve, approved_snug_survey, approved_survey, entries, race, redraw,
+  set_edge_clearance, set_outline, set_standard, sheet, start_roof, start_survey, status, submit,
 }
 import ./main { play }
-import ./page { counts, let_pages_catch_up }
+import ./measuring
+import ./page { counts, let_pages_catch_up, offered }
 import ./people { invited }
+import ./reviews
 import ./standards
 
 with scenarios, test_tabs
+
+// ## When the standard is saved
+
+// With this, the example roof's sixth column needs only 6.9 m, and the seventh needs 8 m.
+const tighter = Standard { ..plain_standard, edge_clearance: 0.2 }
+
+test "a new standard redraws a survey in review, so it has to be looked at again" {
+  play(() => {
+    (ann, dee) = ann_and_dee()
+    id = start_survey(ann)
+    submit(ann, id)
+    approval = Server.reviews.approve(Seen.of(sheet(dee, id)))
+    set_standard(dee, tighter)
+    expect counts(ann.open_tab("/surveys/{id}")) == "18 certain, 3 doubtful"
+    expect dee.send(approval) fails e and e.code == "changed_elsewhere"
+  })
+}
+
+test "saving the standard as it is redraws a survey that has lost its approval since" {
+  play(() => {
+    (ann, dee) = ann_and_dee()
+    (changed, untouched) = (approved_survey(ann, dee), approved_survey(ann, dee))
+    stricter = Standard { ..plain_standard, edge_clearance: 1 }
+    set_standard(dee, stricter)
+    Change.reading.make(ann, changed)
+
+    tab = invited("eve", :designer).0.open_tab("/standard")
+    expect tab.is_visible("Saving redraws every survey that isn't approved or canceled.")
+    tab.click("Save standard")
+    expect sheet(dee, changed).contents.standard == stricter
+    expect status(dee, untouched) is :approved
+    expect dee.send(Server.standards.current()).set_by?.name == "dee"
+  })
+}
+
+// ## When a designer asks
+
+test "an approved survey keeps its standard until a designer redraws it" {
+  play(() => {
+    (ann, dee) = ann_and_dee()
+    id = approved_survey(ann, dee)
+    set_standard(dee, tighter)
+    van = ann.open_tab("/surveys/{id}")
+    expect counts(van) == "13 certain, 4 doubtful" and van.is_visible("Approved")
+    expect van.is_visible("This is drawn with an older panel standard.")
+    expect not van.is_visible("Use the current standard")
+    expect redraw(ann, Seen.of(sheet(ann, id))) fails e
+      and e.message == "Only a designer can do that."
+
+    office = dee.open_tab("/surveys/{id}")
+    office.click("Use the current standard")
+    office.click("Redraw")
+    expect status(dee, id) is :withdrawn and sheet(dee, id).contents.standard == tighter
+    expect not office.is_visible("This is drawn with an older panel standard.")
+  })
+}
+
+test "the designer is offered the redraw, and can approve the new drawing at once" {
+  play(() => {
+    (ann, dee) = ann_and_dee()
+    id = approved_snug_survey(ann, dee)
+    set_edge_clearance(dee, 0.6)
+    ann.send(Server.measuring.record_reading(id, :roof_width, 7.52))
+    submit(ann, id)
+    stale = Server.reviews.approve(Seen.of(sheet(dee, id)))
+
+    office = dee.open_tab("/surveys/{id}")
+    expect counts(office) == "18 certain, 0 doubtful" and not office.is_visible("Approve")
+    expect office.is_visible("It can't be approved until a designer redraws it.")
+    office.click("Use the current standard")
+    expect counts(office) == "10 certain, 0 doubtful" and office.is_visible("In review")
+    expect office.count(css(".alert")) == 1
+    expect offered(office) == "landscape (0, 0) has 16 certain panels, against 10 now."
+    expect dee.send(stale) fails e and e.code == "changed_elsewhere"
+
+    office.click("Approve")
+    office.click("Approve anyway")
+    office.click("Surveys")
+    expect office.texts(css(".stats dd")) == ["0", "0", "1", "10"]
+  })
+}
+
+// ## Only with the standard that the designer was shown
 
 // The roof has 18 certain panels on the first of these, and 10 on the second.
 const harmless = Standard { ..plain_standard, obstacle_clearance: 0.3 }
@@ -114,8 +200,8 @@ test "a redraw that races a new standard is made before it, or not at all" {
   play(() => {
     (dee, eve, id) = approved_roof()
     set_standard(dee, harmless)
-    redraw = Server.standards.redraw(Seen.of(sheet(dee, id)), Seen.of(some(harmless)))
-    race((dee, redraw), (eve, Server.standards.set(Edit.of(harmless, costly))), statuses => {
+    redrawing = Server.standards.redraw(Seen.of(sheet(dee, id)), Seen.of(some(harmless)))
+    race((dee, redrawing), (eve, Server.standards.set(Edit.of(harmless, costly))), statuses => {
       expect statuses[1] == 200
 
       // Once the approval is withdrawn, saving the standard redraws the survey again.

@@ -1,16 +1,16 @@
+// A designer sets the standard. redrawing.tests has what that does to the surveys.
+import calls { Edit }
 import test_tabs
 import server/scenarios { anonymous, becomes_true }
 import ../share/examples { plain_standard }
-import ./company {
-  Change, ann_and_dee, approved_survey, set_standard, sheet, start_survey, status, submit,
-}
+import ../share/standard { Standard }
 import ./main { play }
 import ./page { catch_up_time, counts }
 import ./people { invited }
-import ./reviews
 
-test "a designer sets the standard, and is told if a length is in the wrong unit"
-    with scenarios, test_tabs {
+with scenarios, test_tabs
+
+test "a designer sets the standard, and is told if a length is in the wrong unit" {
   play(() => {
     (dee, _) = invited("dee", :designer)
     expect dee.send(Server.standards.current()).set_by is none
@@ -31,8 +31,7 @@ test "a designer sets the standard, and is told if a length is in the wrong unit
   })
 }
 
-test "only a designer sets the standard, and not over a change that they haven't seen"
-    with scenarios {
+test "only a designer sets the standard, and not over a change that they haven't seen" {
   play(() => {
     ((ann, _), (dee, _)) = (invited("ann"), invited("dee", :designer))
     change = Server.standards.set(Edit.of(suggested, Standard { ..suggested, gap: 0.05 }))
@@ -45,7 +44,7 @@ test "only a designer sets the standard, and not over a change that they haven't
   })
 }
 
-test "an adviser can read the standard, but has no way to save it" with scenarios, test_tabs {
+test "an adviser can read the standard, but has no way to save it" {
   play(() => {
     ((ann, _), (dee, _)) = (invited("ann"), invited("dee", :designer))
     tab = ann.open_tab("/standard")
@@ -58,71 +57,7 @@ test "an adviser can read the standard, but has no way to save it" with scenario
   })
 }
 
-// With this, the example roof's sixth column needs only 6.9 m, and the seventh needs 8 m.
-const tighter = Standard { ..plain_standard, edge_clearance: 0.2 }
-
-test "a new standard redraws a survey in review, so it has to be looked at again"
-    with scenarios, test_tabs {
-  play(() => {
-    (ann, dee) = ann_and_dee()
-    id = start_survey(ann)
-    submit(ann, id)
-    approval = Server.reviews.approve(Seen.of(sheet(dee, id)))
-    set_standard(dee, tighter)
-    expect counts(ann.open_tab("/surveys/{id}")) == "18 certain, 3 doubtful"
-    expect dee.send(approval) fails e and e.code == "changed_elsewhere"
-  })
-}
-
-test "an approved survey keeps its standard until a designer redraws it" with scenarios, test_tabs {
-  play(() => {
-    (ann, dee) = ann_and_dee()
-    id = approved_survey(ann, dee)
-    set_standard(dee, tighter)
-    van = ann.open_tab("/surveys/{id}")
-    expect counts(van) == "13 certain, 4 doubtful" and van.is_visible("Approved")
-    expect van.is_visible("This is drawn with an older panel standard.")
-    expect not van.is_visible("Use the current standard")
-    expect company.redraw(ann, Seen.of(sheet(ann, id))) fails e
-      and e.message == "Only a designer can do that."
-
-    office = dee.open_tab("/surveys/{id}")
-    office.click("Use the current standard")
-    office.click("Redraw")
-    expect status(dee, id) is :withdrawn and sheet(dee, id).contents.standard == tighter
-    expect not office.is_visible("This is drawn with an older panel standard.")
-  })
-}
-
-test "a reading doesn't lower the count, even if the standard has become stricter" with scenarios {
-  play(() => {
-    (ann, dee) = ann_and_dee()
-    id = approved_survey(ann, dee)
-    set_standard(dee, Standard { ..plain_standard, edge_clearance: 2 })
-    Change.reading.make(ann, id)
-    expect ann.send(Server.surveys.list())[0].certain == 16
-  })
-}
-
-test "saving the standard as it is redraws a survey that has lost its approval since"
-    with scenarios, test_tabs {
-  play(() => {
-    (ann, dee) = ann_and_dee()
-    (changed, untouched) = (approved_survey(ann, dee), approved_survey(ann, dee))
-    stricter = Standard { ..plain_standard, edge_clearance: 1 }
-    set_standard(dee, stricter)
-    Change.reading.make(ann, changed)
-
-    tab = invited("eve", :designer).0.open_tab("/standard")
-    expect tab.is_visible("Saving redraws every survey that isn't approved or canceled.")
-    tab.click("Save standard")
-    expect sheet(dee, changed).contents.standard == stricter
-    expect status(dee, untouched) is :approved
-    expect dee.send(Server.standards.current()).set_by?.name == "dee"
-  })
-}
-
-test "each field sets its own part of the standard" with scenarios, test_tabs {
+test "each field sets its own part of the standard" {
   play(() => {
     (dee, _) = invited("dee", :designer)
     tab = dee.open_tab("/standard")
