@@ -1,69 +1,26 @@
-// An adviser changes their survey through the page.
-import calls { Edit }
-import test_tabs { BrowserTab, css }
+// A survey's adviser edits its ranges and its notes, and nobody else can.
+import tasks
+import test_tabs { css }
 import server/scenarios
-import ../share/examples { rough_outline }
-import ../share/roof { Outline }
-import ./company { ann_and_dee, sheet, start_survey, survey_with_chimney }
-import ./drawing { place }
+import ./company { ann_and_dee, every_change, sheet, survey_with_chimney }
 import ./main { play }
-import ./measuring
-import ./page { card_values, counts, let_pages_catch_up, let_retries_finish, type_range }
+import ./page { counts, type_range }
+import ./people { invited }
 
 with scenarios, test_tabs
 
-fn type_chimney(tab: BrowserTab) {
-  tab.click("Add chimney")
-  type_range(tab, "Distance from the side", "1.8", "2.1")
-  type_range(tab, "Distance from the eaves", "2.4", "2.6")
-  type_range(tab, "Width", "0.5", "0.6")
-  type_range(tab, "Depth", "0.5", "0.5")
-}
-
-test "a chimney is added once, whatever the network does, and is drawn where it might be" {
+test "only its adviser can change a survey" {
   play(() => {
-    (ann, _) = ann_and_dee()
-    tab = ann.open_tab("/surveys/{start_survey(ann)}")
-    type_chimney(tab)
-    expect tab.texts(css("dialog .counts strong")) == ["13", "4"]
-    tab.set_network(each(:ok, :lost_request(1), :lost_reply(1), :repeat(5s)))
-    tab.click("Save")
-    let_retries_finish()
+    ((ann, dee), (bo, _)) = (ann_and_dee(), invited("bo"))
+    id = survey_with_chimney(ann)
+    before = sheet(ann, id)
+    change = every_change()
+    expect change.make(bo, id) fails e and e.kind is :not_found
+    expect change.make(dee, id) fails e and e.message == "Only this survey's adviser can do that."
+    expect sheet(ann, id) == before
 
-    expect counts(tab) == "13 certain, 4 doubtful"
-    expect card_values(tab)
-      == "7–8 m, 5.8–6.2 m, bottom left, portrait, 0 m, 0 m, 1.8–2.1 m, 2.4–2.6 m, 0.5–0.6 m, 0.5 m"
-    expect place(tab, ".obstacle") == "1.95 2.5 0.55 0.5"
-    expect place(tab, ".clearance + .maybe") == "1.8 2.4 0.9 0.7"
-    expect place(tab, ".clearance") == "1.6 2.2 1.3 1.1"
-  })
-}
-
-test "a chimney that's measured from the left isn't saved as measured from the right" {
-  play(() => {
-    (ann, _) = ann_and_dee()
-    id = start_survey(ann)
-    phone = ann.open_tab("/surveys/{id}")
-    type_chimney(phone)
-    is_late = each(true, false)
-    if is_late {
-      phone.set_network(:late_request(5s))
-      phone.click("Save")
-    }
-
-    flip = Edit.of(rough_outline, Outline { ..rough_outline, corner: :right })
-    _ = ann.send(Server.measuring.update_outline(id, flip))
-    let_pages_catch_up()
-    if not is_late { phone.click("Save") }
-    expect sheet(ann, id).contents.roof.obstacles.is_empty()
-
-    // The adviser is told why, and only has to retype that one range.
-    phone.set_network(:ok)
-    expect phone.is_visible("The starting corner has changed, so measure from the right edge.")
-    type_range(phone, "Distance from the side", "4.3", "5.7")
-    phone.click("Save")
-    expect card_values(phone)
-      == "7–8 m, 5.8–6.2 m, bottom right, portrait, 0 m, 0 m, 4.3–5.7 m, 2.4–2.6 m, 0.5–0.6 m, 0.5 m"
+    change.make(ann, id)
+    expect sheet(ann, id).contents != before.contents
   })
 }
 

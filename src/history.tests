@@ -1,3 +1,4 @@
+// What a survey's history says, and how it's split into pages.
 import calls { Edit, Seen }
 import test_tabs { css }
 import server/scenarios

@@ -40,6 +40,20 @@ pub fn type_range(tab: BrowserTab, label: Str, low: Str, high: Str) {
   tab.type("{label} to", high)
 }
 
+// Opens the dialog and types `rough_chimney`, without saving it.
+pub fn type_chimney(tab: BrowserTab) {
+  tab.click("Add chimney")
+  type_range(tab, "Distance from the side", "1.8", "2.1")
+  type_range(tab, "Distance from the eaves", "2.4", "2.6")
+  type_range(tab, "Width", "0.5", "0.6")
+  type_range(tab, "Depth", "0.5", "0.5")
+}
+
+pub fn enter_reading(tab: BrowserTab, reading: Str) {
+  tab.type("Tape reading", reading)
+  tab.click("Save reading")
+}
+
 // ## Waiting
 
 // In this time, a request that's 5 seconds late arrives, and each open page shows what has changed.

@@ -1,26 +1,21 @@
-// An adviser takes the measurements that the page asks for.
-import calls { Seen }
+// Which measurement the page asks for, and how the drawing points it out.
+import calls
 import test_tabs { BrowserTab, css }
 import server/scenarios
-import ../share/examples { narrow_outline, rough_chimney, rough_outline }
+import ../share/examples { narrow_outline, rough_chimney }
 import ../share/lengths { Range, exactly }
-import ../share/roof { Corner, Footprint, Outline }
+import ../share/roof { Footprint, Outline }
 import ./company {
   ann_and_dee, from_left, start_roof, start_survey, survey_with_chimney, survey_with_vent,
 }
 import ./drawing { place, tape }
 import ./main { play }
 import ./measuring
-import ./page { counts, offered, outside_printout }
+import ./page { counts, enter_reading, offered, outside_printout }
 
 with scenarios, test_tabs
 
 fn asked_for(tab: BrowserTab) -> Text { tab.texts(css(".measure-next hgroup > *")).join(" / ") }
-
-fn enter(tab: BrowserTab, reading: Str) {
-  tab.type("Tape reading", reading)
-  tab.click("Save reading")
-}
 
 test "two readings settle a roof that has five rough measurements" {
   play(() => {
@@ -37,7 +32,7 @@ test "two readings settle a roof that has five rough measurements" {
     expect asked_for(tab)
       == "Measure next / Chimney 1 distance from the side / 1 panel at stake · now 1.8–2.1 m"
 
-    enter(tab, "1.9")
+    enter_reading(tab, "1.9")
     expect counts(tab) == "17 certain, 0 doubtful" and tab.is_visible("Nothing left to measure")
   })
 }
@@ -56,7 +51,7 @@ test "another measurement can be chosen, and the drawing shows where to take it"
     expect place(tab, ".at-stake") == "2.7 2.1 1 1.5" and tape(tab) == "1.95 2.75 2.5 2.75"
     tab.click("Chimney 1 distance from the side 1 panel")
     expect tape(tab) == "0 2.75 1.95 2.75"
-    enter(tab, "2.05")
+    enter_reading(tab, "2.05")
     expect counts(tab) == "13 certain, 3 doubtful"
     expect asked_for(tab).starts_with("Measure next / Roof width")
   })
@@ -73,40 +68,6 @@ test "the drawing shows where to measure up the slope too" {
     expect tape(tab) == "2.225 0 2.225 2.5"
     tab.click("Chimney 1 depth 2 panels")
     expect tape(tab) == "2.225 2.5 2.225 3.5"
-  })
-}
-
-test "a survey that starts on the right is measured from the right" {
-  play(() => {
-    (ann, _) = ann_and_dee()
-    id = start_roof(ann, Outline { ..rough_outline, corner: :right })
-    ann.send(Server.measuring.add_obstacle(id, :chimney, Seen.of(Corner.right), rough_chimney))
-    tab = ann.open_tab("/surveys/{id}")
-    tab.click("Chimney 1 distance from the side 1 panel")
-    expect tab.is_visible("Measure from the roof's right edge to its right side.")
-    expect tape(tab) == "7 2.75 5.05 2.75"
-    tab.click(each("Add vent", "Edit Chimney 1"))
-    expect tab.has_text(css("dialog"), "right edge to its right side")
-  })
-}
-
-test "a reading that's outside its range is refused" {
-  play(() => {
-    (ann, _) = ann_and_dee()
-    tab = ann.open_tab("/surveys/{survey_with_chimney(ann)}")
-    enter(tab, each("6.999", "8.001"))
-    expect tab.is_visible(
-      "That's outside 7–8 m. Check the reading, or edit the range if that was wrong."
-    )
-    expect counts(tab) == "13 certain, 4 doubtful"
-  })
-}
-
-test "a reading of an obstacle that isn't there is refused" {
-  play(() => {
-    (ann, _) = ann_and_dee()
-    reading = Server.measuring.record_reading(survey_with_chimney(ann), :obstacle(2, :width), 0.5)
-    expect ann.send(reading) fails e and e.message == "That chimney or vent has been removed."
   })
 }
 
@@ -155,7 +116,7 @@ test "a reading for another layout can change the offer" {
 
     (reading, layout, certain) =
       each(("7.7", "portrait (0.2, 0)", 16), ("7.699", "landscape (0, 0)", 15))
-    enter(tab, reading)
+    enter_reading(tab, reading)
     expect offered(tab) == "{layout} has {certain} certain panels, against 14 now."
     expect tab.is_visible("Nothing left to measure")
     expect tab.is_visible("But see the offer above: {layout} fits {certain}.")

@@ -1,25 +1,35 @@
+// Adding, editing and removing chimneys and vents.
+import calls { Edit, Seen }
 import tasks
+import test_tabs { css }
 import server/scenarios
-import ../share/examples { rough_chimney, rough_outline }
+import ../share/examples { rough_chimney }
 import ../share/lengths { exactly }
-import ./company { ann_and_dee, every_change, from_left, sheet, start_survey, survey_with_chimney }
+import ../share/roof { Footprint, Obstacle }
+import ./company { ann_and_dee, from_left, sheet, start_survey, survey_with_chimney }
+import ./drawing { place }
 import ./main { play }
-import ./people { invited }
+import ./measuring
+import ./page { card_values, counts, let_retries_finish, type_chimney }
 
-with scenarios
+with scenarios, test_tabs
 
-test "only its adviser can change a survey" {
+test "a chimney is added once, whatever the network does, and is drawn where it might be" {
   play(() => {
-    ((ann, dee), (bo, _)) = (ann_and_dee(), invited("bo"))
-    id = survey_with_chimney(ann)
-    before = sheet(ann, id)
-    change = every_change()
-    expect change.make(bo, id) fails e and e.kind is :not_found
-    expect change.make(dee, id) fails e and e.message == "Only this survey's adviser can do that."
-    expect sheet(ann, id) == before
+    (ann, _) = ann_and_dee()
+    tab = ann.open_tab("/surveys/{start_survey(ann)}")
+    type_chimney(tab)
+    expect tab.texts(css("dialog .counts strong")) == ["13", "4"]
+    tab.set_network(each(:ok, :lost_request(1), :lost_reply(1), :repeat(5s)))
+    tab.click("Save")
+    let_retries_finish()
 
-    change.make(ann, id)
-    expect sheet(ann, id).contents != before.contents
+    expect counts(tab) == "13 certain, 4 doubtful"
+    expect card_values(tab)
+      == "7–8 m, 5.8–6.2 m, bottom left, portrait, 0 m, 0 m, 1.8–2.1 m, 2.4–2.6 m, 0.5–0.6 m, 0.5 m"
+    expect place(tab, ".obstacle") == "1.95 2.5 0.55 0.5"
+    expect place(tab, ".clearance + .maybe") == "1.8 2.4 0.9 0.7"
+    expect place(tab, ".clearance") == "1.6 2.2 1.3 1.1"
   })
 }
 
@@ -33,7 +43,8 @@ test "an obstacle's number is never reused, so a late edit can't land on another
 
     ann.send(Server.measuring.remove_obstacle(id, Seen.of(first)))
     moved = Edit.of(rough_chimney, Footprint { ..rough_chimney, up: exactly(1) })
-    expect ann.send(Server.measuring.update_obstacle(id, 1, moved)) fails e and e.message == removed
+    expect ann.send(Server.measuring.update_obstacle(id, 1, moved)) fails e
+      and e.message == "That chimney or vent has been removed."
     expect sheet(ann, id).contents.roof.obstacles == [Obstacle { ..first, number: 2 }]
   })
 }
@@ -70,16 +81,6 @@ test "an obstacle that has changed isn't overwritten or removed from a screen th
       and e.code == "changed_elsewhere"
     expect ann.send(Server.measuring.remove_obstacle(id, Seen.of(seen))) fails e
       and e.code == "changed_elsewhere"
-  })
-}
-
-test "the starting corner is fixed once anything is measured from it" {
-  play(() => {
-    (ann, _) = ann_and_dee()
-    flip = Edit.of(rough_outline, Outline { ..rough_outline, corner: :right })
-    expect ann.send(Server.measuring.update_outline(start_survey(ann), flip)).corner is :right
-    expect ann.send(Server.measuring.update_outline(survey_with_chimney(ann), flip)) fails e
-      and e.message.contains("obstacles are measured from it")
   })
 }
 

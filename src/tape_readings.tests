@@ -1,16 +1,37 @@
-// An adviser on a phone moves between measurements, and each reading goes to the one it was for.
+// A tape reading has to be within its range, and goes to the measurement that it was typed for.
+import calls
 import test_tabs { BrowserTab, css }
 import server/scenarios { wait }
 import ../share/examples { rough_chimney, vague_outline }
 import ../share/lengths { Length, exactly }
 import ../share/measurements { Measurement }
 import ../share/roof { Outline, Roof }
-import ./company { ann_and_dee, from_left, sheet, start_roof }
+import ./company { ann_and_dee, from_left, sheet, start_roof, survey_with_chimney }
 import ./main { play }
 import ./measuring
-import ./page { counts, is_in_phone_view }
+import ./page { counts, enter_reading, is_in_phone_view }
 
 with scenarios, test_tabs
+
+test "a reading that's outside its range is refused" {
+  play(() => {
+    (ann, _) = ann_and_dee()
+    tab = ann.open_tab("/surveys/{survey_with_chimney(ann)}")
+    enter_reading(tab, each("6.999", "8.001"))
+    expect tab.is_visible(
+      "That's outside 7–8 m. Check the reading, or edit the range if that was wrong."
+    )
+    expect counts(tab) == "13 certain, 4 doubtful"
+  })
+}
+
+test "a reading of an obstacle that isn't there is refused" {
+  play(() => {
+    (ann, _) = ann_and_dee()
+    reading = Server.measuring.record_reading(survey_with_chimney(ann), :obstacle(2, :width), 0.5)
+    expect ann.send(reading) fails e and e.message == "That chimney or vent has been removed."
+  })
+}
 
 fn form_for(tab: BrowserTab) -> Text { tab.texts(css(".measure-next h2")).join(", ") }
 
