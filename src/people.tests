@@ -1,4 +1,4 @@
-import test_tabs
+import test_tabs { css, open_tab }
 import server/scenarios { TestClient, anonymous, checkpoint, wait }
 import ./account { mailed_code, signed_in }
 import ./main { play }
@@ -66,5 +66,29 @@ test "an admin can disable another, even the first, but not themselves" with sce
     ann.send(Server.people.set_disabled(id_of(ann, "admin"), true))
     expect first.send(Server.people.list()) fails e and e.kind is :signed_out
     expect ann.send(Server.people.set_disabled(ann_id, true)) fails e and e.kind is :forbidden
+  })
+}
+
+test "a withdrawn invitation is off the list, and its link lets nobody in"
+    with scenarios, test_tabs {
+  play(() => {
+    (office, since) = (invited("dee", :designer).0.open_tab("/people"), checkpoint())
+    office.type("Their name", "Cy")
+    office.type("Their email", "cy@example.com")
+    office.click("Invite")
+    code = mailed_code("cy", since)
+    expect office.has_text(css(".list"), "cy@example.com")
+    office.click("Manage cy@example.com")
+    office.click("Withdraw invitation")
+    expect office.texts(css(".list small")).sorted() == ["admin@example.com", "dee@example.com"]
+
+    visitor = open_tab("/reset#{code}", browser: "cy")
+    visitor.type("Password", "a-password")
+    visitor.click("Set password")
+    expect visitor.texts(css("[role=alert]")) == ["This link has been used or has expired."]
+    expect anonymous().send(Server.account.sign_in("cy@example.com", "a-password")) fails _
+
+    visitor.visit("/")
+    expect visitor.texts(css("a, button")) == ["Sign in", "Forgot your password?"]
   })
 }

@@ -4,11 +4,12 @@ import random
 import tasks
 import test_tabs { BrowserTab, css }
 import server/scenarios
+import ../share/contents { Home }
 import ../share/examples { narrow_outline, small_vent, vague_outline }
 import ../share/lengths { Range, exactly }
 import ../share/roof { Footprint, Outline }
 import ./company {
-  add_vents, ann_and_dee, approve, approved_snug_survey, cancel, remove, set_edge_clearance,
+  add_vents, ann_and_dee, approve, approved_snug_survey, cancel, remove, set_edge_clearance, sheet,
   start_roof, submit, survey_with_chimney, survey_with_vent,
 }
 import ./main { play }
@@ -39,6 +40,45 @@ fn open_roof_with_vent() -> BrowserTab {
 }
 
 // ## What's printed
+
+test "everyone's has the notes and the next measurement, and the adviser's says how to take it" {
+  play(() => {
+    (ann, dee) = ann_and_dee()
+    id = start_roof(ann, vague_outline)
+    home = sheet(ann, id).contents.home
+    noted = Edit.of(home, Home { ..home, notes: "The slates are brittle." })
+    _ = ann.send(Server.measuring.update_home(id, noted))
+
+    for (reader, is_adviser) in [(ann, true), (dee, false)] {
+      tab = reader.open_tab("/surveys/{id}")
+      tab.set_printing(true)
+      expect tab.is_visible("The slates are brittle.")
+      expect tab.texts(css(".measure-next h2")) == ["Slope length"]
+      expect tab.is_visible("Measure up the slope, from the eaves to the ridge.") == is_adviser
+    }
+  })
+}
+
+test "an approval and an older standard are printed, with no button" {
+  play(() => {
+    (ann, dee) = ann_and_dee()
+    id = survey_with_vent(ann)
+    submit(ann, id)
+    approve(dee, id)
+    set_edge_clearance(dee, 0.6)
+
+    tab = dee.open_tab("/surveys/{id}")
+    tab.set_printing(true)
+    expect tab.texts(css(".alert.note")) is [notice]
+      and notice.starts_with("dee approved this drawing")
+    expect tab.is_visible("This is drawn with an older panel standard.")
+    expect tab.texts(css(".old-standard li")) == [
+      "Clearance from edges: 0.5 m here, 0.6 m on the current standard",
+      "Certain panels: 14 here, 14 on the current standard",
+    ]
+    expect count_visible(tab, "button") == 0
+  })
+}
 
 test "a measurement that's wanted for the saved layout is highlighted in print too" {
   play(() => {

@@ -9,12 +9,13 @@ import ../share/roof { Outline }
 import ../share/standard { Standard }
 import ./account { signed_in }
 import ./company {
-  Change, ann_and_dee, approve, approved_snug_survey, approved_survey, entries, race, redraw,
-  set_edge_clearance, set_outline, set_standard, sheet, start_roof, start_survey, status, submit,
+  Change, ann_and_dee, approve, approved_snug_survey, approved_survey, entries, hand_over, race,
+  redraw, set_edge_clearance, set_outline, set_standard, sheet, start_roof, start_survey, status,
+  submit, survey_with_vent,
 }
 import ./main { play }
 import ./measuring
-import ./page { counts, let_pages_catch_up, offered }
+import ./page { counts, let_pages_catch_up, let_retries_finish, offered }
 import ./people { invited }
 import ./reviews
 import ./standards
@@ -150,6 +151,78 @@ test "a redraw is refused if the standard changes while it's being confirmed, or
     tab.set_network(:ok)
     redraw_on(tab)
     expect status(dee, id) is :withdrawn and counts(tab) == "10 certain, 0 doubtful"
+  })
+}
+
+test "backing out of a redraw changes nothing, and doesn't use up the stop" {
+  play(() => {
+    ((ann, dee), (eve, _)) = (ann_and_dee(), invited("eve", :designer))
+    id = survey_with_vent(ann)
+    submit(ann, id)
+    approve(dee, id)
+    set_edge_clearance(dee, 0.6)
+    tab = dee.open_tab("/surveys/{id}")
+    before = (sheet(dee, id), entries(dee, id))
+
+    tab.click("Use the current standard")
+    set_edge_clearance(eve, 0.7)
+    let_pages_catch_up()
+    tab.click("Cancel")
+    expect (sheet(dee, id), entries(dee, id)) == before
+
+    redraw_on(tab)
+    expect tab.has_text(css("body"), refusal) and (sheet(dee, id), entries(dee, id)) == before
+    expect status(dee, id) is :approved and counts(tab) == "14 certain, 0 doubtful"
+    redraw_on(tab)
+    expect status(dee, id) is :withdrawn and counts(tab) == "17 certain, 0 doubtful"
+  })
+}
+
+test "a redraw that's lost doesn't use up the stop, and nor does another button's refusal" {
+  play(() => {
+    (dee, eve, id) = approved_roof()
+    set_standard(dee, harmless)
+    tab = dee.open_tab("/surveys/{id}")
+    set_standard(eve, costly)
+    let_pages_catch_up()
+    tab.set_network(:offline)
+    redraw_on(tab)
+    let_retries_finish()
+    tab.set_network(:ok)
+    let_pages_catch_up()
+
+    tab.click("Send back")
+    tab.type("What's needed?", "Any vents?")
+    hand_over(eve, sheet(eve, id), invited("bo").1)
+    let_pages_catch_up()
+    tab.click("Send")
+    expect tab.has_text(css("dialog"), "has changed since")
+    tab.click("Cancel")
+
+    redraw_on(tab)
+    expect status(dee, id) is :approved
+    redraw_on(tab)
+    expect status(dee, id) is :withdrawn
+  })
+}
+
+test "a redraw is stopped just once if the page only hears of the new standard by its refusal" {
+  play(() => {
+    (dee, eve, id) = approved_roof()
+    set_standard(dee, harmless)
+    tab = dee.open_tab("/surveys/{id}")
+    tab.set_network(:late_request(5s))
+    redraw_on(tab)
+    tab.hide()
+    set_standard(eve, costly)
+    let_pages_catch_up()
+    tab.set_network(:ok)
+    tab.show()
+    let_pages_catch_up()
+    expect tab.has_text(css("body"), refusal) and status(dee, id) is :approved
+
+    redraw_on(tab)
+    expect counts(tab) == "10 certain, 0 doubtful"
   })
 }
 

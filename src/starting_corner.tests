@@ -3,7 +3,7 @@ import calls { Edit, Seen }
 import tasks
 import test_tabs { BrowserTab, css }
 import server/scenarios { TestClient, wait }
-import ../share/examples { exact_outline, rough_chimney, rough_outline }
+import ../share/examples { small_vent, exact_outline, rough_chimney, rough_outline }
 import ../share/lengths { exactly }
 import ../share/roof { Corner, Outline }
 import ./company {
@@ -95,6 +95,53 @@ test "a chimney that's measured from the left isn't saved as measured from the r
   })
 }
 
+test "a vent that's being entered is drawn again when the corner changes back, and stopped once" {
+  play(() => {
+    (ann, _) = ann_and_dee()
+    id = start_roof(ann, exact_outline)
+    tab = ann.open_tab("/surveys/{id}")
+    tab.click("Add vent")
+    type_range(tab, "Distance from the side", "2.6", "2.6")
+    type_range(tab, "Distance from the eaves", "2", "2")
+    for label in ["Width", "Depth"] { type_range(tab, label, "0.1", "0.1") }
+    expect tab.texts(css("dialog .counts strong")) == ["14", "0"] and drawn_from_left(tab) == "2.6"
+
+    turn_round(ann, id)
+    let_pages_catch_up()
+    expect tab.texts(css("dialog .counts strong")) == ["18", "0"]
+    expect tab.count(css("dialog .obstacle")) == 0
+    expect tab.is_visible("The starting corner has changed, so measure from the right edge.")
+
+    turn_round(ann, id)
+    let_pages_catch_up()
+    expect tab.texts(css("dialog .counts strong")) == ["14", "0"] and drawn_from_left(tab) == "2.6"
+    expect tab.count(css("dialog .alert")) == 0
+
+    tab.click("Save")
+    expect tab.has_text(css("dialog"), "has changed since")
+    expect sheet(ann, id).contents.roof.obstacles.is_empty()
+    tab.click("Save")
+    expect sheet(ann, id).contents.roof.obstacles.map(it => it.footprint) == [small_vent]
+  })
+}
+
+test "the warning of a new corner outlasts retyping, and returns if that corner is undone" {
+  play(() => {
+    (ann, _) = ann_and_dee()
+    id = start_roof(ann, exact_outline)
+    tab = ann.open_tab("/surveys/{id}")
+    type_chimney(tab)
+    for (side, distance, is_still_warned) in [("right", "5.5", true), ("left", "2", false)] {
+      warning = "The starting corner has changed, so measure from the {side} edge."
+      turn_round(ann, id)
+      let_pages_catch_up()
+      expect tab.is_visible(warning) and tab.count(css("dialog .obstacle")) == 0
+      type_range(tab, "Distance from the side", distance, distance)
+      expect tab.is_visible(warning) == is_still_warned and tab.count(css("dialog .obstacle")) == 1
+    }
+  })
+}
+
 test "a vent that's being entered is drawn from the corner that it was typed for, or not at all" {
   play(() => {
     (ann, _) = ann_and_dee()
@@ -142,6 +189,28 @@ test "the roof's dialog goes back to the saved corner when a vent arrives, and c
     tab.click("Save")
     expect counts(tab) == "14 certain, 0 doubtful"
     expect sheet(ann, id).contents.roof.outline == Outline { ..exact_outline, width: exactly(7.9) }
+  })
+}
+
+test "the roof's dialog unlocks the corner when the vent goes again, and leaves it as it's saved" {
+  play(() => {
+    (ann, _) = ann_and_dee()
+    id = start_roof(ann, exact_outline)
+    tab = ann.open_tab("/surveys/{id}")
+    tab.click("Edit roof")
+    tab.type("Starting corner", "Bottom right")
+    add_vents(ann, id, 1)
+    let_pages_catch_up()
+    expect tab.value(css("dialog select:disabled")) == "left" and tab.is_visible(notice)
+
+    remove(ann, id, 1)
+    let_pages_catch_up()
+    expect not tab.is_visible(notice) and tab.is_enabled("Starting corner")
+    expect tab.value("Starting corner") == "left"
+
+    tab.type("Starting corner", "Bottom right")
+    tab.click("Save")
+    expect sheet(ann, id).contents.roof.outline == Outline { ..exact_outline, corner: :right }
   })
 }
 

@@ -2,7 +2,7 @@
 import calls
 import test_tabs { BrowserTab, css }
 import server/scenarios
-import ../share/examples { narrow_outline, rough_chimney }
+import ../share/examples { vague_outline, narrow_outline, rough_chimney }
 import ../share/lengths { Range, exactly }
 import ../share/roof { Footprint, Outline }
 import ./company {
@@ -54,6 +54,15 @@ test "another measurement can be chosen, and the drawing shows where to take it"
     enter_reading(tab, "2.05")
     expect counts(tab) == "13 certain, 3 doubtful"
     expect asked_for(tab).starts_with("Measure next / Roof width")
+  })
+}
+
+test "a measurement that's tapped in the list isn't called the next one" {
+  play(() => {
+    (ann, _) = ann_and_dee()
+    tab = ann.open_tab("/surveys/{start_roof(ann, vague_outline)}")
+    tab.click("Roof width 4 panels")
+    expect asked_for(tab) == "Also worth measuring / Roof width / 4 panels at stake · now 7–8 m"
   })
 }
 
