@@ -13,7 +13,7 @@ PORT = os.environ.setdefault("PORT", "8391")
 os.environ.update(URL=f"http://127.0.0.1:{PORT}", PROGRAM=str(PROJECT / "tmp/main"), DATA="data")
 sys.dont_write_bytecode = True
 sys.path.insert(0, str(PROJECT / "test"))
-from largest import between, call, set_standard, start, timed, with_server
+from built_server import between, call, set_standard, start, timed, with_server
 
 
 def check_long_history():

@@ -4,13 +4,10 @@
 Commit 4be099a's server wrote before_layouts.tar.gz, with test accounts. Ann has two surveys of the
 8 × 6.2 m roof with the vent, from share/examples.tests. Both were approved with 14 panels.
 """
-import os
-import pathlib
 import sys
-import tarfile
 
 sys.dont_write_bytecode = True
-from largest import call, decide, refusal, sign_in, with_server
+from built_server import call, decide, refusal, sign_in, with_server
 
 OFFER = {"layout": {"orientation": "portrait", "along": 0.2, "up": 0.2}, "certain": 17, "doubtful": 0}
 
@@ -39,6 +36,4 @@ def check_old_surveys():
     assert listed() == {"to cancel": ("canceled", 14), "to shift": ("withdrawn", 17)}
 
 
-with tarfile.open(pathlib.Path(__file__).with_name("before_layouts.tar.gz")) as saved:
-    saved.extractall(os.environ.get("DATA", "data"))
-with_server(check_old_surveys)
+with_server(check_old_surveys, saved_data="before_layouts.tar.gz")

@@ -4,13 +4,10 @@
 Commit 9f0f252's server wrote before_putting_back.tar.gz, with test accounts. Ann removed the vent
 from the 8 × 6.2 m roof of share/examples.tests, and it was then approved with 18 panels.
 """
-import os
-import pathlib
 import sys
-import tarfile
 
 sys.dont_write_bytecode = True
-from largest import between, call, refusal, sign_in, with_server
+from built_server import between, call, refusal, sign_in, with_server
 
 SIZE = between(0.1, 0.1)
 FOOTPRINT = {"across": between(2.6, 2.6), "up": between(2, 2), "width": SIZE, "depth": SIZE}
@@ -39,6 +36,4 @@ def check_old_survey():
     assert roof["obstacles"] == [{**vent, "number": 3}]
 
 
-with tarfile.open(pathlib.Path(__file__).with_name("before_putting_back.tar.gz")) as saved:
-    saved.extractall(os.environ.get("DATA", "data"))
-with_server(check_old_survey)
+with_server(check_old_survey, saved_data="before_putting_back.tar.gz")

@@ -5,13 +5,10 @@ Commit 8dca3e2's server wrote before_canceling.tar.gz, with test accounts. Ann h
 whose addresses say where they've got to. Four were approved with 18 panels, and then the edge
 clearance went from 0.5 to 0.6 m.
 """
-import os
-import pathlib
 import sys
-import tarfile
 
 sys.dont_write_bytecode = True
-from largest import EMAIL, call, decide, refusal, sign_in, with_server
+from built_server import EMAIL, call, decide, refusal, sign_in, with_server
 
 
 def expect_refused(export, survey, why, **arguments):
@@ -38,6 +35,4 @@ def check_old_surveys():
     assert [(row["status"], row["certain"]) for row in call("surveys/list")] == [("canceled", 18)] * 4
 
 
-with tarfile.open(pathlib.Path(__file__).with_name("before_canceling.tar.gz")) as saved:
-    saved.extractall(os.environ.get("DATA", "data"))
-with_server(check_old_surveys)
+with_server(check_old_surveys, saved_data="before_canceling.tar.gz")
