@@ -75,20 +75,10 @@ pub view OutlineDialog(sheet: Sheet, on.close) {
 
 pub view NewObstacleDialog(sheet: Sheet, kind: Kind, number: Int, on.close) {
   var draft = Draft<Footprint>.blank()
-  var first_corner = sheet.contents.roof.outline.corner
   live corner = sheet.contents.roof.outline.corner
-  live decision = decisions.deciding_on(@corner)
-
-  // A distance that was typed for the other corner would draw it on the wrong side of the roof.
-  var measured_from = @corner
-  live typed = if @measured_from == @corner { @draft.value() } else { none }
+  live decision = decisions.deciding_on_corner(@corner, @draft.across)
+  live typed = if @decision.may_draw { @draft.value() } else { none }
   live preview = with_typed(sheet.contents.roof, number, kind, @typed)
-
-  task note_corner {
-    restart on @draft.across
-
-    @measured_from = @corner
-  }
 
   <RoofDialog label="New {kind.name}" sheet={sheet} preview={@preview} on.close={on.close()}>
     <form
@@ -100,7 +90,7 @@ pub view NewObstacleDialog(sheet: Sheet, kind: Kind, number: Int, on.close) {
       }
     >
       <FootprintFields footprint={edit @draft} corner={@corner}/>
-      if @corner != @first_corner or @corner != @measured_from {
+      if @decision.needs_warning {
         <p class="alert warning" role="alert">
           "The starting corner has changed, so measure from the {@corner.name} edge."
         </p>

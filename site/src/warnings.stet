@@ -1,10 +1,9 @@
 // What someone should know before they rely on a drawing.
-import calls
 import widgets/dialog
 import ../../share/grid
 import ../../share/lengths { with_unit }
 import ../../share/roof { Roof }
-import ../../share/standard { Standard, differences }
+import ../../share/standard { differences }
 import ../../src/standards
 import ../../src/surveys { ShownSurvey }
 import ./decisions
@@ -19,30 +18,14 @@ pub view StrayObstacles(roof: Roof, is_canceled: Bool) {
   }
 }
 
-// This stays when it has nothing to say, so that it notices the change that brings the warning.
+// This stays when it has nothing to say, so that `on_standard` counts the change that brings it.
 pub view OldStandard(shown: ShownSurvey) {
   live contents = shown.sheet.contents
   live current = shown.newer_standard else @contents.standard
   live certain_here = grid.plan(@contents.roof, @contents.standard).certain.size
   live certain_if_redrawn = grid.plan(@contents.roof, @current).certain.size
-  live decision = decisions.deciding_on(shown.sheet)
-
-  // This is none from when the standard changes until a redraw has been refused for that.
-  var seen_standard: Standard? = @current
-  var refusals = 0
-
-  task notice_new_standard {
-    restart on @current
-
-    if @seen_standard != @current { @seen_standard = none }
-  }
-
-  // `redraw` can't do this itself, since an action keeps the `shown` that it began with.
-  task start_afresh {
-    restart on @refusals
-
-    @seen_standard = @current
-  }
+  live on_survey = decisions.deciding_on(shown.sheet)
+  live on_standard = decisions.deciding_on_standard(@current)
 
   action redraw() {
     skip if running
@@ -50,9 +33,8 @@ pub view OldStandard(shown: ShownSurvey) {
     detail = "Its approval is withdrawn, and {shown.adviser} has to send it for review again."
     if shown.status is not :approved
         or await dialog.confirm("Redraw this survey?", detail, accept: "Redraw") {
-      // allow(unchecked-edit): A decision wouldn't count the change that brought the button.
-      await Server.standards.redraw(@decision.seen(), calls.Seen.of(@seen_standard)) catch error {
-        if error.code == "changed_elsewhere" { @refusals += 1 }
+      await Server.standards.redraw(@on_survey.seen(), @on_standard.seen()) catch error {
+        @on_standard.note_failure(error)
         fail error
       }
     }
