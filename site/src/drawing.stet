@@ -1,15 +1,15 @@
 // The roof to scale, as it's seen from the ground, with its obstacles and its panels.
 import ../../share/grid { Panel, Plan }
-import ../../share/measurements { Measurement }
 import ../../share/roof { Obstacle, Outline, Roof }
 import ../../share/standard { Clearance, Standard }
+import ./advice { Asked }
 import ./paper { Paper, Point, Rectangle, likeliest, reach }
 
-// `asked` is a measurement to point out.
-pub view Drawing(roof: Roof, standard: Standard, asked: Measurement?, panels_at_stake: [Panel]) {
+// It points out the measurement that's `asked` for on any layout, and its panels only on their own.
+pub view Drawing(roof: Roof, standard: Standard, asked: Asked?) {
   live sheet = Paper(roof)
   live plan = grid.plan(roof, standard)
-  live at_stake = Set.of(panels_at_stake)
+  live at_stake = Set.of(asked?.panels_on(roof) else List<Panel>())
 
   <svg
     class="drawing"
@@ -37,7 +37,8 @@ pub view Drawing(roof: Roof, standard: Standard, asked: Measurement?, panels_at_
       <ObstacleShape sheet={@sheet} obstacle={obstacle} clearance={standard.obstacle_clearance}/>
     }
     <RoofDimensions sheet={@sheet} outline={roof.outline} asked={asked}/>
-    if asked is some(:obstacle(number, dimension)) and roof.index_of(number) is some(i) {
+    if asked?.stake.measurement is some(:obstacle(number, dimension))
+        and roof.index_of(number) is some(i) {
       (from, to) = @sheet.tape(roof.obstacles[i].footprint, dimension)
       <g class="halo"><DimensionLine from={from} to={to}/></g>
       <g class="dimension asked"><DimensionLine from={from} to={to}/></g>
@@ -84,15 +85,15 @@ view ObstacleShape(sheet: Paper, obstacle: Obstacle, clearance: Clearance) {
   <text class="name" x={anywhere.center().x} y={anywhere.y} dy="-0.65em">{obstacle.name()}</text>
 }
 
-view RoofDimensions(sheet: Paper, outline: Outline, asked: Measurement?) {
+view RoofDimensions(sheet: Paper, outline: Outline, asked: Asked?) {
   (near, far) = (sheet.origin, sheet.point(outline.width.high, outline.slope.high))
   (below, beside) = (near.y + 22.0, near.x - 22.0 * sheet.direction)
 
-  <g class="dimension" class.asked={asked is some(:roof_width)}>
+  <g class="dimension" class.asked={asked?.stake.measurement == :roof_width}>
     <DimensionLine from={Point { ..near, y: below }} to={Point { ..far, y: below }}/>
     <text x={(near.x + far.x) / 2.0} y={below + 20.0}>"Width {outline.width.label()}"</text>
   </g>
-  <g class="dimension" class.asked={asked is some(:roof_slope)}>
+  <g class="dimension" class.asked={asked?.stake.measurement == :roof_slope}>
     <DimensionLine from={Point { ..near, x: beside }} to={Point { ..far, x: beside }}/>
     <text transform="translate({beside - 20.0 * sheet.direction} {(near.y + far.y) / 2.0}) rotate(-90)">
       "Slope {outline.slope.label()}"

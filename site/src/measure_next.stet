@@ -8,79 +8,67 @@ import ../../share/stakes { Stake }
 import ../../share/tallies { Tally }
 import ../../src/measuring
 import ../../src/surveys { Sheet }
+import ./advice { Asked }
 import ./form_fields { MetersField }
 import ./preview { PreviewButton }
 
-// `focus` is the first of `ranked`, unless the person has chosen another. `other_layout` is the
-// one that they're ranked for, if that isn't the saved one.
-pub view MeasureNext(
-  sheet: Sheet,
-  ranked: [Stake],
-  focus: Stake,
-  other_layout: Tally?,
-  may_change: Bool,
-  edit preview: Layout?,
-  on.choose: Measurement,
-) {
+pub view MeasureNext(sheet: Sheet, asked: Asked, may_change: Bool, edit preview: Layout?) {
   live roof = sheet.contents.roof
-  live is_first = ranked.first()?.measurement == focus.measurement
 
   <div id="measure-next" class="card stack measure-next" tabindex="-1">
-    <hgroup aria-live="polite">
-      <StakeHeading roof={@roof} stake={focus} is_first={@is_first}/>
-      if other_layout is some(other) {
-        <p>
-          "For {other.layout.name()}, which has {other.certain} certain and may fit up to {other.total()}."
-        </p>
-      }
-    </hgroup>
-    if other_layout is some(other) {
+    <hgroup aria-live="polite"><AskedHeading roof={@roof} asked={asked}/></hgroup>
+    if asked.other_layout is some(other) {
       <PreviewButton layout={other.layout} preview={edit @preview}/>
     }
     if may_change {
-      <p>{directions(focus.measurement, @roof.outline.corner)}</p>
-      <ReadingForm
-        key={focus.measurement.name_in(@roof)}
-        sheet={sheet}
-        stake={focus}
-        other_layout={other_layout?.layout}
-      />
+      <p>{directions(asked.stake.measurement, @roof.outline.corner)}</p>
+      <ReadingForm key={asked.name_in(@roof)} sheet={sheet} asked={asked}/>
     }
   </div>
-  if ranked.size > 1 {
-    <div class="stakes" role="group" aria-label="Panels at stake">
-      for stake in ranked key stake.measurement.name_in(@roof) {
-        <button
-          class="plain"
-          aria-pressed={stake.measurement == focus.measurement}
-          on.click={on.choose(stake.measurement)}
-        >
-          <span>"{stake.measurement.name_in(@roof)} "</span>
-          <span class="muted">{stake.panels.size.with_noun("panel", "panels")}</span>
-        </button>
-      }
-    </div>
+}
+
+pub view PrintedMeasureNext(roof: Roof, asked: Asked, may_change: Bool) {
+  <div class="card stack measure-next">
+    <hgroup><AskedHeading roof={roof} asked={asked}/></hgroup>
+    if may_change {
+      <p>{directions(asked.stake.measurement, roof.outline.corner)}</p>
+    }
+  </div>
+}
+
+view AskedHeading(roof: Roof, asked: Asked) {
+  panels = asked.stake.panels.size.with_noun("panel", "panels")
+
+  <p class="eyebrow">
+    if asked.is_first { "Measure next" } else { "Also worth measuring" }
+  </p>
+  <h2>{asked.name_in(roof)}</h2>
+  <p>"{panels} at stake · now {asked.stake.range.label()}"</p>
+  if asked.other_layout is some(other) {
+    <p>
+      "For {other.layout.name()}, which has {other.certain} certain and may fit up to {other.total()}."
+    </p>
   }
 }
 
-pub view PrintedMeasureNext(roof: Roof, next: Stake, may_change: Bool) {
-  <div class="card stack measure-next">
-    <hgroup><StakeHeading roof={roof} stake={next} is_first/></hgroup>
-    if may_change { <p>{directions(next.measurement, roof.outline.corner)}</p> }
+pub view StakeList(roof: Roof, ranked: [Stake], asked: Asked, on.tap: Measurement) {
+  <div class="stakes" role="group" aria-label="Panels at stake">
+    for stake in ranked key stake.measurement.name_in(roof) {
+      <button
+        class="plain"
+        aria-pressed={stake.measurement == asked.stake.measurement}
+        on.click={on.tap(stake.measurement)}
+      >
+        <span>"{stake.measurement.name_in(roof)} "</span>
+        <span class="muted">{stake.panels.size.with_noun("panel", "panels")}</span>
+      </button>
+    }
   </div>
-}
-
-view StakeHeading(roof: Roof, stake: Stake, is_first: Bool) {
-  <p class="eyebrow">
-    if is_first { "Measure next" } else { "Also worth measuring" }
-  </p>
-  <h2>{stake.measurement.name_in(roof)}</h2>
-  <p>"{stake.panels.size.with_noun("panel", "panels")} at stake · now {stake.range.label()}"</p>
 }
 
 // On a narrow screen `MeasureNext` is below the drawing, so this names it at the top. `on.follow`
 // has to turn that to the measurement that's named.
-pub view MeasureNextLink(name: Str, on.follow) {
+pub view MeasureNextLink(roof: Roof, asked: Asked, on.follow) {
   <button
     class="measure-next-link"
     on.click={
@@ -89,23 +77,21 @@ pub view MeasureNextLink(name: Str, on.follow) {
     }
   >
     <span class="eyebrow">"Measure next "</span>
-    <strong>{name}</strong>
+    <strong>{asked.name_in(roof)}</strong>
     <Icon name={icons.arrow_down}/>
   </button>
 }
 
-view ReadingForm(sheet: Sheet, stake: Stake, other_layout: Layout?) {
+view ReadingForm(sheet: Sheet, asked: Asked) {
+  live measurement = asked.stake.measurement
   var reading: Length? = none
 
-  <form on.submit={await Server.measuring.record_reading(sheet.id, stake.measurement, form)}>
+  <form on.submit={await Server.measuring.record_reading(sheet.id, @measurement, form)}>
     <MetersField label="Tape reading" name="reading" value={edit @reading}/>
     if @reading is some(typed)
-        and stake.measurement.pinned_in(sheet.contents.roof, typed) is some(roof) {
-      plan = grid.plan(
-        roof.with_layout(other_layout else roof.outline.layout()),
-        sheet.contents.standard,
-      )
-      place = other_layout.map(it => " in {it.name()}") else ""
+        and @measurement.pinned_in(sheet.contents.roof, typed) is some(roof) {
+      plan = grid.plan(roof.with_layout(asked.layout), sheet.contents.standard)
+      place = asked.other_layout.map(it => " in {it.layout.name()}") else ""
       <output>
         "That makes {plan.certain.size} certain and {plan.doubtful.size} doubtful{place}."
       </output>

@@ -1,30 +1,33 @@
 // What's printed under a survey's heading and its notices. It's drawn from the saved survey alone,
 // and is never on the screen, so nothing that's pressed or typed can reach it.
-import ../../share/layouts { Comparison }
-import ../../share/stakes { Stake }
 import ../../src/surveys { ShownSurvey }
+import ./advice { Advice }
 import ./drawing_card { DrawingCard }
 import ./measure_next { NothingToMeasure, PrintedMeasureNext }
 import ./measurement_cards { RoofCards }
 import ./workbench { Notes }
 
-pub view PrintedSheet(shown: ShownSurvey, comparison: Comparison?, ranked: [Stake]) {
+pub view PrintedSheet(shown: ShownSurvey, advice: Advice) {
   live contents = shown.sheet.contents
 
-  // A measurement for another layout is left out, since the sheet wouldn't say why it's wanted.
-  live next = if comparison?.other_measured_for() is none { ranked.first() } else { none }
+  // A measurement for another layout is left out, since nothing here would say why it's wanted.
+  live asked = if advice.asked() is some(first) and first.is_for(@contents.roof) {
+    first
+  } else {
+    none
+  }
 
   <div class="printed-sheet">
     <div class="with-sidebar">
-      <DrawingCard roof={@contents.roof} standard={@contents.standard} focus={@next} marks_stake/>
+      <DrawingCard roof={@contents.roof} standard={@contents.standard} asked={@asked}/>
       <aside class="stack">
-        if @next is some(next) {
+        if @asked is some(asked) {
           <PrintedMeasureNext
             roof={@contents.roof}
-            next={next}
+            asked={asked}
             may_change={shown.allowed.has(:change)}
           />
-        } else if comparison is not none and ranked.is_empty() {
+        } else if advice.has_nothing_left() {
           <NothingToMeasure offer={none}/>
         }
         <Notes notes={@contents.home.notes}/>

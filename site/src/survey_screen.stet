@@ -1,12 +1,11 @@
 // One survey, where its adviser measures and a designer reviews.
 import extra/data_table/pagination { Pagination }
 import widgets/tabs
-import ../../share/layouts { Comparison }
 import ../../share/measurements { Measurement }
 import ../../share/roof { Layout }
-import ../../share/stakes { Stake }
 import ../../src/history
-import ../../src/surveys { ShownSurvey }
+import ../../src/surveys
+import ./advice { for_survey }
 import ./history_list { HistoryList }
 import ./layout { Shell }
 import ./measure_next { MeasureNextLink }
@@ -28,18 +27,13 @@ view SurveyScreen(id: Text, edit page: Size = 1) at "/surveys/{id}" in Shell {
   live contents = @shown.sheet.contents
   live past = await Server.history.of_survey(id, max(1, @page))
   var section = Section.measurements
-  live comparison: Comparison? = if @shown.status is :canceled {
-    none
-  } else {
-    layouts.compare(@contents.roof, @contents.standard)
-  }
-
-  live ranked = @comparison?.to_measure(@contents.roof, @contents.standard) else List<Stake>()
-  var chosen: Measurement? = none  // Otherwise the form is for the first of `ranked`.
+  live is_canceled = @shown.status is :canceled
+  live advice = for_survey(@contents, is_canceled: @is_canceled)
+  var tapped: Measurement? = none
   var preview: Layout? = none
 
   task end_outdated_preview {
-    run while @preview is some(layout) and @comparison?.may_preview(layout) != true
+    run while @preview is some(layout) and not @advice.may_preview(layout)
 
     @preview = none
   }
@@ -51,32 +45,22 @@ view SurveyScreen(id: Text, edit page: Size = 1) at "/surveys/{id}" in Shell {
       <p class="row"><StatusBadge status={@shown.status}/>"Adviser: {@shown.adviser}"</p>
     </hgroup>
     <div class="row screen-only" tabindex="-1">
-      <ReviewButtons
-        shown={@shown}
-        offer={@comparison?.offer}
-        is_previewing={@preview is not none}
-      />
+      <ReviewButtons shown={@shown} offer={@advice.offer()} is_previewing={@preview is not none}/>
       <SurveyMenu shown={@shown}/>
     </div>
   </header>
 
   // These two come before any notice, so that they're on a phone's first screen.
-  if @ranked.first() is some(next) {
-    <MeasureNextLink name={next.measurement.name_in(@contents.roof)} on.follow={@chosen = none}/>
+  if @advice.asked() is some(asked) {
+    <MeasureNextLink roof={@contents.roof} asked={asked} on.follow={@tapped = none}/>
   }
-  if @comparison is some(found) and found.offer is some(offer) {
-    <Offer shown={@shown} saved={found.saved} offer={offer} preview={edit @preview}/>
+  if @advice is :given(comparison, _) and comparison.offer is some(offer) {
+    <Offer shown={@shown} saved={comparison.saved} offer={offer} preview={edit @preview}/>
   }
   <ReviewNotice shown={@shown}/>
   <OldStandard shown={@shown}/>
-  <StrayObstacles roof={@contents.roof} is_canceled={@shown.status is :canceled}/>
-  <Workbench
-    shown={@shown}
-    comparison={@comparison}
-    ranked={@ranked}
-    chosen={edit @chosen}
-    preview={edit @preview}
-  />
+  <StrayObstacles roof={@contents.roof} is_canceled={@is_canceled}/>
+  <Workbench shown={@shown} advice={@advice} tapped={edit @tapped} preview={edit @preview}/>
   <tabs.Tabs
     id="sections"
     class="screen-only"
@@ -98,5 +82,5 @@ view SurveyScreen(id: Text, edit page: Size = 1) at "/surveys/{id}" in Shell {
       }
     }
   </tabs.Panel>
-  <PrintedSheet shown={@shown} comparison={@comparison} ranked={@ranked}/>
+  <PrintedSheet shown={@shown} advice={@advice}/>
 }

@@ -1,63 +1,54 @@
 // The drawing, and beside it the measurement that it points out.
 import icons { Icon }
-import ../../share/layouts { Comparison }
 import ../../share/measurements { Measurement }
 import ../../share/roof { Kind, Layout, max_obstacles }
-import ../../share/stakes { Stake }
 import ../../src/surveys { ShownSurvey }
+import ./advice { Advice }
 import ./drawing_card { DrawingCard }
 import ./edit_dialogs { NewObstacleDialog }
-import ./measure_next { MeasureNext, NothingToMeasure }
+import ./measure_next { MeasureNext, NothingToMeasure, StakeList }
 import ./preview { PreviewFrame }
 
-// A canceled survey has no `comparison`.
+// `tapped` is the measurement that the person chose in the list, if any.
 pub view Workbench(
   shown: ShownSurvey,
-  comparison: Comparison?,
-  ranked: [Stake],
-  edit chosen: Measurement?,
+  advice: Advice,
+  edit tapped: Measurement?,
   edit preview: Layout?,
 ) {
   live contents = shown.sheet.contents
-  live focus = ranked.first_where(it => it.measurement == @chosen) else ranked.first()
-  live other_layout = comparison?.other_measured_for()
+  live asked = advice.asked(tapped: @tapped)
 
   <div class="with-sidebar screen-only">
     <div class="stack" tabindex="-1">
       // This keeps its zoom during a preview.
       <div hidden={@preview is not none}>
-        <DrawingCard
-          roof={@contents.roof}
-          standard={@contents.standard}
-          focus={@focus}
-          marks_stake={@other_layout is none}
-        />
+        <DrawingCard roof={@contents.roof} standard={@contents.standard} asked={@asked}/>
       </div>
       if @preview is some(layout) {
         <PreviewFrame layout={layout} on.close={@preview = none}>
           <DrawingCard
             roof={@contents.roof.with_layout(layout)}
             standard={@contents.standard}
-            focus={@focus}
-            marks_stake={@other_layout?.layout == layout}
+            asked={@asked}
           />
         </PreviewFrame>
       }
       if shown.allowed.has(:change) { <AddObstacle shown={shown}/> }
     </div>
     <aside class="stack" tabindex="-1">
-      if @focus is some(focus) {
+      if @asked is some(asked) {
         <MeasureNext
           sheet={shown.sheet}
-          ranked={ranked}
-          focus={focus}
-          other_layout={@other_layout}
+          asked={asked}
           may_change={shown.allowed.has(:change)}
           preview={edit @preview}
-          on.choose={@chosen = value}
         />
-      } else if comparison is not none {
-        <NothingToMeasure offer={comparison?.offer}/>
+        if advice is :given(_, ranked) and ranked.size > 1 {
+          <StakeList roof={@contents.roof} ranked={ranked} asked={asked} on.tap={@tapped = value}/>
+        }
+      } else if advice.has_nothing_left() {
+        <NothingToMeasure offer={advice.offer()}/>
       }
       <Notes notes={@contents.home.notes}/>
     </aside>
