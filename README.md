@@ -109,7 +109,7 @@ A new query can only look inside a survey or its history through src/access.stet
 - That no measurement is listed twice.
 - Everything on the page, including that it draws each shape in the right place, asks for the first measurement in the list, has Approve, a redraw and taking an offer send what was on the screen, and disables Approve during a preview. These have tests that try many orders of steps:
   - A reading goes to the measurement that was named, and what's typed for one never appears in another's form (src/choosing.tests).
-  - The printed sheet is that of the freshly opened survey, whatever was pressed or typed (src/printing.tests). It has the saved layout, with no list of removed obstacles and no highlight for another layout. Printing was only tried in Chromium.
+  - The printout is that of the freshly opened survey, whatever was pressed or typed (src/printing.tests). It has the saved layout, with no list of removed obstacles and no highlight for another layout. Printing was only tried in Chromium.
   - A redraw is stopped once after the standard changes (src/redrawing.tests).
   - A change stops a decision once, even across signing in again (src/signing_in_again.tests).
   - A dialog only draws an obstacle from the corner that it was measured from (src/corners.tests).

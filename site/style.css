@@ -55,15 +55,15 @@ h1, .note { overflow-wrap: anywhere }
 }
 
 @media screen {
-  .printed-sheet { display: none }
+  .printout { display: none }
 }
 
 @media print {
   :root { color-scheme: light }
   .screen-only, button { display: none !important }
-  .printed-sheet > .cards { margin-block-start: 1.5rem }
+  .printout > .cards { margin-block-start: 1.5rem }
 
-  /* The look would print an open dialog in place of a survey's sheet. */
+  /* The look would print an open dialog in place of a survey's printout. */
   dialog:not(.sign-in-again) { display: none !important }
   :focus { outline: 0 }
 }

@@ -1,6 +1,5 @@
 // An adviser cancels a survey that has been approved, and it's then only there to be read.
 import calls { Edit, Seen }
-import tasks
 import test_tabs { css }
 import server/scenarios
 import ../share/contents { Home }

@@ -1,6 +1,5 @@
 // A survey that has ever been approved is kept, and its adviser can delete any other.
 import calls { Edit, Seen }
-import tasks
 import test_tabs { css }
 import server/scenarios
 import ../share/contents { Home }

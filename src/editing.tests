@@ -1,5 +1,4 @@
 // A survey's adviser edits its ranges and its notes, and nobody else can.
-import tasks
 import test_tabs { css }
 import server/scenarios
 import ./company { ann_and_dee, every_change, sheet, survey_with_chimney }

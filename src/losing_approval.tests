@@ -1,6 +1,5 @@
 // Any change by its adviser withdraws a survey's approval.
 import calls { Edit, Seen }
-import tasks
 import server/scenarios
 import ../share/examples { rough_outline }
 import ../share/lengths { Range }

@@ -1,6 +1,5 @@
 // The app offers the layout with the most certain panels, and the survey's adviser can take it.
 import calls { Edit, Seen }
-import tasks
 import test_tabs { css }
 import server/scenarios
 import ../share/examples { exact_outline }

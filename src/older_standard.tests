@@ -1,6 +1,5 @@
 // A survey that's on an older standard says so, keeps its count, and can't be approved.
 import calls { Edit, Seen }
-import tasks
 import test_tabs { css }
 import server/scenarios
 import ../share/examples { plain_standard }

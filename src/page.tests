@@ -19,7 +19,7 @@ pub fn card_values(tab: BrowserTab) -> Text { tab.texts(css(".measurements dd"))
 pub fn count_visible(tab: BrowserTab, selector: Str) -> Int { tab.texts(css(selector)).size }
 
 // A survey's printout has a drawing of its own, which `count` and `attribute` would find too.
-pub fn outside_printout(selector: Str) -> Text { css("{selector}:not(.printed-sheet *)") }
+pub fn outside_printout(selector: Str) -> Text { css("{selector}:not(.printout *)") }
 
 // Reads an attribute of one of the drawing's shapes.
 pub fn shape_number(tab: BrowserTab, selector: Str, name: Str) -> F64 {

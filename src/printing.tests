@@ -1,7 +1,6 @@
 // What a survey's printout has, and that nothing on the screen can change it.
 import calls { Edit }
 import random
-import tasks
 import test_tabs { BrowserTab, css }
 import server/scenarios
 import ../share/contents { Home }
@@ -19,7 +18,7 @@ import ./people { end_session }
 
 with scenarios, test_tabs
 
-fn expect_whole_sheet(tab: BrowserTab) {
+fn expect_whole_printout(tab: BrowserTab) {
   tab.set_printing(true)
   expect counts(tab) == "14 certain, 0 doubtful" and count_visible(tab, ".panel") == 14
   expect count_visible(tab, ".roof, .origin, .dimension") == 4
@@ -121,7 +120,7 @@ test "an obstacle's tape line isn't printed if it's only wanted for another layo
   })
 }
 
-test "a canceled survey's printed sheet says so" {
+test "a canceled survey's printout says so" {
   play(() => {
     (ann, dee) = ann_and_dee()
     id = approved_snug_survey(ann, dee)
@@ -162,7 +161,7 @@ test "printing gives the saved layout alone, even during a preview" {
   })
 }
 
-test "the sheet has the whole roof after zooming in, and the screen stays zoomed" {
+test "the printout has the whole roof after zooming in, and the screen stays zoomed" {
   play(() => {
     tab = open_roof_with_vent()
     whole = tab.bounding_box(css(".roof")).width
@@ -170,7 +169,7 @@ test "the sheet has the whole roof after zooming in, and the screen stays zoomed
     is_previewing = each(false, true)
     if is_previewing { tab.click("Preview portrait (0.2, 0.2)") }
     scenarios.wait(1s)
-    expect_whole_sheet(tab)
+    expect_whole_printout(tab)
 
     if is_previewing { tab.click("Back to the saved layout") }
     scenarios.wait(1s)
@@ -178,27 +177,27 @@ test "the sheet has the whole roof after zooming in, and the screen stays zoomed
   })
 }
 
-test "the sheet has the measurements while History is open, and that stays open" {
+test "the printout has the measurements while History is open, and that stays open" {
   play(() => {
     tab = open_roof_with_vent()
     tab.click("History")
-    expect_whole_sheet(tab)
+    expect_whole_printout(tab)
     expect tab.is_visible(css(".history")) and count_visible(tab, ".measurements") == 0
   })
 }
 
-test "the sheet has the saved roof while it's being edited, and the typing stays" {
+test "the printout has the saved roof while it's being edited, and the typing stays" {
   play(() => {
     tab = open_roof_with_vent()
     tab.click("Edit roof")
     type_range(tab, "Roof width", "12", "12")
-    expect_whole_sheet(tab)
+    expect_whole_printout(tab)
     expect tab.value("Roof width from") == "12" and tab.value("Roof width to") == "12"
     expect count_visible(tab, "dialog .panel") == 26
   })
 }
 
-test "the sheet names the measurement with the most at stake, whichever was tapped" {
+test "the printout names the measurement with the most at stake, whichever was tapped" {
   play(() => {
     (ann, _) = ann_and_dee()
     tab = ann.open_tab("/surveys/{start_roof(ann, vague_outline)}")
@@ -217,7 +216,7 @@ test "the sheet names the measurement with the most at stake, whichever was tapp
   })
 }
 
-test "the sheet has no refusal or question that's on the screen" {
+test "the printout has no refusal or question that's on the screen" {
   play(() => {
     tab = open_roof_with_vent()
     tab.set_printing(true)
@@ -235,7 +234,7 @@ test "the sheet has no refusal or question that's on the screen" {
 }
 
 // This finds the controls on the screen, so it also tries any that are added later.
-test "whatever is pressed or typed, the sheet is that of the freshly opened survey" {
+test "whatever is pressed or typed, the printout is that of the freshly opened survey" {
   set_time_limit(120s)
   play(() => {
     (ann, dee) = ann_and_dee()
@@ -272,7 +271,7 @@ test "whatever is pressed or typed, the sheet is that of the freshly opened surv
   })
 }
 
-// These leave the survey, print it, or clear a message that should be tried on the sheet.
+// These leave the survey, print it, or clear a message that should be tried on the printout.
 const never_pressed: List<Text> = [
   "Dismiss",
   "Measure Only What Matters",
@@ -292,7 +291,7 @@ fn labels(tab: BrowserTab, opening: u8, closing: u8) -> List<Text> {
   controls.filter(it => not it.ends_with("disabled")).map(it => it.cut(':').0.replace(", on", ""))
 }
 
-// Gives the sheet's words, and where its parts are, from the heading.
+// Gives the printout's words, and where its parts are, from the heading.
 fn as_printed(tab: BrowserTab) -> (Text, List<Text>) {
   heading = tab.bounding_box(css("h1"))
   places = tab.bounding_boxes(css(".card, .roof, .panel, .dimension")).map(box => {

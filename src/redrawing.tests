@@ -1,6 +1,5 @@
 // A survey moves to the current standard when that's saved, or when a designer redraws it.
 import calls { Edit, Seen }
-import tasks
 import test_tabs { BrowserTab, css }
 import server/scenarios { TestClient, wait }
 import ../share/examples { exact_outline, plain_standard }

@@ -1,6 +1,5 @@
 // An adviser sends a survey for review, and a designer approves what they saw, or sends it back.
 import calls { Edit }
-import tasks
 import test_tabs { BrowserTab, css }
 import server/scenarios { becomes_true }
 import ../share/examples { rough_outline }

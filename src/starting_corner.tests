@@ -1,6 +1,5 @@
 // Obstacles are measured from the starting corner, so each is only saved or drawn from its own.
 import calls { Edit, Seen }
-import tasks
 import test_tabs { BrowserTab, css }
 import server/scenarios { TestClient, wait }
 import ../share/examples { small_vent, exact_outline, rough_chimney, rough_outline }

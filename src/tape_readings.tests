@@ -1,5 +1,4 @@
 // A tape reading has to be within its range, and goes to the measurement that it was typed for.
-import calls
 import test_tabs { BrowserTab, css }
 import server/scenarios { wait }
 import ../share/examples { rough_chimney, vague_outline }

@@ -1,5 +1,4 @@
 // Which measurement the page asks for, and how the drawing points it out.
-import calls
 import test_tabs { BrowserTab, css }
 import server/scenarios
 import ../share/examples { vague_outline, narrow_outline, rough_chimney }

@@ -3,26 +3,26 @@ import ../../share/grid { Panel, Plan }
 import ../../share/roof { Obstacle, Outline, Roof }
 import ../../share/standard { Clearance, Standard }
 import ./advice { Asked }
-import ./paper { Paper, Point, Rectangle, likeliest, reach }
+import ./paper { Paper, Point, Rectangle, likeliest, paper_width, reach }
 
 // It points out the measurement that's `asked` for on any layout, and its panels only on their own.
 pub view Drawing(roof: Roof, standard: Standard, asked: Asked?) {
-  live sheet = Paper(roof)
+  live paper = Paper(roof)
   live plan = grid.plan(roof, standard)
   live at_stake = Set.of(asked?.panels_on(roof) else List<Panel>())
 
   <svg
     class="drawing"
-    viewBox="0 0 {paper.width} {@sheet.height}"
+    viewBox="0 0 {paper_width} {@paper.height}"
     role="img"
     aria-label="The roof, with {@plan.certain.size} certain and {@plan.doubtful.size} doubtful panels"
   >
-    <Surface sheet={@sheet} outline={roof.outline}/>
+    <Surface paper={@paper} outline={roof.outline}/>
     for i, panel in @plan.certain key i {
-      <Shape class="panel certain" at={@sheet.rectangle(panel.across, panel.up)}/>
+      <Shape class="panel certain" at={@paper.rectangle(panel.across, panel.up)}/>
     }
     for i, panel in @plan.doubtful key i {
-      place = @sheet.rectangle(panel.across, panel.up)
+      place = @paper.rectangle(panel.across, panel.up)
       <Shape class="panel doubtful" class.at-stake={@at_stake.has(panel)} at={place}/>
       <text
         class="query"
@@ -34,12 +34,12 @@ pub view Drawing(roof: Roof, standard: Standard, asked: Asked?) {
       </text>
     }
     for obstacle in roof.obstacles {
-      <ObstacleShape sheet={@sheet} obstacle={obstacle} clearance={standard.obstacle_clearance}/>
+      <ObstacleShape paper={@paper} obstacle={obstacle} clearance={standard.obstacle_clearance}/>
     }
-    <RoofDimensions sheet={@sheet} outline={roof.outline} asked={asked}/>
+    <RoofDimensions paper={@paper} outline={roof.outline} asked={asked}/>
     if asked?.stake.measurement is some(:obstacle(number, dimension))
         and roof.index_of(number) is some(i) {
-      (from, to) = @sheet.tape(roof.obstacles[i].footprint, dimension)
+      (from, to) = @paper.tape(roof.obstacles[i].footprint, dimension)
       <g class="halo"><DimensionLine from={from} to={to}/></g>
       <g class="dimension asked"><DimensionLine from={from} to={to}/></g>
     }
@@ -61,33 +61,33 @@ pub view Hatching() {
   </svg>
 }
 
-view Surface(sheet: Paper, outline: Outline) {
-  largest = sheet.from_corner(outline.width.high, outline.slope.high)
+view Surface(paper: Paper, outline: Outline) {
+  largest = paper.from_corner(outline.width.high, outline.slope.high)
 
   <Shape class="maybe" at={largest}/>
-  <Shape class="roof" at={sheet.from_corner(outline.width.low, outline.slope.low)}/>
+  <Shape class="roof" at={paper.from_corner(outline.width.low, outline.slope.low)}/>
   <text class="caption" x={largest.center().x} y={largest.y - 16.0}>"RIDGE"</text>
-  <circle class="origin" cx={sheet.origin.x} cy={sheet.origin.y} r="6"/>
+  <circle class="origin" cx={paper.origin.x} cy={paper.origin.y} r="6"/>
 }
 
-view ObstacleShape(sheet: Paper, obstacle: Obstacle, clearance: Clearance) {
+view ObstacleShape(paper: Paper, obstacle: Obstacle, clearance: Clearance) {
   (across, up) = (obstacle.footprint.across, obstacle.footprint.up)
   (width, depth) = (obstacle.footprint.width, obstacle.footprint.depth)
-  kept_clear = sheet.rectangle(reach(across, width, clearance), reach(up, depth, clearance))
-  anywhere = sheet.rectangle(reach(across, width), reach(up, depth))
+  kept_clear = paper.rectangle(reach(across, width, clearance), reach(up, depth, clearance))
+  anywhere = paper.rectangle(reach(across, width), reach(up, depth))
 
   <Shape class="clearance" at={kept_clear}/>
   <Shape class="maybe" at={anywhere}/>
   <Shape
     class="obstacle {obstacle.kind.name}"
-    at={sheet.rectangle(likeliest(across, width), likeliest(up, depth))}
+    at={paper.rectangle(likeliest(across, width), likeliest(up, depth))}
   />
   <text class="name" x={anywhere.center().x} y={anywhere.y} dy="-0.65em">{obstacle.name()}</text>
 }
 
-view RoofDimensions(sheet: Paper, outline: Outline, asked: Asked?) {
-  (near, far) = (sheet.origin, sheet.point(outline.width.high, outline.slope.high))
-  (below, beside) = (near.y + 22.0, near.x - 22.0 * sheet.direction)
+view RoofDimensions(paper: Paper, outline: Outline, asked: Asked?) {
+  (near, far) = (paper.origin, paper.point(outline.width.high, outline.slope.high))
+  (below, beside) = (near.y + 22.0, near.x - 22.0 * paper.direction)
 
   <g class="dimension" class.asked={asked?.stake.measurement == :roof_width}>
     <DimensionLine from={Point { ..near, y: below }} to={Point { ..far, y: below }}/>
@@ -95,7 +95,7 @@ view RoofDimensions(sheet: Paper, outline: Outline, asked: Asked?) {
   </g>
   <g class="dimension" class.asked={asked?.stake.measurement == :roof_slope}>
     <DimensionLine from={Point { ..near, x: beside }} to={Point { ..far, x: beside }}/>
-    <text transform="translate({beside - 20.0 * sheet.direction} {(near.y + far.y) / 2.0}) rotate(-90)">
+    <text transform="translate({beside - 20.0 * paper.direction} {(near.y + far.y) / 2.0}) rotate(-90)">
       "Slope {outline.slope.label()}"
     </text>
   </g>

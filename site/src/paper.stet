@@ -4,7 +4,7 @@ import ../../share/lengths { Meters, Range }
 import ../../share/measurements { Dimension }
 import ../../share/roof { Footprint, Roof }
 
-pub const width = 800.0
+pub const paper_width = 800.0
 const tallest_roof = 460.0
 const top_margin = 40.0
 const margin = 66.0  // This leaves room for the dimension lines, at the sides and below.
@@ -19,9 +19,9 @@ pub data Paper { scale: F64, origin: Point, direction: F64, height: F64 }
 
 pub fn Paper.new(roof: Roof) -> Paper {
   (across, up) = extent(roof)
-  scale = min((width - 2.0 * margin) / across, tallest_roof / up)
+  scale = min((paper_width - 2.0 * margin) / across, tallest_roof / up)
   direction = if roof.outline.corner is :left { 1.0 } else { -1.0 }
-  origin = Point { x: (width - direction * across * scale) / 2.0, y: top_margin + up * scale }
+  origin = Point { x: (paper_width - direction * across * scale) / 2.0, y: top_margin + up * scale }
   Paper { scale, origin, direction, height: origin.y + margin }
 }
 

@@ -11,7 +11,7 @@ import ./layout { Shell }
 import ./measure_next { MeasureNextLink }
 import ./measurement_cards { MeasurementCards }
 import ./offer { Offer }
-import ./printed_sheet { PrintedSheet }
+import ./printout { Printout }
 import ./review { ReviewButtons, ReviewNotice, StatusBadge }
 import ./survey_menu { SurveyMenu }
 import ./warnings { OldStandard, StrayObstacles }
@@ -82,5 +82,5 @@ view SurveyScreen(id: Text, edit page: Size = 1) at "/surveys/{id}" in Shell {
       }
     }
   </tabs.Panel>
-  <PrintedSheet shown={@shown} advice={@advice}/>
+  <Printout shown={@shown} advice={@advice}/>
 }

@@ -7,7 +7,7 @@ import ./measure_next { NothingToMeasure, PrintedMeasureNext }
 import ./measurement_cards { RoofCards }
 import ./workbench { Notes }
 
-pub view PrintedSheet(shown: ShownSurvey, advice: Advice) {
+pub view Printout(shown: ShownSurvey, advice: Advice) {
   live contents = shown.sheet.contents
 
   // A measurement for another layout is left out, since nothing here would say why it's wanted.
@@ -17,7 +17,7 @@ pub view PrintedSheet(shown: ShownSurvey, advice: Advice) {
     none
   }
 
-  <div class="printed-sheet">
+  <div class="printout">
     <div class="with-sidebar">
       <DrawingCard roof={@contents.roof} standard={@contents.standard} asked={@asked}/>
       <aside class="stack">
