@@ -5,7 +5,7 @@ import server/two_worlds
 import ../share/contents { Home }
 import ../share/examples { plain_standard, rough_outline }
 import ../share/measurements
-import ./account { joined, signed_in }
+import ./account { signed_in }
 import ./company {
   Change, ann_and_dee, approved_survey, cancel, hand_over, put_back, remove, send_back,
   set_standard, sheet, start_survey, submit, survey_with_chimney, survey_with_vent, take_offer,
@@ -37,7 +37,7 @@ test "canceling keeps users apart" with scenarios {
 }
 
 fn set_up_canceling(name: Str) -> Customer {
-  (user, admin) = (joined(name), signed_in("admin"))
+  (user, admin) = (invited(name).0, signed_in("admin"))
   set_standard(admin, plain_standard)
   cancel(user, approved_survey(user, admin, "5 {name} Street"))
   Customer { people: [user], staff: [admin] }
@@ -145,7 +145,7 @@ const only_for_admins = """
 // This is called for each of two users, on one server. If the test can't make an export work, it
 // prints a line to add here, and a release waits for that.
 fn set_up_users(name: Str) -> Customer {
-  (user, signed_out, admin) = (joined(name), joined("old-{name}"), signed_in("admin"))
+  (user, signed_out, admin) = (invited(name).0, invited("old-{name}").0, signed_in("admin"))
   expect signed_out.post("/_calls/sign_out", "").status() == 204
   ((clerk, _), (leaver, leaver_id)) =
     (invited("clerk-{name}", :designer), invited("left-{name}", :designer))
