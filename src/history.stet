@@ -14,6 +14,7 @@ export query of_survey(
   page: PageNumber,
 ) -> HistoryPage<ShownEntry> {
   // The reply stays small, however long the history gets.
+  // The 50 is kept apart from `entries_per_page` on purpose, so that raising that fails the proof.
   claim if succeeds { result.entries.size <= 50 }
 
   found = access.history(db, user, id, page)

@@ -18,10 +18,6 @@ import ./surveys { Sheet }
 const removed = "That chimney or vent has been removed."
 const unlisted = "That chimney or vent is no longer on the list. It has been put back, or later removals pushed it off."
 
-spec fn saved(db: State, id: Text) -> Contents? { state.inside(db.surveys.row(id))?.contents }
-
-spec fn saved_survey(db: State, id: Text) -> Survey? { state.inside(db.surveys.row(id)) }
-
 spec fn differ_only_in_obstacles(was: Contents, now: Contents) -> Bool {
   now == Contents { ..was, roof: Roof { ..was.roof, obstacles: now.roof.obstacles } }
 }
@@ -38,14 +34,14 @@ export mutation record_reading(
   // The survey's adviser can enter any reading that's within its range, until it's canceled.
   claim succeeds
     == ((old db).surveys.row(id)?.owner == user.id
-      and state.inside((old db).surveys.row(id))?.status != :canceled
-      and saved(old db, id) is some(was)
+      and (old db).saved(id)?.status != :canceled
+      and (old db).saved(id)?.contents is some(was)
       and measurement.pinned_in(was.roof, reading) is not none)
 
   // That reading is all that changes, and it never lowers the count.
   claim if succeeds {
-    saved(old db, id) is some(was)
-      and saved(db, id) is some(now)
+    (old db).saved(id)?.contents is some(was)
+      and db.saved(id)?.contents is some(now)
       and measurement.pinned_in(was.roof, reading) == now.roof
       and now == Contents { ..was, roof: now.roof }
       and certain_count(now) >= certain_count(was)
@@ -84,8 +80,8 @@ export mutation update_outline(
 ) -> Outline {
   // It saves the outline that was sent, and a narrower one never lowers the count.
   claim if succeeds {
-    saved(old db, id) is some(was)
-      and saved(db, id) is some(now)
+    (old db).saved(id)?.contents is some(was)
+      and db.saved(id)?.contents is some(now)
       and result == change.over(was.roof.outline)
       and now == Contents { ..was, roof: Roof { ..was.roof, outline: result } }
       and if is_narrower_outline(result, was.roof.outline) {
@@ -120,14 +116,14 @@ export mutation take_offer(
   // count that they were shown, and no compared layout has more.
   spec was = seen.value.contents
   claim if succeeds {
-    saved(old db, seen.value.id) == was
-      and saved(db, seen.value.id) is some(now)
+    (old db).saved(seen.value.id)?.contents == was
+      and db.saved(seen.value.id)?.contents is some(now)
       and now == Contents { ..was, roof: was.roof.with_layout(offer.value.layout) }
       and certain_count(now) == offer.value.certain
   }
 
   claim if succeeds {
-    saved(old db, seen.value.id) is some(before) and every layout: Layout {
+    (old db).saved(seen.value.id)?.contents is some(before) and every layout: Layout {
       if layouts.is_compared(layout, before.roof, before.standard) {
         certain_in(before.roof, before.standard, layout) <= offer.value.certain
       }
@@ -153,12 +149,12 @@ export mutation add_obstacle(
   footprint: Footprint,
 ) {
   // It's never saved on the other side of the roof from where it was measured.
-  claim if succeeds { saved(db, id)?.roof.outline.corner == corner.value }
+  claim if succeeds { db.saved(id)?.contents.roof.outline.corner == corner.value }
 
   // It adds the obstacle that was sent, and keeps the rest.
   claim if succeeds {
-    saved(old db, id) is some(was)
-      and saved(db, id) is some(now)
+    (old db).saved(id)?.contents is some(was)
+      and db.saved(id)?.contents is some(now)
       and now.roof.obstacles.last() is some(added)
       and now.roof.obstacles
         == was.roof.obstacles + [Obstacle { number: added.number, kind, footprint }]
@@ -195,8 +191,8 @@ export mutation update_obstacle(
   // It saves the ranges that were sent, for that obstacle alone. Narrower ones never lower the
   // count.
   claim if succeeds {
-    saved(old db, id) is some(was)
-      and saved(db, id) is some(now)
+    (old db).saved(id)?.contents is some(was)
+      and db.saved(id)?.contents is some(now)
       and was.roof.index_of(number) is some(at)
       and result == change.over(was.roof.obstacles[at].footprint)
       and now.roof.obstacles == was.roof.obstacles.with_item_at(at, Obstacle {
@@ -227,8 +223,8 @@ export mutation remove_obstacle(
 ) {
   // It removes the obstacle that the adviser saw, and no other.
   claim if succeeds {
-    saved(old db, id) is some(was)
-      and saved(db, id) is some(now)
+    (old db).saved(id)?.contents is some(was)
+      and db.saved(id)?.contents is some(now)
       and differ_only_in_obstacles(was, now)
       and match was.roof.index_of(seen.value.number) {
         some(at) => was.roof.obstacles[at] == seen.value
@@ -238,9 +234,10 @@ export mutation remove_obstacle(
   }
 
   // That goes first on the list, just as it was, and is followed by the newest four of the rest.
+  // The 4 is kept apart from `max_removals` on purpose, so that a slip in that fails the proof.
   claim if succeeds {
-    saved_survey(old db, id) is some(was)
-      and saved_survey(db, id) is some(now)
+    (old db).saved(id) is some(was)
+      and db.saved(id) is some(now)
       and now.removals
         == if was.contents.roof.index_of(seen.value.number) is none {
           was.removals
@@ -271,17 +268,18 @@ export mutation remove_obstacle(
 export mutation put_back(user: User, edit db: State, edit tx: Tx, id: Text, number: Int) {
   // Until the survey is canceled, its adviser can put back any that's listed, if the roof has room
   // and starts at the same corner. So it's never drawn on the other side from where it was.
+  // The 20 is kept apart from `max_obstacles` on purpose, so that a slip in that fails the proof.
   claim succeeds
     == ((old db).surveys.row(id)?.owner == user.id
-      and saved_survey(old db, id) is some(was)
+      and (old db).saved(id) is some(was)
       and was.status is not :canceled
       and was.removal(number)?.corner == was.contents.roof.outline.corner
       and was.contents.roof.obstacles.size < 20)
 
   // It comes back as it's listed, with the next number, and leaves the list. The rest stay.
   claim if succeeds {
-    saved_survey(old db, id) is some(was)
-      and saved_survey(db, id) is some(now)
+    (old db).saved(id) is some(was)
+      and db.saved(id) is some(now)
       and was.removal(number) is some(listed)
       and now.contents.roof.obstacles
         == was.contents.roof.obstacles

@@ -3,6 +3,7 @@
 import calls { Seen }
 import server/backend { Tx, User }
 import ./access
+import ./roles { Role }
 import ./saving
 import ./state { State }
 import ./survey { Review }
@@ -21,11 +22,13 @@ export mutation submit(user: User, edit db: State, edit tx: Tx, seen: Seen<Sheet
 export mutation approve(user: User, edit db: State, edit tx: Tx, seen: Seen<Sheet>) {
   // What's saved as approved is exactly what the designer saw.
   claim if succeeds {
-    db.surveys.row(seen.value.id) is some(stored)
-      and access.open(user, seen.value.id, stored) is some(saved)
-      and saved.survey.status is :approved
-      and saved.survey.contents == seen.value.contents
+    db.saved(seen.value.id) is some(survey)
+      and survey.status is :approved
+      and survey.contents == seen.value.contents
   }
+
+  // Only a designer or an admin gets that far, and they may see every survey.
+  claim if succeeds { user.role >= Role.designer.rank() }
 
   var opened = as_seen(:approve, db, user, seen)
   opened.survey.status = :approved

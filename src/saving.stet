@@ -41,10 +41,7 @@ pub fn save(edit db: State, edit tx: Tx, opened: Opened, event: Event, details: 
   spec id = opened.id
   claim db.surveys.differs_only_at(old db.surveys, id) and identical(db.current, old db.current)
   claim db.surveys.row(id)?.owner == opened.adviser_id
-  claim identical(
-    state.inside(db.surveys.row(id)),
-    some(Survey { ..opened.survey, changed_at: tx.now }),
-  )
+  claim identical(db.saved(id), some(Survey { ..opened.survey, changed_at: tx.now }))
   claim every key: Text {
     db.history.count_in(:under(key))
       == (old db.history).count_in(:under(key)) + (if key == id { 1 } else { 0 })

@@ -57,8 +57,7 @@ export mutation redraw(
   claim if succeeds {
     shown.value is some(standard)
       and (old db).current?.standard == standard
-      and state.inside(db.surveys.row(seen.value.id))?.contents
-        == Contents { ..seen.value.contents, standard }
+      and db.saved(seen.value.id)?.contents == Contents { ..seen.value.contents, standard }
   }
 
   opened = surveys.as_seen(:redraw, db, user, seen)
@@ -91,7 +90,7 @@ fn redraw_in_progress(standard: Standard, edit db: State, edit tx: Tx, user: Use
 
 fn draw_with(standard: Standard, edit db: State, edit tx: Tx, opened: Opened) {
   proved require db.surveys.row(opened.id)?.owner == opened.adviser_id
-  proved require identical(state.inside(db.surveys.row(opened.id)), some(opened.survey))
+  proved require identical(db.saved(opened.id), some(opened.survey))
   claim every id: Text { is_only_redrawn(standard, old db, db, id) }
   claim not is_left_behind(standard, db, opened.id)
   claim saving.has_all_history_of(db, old db)
@@ -100,13 +99,13 @@ fn draw_with(standard: Standard, edit db: State, edit tx: Tx, opened: Opened) {
 }
 
 spec fn is_left_behind(standard: Standard, db: State, id: Text) -> Bool {
-  state.inside(db.surveys.row(id)) is some(survey)
+  db.saved(id) is some(survey)
     and survey.status is not :approved | :canceled
     and survey.contents.standard != standard
 }
 
 spec fn keeps_if_finished(before: State, after: State, id: Text) -> Bool {
-  if state.inside(before.surveys.row(id))?.status is some(:approved | :canceled) {
+  if before.saved(id)?.status is some(:approved | :canceled) {
     identical(after.surveys.row(id), before.surveys.row(id))
   }
 }
@@ -117,8 +116,8 @@ spec fn is_only_redrawn(standard: Standard, before: State, after: State, id: Tex
   (was, now) = (before.surveys.row(id), after.surveys.row(id))
   new_entries = after.history.count_in(:under(id)) - before.history.count_in(:under(id))
   (identical(was, now) and new_entries >= 0)
-    or (state.inside(was) is some(earlier)
-      and state.inside(now) is some(later)
+    or (before.saved(id) is some(earlier)
+      and after.saved(id) is some(later)
       and identical(later.contents.standard, standard)
       and was?.owner == now?.owner
       and identical(earlier.contents.home, later.contents.home)

@@ -206,6 +206,9 @@ pub fn State.was_ever_approved(self, survey_id: Str) -> Bool {
   @history.count_by(it => it.approvals, survey_id) > 0
 }
 
+// Claims read a saved survey through this, and not through access.stet, whose code they check.
+pub spec fn State.saved(self, id: Text) -> Survey? { inside(@surveys.row(id)) }
+
 pub spec fn State.surveys_of(self, adviser_id: Str) -> [(Text, Private<Survey>)] {
   @surveys.entries().filter(((_, stored)) => stored.owner == adviser_id)
 }

@@ -87,9 +87,9 @@ pub data ShownSurvey {
 export query get(user: User, db: State, id: Text) -> ShownSurvey {
   // The page draws from the saved roof, which is sent apart from the list of removed obstacles.
   claim if succeeds {
-    state.inside(db.surveys.row(id)) is some(saved)
-      and result.sheet.contents == saved.contents
-      and result.removals == saved.removals
+    db.saved(id) is some(survey)
+      and result.sheet.contents == survey.contents
+      and result.removals == survey.removals
   }
 
   opened = access.survey(db, user, id)
@@ -120,9 +120,9 @@ export mutation start(
 ) -> Text {
   // It saves the address and the roof that were sent.
   claim if succeeds {
-    state.inside(db.surveys.row(result)) is some(saved)
-      and saved.contents.home == Home { address }
-      and saved.contents.roof == Roof { outline }
+    db.saved(result) is some(survey)
+      and survey.contents.home == Home { address }
+      and survey.contents.roof == Roof { outline }
   }
 
   claim if succeeds { outline.shift_along == 0 and outline.shift_up == 0 }
