@@ -36,7 +36,7 @@ Approvals:
 
 ## Other rules
 Measuring:
-- Lengths go up to 40 m. A panel's sides are from 0.5 to 3 m, the gap is up to 0.5 m, and a clearance is up to 3 m. A roof has up to 20 chimneys and vents.
+- Lengths are to the millimeter, and go up to 40 m. A panel's sides are from 0.5 to 3 m, the gap is up to 0.5 m, and a clearance is up to 3 m. A roof has up to 20 chimneys and vents.
 - A panel that's exactly the clearance away fits, and one panel can be at stake on several measurements.
 - A tape reading that's outside its range is refused. Editing a range can widen or move it, which may lower the count. What's typed for one measurement is dropped when another is chosen.
 - An obstacle that's wholly beyond the roof's edge is accepted, since it may be a neighbor's, and the survey shows a warning.
